@@ -1,0 +1,59 @@
+// Bearings, in whole degrees clockwise from north, and the corrections between them.
+
+pub type Bearing = Int where 0 <= it <= 359, "Give whole degrees from 0 to 359. North is 000."
+
+// How far a compass's north lies from true north. East is positive, and west is negative.
+pub type Correction = Int where -90 <= it <= 90
+
+pub fn wrap(degrees: Int) -> Bearing {
+  claim (degrees - result) % 360 == 0
+
+  degrees.floor_mod(360)
+}
+
+// Rounding comes before wrapping, so that 359.6° becomes 000° and never 360°.
+pub fn nearest(degrees: F64) -> Bearing {
+  wrap(degrees.round().to_int() else panic("an angle isn't finite"))
+}
+
+pub fn reciprocal(bearing: Bearing) -> Bearing {
+  claim (result - bearing).abs() == 180
+
+  wrap(bearing + 180)
+}
+
+// The shorter turn from one bearing to another. It's positive to starboard.
+pub fn turn(from: Bearing, to: Bearing) -> Int {
+  claim -180 < result <= 180
+  claim (from + result - to) % 360 == 0
+
+  clockwise = wrap(to - from)
+  if clockwise > 180 { clockwise - 360 } else { clockwise }
+}
+
+// The angle between two bearings, which goes through north if that way is shorter.
+pub fn gap(a: Bearing, b: Bearing) -> Int {
+  claim result == min((a - b).abs(), 360 - (a - b).abs())
+
+  turn(a, b).abs()
+}
+
+// From compass to true, add east.
+pub fn to_true(compass: Bearing, correction: Correction) -> Bearing {
+  claim turn(compass, result) == correction
+
+  wrap(compass + correction)
+}
+
+pub fn to_compass(true_bearing: Bearing, correction: Correction) -> Bearing {
+  claim to_true(result, correction) == true_bearing
+
+  wrap(true_bearing - correction)
+}
+
+// Navigators always write three figures, as in "007°".
+pub fn text(bearing: Bearing) -> Text { "{bearing.zero_pad(3)}°" }
+
+pub fn correction_text(correction: Correction) -> Text {
+  "{correction.abs()}°{if correction < 0 { "W" } else { "E" }}"
+}
