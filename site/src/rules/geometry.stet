@@ -1,0 +1,159 @@
+// Exact geometry, for deciding whether a track touches a hazard. It uses whole numbers, so that
+// no rounding can let a boat slip between two edges of an outline.
+import ./vector { Line, Vector }
+
+// A thousand miles each way is further than any answer can send the boat.
+pub type Coordinate = Int where -1_000_000 <= it <= 1_000_000
+
+// A point has the same units and axes as a Vector.
+pub data Point { x: Coordinate, y: Coordinate }
+pub data Segment { from: Point, to: Point }
+
+pub fn Point.nearest(position: Vector) -> Point {
+  Point { x: coordinate(position.x), y: coordinate(position.y) }
+}
+
+fn coordinate(value: F64) -> Coordinate {
+  value.round().to_int(-1_000_000, 1_000_000) else panic("a point is far off the chart")
+}
+
+pub fn Point.vector(self) -> Vector { Vector { x: F64(@x), y: F64(@y) } }
+pub fn Point.moved(self, run: Vector) -> Point { Point.nearest(@vector() + run) }
+pub fn Point.run_to(self, other: Point) -> Vector { other.vector() - @vector() }
+pub fn Point.distance_to(self, other: Point) -> F64 { @run_to(other).length() }
+pub fn Segment.line(self) -> Line { Line { from: @from.vector(), to: @to.vector() } }
+
+// Whether the point `along_a / whole` of the way along `a` is the point `along_b / whole` of the
+// way along `b`.
+pub spec fn coincide(a: Segment, b: Segment, along_a: Int, along_b: Int, whole: Int) -> Bool {
+  whole > 0
+    and 0 <= along_a <= whole
+    and 0 <= along_b <= whole
+    and blend(a.from.x, a.to.x, along_a, whole) == blend(b.from.x, b.to.x, along_b, whole)
+    and blend(a.from.y, a.to.y, along_a, whole) == blend(b.from.y, b.to.y, along_b, whole)
+}
+
+spec fn blend(from: Int, to: Int, along: Int, whole: Int) -> Int {
+  from * (whole - along) + to * along
+}
+
+pub spec fn have_no_common_point(a: Segment, b: Segment) -> Bool {
+  every along_a: Int, along_b: Int, whole: Int { not coincide(a, b, along_a, along_b, whole) }
+}
+
+// Touching counts as meeting, even if it's only at an end.
+pub fn Segment.meets(self, other: Segment) -> Bool {
+  claim result or have_no_common_point(self, other)
+
+  proof apart_segments_have_no_common_point(self, other)
+  not are_apart(self, other)
+}
+
+fn are_apart(a: Segment, b: Segment) -> Bool {
+  ranges_are_apart(a.from.x, a.to.x, b.from.x, b.to.x)
+    or ranges_are_apart(a.from.y, a.to.y, b.from.y, b.to.y)
+    or is_to_one_side(a, b)
+    or is_to_one_side(b, a)
+}
+
+fn ranges_are_apart(a: Coordinate, b: Coordinate, c: Coordinate, d: Coordinate) -> Bool {
+  max(a, b) < min(c, d) or max(c, d) < min(a, b)
+}
+
+// Whether all of `segment` lies on one side of `line`, however far that's extended.
+fn is_to_one_side(line: Segment, segment: Segment) -> Bool {
+  (first, second) = (side(line, segment.from), side(line, segment.to))
+  (first > 0 and second > 0) or (first < 0 and second < 0)
+}
+
+// This is positive to starboard of the line, negative to port, and zero on it.
+fn side(line: Segment, point: Point) -> Int {
+  (line.to.x - line.from.x) * (point.y - line.from.y)
+    - (line.to.y - line.from.y) * (point.x - line.from.x)
+}
+
+proof fn apart_segments_have_no_common_point(a: Segment, b: Segment) {
+  claim if are_apart(a, b) { have_no_common_point(a, b) }
+
+  prove every along_a: Int, along_b: Int, whole: Int {
+    if coincide(a, b, along_a, along_b, whole) { not are_apart(a, b) }
+  } by {
+    blend_is_between(a.from.x, a.to.x, along_a, whole)
+    blend_is_between(a.from.y, a.to.y, along_a, whole)
+    blend_is_between(b.from.x, b.to.x, along_b, whole)
+    blend_is_between(b.from.y, b.to.y, along_b, whole)
+    common_point_is_on_neither_side(a, b, along_a, along_b, whole)
+    common_point_is_on_neither_side(b, a, along_b, along_a, whole)
+  }
+}
+
+proof fn blend_is_between(from: Int, to: Int, along: Int, whole: Int) {
+  require 0 <= along <= whole
+  claim min(from, to) * whole <= blend(from, to, along, whole) <= max(from, to) * whole
+}
+
+// The side of a point of `b` is a blend of the sides of its ends, and on `a` that comes to zero.
+proof fn common_point_is_on_neither_side(
+  a: Segment,
+  b: Segment,
+  along_a: Int,
+  along_b: Int,
+  whole: Int,
+) {
+  require coincide(a, b, along_a, along_b, whole)
+  claim not is_to_one_side(a, b)
+
+  prove blend(side(a, b.from), side(a, b.to), along_b, whole) == 0
+
+  blend_is_between(side(a, b.from), side(a, b.to), along_b, whole)
+}
+
+// A closed shape, whose last corner is joined to its first.
+pub data Outline { corners: List<Point> }
+
+pub fn Outline.edge(self, index: Size) -> Segment {
+  require index < @corners.size
+
+  next = if index + 1 == @corners.size { 0 } else { index + 1 }
+  Segment { from: @corners[index], to: @corners[next] }
+}
+
+// A point is inside if a line due east from it crosses the outline an odd number of times.
+pub fn Outline.encloses(self, point: Point) -> Bool {
+  var is_inside = false
+  for index in 0..@corners.size {
+    edge = @edge(index)
+    is_level = (edge.from.y > point.y) != (edge.to.y > point.y)
+    if is_level and (side(edge, point) > 0) == (edge.to.y > edge.from.y) {
+      is_inside = not is_inside
+    }
+  }
+
+  is_inside
+}
+
+pub spec fn never_crosses(segment: Segment, outline: Outline) -> Bool {
+  every index in 0..outline.corners.size { have_no_common_point(segment, outline.edge(index)) }
+}
+
+// The share of the way along a segment at which it first touches the shape, if it does.
+pub fn Outline.first_contact(self, segment: Segment) -> F64? {
+  claim if result is none { never_crosses(segment, self) and not @encloses(segment.from) }
+
+  if @encloses(segment.from) { return 0.0 }
+  var first: F64? = none
+  for index in 0..@corners.size {
+    invariant if first is none {
+      every done in 0..index { have_no_common_point(segment, @edge(done)) }
+    }
+
+    edge = @edge(index)
+    if segment.meets(edge) {
+      // A segment that runs along an edge meets the next one too, which says where.
+      share = segment.line().cut_by(edge.line()) else 1.0
+      first = min(share, first else 1.0)
+    }
+  }
+
+  first
+}
