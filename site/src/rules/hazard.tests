@@ -1,0 +1,26 @@
+import ./samples { rock }
+
+fn stretch(x1: Int, y1: Int, x2: Int, y2: Int) -> Stretch {
+  path = Segment { from: Point { x: x1, y: y1 }, to: Point { x: x2, y: y2 } }
+  Stretch { path, heading: 0, minutes: 20 }
+}
+
+const rocks = [rock("far", 1000, 800), rock("near", 1000, 350)]
+
+test "the strike is on the first hazard along the track, whatever order they're charted in" {
+  track = [stretch(0, 0, 1000, 0), stretch(1000, 0, 1000, 1000)]
+  strike = first_strike(track, rocks) else panic("no strike")
+  expect strike.hazard.name == "near" and strike.minute == 25.0
+  expect strike.position == Point { x: 1000, y: 250 }
+}
+
+test "a track that touches a danger line strikes, and one a hair outside it doesn't" {
+  expect first_strike([stretch(900, 0, 900, 2000)], rocks) is not none
+  expect first_strike([stretch(899, 0, 899, 2000)], rocks) is none
+}
+
+test "sea room is measured abeam, ahead, and not at all through a hazard" {
+  path = each(stretch(700, 0, 700, 2000), stretch(0, 350, 700, 350)).path
+  expect has_sea_room(path, rocks, 199.0) and not has_sea_room(path, rocks, 201.0)
+  expect not has_sea_room(stretch(1000, 0, 1000, 2000).path, rocks, 50.0)
+}

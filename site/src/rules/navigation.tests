@@ -1,0 +1,48 @@
+const origin = Point { x: 0, y: 0 }
+const north = Vector { y: -4800.0 }
+
+// With a boat speed of 5.2 knots, this makes a triangle of 5, 12 and 13.
+const cross_tide = Conditions { speed: 52, stream: Stream { set: 90, rate: 20 } }
+
+test "the boat heads up into a cross tide, and is slowed by it" {
+  course = cross_tide.course(north)
+  expect course.ground_track == 0 and course.order == Order { heading: 337, minutes: 60 }
+}
+
+test "a fair tide shortens the time, and a foul one lengthens it" {
+  (set, minutes) = each((0, 40), (180, 90))
+  conditions = Conditions { speed: 52, stream: Stream { set, rate: 20 } }
+  expect conditions.course(north).order == Order { heading: 0, minutes }
+}
+
+test "leeway, variation and deviation are allowed for in turn, through north" {
+  wind = Wind { from: 270, leeway: 5 }
+  course = Conditions { speed: 48, variation: -9, deviation: 6, wind }.course(north)
+  expect (course.true_heading, course.magnetic_heading, course.order.heading) == (355, 4, 358)
+}
+
+test "the wind pushes the boat away from itself" {
+  wind = Wind { from: 10, leeway: 5 }
+  expect wind.push(90) == 5 and wind.push(280) == -5
+}
+
+test "each order is sailed from the end of the last, with the tide under it" {
+  conditions = Conditions { ..cross_tide, variation: -10 }
+  orders = [Order { heading: 10, minutes: 30 }, Order { heading: 280, minutes: 15 }]
+  track = conditions.sail(origin, orders)
+  expect track.map(it => it.path.to) == [Point { x: 1000, y: -2600 }, Point { x: 200, y: -2600 }]
+  expect track.map(it => it.heading) == [0, 270]
+}
+
+test "sailing a worked course arrives, to within its rounding" (
+  speed: BoatSpeed,
+  stream: Stream,
+  variation: CompassError,
+  deviation: CompassError,
+  track: Bearing,
+) {
+  wind = Wind { from: bearing.wrap(track + each(-90, 90)), leeway: 8 }
+  conditions = Conditions { speed, variation, deviation, stream, wind }
+  run = polar(F64(track), 4.0 * mile)
+  expect conditions.over_ground(conditions.course(run).order).distance_to(run) < 0.1 * mile
+}
