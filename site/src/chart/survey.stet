@@ -80,11 +80,12 @@ fn Survey.reserve(edit self, radius: F64, lowest: F64, highest: F64) -> Vector? 
   center
 }
 
-// The title goes where its corners are furthest inland, in a row of three clearings.
+// The title goes where its edges are furthest inland, in a row of three clearings.
 fn Survey.place_title(edit self) -> Point {
-  corners = [73.0, 107.0, 253.0, 287.0].map(degrees => polar(degrees, 1350.0))
-  roomy = @spots.filter(spot => corners.all(corner => sheet.holds(spot + corner, inset: 200.0)))
-  center = roomy.max_by(spot => corners.map(it => @land.height_at(spot + it)).min() else 0.0)
+  edges = [73.0, 107.0, 253.0, 287.0].map(degrees => polar(degrees, 1350.0))
+    + [Vector { y: -400.0 }, Vector { y: 400.0 }]
+  roomy = @spots.filter(spot => edges.all(edge => sheet.holds(spot + edge, inset: 200.0)))
+  center = roomy.max_by(spot => edges.map(it => @land.height_at(spot + it)).min() else 0.0)
     else panic("the chart is too small for its title")
   for x in [-900.0, 0.0, 900.0] {
     @clearings.push(Clearing { center: center + Vector { x }, radius: 700.0 })
