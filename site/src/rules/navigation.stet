@@ -29,14 +29,20 @@ pub data Order { heading: Bearing, minutes: Minutes }
 // What came of an order: the boat's path over the ground, and the true bearing of her bow.
 pub data Stretch { path: Segment, heading: Bearing, minutes: Minutes }
 
-// Each stage in working out a course to steer, from the chart to the compass.
+// The stages from a line on the chart to the figure that the helm steers by.
+pub data Headings {
+  water_track: Bearing,
+  true_heading: Bearing,
+  magnetic: Bearing,
+  compass: Bearing,
+}
+
+// A course to steer, with its working.
 pub data Course {
   ground_track: Bearing,
   distance: F64,
-  water_track: Bearing,
   made_good_hourly: F64,
-  true_heading: Bearing,
-  magnetic_heading: Bearing,
+  headings: Headings,
   order: Order,
 }
 
@@ -100,19 +106,21 @@ pub fn Conditions.course(self, run: Vector) -> Course {
   offset = (-along.cross(tide) / speed).asin()
   made_good_hourly = speed * offset.cos() + along.dot(tide)
 
-  water_track = bearing.nearest(run.degrees() + offset.to_degrees())
+  headings = @headings_for(bearing.nearest(run.degrees() + offset.to_degrees()))
+  minutes = whole_minutes(run.length() / made_good_hourly * 60.0)
+  order = Order { heading: headings.compass, minutes }
+  Course { ground_track: run.bearing(), distance: run.length(), made_good_hourly, headings, order }
+}
+
+pub fn Conditions.headings_for(self, water_track: Bearing) -> Headings {
+  claim @true_heading(result.compass) == result.true_heading
+
   true_heading = bearing.wrap(water_track - @wind.push(water_track))
-  magnetic_heading = bearing.to_compass(true_heading, @variation)
-  Course {
-    ground_track: run.bearing(),
-    distance: run.length(),
+  magnetic = bearing.to_compass(true_heading, @variation)
+  Headings {
     water_track,
-    made_good_hourly,
     true_heading,
-    magnetic_heading,
-    order: Order {
-      heading: bearing.to_compass(magnetic_heading, @deviation),
-      minutes: whole_minutes(run.length() / made_good_hourly * 60.0),
-    },
+    magnetic,
+    compass: bearing.to_compass(magnetic, @deviation),
   }
 }

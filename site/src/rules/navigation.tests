@@ -18,7 +18,9 @@ test "a fair tide shortens the time, and a foul one lengthens it" {
 test "leeway, variation and deviation are allowed for in turn, through north" {
   wind = Wind { from: 270, leeway: 5 }
   course = Conditions { speed: 48, variation: -9, deviation: 6, wind }.course(north)
-  expect (course.true_heading, course.magnetic_heading, course.order.heading) == (355, 4, 358)
+  expect course.headings
+    == Headings { water_track: 0, true_heading: 355, magnetic: 4, compass: 358 }
+  expect course.order.heading == 358
 }
 
 test "the wind pushes the boat away from itself" {

@@ -1,10 +1,49 @@
 // Hand-made values that the tests of the rules share.
+import ../chart/chart { Place }
 import ./geometry { Outline, Point }
 import ./hazard { Hazard }
+import ./navigation { Conditions, Order, Stream, Wind }
+import ./problem { Answer, Problem, Sight }
 
 // A square, 200 across, with its middle at this point.
 pub fn rock(name: Str, x: Int, y: Int) -> Hazard {
   offsets = [(-100, -100), (100, -100), (100, 100), (-100, 100)]
   corners = offsets.map(((east, south)) => Point { x: x + east, y: y + south })
   Hazard { danger: :rocks, name, outline: Outline { corners } }
+}
+
+pub fn place(name: Str, x: Int, y: Int) -> Place {
+  Place { name, symbol: :tower, position: Point { x, y } }
+}
+
+pub fn steer(heading: Int, minutes: Int) -> Answer { :plan([], [Order { heading, minutes }]) }
+
+// The buoy is 3.6 miles due north. Tide, ground track and boat speed make a triangle of 2, 4.8 and
+// 5.2 knots, so the water track is 337°, and the time 45 minutes. Leeway makes that 332°T,
+// variation 342°M, and deviation 338°C.
+pub const crossing = Problem {
+  question: :steer,
+  conditions: Conditions {
+    speed: 52,
+    variation: -10,
+    deviation: 4,
+    stream: Stream { set: 90, rate: 20 },
+    wind: Wind { from: 260, leeway: 5 },
+  },
+  start: Point { x: 5000, y: 6000 },
+  goal: place("North buoy", 5000, 2400),
+}
+
+// 001°C is 355°T, which leeway brings to north. Half an hour is 2.6 miles, and 1 mile of tide.
+pub const reckoning = Problem { ..crossing, question: :estimate(Order { heading: 1, minutes: 30 }) }
+
+// The landmarks bear 000°, 090° and 225° true.
+pub const fixing = Problem {
+  ..crossing,
+  question: :fix([
+    Sight { landmark: place("A", 5000, 2000), magnetic: 10 },
+    Sight { landmark: place("B", 9000, 6000), magnetic: 100 },
+    Sight { landmark: place("C", 4000, 7000), magnetic: 235 },
+  ]),
+  conditions: Conditions { speed: 52, variation: -10, deviation: 4 },
 }

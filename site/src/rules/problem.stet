@@ -1,0 +1,64 @@
+// What the learner is asked, and the forms that an answer takes.
+import ../chart/chart { Place }
+import ./bearing { Bearing, Correction }
+import ./geometry { Point, Segment }
+import ./navigation { Conditions, Order }
+import ./vector { Line, Vector, mile, polar }
+
+// A landmark's bearing by hand compass, which has no deviation.
+pub data Sight { landmark: Place, magnetic: Bearing }
+
+pub type Question =
+  | fix(sights: [Sight; 3])
+  | estimate(run: Order)
+  | steer
+  | passage(safe_waypoint: Point)
+
+// `start` is where the boat really is. In a fix, that's what the learner has to find.
+pub data Problem { question: Question, conditions: Conditions, start: Point, goal: Place }
+
+// A plan has an order for each leg, and so one more order than it has waypoints.
+pub type Answer = position(Point) | plan(waypoints: List<Point>, orders: List<Order>)
+
+pub fn Problem.asks_for_position(self) -> Bool { @question is :fix(_) | :estimate(_) }
+
+pub fn Problem.legs(self, waypoints: [Point]) -> List<Segment> {
+  stops = [@start] + waypoints + [@goal.position]
+  List.filled_by(stops.size - 1, i => Segment { from: stops[i], to: stops[i + 1] })
+}
+
+pub fn Answer.waypoints(self) -> List<Point> {
+  if self is :plan(waypoints, _) { waypoints } else { [] }
+}
+
+// What the boat does from the start if the skipper believes this answer. Given a position, the
+// skipper works out a faultless course from there to the buoy.
+pub fn Problem.orders(self, answer: Answer) -> List<Order> {
+  claim if answer is :plan(_, stated) { result == stated }
+
+  match answer {
+    :plan(_, orders) => orders
+    :position(believed) => {
+      onward = @conditions.course(believed.run_to(@goal.position)).order
+      if @question is :estimate(run) { [run, onward] } else { [onward] }
+    }
+  }
+}
+
+// The line runs from the landmark back toward the boat.
+pub fn Sight.position_line(self, correction: Correction, length: F64 = mile) -> Line {
+  from = @landmark.position.vector()
+  back = bearing.reciprocal(bearing.to_true(@magnetic, correction))
+  Line { from, to: from + polar(F64(back), length) }
+}
+
+// The middle of the "cocked hat", which is the small triangle where three position lines cross.
+pub fn fix_from(sights: [Sight; 3], correction: Correction) -> Point {
+  lines = sights.map(sight => sight.position_line(correction))
+  var sum = Vector {}
+  for i, line in lines {
+    sum += line.at(line.cut_by(lines[(i + 1) % 3]) else panic("two position lines are parallel"))
+  }
+
+  Point.nearest(sum / 3.0)
+}

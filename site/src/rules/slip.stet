@@ -1,0 +1,121 @@
+// The classic mistakes, and the answer that comes of making each one.
+import ../chart/sheet
+import ./bearing { Correction }
+import ./geometry { Point, Segment }
+import ./navigation { Conditions, Order, Stream, Wind }
+import ./problem { Answer, Problem }
+import ./vector { Vector, mile }
+
+pub table Slip        | title: Str {
+  variation_backward  | "Variation applied backward"
+  variation_forgotten | "Variation left out"
+  deviation_backward  | "Deviation applied backward"
+  deviation_forgotten | "Deviation left out"
+  both_backward       | "Both compass corrections applied backward"
+  deviation_on_sights | "Deviation applied to a hand compass"
+  tide_reversed       | "Tidal stream reversed"
+  tide_forgotten      | "Tidal stream left out"
+  whole_hour_of_tide  | "Exactly one hour of tide allowed"
+  tide_joined_to_goal | "Tide vector joined to the destination"
+  timed_by_boat_speed | "Time taken from speed through the water"
+  leeway_backward     | "Leeway applied backward"
+  leeway_forgotten    | "Leeway left out"
+  reciprocal          | "Reciprocal bearing used"
+  longitude_scale     | "Distance taken from the longitude scale"
+}
+
+// A slip is made throughout, unless it's on just one leg of a passage.
+pub data Mistake { slip: Slip, only_leg: Int? = none }
+
+// What's left of a mile when it's taken from the longitude scale.
+const short_mile = sheet.longitude_minute / mile
+
+// Whether a problem's working has the step that this slip gets wrong.
+pub fn Slip.is_possible(self, posed: Problem) -> Bool {
+  has_deviation = posed.conditions.deviation != 0
+  has_tide = posed.conditions.stream.rate > 0
+  match self {
+    :variation_backward | :variation_forgotten => posed.conditions.variation != 0
+    :deviation_backward | :deviation_forgotten | :both_backward =>
+      has_deviation and posed.question is not :fix(_)
+    :deviation_on_sights => has_deviation and posed.question is :fix(_)
+    :tide_reversed | :tide_forgotten => has_tide
+    :whole_hour_of_tide => has_tide and posed.question is :estimate(_)
+    :tide_joined_to_goal | :timed_by_boat_speed => has_tide and not posed.asks_for_position()
+    :leeway_backward | :leeway_forgotten => posed.conditions.wind.leeway > 0
+    :reciprocal | :longitude_scale => posed.question is not :fix(_)
+  }
+}
+
+// The answer of a navigator who goes by these waypoints, and makes this mistake and no other.
+// With no mistake, it's the right answer.
+pub fn worked_answer(posed: Problem, waypoints: [Point], mistake: Mistake?) -> Answer {
+  (conditions, slip) = (posed.conditions, mistake?.slip)
+  match posed.question {
+    :fix(sights) => :position(problem.fix_from(sights, sight_correction(conditions, slip)))
+    :estimate(run) => :position(posed.start.moved(reckoned_run(conditions, run, slip)))
+    :steer | :passage(_) => {
+      legs = posed.legs(waypoints)
+      orders = List.filled_by(legs.size, i => {
+        is_affected = (mistake?.only_leg else i) == i
+        leg_order(conditions, legs[i], if is_affected { slip } else { none })
+      })
+
+      :plan(waypoints, orders)
+    }
+  }
+}
+
+// Most slips come to the same as faultless working from the wrong figures.
+fn as_believed(real: Conditions, slip: Slip?) -> Conditions {
+  var believed = real
+  match slip else return real {
+    :variation_backward => believed.variation = -real.variation
+    :variation_forgotten => believed.variation = 0
+    :deviation_backward => believed.deviation = -real.deviation
+    :deviation_forgotten => believed.deviation = 0
+    :both_backward => (believed.variation, believed.deviation) = (-real.variation, -real.deviation)
+    :tide_reversed => believed.stream.set = bearing.reciprocal(real.stream.set)
+    :tide_forgotten => believed.stream = Stream {}
+    :leeway_backward => believed.wind.leeway = -real.wind.leeway
+    :leeway_forgotten => believed.wind = Wind {}
+    else => {}
+  }
+
+  believed
+}
+
+fn sight_correction(real: Conditions, slip: Slip?) -> Correction {
+  as_believed(real, slip).variation + if slip == :deviation_on_sights { real.deviation } else { 0 }
+}
+
+fn reckoned_run(real: Conditions, run: Order, slip: Slip?) -> Vector {
+  believed = as_believed(real, slip)
+  (through_water, tide) = (believed.through_water(run), believed.stream.drift(run.minutes))
+  match slip {
+    some(:whole_hour_of_tide) => through_water + believed.stream.drift(60)
+    some(:reciprocal) => tide - through_water
+    some(:longitude_scale) => (through_water + tide) * short_mile
+    else => through_water + tide
+  }
+}
+
+fn leg_order(real: Conditions, leg: Segment, slip: Slip?) -> Order {
+  believed = as_believed(real, slip)
+  still_water = Conditions { ..believed, stream: Stream {} }
+  run = leg.line().run()
+  course = believed.course(run)
+  match slip {
+    some(:tide_joined_to_goal) => still_water.course(run - believed.stream.drift(60)).order
+    some(:timed_by_boat_speed) => Order {
+      ..course.order,
+      minutes: still_water.course(run).order.minutes,
+    }
+    some(:reciprocal) => {
+      headings = believed.headings_for(bearing.reciprocal(course.headings.water_track))
+      Order { ..course.order, heading: headings.compass }
+    }
+    some(:longitude_scale) => believed.course(run / short_mile).order
+    else => course.order
+  }
+}

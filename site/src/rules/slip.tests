@@ -1,0 +1,61 @@
+// Every answer here was worked out by hand, from the figures in samples.tests.
+import ./samples { crossing, fixing, reckoning, steer }
+
+fn making(slip: Slip, posed: Problem) -> Answer { worked_answer(posed, [], Mistake { slip }) }
+
+fn is_near(answer: Answer, x: Int, y: Int) -> Bool {
+  answer is :position(point) and point.distance_to(Point { x, y }) < 3.0
+}
+
+test "with no mistake, the answer is right" {
+  expect worked_answer(crossing, [], none) == steer(338, 45)
+  expect is_near(worked_answer(reckoning, [], none), 6000, 3400)
+  expect is_near(worked_answer(fixing, [], none), 5000, 6000)
+}
+
+test "each slip in a course to steer" {
+  cases: List<(Slip, Answer)> = [
+    (:variation_backward, steer(318, 45)),
+    (:variation_forgotten, steer(328, 45)),
+    (:deviation_backward, steer(346, 45)),
+    (:deviation_forgotten, steer(342, 45)),
+    (:both_backward, steer(326, 45)),
+    (:tide_reversed, steer(24, 45)),
+    (:tide_forgotten, steer(1, 42)),
+    (:tide_joined_to_goal, steer(332, 48)),
+    (:timed_by_boat_speed, steer(338, 42)),
+    (:leeway_backward, steer(348, 45)),
+    (:leeway_forgotten, steer(343, 45)),
+    (:reciprocal, steer(168, 45)),
+    (:longitude_scale, steer(338, 72)),
+  ]
+  possible = Slip.all.filter(slip => slip.is_possible(crossing))
+  expect possible.map(slip => (slip, making(slip, crossing))) == cases
+}
+
+test "slips in an estimated position" {
+  expect is_near(making(:tide_reversed, reckoning), 4000, 3400)
+  expect is_near(making(:tide_forgotten, reckoning), 5000, 3400)
+  expect is_near(making(:whole_hour_of_tide, reckoning), 7000, 3400)
+  expect is_near(making(:reciprocal, reckoning), 6000, 8600)
+  expect is_near(making(:longitude_scale, reckoning), 5625, 4375)
+  expect is_near(making(:variation_backward, reckoning), 6889, 3557)
+}
+
+test "slips in a fix turn all three position lines" {
+  :fix(sights) = fixing.question else panic("it isn't a fix")
+  cases: List<(Slip, Int)> = [
+    (:variation_backward, 10), (:variation_forgotten, 0), (:deviation_on_sights, -6),
+  ]
+  expect Slip.all.filter(slip => slip.is_possible(fixing)) == cases.map(it => it.0)
+  for (slip, correction) in cases {
+    expect making(slip, fixing) == :position(problem.fix_from(sights, correction))
+  }
+}
+
+test "a slip on one leg leaves the other leg right" {
+  halfway = Point { x: 5000, y: 3600 }
+  orders: List<Order> = [Order { heading: 338, minutes: 30 }, Order { heading: 24, minutes: 15 }]
+  mistake = Mistake { slip: :tide_reversed, only_leg: 1 }
+  expect worked_answer(crossing, [halfway], mistake) == :plan([halfway], orders)
+}
