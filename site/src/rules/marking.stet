@@ -1,0 +1,129 @@
+// Sails an answer, passes or fails it, and looks for the mistake behind a wrong one.
+import ./bearing
+import ./geometry { Point }
+import ./hazard { Hazard, Strike }
+import ./navigation { Minutes, Order, Stretch }
+import ./problem { Answer, Problem }
+import ./slip { Mistake, Slip, worked_answer }
+
+pub const heading_tolerance = 2
+
+// This is a fifth of a mile.
+pub const position_tolerance = 200
+
+pub type Verdict = passed | wide | aground(Strike)
+
+// Only `mark` can make one of these, so every debrief keeps that function's claims.
+pub type Debrief {
+  pub readonly answer: Answer,
+  pub readonly right_answer: Answer,
+  pub readonly track: List<Stretch>,
+  pub readonly verdict: Verdict,
+  pub readonly mistakes: List<Mistake>,
+}
+
+pub fn mark(posed: Problem, hazards: [Hazard], answer: Answer) -> Debrief {
+  // A track that crosses a charted hazard never passes.
+  claim if result.verdict is :passed {
+    every stretch in result.track { hazard.is_clear(stretch.path, hazards) }
+  }
+
+  claim result.track == posed.conditions.sail(posed.start, posed.orders(answer))
+
+  // A mistake is named only if making it gives the learner's answer, to within tolerance.
+  claim every mistake in result.mistakes {
+    is_within_tolerance(answer, worked_answer(posed, answer.waypoints(), mistake))
+  }
+
+  // A wrong answer never passes. A right one is accused of nothing, and fails only by a hazard.
+  spec is_right = is_within_tolerance(answer, worked_answer(posed, answer.waypoints(), none))
+  claim if is_right {
+    result.mistakes.is_empty() and result.verdict is not :wide
+  } else {
+    result.verdict is not :passed
+  }
+
+  right_answer = worked_answer(posed, answer.waypoints(), none)
+  is_accurate = agrees(answer, right_answer)
+  track = posed.conditions.sail(posed.start, posed.orders(answer))
+  verdict: Verdict = match hazard.first_strike(track, hazards) {
+    some(strike) => :aground(strike)
+    none => if is_accurate { :passed } else { :wide }
+  }
+
+  mistakes: List<Mistake> = if is_accurate { [] } else { diagnose(posed, answer) }
+  Debrief { answer, right_answer, track, verdict, mistakes }
+}
+
+// The tolerances as the page states them. They're written out again here so that a slip in
+// `agrees`, or in its constants, can't change what the claims mean.
+spec fn is_within_tolerance(given: Answer, worked: Answer) -> Bool {
+  match (given, worked) {
+    (:position(a), :position(b)) =>
+      (a.x - b.x) * (a.x - b.x) + (a.y - b.y) * (a.y - b.y) <= 200 * 200
+    (:plan(_, a), :plan(_, b)) => a.size == b.size and every i in 0..a.size { is_close(a[i], b[i]) }
+    else => false
+  }
+}
+
+spec fn is_close(given: Order, worked: Order) -> Bool {
+  degrees = (given.heading - worked.heading).abs()
+  minutes = (given.minutes - worked.minutes).abs()
+  (degrees <= 2 or degrees >= 358) and (minutes <= 2 or minutes * 100 <= worked.minutes * 5)
+}
+
+pub fn agrees(given: Answer, worked: Answer) -> Bool {
+  claim result == is_within_tolerance(given, worked)
+
+  match (given, worked) {
+    (:position(a), :position(b)) => positions_agree(a, b)
+    (:plan(_, a), :plan(_, b)) => {
+      if a.size != b.size { return false }
+      for i in 0..a.size {
+        if not (headings_agree(a[i], b[i]) and times_agree(a[i], b[i])) { return false }
+      }
+
+      true
+    }
+    else => false
+  }
+}
+
+pub fn positions_agree(a: Point, b: Point) -> Bool {
+  (a.x - b.x) * (a.x - b.x) + (a.y - b.y) * (a.y - b.y) <= position_tolerance * position_tolerance
+}
+
+pub fn headings_agree(given: Order, worked: Order) -> Bool {
+  bearing.gap(given.heading, worked.heading) <= heading_tolerance
+}
+
+pub fn times_agree(given: Order, worked: Order) -> Bool {
+  (given.minutes - worked.minutes).abs() <= time_tolerance(worked.minutes)
+}
+
+// Two minutes, or one part in twenty of a long leg.
+pub fn time_tolerance(minutes: Minutes) -> Int { max(2, minutes / 20) }
+
+// Every slip that would explain the answer, whether it's made throughout or on a single leg.
+fn diagnose(posed: Problem, answer: Answer) -> List<Mistake> {
+  claim every mistake in result {
+    agrees(answer, worked_answer(posed, answer.waypoints(), mistake))
+  }
+
+  waypoints = answer.waypoints()
+  var found = List<Mistake>()
+  for suspect in Slip.all.filter(it => it.is_possible(posed)) {
+    ways = [Mistake { slip: suspect }]
+      + List.filled_by(waypoints.size + 1, leg => Mistake { slip: suspect, only_leg: leg })
+    found.push(
+      ways.first_where(way => agrees(answer, worked_answer(posed, waypoints, way))) else continue
+    )
+  }
+
+  found
+}
+
+// How long the boat sails before her orders run out, or she strikes.
+pub fn Debrief.minutes_afloat(self) -> F64 {
+  if @verdict is :aground(strike) { strike.minute } else { F64(@track.sum(it => it.minutes)) }
+}
