@@ -26,8 +26,9 @@ type Survey {
   clearings: List<Clearing> = [],
 }
 
-pub fn invent(number: ChartNumber) -> Chart {
-  var survey = Survey(number)
+// Each `edition` is a different coast, for when the earlier ones were no good.
+pub fn invent(number: ChartNumber, edition: Int = 0) -> Chart {
+  var survey = Survey(number + edition * chart.chart_count)
   title_position = survey.place_title()
   rose = survey.place_rose()
   for _ in 0..=survey.rng.below(2) { survey.raise_island() }
@@ -54,8 +55,8 @@ pub fn invent(number: ChartNumber) -> Chart {
   }
 }
 
-fn Survey.new(number: ChartNumber) -> Survey {
-  var rng = random.new(number)
+fn Survey.new(seed: Int) -> Survey {
+  var rng = random.new(seed)
   land = Terrain(edit rng)
   supply = Names(edit rng)
   var spots = List.filled_by(land.heights.size, terrain.position_of)

@@ -22,6 +22,11 @@ pub type Answer = position(Point) | plan(waypoints: List<Point>, orders: List<Or
 
 pub fn Problem.asks_for_position(self) -> Bool { @question is :fix(_) | :estimate(_) }
 
+// The waypoints of one route that keeps clear of every hazard.
+pub fn Problem.safe_waypoints(self) -> List<Point> {
+  if @question is :passage(waypoint) { [waypoint] } else { [] }
+}
+
 pub fn Problem.legs(self, waypoints: [Point]) -> List<Segment> {
   stops = [@start] + waypoints + [@goal.position]
   List.filled_by(stops.size - 1, i => Segment { from: stops[i], to: stops[i + 1] })

@@ -1,0 +1,140 @@
+// Sets a chart's problems, by drawing random ones until they're fair.
+import random { Rng }
+import ../chart/chart { Chart, ChartNumber }
+import ../chart/sheet
+import ../chart/survey
+import ./bearing { Bearing }
+import ./fairness
+import ./geometry { Point }
+import ./marking
+import ./navigation { Conditions, Order, Stream, Wind }
+import ./problem { Problem, Question, Sight }
+import ./slip { Mistake, Slip }
+import ./syllabus { Exercise, Level }
+import ./vector { mile, polar }
+
+const most_draws = 10_000
+
+// How many fair problems are looked at, in the hope of one where a slip would put the boat aground.
+const shortlist = 6
+
+// A chart, with a problem for every exercise at every level.
+pub type Paper { pub readonly printed: Chart, problems: List<Problem> }
+
+// A few coasts are too cramped for some exercise, and those are thrown away.
+pub fn Paper.new(number: ChartNumber) -> Paper {
+  var edition = 0
+  loop {
+    printed = survey.invent(number, edition)
+    if set_all(printed) is some(problems) { return Paper { printed, problems } }
+    edition += 1
+  }
+}
+
+pub fn Paper.problem(self, exercise: Exercise, level: Level) -> Problem {
+  @problems[index_of(exercise, level)]
+}
+
+fn index_of(exercise: Exercise, level: Level) -> Int { Int(exercise) * Level.all.size + Int(level) }
+
+fn set_all(printed: Chart) -> List<Problem>? {
+  var problems = List<Problem>()
+  for exercise in Exercise.all {
+    for level in Level.all { problems.push(try set(printed, exercise, level)) }
+  }
+
+  problems
+}
+
+fn set(printed: Chart, exercise: Exercise, level: Level) -> Problem? {
+  var rng = random.stream(printed.number, 1 + index_of(exercise, level))
+  var fair = List<Problem>()
+  for _ in 0..most_draws {
+    posed = draw(edit rng, printed, exercise, level) else continue
+    if not fairness.is_fair(posed, printed) { continue }
+    if has_teeth(posed, printed) { return posed }
+    fair.push(posed)
+    if fair.size == shortlist { break }
+  }
+
+  fair.pop()
+}
+
+fn has_teeth(posed: Problem, printed: Chart) -> Bool {
+  [Slip.tide_reversed, Slip.variation_backward].any(classic => {
+    answer = slip.worked_answer(posed, posed.safe_waypoints(), Mistake { slip: classic })
+    marking.mark(posed, printed.hazards, answer).verdict is :aground(strike)
+      and strike.hazard.danger != :uncharted
+  })
+}
+
+fn draw(edit rng: Rng, printed: Chart, exercise: Exercise, level: Level) -> Problem? {
+  goal = try rng.choice(printed.buoys)
+  track = bearing.wrap(rng.below(360))
+  miles = match exercise {
+    :fix => spread(edit rng, 1.5, 7.5)
+    :passage => spread(edit rng, 4.5, 8.0)
+    else => spread(edit rng, 2.8, 6.5)
+  }
+
+  var start = goal.position.moved(-polar(F64(track), miles * mile))
+  if not sheet.holds(start.vector(), inset: 0.6 * mile) { return none }
+
+  conditions = draw_conditions(edit rng, printed, exercise, level, track)
+  question: Question = match exercise {
+    :heading | :steer => :steer
+    :fix => :fix(try draw_sights(edit rng, printed, start))
+    :estimate => :estimate(Order {
+      heading: bearing.wrap(track + either_way(edit rng, 10, 50)),
+      minutes: try rng.choice([30, 36, 40, 45, 75, 90]),
+    })
+    :passage =>
+      :passage(start.moved(polar(F64(track + either_way(edit rng, 15, 50)), 0.6 * miles * mile)))
+  }
+
+  // Sights are rounded to whole degrees, so the boat is put just where they say that she is.
+  if question is :fix(sights) { start = problem.fix_from(sights, conditions.variation) }
+  Problem { question, conditions, start, goal }
+}
+
+fn draw_conditions(
+  edit rng: Rng,
+  printed: Chart,
+  exercise: Exercise,
+  level: Level,
+  track: Bearing,
+) -> Conditions {
+  var conditions = Conditions { speed: 40 + 5 * rng.below(5), variation: printed.variation }
+  if level != :crew { conditions.deviation = either_way(edit rng, 4, 7) }
+  if exercise is :estimate | :steer | :passage {
+    set_toward = bearing.wrap(track + either_way(edit rng, 35, 135))
+    conditions.stream = Stream { set: set_toward, rate: 10 + 3 * Int(level) + rng.below(9) }
+  }
+
+  // A passage is made under engine in a calm, since the learner may lay a leg in any direction.
+  if level == :skipper and exercise is :heading | :estimate | :steer {
+    compass_point = (track + 360 + either_way(edit rng, 70, 110)) / 45
+    conditions.wind = Wind { from: bearing.wrap(45 * compass_point), leeway: 5 + rng.below(6) }
+  }
+
+  conditions
+}
+
+// Three landmarks whose position lines cut each other at 30° or more.
+fn draw_sights(edit rng: Rng, printed: Chart, boat: Point) -> [Sight; 3]? {
+  sights = rng.sample(printed.landmarks, 3).map(landmark => {
+    magnetic = bearing.to_compass(boat.run_to(landmark.position).bearing(), printed.variation)
+    Sight { landmark, magnetic }
+  })
+
+  [a, b, c] = sights else return none
+  cuts = [(a, b), (b, c), (c, a)].map(((one, other)) => bearing.gap(one.magnetic, other.magnetic))
+  if cuts.all(cut => 30 <= cut <= 150) { [a, b, c] } else { none }
+}
+
+fn spread(edit rng: Rng, low: F64, high: F64) -> F64 { low + rng.float() * (high - low) }
+
+fn either_way(edit rng: Rng, least: Int, most: Int) -> Int {
+  size = least + rng.below(most - least + 1)
+  if rng.chance(0.5) { size } else { -size }
+}

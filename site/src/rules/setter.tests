@@ -1,0 +1,63 @@
+import ./problem { Answer }
+import ./syllabus { Assignment }
+
+// The answers that are only just within tolerance of the right one.
+fn barely_right(right: Answer) -> List<Answer> {
+  match right {
+    :position(point) =>
+      List.filled_by(8, i => Answer.position(point.moved(polar(45.0 * F64(i), 199.0))))
+    :plan(_, orders) => [-2, 2].map(degrees => {
+      minutes = orders[0].minutes + marking.time_tolerance(orders[0].minutes)
+      Answer.plan([], [Order { heading: bearing.wrap(orders[0].heading + degrees), minutes }])
+    })
+  }
+}
+
+// slow/every_chart.sh asks this of every chart that there is.
+fn is_sound(paper: Paper, exercise: Exercise, level: Level) -> Bool {
+  (printed, posed) = (paper.printed, paper.problem(exercise, level))
+  right = slip.worked_answer(posed, posed.safe_waypoints(), none)
+  debrief = marking.mark(posed, printed.hazards, right)
+  end = debrief.track[debrief.track.size - 1].path.to
+  if debrief.verdict is not :passed or end.distance_to(posed.goal.position) > 0.2 * mile {
+    return false
+  }
+
+  if exercise == :passage {
+    marking.mark(posed, printed.hazards, slip.worked_answer(posed, [], none)).verdict is :aground(_)
+  } else {
+    barely_right(right)
+      .all(answer => marking.mark(posed, printed.hazards, answer).verdict is :passed)
+  }
+}
+
+fn unsound_problems(number: ChartNumber) -> List<Assignment> {
+  paper = Paper(number)
+  Exercise.all
+    .flat_map(exercise => Level.all.map(level => Assignment { chart: number, exercise, level }))
+    .filter(it => not is_sound(paper, it.exercise, it.level))
+}
+
+test "a right answer reaches the buoy, and a passage can't be sailed straight" {
+  expect unsound_problems(each(1..=40)) == []
+}
+
+test "charts that once had no room for an exercise, or a hazard that the direct route only grazed" {
+  expect unsound_problems(
+    each(94, 2401, 3893, 6152, 199, 1884, 3570, 5017, 1036, 3048, 9096, 66, 74)
+  ) == []
+}
+
+test "each level brings in its own correction" {
+  paper = Paper(3)
+  set_at = Level.all.map(level => paper.problem(:steer, level).conditions)
+  expect set_at.map(it => it.variation) == [paper.printed.variation; 3]
+  expect set_at.map(it => it.deviation != 0) == [false, true, true]
+  expect set_at.map(it => it.wind.leeway != 0) == [false, false, true]
+}
+
+test "the exercises run on from chart to chart, and round from the last chart to the first" {
+  last = Assignment { chart: 9999, exercise: :steer, level: :mate }.next()
+  expect last == Assignment { chart: 9999, exercise: :passage, level: :mate }
+  expect last.next() == Assignment { chart: 1, exercise: :heading, level: :mate }
+}

@@ -1,0 +1,28 @@
+// The exercises and the levels that a learner can choose from.
+import ../chart/chart { ChartNumber }
+
+pub table Exercise | label: Str | title: Str {
+  heading          | "Heading"  | "Heading in slack water"
+  fix              | "Fix"      | "Three-point fix"
+  estimate         | "Estimate" | "Estimated position"
+  steer            | "Steer"    | "Course to steer"
+  passage          | "Passage"  | "Passage plan"
+}
+
+pub table Level | label: Str | adds: Str {
+  crew          | "Crew"     | "variation only"
+  mate          | "Mate"     | "adds deviation"
+  skipper       | "Skipper"  | "adds leeway"
+}
+
+// These three choices settle every figure in a problem.
+pub data Assignment { chart: ChartNumber, exercise: Exercise, level: Level }
+
+// After a chart's last exercise comes the first one on the next chart.
+pub fn Assignment.next(self) -> Assignment {
+  if Exercise.all.get(Int(@exercise) + 1) is some(exercise) {
+    return Assignment { ..self, exercise }
+  }
+
+  Assignment { ..self, chart: @chart % chart.chart_count + 1, exercise: :heading }
+}
