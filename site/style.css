@@ -12,4 +12,37 @@
   --paper: #f8f3e3;
   --ink: #232c33;
   --magenta: #a3357f;
+  --brass: #d9ae55;
+}
+
+.app {
+  display: grid;
+  grid-template: auto minmax(0, 1fr) / minmax(0, 1fr) 380px;
+  height: 100dvh;
+}
+
+.table {
+  display: grid;
+  grid-template: minmax(0, 1fr) auto / minmax(0, 1fr);
+  gap: 10px;
+  padding: 12px;
+  background:
+    repeating-linear-gradient(179deg, #0000 0 5px, #0000000d 6px 7px, #0000 9px 17px, #ffffff06 19px 23px),
+    radial-gradient(ellipse at 50% 30%, #70492c, #3c2617);
+}
+
+.notebook {
+  overflow-y: auto;
+  padding: 8px 18px 20px;
+  background: light-dark(#fbf8ee, #1b2125);
+}
+
+.notebook h2 { margin: 0; font-size: 25px; font-weight: normal }
+.notebook .stack { --gap: 14px }
+.notebook [role=tablist] { display: flex; justify-content: space-between; gap: 0 }
+.notebook [role=tab] { gap: 2px; padding-inline: 2px }
+
+@media (max-width: 860px) {
+  .app { display: block; height: auto }
+  .table { padding: 6px }
 }

@@ -4,11 +4,46 @@ import ./views/svg
 with test_tabs
 
 test "the chart shows every place, and the outlines that a track is checked against" {
-  (tab, made) = (open_tab("/"), survey.invent(1))
+  (tab, made) = (open_tab("/"), Paper(1).printed)
   expect tab.texts(css(".place")) == made.places().map(it => it.name)
   shores = made.hazards.filter(it => it.danger == :shore).map(it => it.outline)
   expect tab.attribute(css(".foreshore"), "d") == svg.shapes(shores)
   for hazard in made.hazards.filter(it => it.danger is :rocks | :wreck) {
     expect tab.count(css(".danger-line[d='{svg.shapes([hazard.outline])}']")) == 1
   }
+}
+
+test "the address keeps the chart, the exercise and the level through a reload" {
+  tab = open_tab("/")
+  tab.type("Chart", "42")
+  tab.press("enter")
+  tab.click("Steer")
+  tab.type("Level", "Skipper: adds leeway")
+  expect tab.address() == "/?chart=42&exercise=steer&level=skipper"
+  facts = tab.texts(css(".facts div"))
+  tab.reload()
+  expect tab.is_visible("PRACTICE CHART 42") and tab.is_visible("Course to steer")
+  expect facts.size == 5 and tab.texts(css(".facts div")) == facts
+}
+
+test "a chart that doesn't exist isn't opened, from the address or from the field" {
+  tab = open_tab("/?chart=10000&exercise=knots&level=")
+  expect tab.is_visible("PRACTICE CHART 1") and tab.is_visible("Heading in slack water")
+  tab.type("Chart", "0")
+  tab.press("enter")
+  expect tab.is_visible("PRACTICE CHART 1")
+}
+
+test "New coast brings another chart, for the same exercise" {
+  tab = open_tab("/?exercise=fix")
+  coast = tab.attribute(css(".coast"), "d")
+  tab.click("New coast")
+  expect tab.attribute(css(".coast"), "d") != coast and tab.is_visible("Three-point fix")
+}
+
+test "a fix doesn't give away where the boat is" {
+  tab = open_tab("/")
+  expect tab.count(css(".start")) == 1
+  tab.click("Fix")
+  expect tab.count(css(".start")) == 0 and tab.count(css(".sighted")) == 3
 }

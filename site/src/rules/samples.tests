@@ -28,7 +28,7 @@ pub const crossing = Problem {
     variation: -10,
     deviation: 4,
     stream: Stream { set: 90, rate: 20 },
-    wind: Wind { from: 260, leeway: 5 },
+    wind: Wind { from: 270, leeway: 5 },
   },
   start: Point { x: 5000, y: 6000 },
   goal: place("North buoy", 5000, 2400),

@@ -1,0 +1,26 @@
+import ../rules/problem { Problem }
+import ../words/briefing { Fact }
+
+pub view Briefing(posed: Problem) {
+  <p>{briefing.story(posed)}</p>
+  <Facts facts={briefing.facts(posed)}/>
+}
+
+pub view Facts(facts: List<Fact>) {
+  <dl class="facts">
+    for fact in facts { <div><dt>{fact.label}</dt><dd>{fact.value}</dd></div> }
+  </dl>
+}
+
+pub view Method(posed: Problem) {
+  <details class="method">
+    <summary>"How it's done"</summary>
+    <Steps steps={briefing.method(posed)}/>
+  </details>
+}
+
+pub view Steps(steps: List<Text>) {
+  <ol class="steps">
+    for i, step in steps key i { <li>{step}</li> }
+  </ol>
+}

@@ -1,0 +1,87 @@
+// How a problem is put to the learner.
+import ../rules/bearing
+import ../rules/navigation { Conditions, distance_run, knots_text }
+import ../rules/problem { Problem }
+import ../rules/vector { miles_text }
+
+pub data Fact { key label: Text, value: Text }
+
+const compass_points: List<Text> = ["N", "NE", "E", "SE", "S", "SW", "W", "NW"]
+
+pub fn story(posed: Problem) -> Text {
+  goal = posed.goal.name
+  match posed.question {
+    :fix(_) => "You take three bearings with the hand compass. Where are you? The skipper will set a course for {goal} from your fix."
+    :estimate(_) => "Fog came down as you left Start. Where are you now? The skipper will set a course for {goal} from your estimate."
+    :steer => "You're at Start, bound for {goal}. What compass heading should the helm steer, and for how long?"
+    :passage(_) => "It's a flat calm, and the straight line from Start to {goal} isn't safe. Lay a route clear of danger, and give the helm each leg to motor."
+  }
+}
+
+pub fn facts(posed: Problem) -> List<Fact> {
+  conditions = posed.conditions
+  var listed = List<Fact>()
+  match posed.question {
+    :fix(sights) => for sight in sights {
+      listed.push(fact(sight.landmark.name, "{bearing.text(sight.magnetic)}M"))
+    }
+    :estimate(run) => {
+      listed.push(fact("Steered", "{bearing.text(run.heading)}C for {run.minutes} min"))
+      listed.push(fact("Distance by log", miles_text(distance_run(conditions.speed, run.minutes))))
+    }
+    :steer | :passage(_) => listed.push(fact("Boat speed", knots_text(conditions.speed)))
+  }
+
+  if posed.question is not :fix(_) { listed.append(wind_and_tide(conditions)) }
+  listed.push(fact("Variation", bearing.correction_text(conditions.variation)))
+  if conditions.deviation != 0 {
+    listed.push(fact("Steering compass deviation", bearing.correction_text(conditions.deviation)))
+  }
+
+  listed
+}
+
+fn wind_and_tide(conditions: Conditions) -> List<Fact> {
+  (stream, wind) = (conditions.stream, conditions.wind)
+  flow = "sets {bearing.text(stream.set)}T at {knots_text(stream.rate)}"
+  tide = fact("Tidal stream", if stream.rate == 0 { "slack" } else { flow })
+  if wind.leeway == 0 { return [tide] }
+  [tide, fact("Wind", "from {compass_points[wind.from / 45]}, {wind.leeway}° leeway")]
+}
+
+fn fact(label: Str, value: Str) -> Fact { Fact { label, value } }
+
+// The way to go about it, without any of this problem's figures.
+pub fn method(posed: Problem) -> List<Text> {
+  to_compass = "Head up into the wind by any leeway. Then go from true to compass: add westerly corrections, and subtract easterly ones."
+  match posed.question {
+    :fix(_) => [
+      "Go from magnetic to true: add easterly variation, or subtract westerly. A hand compass has no deviation.",
+      "Slide the ring of the rules onto a landmark, turn them to its true bearing, and rule a line.",
+      "Do the same for the other two, and drag the pin to where the lines cross.",
+    ]
+    :estimate(_) => [
+      "Go from compass to true: add easterly corrections, and subtract westerly ones. Any leeway takes you downwind of that.",
+      "Rule that water track from Start, and mark the distance by log with the dividers.",
+      "From there, lay off the tide for the time that you sailed. Drag the pin to its end.",
+    ]
+    :steer if posed.conditions.stream.rate == 0 => [
+      "Slide the ring of the rules onto Start, and drag one end onto the buoy. That end shows the true bearing.",
+      to_compass,
+      "Span the leg with the dividers. The minutes are 60 × distance ÷ speed.",
+    ]
+    :steer => [
+      "Rule the ground track from Start through the buoy. Then lay off one hour of tide from Start.",
+      "Open the dividers to one hour of boat speed, and swing an arc from the tide's end to cut the track.",
+      "Lay the rules from the tide's end to that cut, and read the water track.",
+      to_compass,
+      "From Start to the cut is one hour over the ground. The minutes are 60 × distance ÷ that speed.",
+    ]
+    :passage(_) => [
+      "Drag the waypoints until every leg is well clear of green shores and dotted danger lines.",
+      "For each leg, lay off an hour of tide from its start, and swing an hour of boat speed to cut the track. Halve both if there's no room.",
+      "Go from true to compass: add westerly corrections, and subtract easterly ones.",
+      "Time each leg by its own speed over the ground.",
+    ]
+  }
+}
