@@ -31,13 +31,25 @@
     radial-gradient(ellipse at 50% 30%, #70492c, #3c2617);
 }
 
+.toolbar {
+  display: flex;
+  flex-wrap: wrap;
+  align-items: center;
+  justify-content: center;
+  gap: 6px;
+  background: none;
+  color: #f4eedd;
+}
+
+.toolbar label { margin-inline-start: 8px }
+
 .notebook {
   overflow-y: auto;
   padding: 8px 18px 20px;
   background: light-dark(#fbf8ee, #1b2125);
 }
 
-.notebook h2 { margin: 0; font-size: 25px; font-weight: normal }
+.notebook h2 { margin: 16px 0 0; font: 26px/1.1 var(--font-chart) }
 .notebook .stack { --gap: 14px }
 .notebook [role=tablist] { display: flex; justify-content: space-between; gap: 0 }
 .notebook [role=tab] { gap: 2px; padding-inline: 2px }

@@ -2,23 +2,120 @@
 import extra/zoomable { Zoomable }
 import ../chart/chart { Chart }
 import ../chart/sheet { height, margin, width }
+import ../desk/handling { Drag, Grip, Hand }
+import ../desk/pencil { Mark }
 import ../desk/work { Work }
 import ../rules/problem { Problem }
+import ../rules/vector { Vector }
+import ./drawn_instruments { DividersOnChart, RulesOnChart }
+import ./handle { Touch }
 import ./printed_chart { PrintedChart }
 import ./svg
 
 const paper_width = width + 2.0 * margin
 const paper_height = height + 2.0 * margin
 
-pub view ChartTable(printed: Chart, edit work: Work) {
+const reach_in_pixels = 11.0
+
+// An event is in pixels, and the paper may be drawn at any size.
+fn hand_of(event: PointerEvent) -> Hand {
+  scale = paper_width / event.width
+  Hand {
+    position: Vector { x: event.x, y: event.y } * scale - margin,
+    reach: reach_in_pixels * scale,
+  }
+}
+
+pub view ChartTable(printed: Chart, edit current: Work, shows_readouts: Bool) {
+  // A handle says that it's been pressed, and then the event bubbles to the chart, which knows
+  // where.
+  var pressed: Grip? = none
+  var drag: Drag? = none
+
+  fn touch(what: Touch) {
+    match what {
+      :pressed(grip) => @pressed = grip
+      :nudged(grip, right, up) => handling.nudge(edit @current, grip, right, up)
+      :entered(grip) => if grip == :pencil { @current.run(:rule_line) }
+    }
+  }
+
+  // A press on bare paper goes on to the frame, which pans and zooms.
+  fn press(event: PointerEvent) {
+    grip = @pressed.take()
+    if @drag is some(held) and held.pointer != event.id {
+      event.stop_propagation()
+    } else if grip is some(taken) and event.button == 0 {
+      event.stop_propagation()
+      @drag = Drag(@current, taken, event.id, hand_of(event).position)
+    }
+  }
+
+  fn move(event: PointerEvent) {
+    var held = @drag else return
+    if held.pointer != event.id { return }
+    held.follow(edit @current, hand_of(event))
+    @drag = held
+  }
+
+  fn release(event: PointerEvent) {
+    if @drag?.pointer == event.id and @drag.take() is some(held) { held.finish(edit @current) }
+  }
+
+  fn cancel() {
+    if @drag.take() is some(held) { held.cancel(edit @current) }
+  }
+
+  task cancel_on_escape {
+    run while @drag is not none
+
+    await Window.wait_for_key("Escape")
+    cancel()
+  }
+
   <div class="chart-frame">
     <Zoomable label="Chart of {printed.title}" fills={true} wheel_zooms={true} most={6.0}>
-      <svg class="chart" viewBox="{-margin} {-margin} {paper_width} {paper_height}">
+      <svg
+        class="chart"
+        class.dragging={@drag is not none}
+        viewBox="{-margin} {-margin} {paper_width} {paper_height}"
+        on.pointerdown={press(event)}
+        on.pointermove={move(event)}
+        on.pointerup={release(event)}
+        on.pointercancel={if @drag?.pointer == event.id { cancel() }}
+      >
         <PrintedChart printed={printed}/>
-        <Givens posed={@work.posed}/>
+        <g class="overlay">
+          <Givens posed={@current.posed}/>
+          <svg width={width} height={height}>
+            for i, mark in @current.marks key i { <PencilMark mark={mark}/> }
+            if @drag?.stroke() is some(line) { <PencilMark mark={:line(line)}/> }
+          </svg>
+          <RulesOnChart
+            rules={@current.rules}
+            stroke={@drag?.stroke()}
+            shows_readout={shows_readouts}
+            on.touch={touch(value)}
+          />
+          <DividersOnChart
+            dividers={@current.dividers}
+            shows_readout={shows_readouts}
+            on.touch={touch(value)}
+          />
+          if @drag?.target is some(target) and target.is_settled {
+            <circle class="settled" cx={target.position.x} cy={target.position.y} r="170"/>
+          }
+        </g>
       </svg>
     </Zoomable>
   </div>
+}
+
+view PencilMark(mark: Mark) {
+  match mark {
+    :line(line) => <path class="mark" d={svg.strokes([line])}/>
+    :arc(arc) => <circle class="mark" transform={svg.placed(arc.center)} r={arc.radius.round()}/>
+  }
 }
 
 // Highlights the places that the problem names.

@@ -1,0 +1,58 @@
+// Steps that the page tests share.
+import test_tabs { BrowserTab, css }
+import ./rules/vector { Vector, polar }
+
+pub fn at(x: Int, y: Int) -> Vector { Vector { x: F64(x), y: F64(y) } }
+
+// The numbers in one of an element's attributes, such as a path or a transform.
+pub fn numbers(tab: BrowserTab, target: Str, name: Str) -> List<F64> {
+  text = tab.attribute(target, name) else panic("there's no such attribute")
+  var spaced = ""
+  for char in text.chars {
+    spaced.push_char(if char is '0'..='9' | '.' | '-' { char } else { ' ' })
+  }
+
+  spaced.split(' ').list().filter_map(word => word.to_float())
+}
+
+pub fn position_of(tab: BrowserTab, target: Str) -> Vector {
+  found = numbers(tab, target, "transform")
+  Vector { x: found[0], y: found[1] }
+}
+
+pub fn point_at(tab: BrowserTab, position: Vector) {
+  tab.point_at(css("svg.chart"), position.x, position.y)
+}
+
+pub fn drag(tab: BrowserTab, from: Vector, to: Vector) {
+  point_at(tab, from)
+  tab.pointer_down()
+  point_at(tab, to)
+  tab.pointer_up()
+}
+
+// A point that's this far along an instrument from its origin, and this far to starboard.
+pub fn part_of(tab: BrowserTab, selector: Str, along: F64, across: F64 = 0.0) -> Vector {
+  degrees = numbers(tab, css(selector), "transform")[2]
+  position_of(tab, css(selector)) + polar(degrees, along) + polar(degrees + 90.0, across)
+}
+
+// A hand is never exact, so these steps rely on things settling into place.
+const tremor = Vector { x: 45.0, y: -30.0 }
+
+pub fn slide_rules(tab: BrowserTab, to: Vector) {
+  held = part_of(tab, ".rules", -700.0, across: 130.0)
+  drag(tab, held, held + to + tremor - position_of(tab, css(".rules")))
+}
+
+pub fn aim_rules(tab: BrowserTab, toward: Vector) {
+  drag(tab, part_of(tab, ".rules", 1750.0), toward)
+}
+
+pub fn carry_dividers(tab: BrowserTab, to: Vector) {
+  drag(tab, position_of(tab, css(".dividers")), to + tremor)
+}
+
+pub fn open_dividers(tab: BrowserTab, to: Vector) {
+  drag(tab, part_of(tab, ".dividers", -position_of(tab, css(".lead")).y), to)
+}

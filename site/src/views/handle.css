@@ -1,0 +1,3 @@
+.handle { cursor: grab; outline: none; pointer-events: visiblePainted }
+.handle:hover { --brass: #f2c96d }
+.handle:focus-visible { filter: drop-shadow(0 0 25px #0a6cff) drop-shadow(0 0 50px #0a6cff) }

@@ -1,0 +1,35 @@
+import ../desk/handling { Grip }
+
+// What a person has done to a grip.
+pub type Touch = pressed(Grip) | nudged(grip: Grip, right: Int, up: Int) | entered(Grip)
+
+// A part of the drawing that can be dragged, or given the focus and moved by the arrow keys.
+pub view Handle(grip: Grip, label: Str, on.touch: Touch, children: view()) {
+  fn press_key(event: KeyEvent) {
+    if event.alt or event.ctrl or event.meta { return }
+    steps = if event.shift { 10 } else { 1 }
+    match event.key {
+      "ArrowLeft" => on.touch(:nudged(grip, -steps, 0))
+      "ArrowRight" => on.touch(:nudged(grip, steps, 0))
+      "ArrowUp" => on.touch(:nudged(grip, 0, steps))
+      "ArrowDown" => on.touch(:nudged(grip, 0, -steps))
+      "Enter" | " " => on.touch(:entered(grip))
+      else => return
+    }
+
+    event.prevent_default()
+    event.stop_propagation()
+  }
+
+  <g
+    class="handle"
+    role="button"
+    tabindex="0"
+    aria-label={label}
+    on.pointerdown={on.touch(:pressed(grip))}
+    on.keydown={press_key(event)}
+  >
+    <title>{label}</title>
+    children()
+  </g>
+}
