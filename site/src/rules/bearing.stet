@@ -1,6 +1,6 @@
 // Bearings, in whole degrees clockwise from north, and the corrections between them.
 
-pub type Bearing = Int where 0 <= it <= 359, "Give whole degrees from 0 to 359. North is 000."
+pub type Bearing = Int where 0 <= it <= 359
 
 // How far a compass's north lies from true north. East is positive, and west is negative.
 pub type Correction = Int where -90 <= it <= 90

@@ -9,7 +9,7 @@ pub type StreamRate = Int where 0 <= it <= 25
 
 // East is positive, and west is negative.
 pub type CompassError = Int where -20 <= it <= 20
-pub type Minutes = Int where 1 <= it <= 999, "Give whole minutes from 1 to 999."
+pub type Minutes = Int where 1 <= it <= 999
 
 // A tidal stream is named for where it goes, and a wind for where it comes from.
 pub data Stream { set: Bearing = 0, rate: StreamRate = 0 }

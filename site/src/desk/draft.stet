@@ -1,0 +1,106 @@
+// An answer that's still being written. Its figures stay as they were typed until it's handed in.
+import ../chart/sheet
+import ../rules/bearing { Bearing }
+import ../rules/geometry { Point }
+import ../rules/navigation { Minutes, Order }
+import ../rules/problem { Answer, Problem }
+import ../rules/vector { Vector, mile }
+
+const most_legs = 4
+const shortest_leg = 0.5 * mile
+
+pub data Leg { to: Point, heading: Text = "", minutes: Text = "" }
+
+// The last leg ends at the buoy, and the others at waypoints.
+pub data Draft { latitude: Text = "", longitude: Text = "", legs: List<Leg> }
+
+// Why a draft can't be sailed yet.
+pub data Complaint { text: Text }
+
+pub fn Draft.new(posed: Problem) -> Draft {
+  var blank = Draft { legs: [Leg { to: posed.goal.position }] }
+  if posed.question is :passage(_) { blank.add_waypoint(posed) }
+  blank
+}
+
+// The pin is wherever the two fields say, so that they can't disagree.
+pub fn Draft.pin(self) -> Point? {
+  sheet.point_at(try read_decimal(@latitude), try read_decimal(@longitude))
+}
+
+pub fn Draft.put_pin(edit self, position: Vector) {
+  point = Point.nearest(sheet.keep_on(position))
+  @latitude = sheet.latitude_minutes(point).to_fixed(2)
+  @longitude = sheet.longitude_minutes(point).to_fixed(2)
+}
+
+pub fn Draft.waypoints(self) -> List<Point> { @legs[..@legs.size - 1].map(leg => leg.to) }
+pub fn Draft.has_room_for_waypoint(self) -> Bool { @legs.size < most_legs }
+
+// Splits the longest leg, whose figures then no longer apply.
+pub fn Draft.add_waypoint(edit self, posed: Problem) {
+  lines = posed.legs(@waypoints()).map(leg => leg.line())
+  var longest = 0
+  for index, line in lines {
+    if line.run().length() > lines[longest].run().length() { longest = index }
+  }
+
+  @legs[longest] = Leg { to: @legs[longest].to }
+  @legs.insert(longest, Leg { to: Point.nearest(lines[longest].at(0.5)) })
+}
+
+pub fn Draft.remove_waypoint(edit self, index: Int) {
+  _ = @legs.remove(index)
+  @legs[index] = Leg { to: @legs[index].to }
+}
+
+pub fn Draft.put_waypoint(edit self, index: Int, position: Vector) {
+  // A waypoint can be removed by the keys while it's being dragged.
+  if index < @legs.size - 1 {
+    @legs[index].to = Point.nearest(sheet.keep_on(position, inset: 200.0))
+  }
+}
+
+pub fn Draft.answer(self, posed: Problem) -> Answer {
+  if posed.asks_for_position() { return :position(@position()) }
+
+  waypoints = @waypoints()
+  var orders = List<Order>()
+  for index, path in posed.legs(waypoints) {
+    name = if waypoints.is_empty() { "The helm" } else { "Leg {index + 1}" }
+    if path.from.distance_to(path.to) < shortest_leg {
+      fail Complaint { text: "{name} is under half a mile. Move a waypoint, or remove one." }
+    }
+
+    orders.push(@legs[index].order(name))
+  }
+
+  :plan(waypoints, orders)
+}
+
+fn Draft.position(self) -> Point {
+  if read_decimal(@latitude) is none or read_decimal(@longitude) is none {
+    fail Complaint {
+      text: "Drag the pin to your position, or type both sets of minutes, such as 20.5.",
+    }
+  }
+
+  @pin() else fail Complaint { text: "That position is off the chart." }
+}
+
+fn Leg.order(self, name: Str) -> Order {
+  heading = read_heading(@heading) else fail Complaint {
+    text: "{name} needs a heading in whole degrees from 0 to 359. North is 000.",
+  }
+
+  minutes = Minutes.of(@minutes.trim().parse_digits(10) else 0)
+    else fail Complaint { text: "{name} needs a time in whole minutes, from 1 to 999." }
+  Order { heading, minutes }
+}
+
+fn read_heading(text: Str) -> Bearing? {
+  typed = text.trim()
+  Bearing.of(try (typed.strip_suffix("°") else typed).parse_digits(10))
+}
+
+fn read_decimal(text: Str) -> F64? { text.trim().replace(",", ".").to_float() }
