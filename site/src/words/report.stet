@@ -1,0 +1,133 @@
+// What the debrief says.
+import ../chart/sheet { position_text }
+import ../rules/bearing { Correction }
+import ../rules/hazard { Strike }
+import ../rules/marking { Debrief, Verdict }
+import ../rules/navigation { Order }
+import ../rules/problem { Answer, Problem }
+import ../rules/slip { Mistake, Slip, worked_answer }
+import ../rules/vector { miles_text }
+
+// One figure of the answer, ticked or crossed.
+pub data Check { key given: Text, remark: Text, is_right: Bool }
+
+pub fn headline(verdict: Verdict) -> Text {
+  match verdict {
+    :passed => "Passed"
+    :wide => "Not close enough"
+    :aground(strike) if strike.hazard.danger == :uncharted => "Off the chart"
+    :aground(strike) => "Aground on {strike.hazard.name}"
+  }
+}
+
+pub fn outcome(posed: Problem, debrief: Debrief) -> Text {
+  time = debrief.minutes_afloat().round().to_int_clamped().with_noun("minute", "minutes")
+  if debrief.verdict is :aground(strike) {
+    return "{accident(strike)} after {time}.{advice(debrief)}"
+  }
+
+  end = debrief.track.last()?.path.to else posed.start
+  "After {time}, the boat is {miles_text(end.distance_to(posed.goal.position))} from {posed.goal.name}."
+}
+
+fn accident(strike: Strike) -> Text {
+  if strike.hazard.danger == :uncharted {
+    "The boat reaches uncharted water"
+  } else {
+    "The boat strikes"
+  }
+}
+
+fn advice(debrief: Debrief) -> Text {
+  if not marking.agrees(debrief.answer, debrief.right_answer) { return "" }
+  " Your figures are good, but a track that touches a hazard never passes. Give it more room."
+}
+
+pub fn checks(debrief: Debrief) -> List<Check> {
+  match (debrief.answer, debrief.right_answer) {
+    (:position(given), :position(right)) => [
+      Check {
+        given: position_text(given),
+        remark: "{miles_text(given.distance_to(right))} from {position_text(right)}",
+        is_right: marking.positions_agree(given, right),
+      },
+    ]
+    (:plan(_, given), :plan(_, right)) => List.filled_by(right.size, i => i).flat_map(i => {
+      order_checks(if right.size == 1 { "" } else { "Leg {i + 1}: " }, given[i], right[i])
+    })
+    else => []
+  }
+}
+
+fn order_checks(leg: Str, given: Order, right: Order) -> List<Check> {
+  [
+    Check {
+      given: "{leg}{bearing.text(given.heading)}C",
+      remark: difference(
+        bearing.gap(given.heading, right.heading),
+        "°",
+        "{bearing.text(right.heading)}C",
+      ),
+      is_right: marking.headings_agree(given, right),
+    },
+    Check {
+      given: "{leg}{given.minutes} min",
+      remark: difference((given.minutes - right.minutes).abs(), " min", "{right.minutes} min"),
+      is_right: marking.times_agree(given, right),
+    },
+  ]
+}
+
+fn difference(amount: Int, unit: Str, right: Str) -> Text {
+  if amount == 0 { "exactly right" } else { "{amount}{unit} from {right}" }
+}
+
+pub fn mistake_title(mistake: Mistake) -> Text {
+  if mistake.only_leg is some(leg) {
+    "{mistake.slip.title} on leg {leg + 1}"
+  } else {
+    mistake.slip.title
+  }
+}
+
+// The figures that the mistake leads to, so that the learner can judge the match.
+pub fn evidence(posed: Problem, answer: Answer, mistake: Mistake) -> Text {
+  figures = match worked_answer(posed, answer.waypoints(), mistake) {
+    :position(point) => position_text(point)
+    :plan(_, orders) =>
+      orders.map(it => "{bearing.text(it.heading)}C for {it.minutes} min").join(", then ")
+  }
+
+  "This slip alone gives {figures}."
+}
+
+pub fn lesson(posed: Problem, made: Slip) -> Text {
+  conditions = posed.conditions
+  match made {
+    :variation_backward | :variation_forgotten => correction_lesson(posed, conditions.variation)
+    :deviation_backward | :deviation_forgotten => correction_lesson(posed, conditions.deviation)
+    :both_backward =>
+      "Remember CADET: from Compass, ADd East for True. From true to compass, it's the other way."
+    :deviation_on_sights =>
+      "Deviation belongs to the steering compass. Correct a hand bearing for variation only."
+    :tide_reversed => "Unlike a wind, a stream is named for where it goes. This one carries you toward {bearing.text(conditions.stream.set)}T."
+    :tide_forgotten =>
+      "The water itself is moving, and neither the compass nor the log can feel it."
+    :whole_hour_of_tide => "The rate is for an hour. Scale it to the time that you sailed."
+    :tide_joined_to_goal =>
+      "Swing one hour of boat speed from the tide's end, and use the point where it cuts the track."
+    :timed_by_boat_speed =>
+      "The tide changes your speed too. Time the leg by speed over the ground."
+    :leeway_backward | :leeway_forgotten =>
+      "The boat slides away from the wind, so her water track is downwind of her heading."
+    :reciprocal => "Every line has two bearings. Use the end that points the way you're going."
+    :longitude_scale => "A mile is a minute of latitude, so measure at the side of the chart. A minute of longitude is shorter."
+  }
+}
+
+fn correction_lesson(posed: Problem, correction: Correction) -> Text {
+  is_toward_true = posed.asks_for_position()
+  way = if is_toward_true { "From compass to chart" } else { "From chart to compass" }
+  verb = if (correction > 0) == is_toward_true { "added" } else { "subtracted" }
+  "{way}, {bearing.correction_text(correction)} is {verb}. Error west, compass best; error east, compass least."
+}

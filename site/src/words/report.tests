@@ -1,0 +1,36 @@
+import ../rules/geometry { Point }
+import ../rules/samples { crossing, fixing, rock, steer }
+
+test "each figure is compared with the right one" {
+  expect checks(marking.mark(crossing, [], steer(24, 46))) == [
+    Check { given: "024°C", remark: "46° from 338°C", is_right: false },
+    Check { given: "46 min", remark: "1 min from 45 min", is_right: true },
+  ]
+}
+
+test "a position is given with its distance from the real one" {
+  debrief = marking.mark(fixing, [], :position(Point { x: 5000, y: 5000 }))
+  expect checks(debrief) == [
+    Check {
+      given: "51°19.00′N 19°32.00′W",
+      remark: "1.00 M from 51°18.00′N 19°32.00′W",
+      is_right: false,
+    },
+  ]
+  expect outcome(fixing, debrief) == "After 30 minutes, the boat is 1.00 M from North buoy."
+}
+
+test "good figures that run aground are told why they failed" {
+  debrief = marking.mark(crossing, [rock("Otter Rocks", 5000, 4300)], steer(338, 45))
+  expect headline(debrief.verdict) == "Aground on Otter Rocks"
+  expect outcome(crossing, debrief)
+    .starts_with("The boat strikes after 20 minutes. Your figures are good")
+}
+
+test "the lesson on a correction goes the same way as the problem" {
+  expect lesson(crossing, :variation_backward).starts_with("From chart to compass, 10°W is added.")
+  expect lesson(crossing, :deviation_forgotten)
+    .starts_with("From chart to compass, 4°E is subtracted.")
+  expect lesson(fixing, :variation_backward)
+    .starts_with("From compass to chart, 10°W is subtracted.")
+}
