@@ -12,6 +12,7 @@
   --paper: #f8f3e3;
   --ink: #232c33;
   --magenta: #a3357f;
+  --plotted: #5b3bb5;
   --brass: #d9ae55;
 }
 

@@ -5,10 +5,14 @@ import widgets/tabs
 import widgets/tooltips
 import ./address
 import ./desk/work { Command, Work }
+import ./rules/marking
+import ./rules/problem { Answer }
 import ./rules/setter { Paper }
 import ./rules/syllabus { Assignment, Exercise }
+import ./views/answer_form { AnswerForm }
 import ./views/briefing_card { Briefing, Method }
 import ./views/chart_table { ChartTable }
+import ./views/debrief_card { DebriefCard }
 import ./views/masthead { Masthead }
 import ./views/toolbar { Toolbar }
 
@@ -39,12 +43,22 @@ fn open(assignment: Assignment) {
   address.show(assignment)
 }
 
+fn sail(answer: Answer) {
+  @current.debrief = marking.mark(@current.posed, @paper.printed.hazards, answer)
+}
+
+fn return_to_plot() {
+  @current.debrief = none
+  Window.focus("sail")
+}
+
 view Page() {
   <div class="app" on.keydown={press_key(event)}>
     <Masthead assignment={@current.assignment} on.choose={open(value)}></Masthead>
     <main class="table">
+      // A new key ends any drag, and shows the whole chart again.
       <ChartTable
-        key={@current.assignment}
+        key={(@current.assignment, @current.debrief is none)}
         printed={@paper.printed}
         current={edit @current}
         shows_readouts={@shows_readouts}
@@ -70,8 +84,18 @@ view Notebook() {
     <tabs.Panel id="exercises">
       <div class="stack" key={@current.assignment}>
         <h2>{@current.assignment.exercise.title}</h2>
-        <Briefing posed={@current.posed}/>
-        <Method posed={@current.posed}/>
+        if @current.debrief is some(debrief) {
+          <DebriefCard
+            posed={@current.posed}
+            debrief={debrief}
+            on.retry={return_to_plot()}
+            on.next={open(@current.assignment.next())}
+          />
+        } else {
+          <Briefing posed={@current.posed}/>
+          <AnswerForm posed={@current.posed} written={edit @current.written} on.sail={sail(value)}/>
+          <Method posed={@current.posed}/>
+        }
       </div>
     </tabs.Panel>
   </aside>

@@ -56,3 +56,11 @@ pub fn carry_dividers(tab: BrowserTab, to: Vector) {
 pub fn open_dividers(tab: BrowserTab, to: Vector) {
   drag(tab, part_of(tab, ".dividers", -position_of(tab, css(".lead")).y), to)
 }
+
+pub fn steer(tab: BrowserTab, heading: Str, minutes: Str) {
+  tab.type("Heading by compass", heading)
+  tab.type("Time in minutes", minutes)
+  tab.click("Sail it")
+}
+
+pub fn verdict(tab: BrowserTab) -> List<Text> { tab.texts(css(".verdict h3")) }

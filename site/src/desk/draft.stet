@@ -78,6 +78,11 @@ pub fn Draft.answer(self, posed: Problem) -> Answer {
   :plan(waypoints, orders)
 }
 
+pub fn Draft.complaint(self, posed: Problem) -> Text? {
+  _ = @answer(posed) catch complaint { return complaint.text }
+  none
+}
+
 fn Draft.position(self) -> Point {
   if read_decimal(@latitude) is none or read_decimal(@longitude) is none {
     fail Complaint {

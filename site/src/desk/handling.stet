@@ -1,10 +1,12 @@
 // Moving things about on the chart, by dragging them or with the arrow keys.
+import ../chart/sheet
 import ../rules/vector { Line, Vector }
+import ./draft { Draft }
 import ./instruments { Target }
 import ./work { Work }
 
 // The parts that can be taken hold of.
-pub type Grip = rules | near_end | far_end | pencil | dividers | lead
+pub type Grip = rules | near_end | far_end | pencil | dividers | lead | pin | waypoint(Int)
 
 // Where a pointer is on the chart. `reach` is how near it has to bring something for that to
 // settle on a known point, which is less when the chart is zoomed in.
@@ -24,12 +26,19 @@ pub fn Drag.new(before: Work, grip: Grip, pointer: Int, pressed_at: Vector) -> D
   Drag { grip, pointer, pressed_at, before }
 }
 
+// Until a position has been given, the pin waits at the top of the chart.
+pub fn pin_position(written: Draft) -> Vector {
+  written.pin()?.vector() else Vector { x: sheet.middle.x, y: 650.0 }
+}
+
 // The point by which a thing is carried. The other grips just follow the hand.
 fn carried_point(current: Work, grip: Grip) -> Vector? {
   match grip {
     :rules => current.rules.ring
     :dividers => current.dividers.needle
     :lead => current.dividers.lead()
+    :pin => pin_position(current.written)
+    :waypoint(index) => current.written.legs[index].to.vector()
     :near_end | :far_end | :pencil => none
   }
 }
@@ -40,18 +49,19 @@ fn put(edit current: Work, grip: Grip, target: Target) {
     :near_end | :far_end => current.rules.aim(target, grip == :far_end)
     :dividers => current.dividers.carry(target.position)
     :lead => current.dividers.open_to(target)
+    :pin => current.written.put_pin(target.position)
+    :waypoint(index) => current.written.put_waypoint(index, target.position)
     :pencil => {}
   }
 }
 
-// Each instrument also settles on the other's points.
+// A thing also settles on the other things that can be moved, but never on itself.
 fn points_for(current: Work, grip: Grip) -> List<Vector> {
-  others: List<Vector> = match grip {
-    :dividers | :lead => [current.rules.ring]
-    else => [current.dividers.needle, current.dividers.lead()]
+  match grip {
+    :waypoint(_) => current.fixed_points()
+    :dividers | :lead => current.known_points() + [current.rules.ring]
+    else => current.known_points() + [current.dividers.needle, current.dividers.lead()]
   }
-
-  current.known_points() + others
 }
 
 pub fn Drag.follow(edit self, edit current: Work, hand: Hand) {
@@ -83,6 +93,7 @@ pub fn Drag.cancel(self, edit current: Work) {
   match @grip {
     :rules | :near_end | :far_end => current.rules = @before.rules
     :dividers | :lead => current.dividers = @before.dividers
+    :pin | :waypoint(_) => current.written = @before.written
     :pencil => {}
   }
 }

@@ -1,10 +1,12 @@
 // All that a learner has done toward one problem.
 import extra/undo { History }
 import ../chart/sheet
+import ../rules/marking { Debrief }
 import ../rules/problem { Problem }
 import ../rules/setter { Paper }
 import ../rules/syllabus { Assignment }
 import ../rules/vector { Vector, mile }
+import ./draft { Draft }
 import ./instruments { Dividers, ParallelRules }
 import ./pencil { Mark }
 
@@ -16,6 +18,10 @@ pub data Work {
   dividers: Dividers,
   marks: List<Mark> = [],
   history: History<List<Mark>> = History<List<Mark>>.new(),
+  written: Draft,
+
+  // This is there from when the answer is sailed until the learner goes back to the plot.
+  debrief: Debrief? = none,
 }
 
 // The rules start on the rose, and the dividers on the latitude scale that's further from it.
@@ -39,11 +45,17 @@ pub fn Work.new(paper: Paper, assignment: Assignment) -> Work {
     charted_points,
     rules: ParallelRules { ring: rose, degrees: 40.0 },
     dividers,
+    written: Draft(posed),
   }
 }
 
 // The points that an instrument settles on when it's brought near.
 pub fn Work.known_points(self) -> List<Vector> {
+  waypoints = @written.waypoints().map(it => it.vector())
+  @fixed_points() + waypoints
+}
+
+pub fn Work.fixed_points(self) -> List<Vector> {
   @charted_points + pencil.points_of(@marks).filter(point => sheet.holds(point))
 }
 
@@ -61,6 +73,7 @@ pub table Command | label: Str     | keys: Str {
 }
 
 pub fn Work.can(self, command: Command) -> Bool {
+  if @debrief is not none { return false }
   match command {
     :rule_line | :swing_arc => true
     :undo => @history.can_undo()

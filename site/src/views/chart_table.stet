@@ -9,6 +9,7 @@ import ../rules/problem { Problem }
 import ../rules/vector { Vector }
 import ./drawn_instruments { DividersOnChart, RulesOnChart }
 import ./handle { Touch }
+import ./plotted_answer { PlottedAnswer }
 import ./printed_chart { PrintedChart }
 import ./svg
 
@@ -91,15 +92,23 @@ pub view ChartTable(printed: Chart, edit current: Work, shows_readouts: Bool) {
             for i, mark in @current.marks key i { <PencilMark mark={mark}/> }
             if @drag?.stroke() is some(line) { <PencilMark mark={:line(line)}/> }
           </svg>
-          <RulesOnChart
-            rules={@current.rules}
-            stroke={@drag?.stroke()}
-            shows_readout={shows_readouts}
-            on.touch={touch(value)}
-          />
-          <DividersOnChart
-            dividers={@current.dividers}
-            shows_readout={shows_readouts}
+          if @current.debrief is none {
+            <RulesOnChart
+              rules={@current.rules}
+              stroke={@drag?.stroke()}
+              shows_readout={shows_readouts}
+              on.touch={touch(value)}
+            />
+            <DividersOnChart
+              dividers={@current.dividers}
+              shows_readout={shows_readouts}
+              on.touch={touch(value)}
+            />
+          }
+          <PlottedAnswer
+            posed={@current.posed}
+            written={@current.written}
+            is_fixed={@current.debrief is not none}
             on.touch={touch(value)}
           />
           if @drag?.target is some(target) and target.is_settled {

@@ -1,4 +1,3 @@
-.reach { fill: transparent }
 .edge-line { stroke: #b3362a; stroke-width: 9; stroke-dasharray: 70 60; opacity: 0.7 }
 .rule { fill: #7fa7b547; stroke: #34566a; stroke-width: 12 }
 .graduations { stroke: #34566a; stroke-width: 70; stroke-dasharray: 8 92 }
@@ -13,8 +12,3 @@
 text { font: bold 170px var(--font-sans); text-anchor: middle; dominant-baseline: central; fill: #2a1d07 }
 .span-readout rect { fill: #12303fe6 }
 .span-readout text { fill: white; font-size: 160px }
-
-/* A finger needs more to aim at than a mouse does. */
-@media (pointer: coarse) {
-  .reach { stroke: transparent; stroke-width: 380 }
-}

@@ -1,0 +1,53 @@
+import icons { Icon }
+import ../rules/marking { Debrief }
+import ../rules/problem { Problem }
+import ../words/report
+
+pub view DebriefCard(posed: Problem, debrief: Debrief, on.retry, on.next) {
+  live has_passed = debrief.verdict is :passed
+
+  <section class="verdict" class.passed={@has_passed} tabindex="-1" autofocus>
+    <h3>{report.headline(debrief.verdict)}</h3>
+    <p>{report.outcome(posed, debrief)}</p>
+    <ul class="checks">
+      for check in report.checks(debrief) {
+        <li>
+          <span
+            role="img"
+            aria-label={if check.is_right { "Right" } else { "Wrong" }}
+            class.right={check.is_right}
+          >
+            if check.is_right { <Icon name={icons.check}/> } else { <Icon name={icons.x}/> }
+          </span>
+          <div><strong>{check.given}</strong>" "<small>{check.remark}</small></div>
+        </li>
+      }
+    </ul>
+  </section>
+  if not marking.agrees(debrief.answer, debrief.right_answer) {
+    <Diagnosis posed={posed} debrief={debrief}/>
+  }
+  <div class="onward">
+    <button class.primary={not @has_passed} on.click={on.retry()}>"Back to my plot"</button>
+    <button class.primary={@has_passed} on.click={on.next()}>
+      "Next exercise"<Icon name={icons.arrow_right}/>
+    </button>
+  </div>
+}
+
+view Diagnosis(posed: Problem, debrief: Debrief) {
+  <section class="diagnosis">
+    match debrief.mistakes.size {
+      0 => <p>"No single classic slip gives your answer. Compare your plot with the working."</p>
+      1 => <h3>"A slip that fits your answer"</h3>
+      else => <h3>"Any of these slips fits your answer"</h3>
+    }
+    for mistake in debrief.mistakes key mistake.slip {
+      <article class="mistake">
+        <h4>{report.mistake_title(mistake)}</h4>
+        <p>{report.lesson(posed, mistake.slip)}</p>
+        <small>{report.evidence(posed, debrief.answer, mistake)}</small>
+      </article>
+    }
+  </section>
+}

@@ -1,0 +1,49 @@
+// The part of an answer that's given on the chart: a pin, or a route through waypoints.
+import ../desk/draft { Draft }
+import ../desk/handling
+import ../rules/problem { Problem }
+import ./handle { Handle, Touch }
+import ./svg
+
+pub view PlottedAnswer(posed: Problem, written: Draft, is_fixed: Bool, on.touch: Touch) {
+  if posed.asks_for_position() {
+    if is_fixed {
+      <Pin written={written}/>
+    } else {
+      <Handle grip={:pin} label="Move the pin" on.touch={on.touch(value)}>
+        <Pin written={written}/>
+      </Handle>
+    }
+  } else if posed.question is :passage(_) {
+    <path class="route" d={svg.through([posed.start] + written.legs.map(leg => leg.to))}/>
+    for i, waypoint in written.waypoints() key i {
+      <g transform={svg.placed(waypoint.vector())} class="waypoint">
+        if is_fixed {
+          <Waypoint number={i + 1}/>
+        } else {
+          <Handle grip={:waypoint(i)} label="Move waypoint {i + 1}" on.touch={on.touch(value)}>
+            <Waypoint number={i + 1}/>
+          </Handle>
+        }
+      </g>
+    }
+  }
+}
+
+view Pin(written: Draft) {
+  <g class="pin" transform={svg.placed(handling.pin_position(written))}>
+    <circle class="reach" cy="-280" r="280"/>
+    <path d="M0 0 L-135 -280 A160 160 0 1 1 135 -280 Z"/>
+    <circle cy="-365" r="62" fill="white"/>
+    if written.pin() is none {
+      <rect x="230" y="-510" width="2350" height="290" rx="145"/>
+      <text x="1405" y="-365">"Drag me to your position"</text>
+    }
+  </g>
+}
+
+view Waypoint(number: Int) {
+  <circle class="reach" r="220"/>
+  <rect x="-135" y="-135" width="270" height="270" rx="50"/>
+  <text>"{number}"</text>
+}
