@@ -14,6 +14,7 @@ import ./views/briefing_card { Briefing, Method }
 import ./views/chart_table { ChartTable }
 import ./views/debrief_card { DebriefCard }
 import ./views/masthead { Masthead }
+import ./views/playback
 import ./views/toolbar { Toolbar }
 
 const config = site.Config { base: "./" }
@@ -40,11 +41,16 @@ fn open(assignment: Assignment) {
   @shelved[@current.assignment] = @current
   if assignment.chart != @paper.printed.number { @paper = Paper(assignment.chart) }
   @current = @shelved.swap_remove(assignment) else Work(@paper, assignment)
+  playback.skip_to_end()
   address.show(assignment)
 }
 
 fn sail(answer: Answer) {
   @current.debrief = marking.mark(@current.posed, @paper.printed.hazards, answer)
+  playback.begin()
+
+  // On a phone, the form is below the chart.
+  Window.scroll_into_view("table")
 }
 
 fn return_to_plot() {
@@ -55,7 +61,7 @@ fn return_to_plot() {
 view Page() {
   <div class="app" on.keydown={press_key(event)}>
     <Masthead assignment={@current.assignment} on.choose={open(value)}></Masthead>
-    <main class="table">
+    <main class="table" id="table">
       // A new key ends any drag, and shows the whole chart again.
       <ChartTable
         key={(@current.assignment, @current.debrief is none)}
@@ -63,7 +69,11 @@ view Page() {
         current={edit @current}
         shows_readouts={@shows_readouts}
       />
-      <Toolbar current={edit @current} shows_readouts={edit @shows_readouts}/>
+      if @current.debrief is some(debrief) {
+        <playback.Controls minutes={debrief.minutes_afloat()}/>
+      } else {
+        <Toolbar current={edit @current} shows_readouts={edit @shows_readouts}/>
+      }
     </main>
     <Notebook/>
     <tooltips.Tooltips/>

@@ -12,6 +12,7 @@ import ./handle { Touch }
 import ./plotted_answer { PlottedAnswer }
 import ./printed_chart { PrintedChart }
 import ./svg
+import ./voyage { Voyage }
 
 const paper_width = width + 2.0 * margin
 const paper_height = height + 2.0 * margin
@@ -111,6 +112,9 @@ pub view ChartTable(printed: Chart, edit current: Work, shows_readouts: Bool) {
             is_fixed={@current.debrief is not none}
             on.touch={touch(value)}
           />
+          if @current.debrief is some(debrief) {
+            <Voyage posed={@current.posed} debrief={debrief}/>
+          }
           if @drag?.target is some(target) and target.is_settled {
             <circle class="settled" cx={target.position.x} cy={target.position.y} r="170"/>
           }

@@ -10,6 +10,9 @@ pub view PrintedChart(printed: Chart) {
   live shores = printed.hazards.filter(it => it.danger == :shore).map(it => it.outline)
 
   <g class="printed">
+    <clipPath id="sea">
+      <path clip-rule="evenodd" d="M0 0 H{sheet.width} V{sheet.height} H0 Z {svg.shapes(@shores)}"/>
+    </clipPath>
     <rect class="deep" width={sheet.width} height={sheet.height}/>
     for i, layer in printed.shallows key i {
       <path class="shallows shallows-{i}" d={svg.shapes(layer)}/>

@@ -1,0 +1,54 @@
+import test_tabs { css, open_tab, role, wait }
+import ../helpers { at, numbers, position_of, steer }
+
+with test_tabs
+
+// 102°C is 090°T. In 30 minutes that's 2 miles east, and the tide adds 0.85 of a mile toward 134°.
+test "the boat points along her heading, and is carried sideways by the tide" {
+  tab = open_tab("/?exercise=steer")
+  tab.set_frame_rate(4)
+  start = position_of(tab, css(".start"))
+  steer(tab, "102", "30")
+  expect position_of(tab, css(".boat")).distance_to(start) < 300.0
+  wait(6s)
+  end = start + at(2611, 590)
+  expect numbers(tab, css(".boat"), "transform") == [end.x, end.y, 90.0]
+  expect numbers(tab, css(".wake"), "d") == [start.x, start.y, end.x, end.y]
+  expect tab.texts(css(".clock")) == ["30 min"] and tab.count(css(".strike")) == 0
+  expect tab.is_visible("After 30 minutes, the boat is 0.96 M from Selkie buoy.")
+}
+
+test "the slider takes over from a replay, and Replay starts again" {
+  tab = open_tab("/?exercise=steer")
+  tab.set_frame_rate(4)
+  steer(tab, "102", "30")
+  tab.type("Time under way", "500")
+  wait(6s)
+  expect position_of(tab, css(".boat")).distance_to(position_of(tab, css(".start")) + at(1306, 295))
+    < 2.0
+  expect tab.texts(css(".clock")) == ["15 min"]
+  tab.click("Replay")
+  tab.click("Replay")
+  wait(6s)
+  expect tab.texts(css(".clock")) == ["30 min"]
+}
+
+test "the boat stops where she strikes, and a debrief that's left and reopened is at its end" {
+  tab = open_tab("/")
+  steer(tab, "282", "999")
+  tab.click("Fix")
+  expect tab.count(css(".boat")) == 0
+  tab.click(role(:tab, "Heading"))
+  boat = position_of(tab, css(".boat"))
+  expect boat == position_of(tab, css(".strike")) and boat.y == 5618.0 and 2000.0 < boat.x < 3000.0
+}
+
+test "the drawing keys do nothing during a debrief" {
+  tab = open_tab("/")
+  steer(tab, "124", "76")
+  tab.press("l")
+  expect tab.count(css(".mark")) == 0
+  tab.click("Back to my plot")
+  tab.press("l")
+  expect tab.count(css(".mark")) == 1 and tab.is_focused("Sail it")
+}
