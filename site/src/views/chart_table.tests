@@ -117,3 +117,10 @@ test "each exercise keeps its own pencil work" {
   tab.click("Heading")
   expect tab.count(css(".mark")) == 1
 }
+
+test "the dividers lie on the chart, whichever latitude scale they stand on" {
+  tab = open_tab("/")
+  expect position_of(tab, css(".span-readout")) == at(420, 4500)
+  carry_dividers(tab, at(12_100, 6000))
+  expect position_of(tab, css(".span-readout")).x == 11_580.0
+}

@@ -1,4 +1,5 @@
 // The parallel rules and the dividers, as they lie on the chart.
+import ../chart/sheet
 import ../desk/instruments { Dividers, ParallelRules }
 import ../rules/bearing
 import ../rules/vector { Line, Vector, miles_text, polar }
@@ -86,9 +87,15 @@ pub view DividersOnChart(dividers: Dividers, shows_readout: Bool, on.touch: Touc
   live span = dividers.span()
   live degrees = dividers.spread.degrees()
 
+  live midpoint = dividers.needle + dividers.spread / 2.0
+
   // The hinge sinks as the legs open, and past a certain span they lengthen instead.
-  live hinge = Vector { x: max(1600.0 - @span / 5.0, 900.0), y: -@span / 2.0 }
-  live readout_at = dividers.needle + dividers.spread / 2.0 + polar(@degrees + 90.0, 420.0)
+  live rise = max(1600.0 - @span / 5.0, 900.0)
+
+  // The dividers lie over on their other side rather than hang off the chart.
+  live side = if sheet.holds(@midpoint + polar(@degrees - 90.0, @rise)) { -1.0 } else { 1.0 }
+  live hinge = Vector { x: @side * @rise, y: -@span / 2.0 }
+  live readout_at = @midpoint + polar(@degrees + 90.0, @side * 420.0)
 
   <g class="dividers" transform={svg.placed(dividers.needle, degrees: @degrees)}>
     <path class="edge-line" d="M0 0 V{-@span}"/>
