@@ -14,6 +14,7 @@ import ./views/briefing_card { Briefing, Method }
 import ./views/chart_table { ChartTable }
 import ./views/debrief_card { DebriefCard }
 import ./views/masthead { Masthead }
+import ./views/model_answer { WorkedSums }
 import ./views/playback
 import ./views/toolbar { Toolbar }
 
@@ -101,6 +102,13 @@ view Notebook() {
             on.retry={return_to_plot()}
             on.next={open(@current.assignment.next())}
           />
+          <label>
+            <input type="checkbox" role="switch" checked={edit @current.shows_working}/>
+            "Show the working"
+          </label>
+          if @current.shows_working {
+            <WorkedSums posed={@current.posed} right_answer={debrief.right_answer}/>
+          }
         } else {
           <Briefing posed={@current.posed}/>
           <AnswerForm posed={@current.posed} written={edit @current.written} on.sail={sail(value)}/>

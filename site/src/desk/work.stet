@@ -22,6 +22,7 @@ pub data Work {
 
   // This is there from when the answer is sailed until the learner goes back to the plot.
   debrief: Debrief? = none,
+  shows_working: Bool = false,
 }
 
 // The rules start on the rose, and the dividers on the latitude scale that's further from it.

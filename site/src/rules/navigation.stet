@@ -38,13 +38,7 @@ pub data Headings {
 }
 
 // A course to steer, with its working.
-pub data Course {
-  ground_track: Bearing,
-  distance: F64,
-  made_good_hourly: F64,
-  headings: Headings,
-  order: Order,
-}
+pub data Course { distance: F64, made_good_hourly: F64, headings: Headings, order: Order }
 
 // The distance that's covered at a speed in tenths of a knot.
 pub fn distance_run(speed: Int, minutes: Int) -> F64 { F64(speed * minutes) * mile / 600.0 }
@@ -109,7 +103,7 @@ pub fn Conditions.course(self, run: Vector) -> Course {
   headings = @headings_for(bearing.nearest(run.degrees() + offset.to_degrees()))
   minutes = whole_minutes(run.length() / made_good_hourly * 60.0)
   order = Order { heading: headings.compass, minutes }
-  Course { ground_track: run.bearing(), distance: run.length(), made_good_hourly, headings, order }
+  Course { distance: run.length(), made_good_hourly, headings, order }
 }
 
 pub fn Conditions.headings_for(self, water_track: Bearing) -> Headings {

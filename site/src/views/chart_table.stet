@@ -9,6 +9,7 @@ import ../rules/problem { Problem }
 import ../rules/vector { Vector }
 import ./drawn_instruments { DividersOnChart, RulesOnChart }
 import ./handle { Touch }
+import ./model_answer { Construction }
 import ./plotted_answer { PlottedAnswer }
 import ./printed_chart { PrintedChart }
 import ./svg
@@ -113,6 +114,9 @@ pub view ChartTable(printed: Chart, edit current: Work, shows_readouts: Bool) {
             on.touch={touch(value)}
           />
           if @current.debrief is some(debrief) {
+            if @current.shows_working {
+              <Construction posed={@current.posed} right_answer={debrief.right_answer}/>
+            }
             <Voyage posed={@current.posed} debrief={debrief}/>
           }
           if @drag?.target is some(target) and target.is_settled {

@@ -52,3 +52,14 @@ test "the drawing keys do nothing during a debrief" {
   tab.press("l")
   expect tab.count(css(".mark")) == 1 and tab.is_focused("Sail it")
 }
+
+test "the working is shown on request, in figures and as a triangle on the chart" {
+  tab = open_tab("/?exercise=steer")
+  steer(tab, "102", "30")
+  expect tab.count(css(".construction")) == 0
+  tab.click("Show the working")
+  expect tab.texts(css(".facts dd"))
+    == ["090°T, 3.37 M", "134°T, 1.7 kn", "073°T, 4.0 kn", "085°M", "5.04 kn", "085°C for 40 min"]
+  expect numbers(tab, css(".tide .shaft"), "d") == [4231.0, 3000.0, 5454.0, 4181.0]
+  expect numbers(tab, css(".water_track .shaft"), "d") == [5454.0, 4181.0, 9276.0, 3000.0]
+}

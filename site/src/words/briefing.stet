@@ -49,7 +49,7 @@ fn wind_and_tide(conditions: Conditions) -> List<Fact> {
   [tide, fact("Wind", "from {compass_points[wind.from / 45]}, {wind.leeway}° leeway")]
 }
 
-fn fact(label: Str, value: Str) -> Fact { Fact { label, value } }
+pub fn fact(label: Str, value: Str) -> Fact { Fact { label, value } }
 
 // The way to go about it, without any of this problem's figures.
 pub fn method(posed: Problem) -> List<Text> {

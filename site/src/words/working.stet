@@ -1,0 +1,133 @@
+// The model answer: its sums, and the construction that goes with them.
+import ../chart/sheet
+import ../rules/bearing { Correction }
+import ../rules/geometry { Point, Segment }
+import ../rules/navigation { Conditions, Order, knots_text }
+import ../rules/problem { Problem, Sight }
+import ../rules/vector { Line, mile, miles_text }
+import ./briefing { Fact, fact }
+
+// By convention, the number of arrowheads says what a line stands for.
+pub table Role  | arrowheads: Int | label: Str {
+  position_line | 1               | "Position line"
+  water_track   | 1               | "Water track"
+  ground_track  | 2               | "Ground track"
+  tide          | 3               | "Tide"
+}
+
+pub data Stroke { role: Role, line: Line }
+pub data Part { key title: Text, sums: List<Fact>, strokes: List<Stroke> }
+
+pub fn parts(posed: Problem, waypoints: [Point]) -> List<Part> {
+  match posed.question {
+    :fix(sights) => [fix(posed, sights)]
+    :estimate(run) => [estimate(posed, run)]
+    :steer | :passage(_) => {
+      legs = posed.legs(waypoints)
+      List.filled_by(legs.size, i => {
+        leg(
+          if legs.size == 1 { "To {posed.goal.name}" } else { "Leg {i + 1}" },
+          posed.conditions,
+          legs[i],
+        )
+      })
+    }
+  }
+}
+
+fn fix(posed: Problem, sights: [Sight]) -> Part {
+  variation = posed.conditions.variation
+  var part = Part {
+    title: "With variation of {bearing.correction_text(variation)}",
+    sums: [],
+    strokes: [],
+  }
+
+  for sight in sights {
+    corrected = bearing.text(bearing.to_true(sight.magnetic, variation))
+    part.sums.push(fact(sight.landmark.name, "{bearing.text(sight.magnetic)}M → {corrected}T"))
+    length = sight.landmark.position.distance_to(posed.start) + 0.6 * mile
+    part.strokes.push(Stroke {
+      role: :position_line,
+      line: sight.position_line(variation, length: length),
+    })
+  }
+
+  part.sums.push(fact("Fix", sheet.position_text(posed.start)))
+  part
+}
+
+fn estimate(posed: Problem, run: Order) -> Part {
+  conditions = posed.conditions
+  (start, stream) = (posed.start.vector(), conditions.stream)
+  water = Line { from: start, to: start + conditions.through_water(run) }
+  tide = Line { from: water.to, to: start + conditions.over_ground(run) }
+
+  var sums: List<Fact> = [fact("Steered", "{bearing.text(run.heading)}C")]
+  magnetic = bearing.to_true(run.heading, conditions.deviation)
+  correct(edit sums, "Deviation", conditions.deviation, "{bearing.text(magnetic)}M")
+  correct(
+    edit sums,
+    "Variation",
+    conditions.variation,
+    "{bearing.text(conditions.true_heading(run.heading))}T",
+  )
+  leeway = if conditions.wind.leeway == 0 { "" } else { ", {conditions.wind.leeway}° downwind" }
+  sums.push(fact("Water track{leeway}", run_text(water)))
+  sums.push(fact("Tide, {run.minutes} min at {knots_text(stream.rate)}", run_text(tide)))
+  sums.push(fact("Estimate", sheet.position_text(Point.nearest(tide.to))))
+
+  strokes: List<Stroke> = [
+    Stroke { role: :water_track, line: water },
+    Stroke { role: :tide, line: tide },
+  ]
+  Part { title: "From Start", sums, strokes }
+}
+
+fn leg(title: Str, conditions: Conditions, path: Segment) -> Part {
+  course = conditions.course(path.line().run())
+  (headings, stream) = (course.headings, conditions.stream)
+  var sums: List<Fact> = [fact("Ground track", run_text(path.line()))]
+  if stream.rate > 0 {
+    sums.push(fact("Tide", "{bearing.text(stream.set)}T, {knots_text(stream.rate)}"))
+    sums.push(
+      fact("Water track", "{bearing.text(headings.water_track)}T, {knots_text(conditions.speed)}")
+    )
+  }
+
+  if conditions.wind.leeway > 0 {
+    sums.push(
+      fact("Leeway, {conditions.wind.leeway}° upwind", "{bearing.text(headings.true_heading)}T")
+    )
+  }
+
+  correct(edit sums, "Variation", conditions.variation, "{bearing.text(headings.magnetic)}M")
+  correct(edit sums, "Deviation", conditions.deviation, "{bearing.text(headings.compass)}C")
+  sums.push(fact("Speed over the ground", "{(course.made_good_hourly / mile).to_fixed(2)} kn"))
+  sums.push(fact("Steer", "{bearing.text(course.order.heading)}C for {course.order.minutes} min"))
+  Part { title, sums, strokes: triangle(conditions, path.line(), course.made_good_hourly) }
+}
+
+// The triangle is drawn for an hour, or for half of one if that wouldn't fit on the chart.
+fn triangle(conditions: Conditions, track: Line, made_good_hourly: F64) -> List<Stroke> {
+  if conditions.stream.rate == 0 { return [Stroke { role: :ground_track, line: track }] }
+  hourly_share = made_good_hourly / track.run().length()
+  minutes = if sheet.holds(track.at(hourly_share)) { 60 } else { 30 }
+  share = hourly_share * F64(minutes) / 60.0
+  tide_end = track.from + conditions.stream.drift(minutes)
+  [
+    Stroke { role: :ground_track, line: Line { ..track, to: track.at(max(share, 1.0)) } },
+    Stroke { role: :tide, line: Line { ..track, to: tide_end } },
+    Stroke { role: :water_track, line: Line { from: tide_end, to: track.at(share) } },
+  ]
+}
+
+fn correct(edit sums: List<Fact>, name: Str, correction: Correction, corrected: Str) {
+  if correction != 0 {
+    sums.push(fact("{name} {bearing.correction_text(correction)}", corrected))
+  }
+}
+
+fn run_text(line: Line) -> Text {
+  "{bearing.text(line.run().bearing())}T, {miles_text(line.run().length())}"
+}

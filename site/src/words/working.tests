@@ -1,0 +1,45 @@
+import ../rules/samples { crossing, fixing, reckoning }
+
+fn sums(posed: Problem) -> List<Text> {
+  parts(posed, [])[0].sums.map(it => "{it.label}: {it.value}")
+}
+
+fn ends(posed: Problem) -> List<(Role, Point)> {
+  parts(posed, [])[0].strokes.map(it => (it.role, Point.nearest(it.line.to)))
+}
+
+test "the working for a course to steer" {
+  expect sums(crossing) == [
+    "Ground track: 000°T, 3.60 M",
+    "Tide: 090°T, 2.0 kn",
+    "Water track: 337°T, 5.2 kn",
+    "Leeway, 5° upwind: 332°T",
+    "Variation 10°W: 342°M",
+    "Deviation 4°E: 338°C",
+    "Speed over the ground: 4.80 kn",
+    "Steer: 338°C for 45 min",
+  ]
+  cut = Point { x: 5000, y: 1200 }
+  expect ends(crossing)
+    == [(:ground_track, cut), (:tide, Point { x: 7000, y: 6000 }), (:water_track, cut)]
+}
+
+test "the working for an estimated position" {
+  expect sums(reckoning) == [
+    "Steered: 001°C",
+    "Deviation 4°E: 005°M",
+    "Variation 10°W: 355°T",
+    "Water track, 5° downwind: 000°T, 2.60 M",
+    "Tide, 30 min at 2.0 kn: 090°T, 1.00 M",
+    "Estimate: 51°20.60′N 19°30.40′W",
+  ]
+  expect ends(reckoning)
+    == [(:water_track, Point { x: 5000, y: 3400 }), (:tide, Point { x: 6000, y: 3400 })]
+}
+
+test "the working for a fix" {
+  expect sums(fixing)
+    == ["A: 010°M → 000°T", "B: 100°M → 090°T", "C: 235°M → 225°T", "Fix: 51°18.00′N 19°32.00′W"]
+  expect parts(fixing, [])[0].strokes.count(it => it.line.distance_to(fixing.start.vector()) < 1.0)
+    == 3
+}
