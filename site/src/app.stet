@@ -1,4 +1,5 @@
 // The page's state, and how its parts are laid out.
+import icons { Icon }
 import site
 import widgets/shortcuts
 import widgets/tabs
@@ -9,10 +10,13 @@ import ./rules/marking
 import ./rules/problem { Answer }
 import ./rules/setter { Paper }
 import ./rules/syllabus { Assignment, Exercise }
+import ./saved
 import ./views/answer_form { AnswerForm }
+import ./views/booklet { Booklet }
 import ./views/briefing_card { Briefing, Method }
 import ./views/chart_table { ChartTable }
 import ./views/debrief_card { DebriefCard }
+import ./views/logbook_page { LogbookPage }
 import ./views/masthead { Masthead }
 import ./views/model_answer { WorkedSums }
 import ./views/playback
@@ -20,7 +24,7 @@ import ./views/toolbar { Toolbar }
 
 const config = site.Config { base: "./" }
 
-var opening = address.assignment(Assignment { chart: 1, exercise: :heading, level: :crew })
+var opening = address.assignment(saved.last_opened)
 var paper = Paper(@opening.chart)
 var current = Work(@paper, @opening)
 
@@ -28,6 +32,7 @@ var current = Work(@paper, @opening)
 var shelved = Map<Assignment, Work>()
 
 var shows_readouts = true
+var is_logbook_open = false
 var listener = shortcuts.Listener()
 
 const commands = Command.all.map(it => shortcuts.Command { id: it, label: it.label, keys: it.keys })
@@ -43,11 +48,19 @@ fn open(assignment: Assignment) {
   if assignment.chart != @paper.printed.number { @paper = Paper(assignment.chart) }
   @current = @shelved.swap_remove(assignment) else Work(@paper, assignment)
   playback.skip_to_end()
-  address.show(assignment)
+}
+
+task keep_place {
+  restart on @current.assignment
+
+  address.show(@current.assignment)
+  saved.note_opened(@current.assignment)
 }
 
 fn sail(answer: Answer) {
-  @current.debrief = marking.mark(@current.posed, @paper.printed.hazards, answer)
+  debrief = marking.mark(@current.posed, @paper.printed.hazards, answer)
+  saved.note_sailed(@current.assignment, debrief)
+  @current.debrief = debrief
   playback.begin()
 
   // On a phone, the form is below the chart.
@@ -61,7 +74,11 @@ fn return_to_plot() {
 
 view Page() {
   <div class="app" on.keydown={press_key(event)}>
-    <Masthead assignment={@current.assignment} on.choose={open(value)}></Masthead>
+    <Masthead assignment={@current.assignment} on.choose={open(value)}>
+      <button class="ghost" aria-label="Logbook" on.click={@is_logbook_open = true}>
+        <Icon name={icons.book_open}/><span class="wide-only">"Logbook"</span>
+      </button>
+    </Masthead>
     <main class="table" id="table">
       // A new key ends any drag, and shows the whole chart again.
       <ChartTable
@@ -77,6 +94,17 @@ view Page() {
       }
     </main>
     <Notebook/>
+    if @is_logbook_open {
+      <Booklet title="Your logbook" on.close={@is_logbook_open = false}>
+        <LogbookPage
+          entries={saved.entries}
+          on.choose={
+            open(value)
+            @is_logbook_open = false
+          }
+        />
+      </Booklet>
+    }
     <tooltips.Tooltips/>
   </div>
 }
@@ -90,7 +118,14 @@ view Notebook() {
       selected={@current.assignment.exercise}
       on.select={open(Assignment { ..@current.assignment, exercise: value })}
     >
-      view label(exercise) { {exercise.label} }
+      view label(exercise) {
+        {exercise.label}
+        if saved.has_passed(Assignment { ..@current.assignment, exercise }) {
+          <span class="tick success" role="img" aria-label="passed">
+            <Icon name={icons.check}/>
+          </span>
+        }
+      }
     </tabs.Tabs>
     <tabs.Panel id="exercises">
       <div class="stack" key={@current.assignment}>

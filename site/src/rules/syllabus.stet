@@ -1,4 +1,5 @@
 // The exercises and the levels that a learner can choose from.
+import json { Json }
 import ../chart/chart { ChartNumber }
 
 pub table Exercise | label: Str | title: Str {
@@ -17,6 +18,7 @@ pub table Level | label: Str | adds: Str {
 
 // These three choices settle every figure in a problem.
 pub data Assignment { chart: ChartNumber, exercise: Exercise, level: Level }
+pub Assignment is Json
 
 // After a chart's last exercise comes the first one on the next chart.
 pub fn Assignment.next(self) -> Assignment {

@@ -1,0 +1,43 @@
+// The record of every answer that's been sailed, and what it adds up to.
+import json { Json }
+import ./slip { Slip }
+import ./syllabus { Assignment }
+
+pub data Entry {
+  sailed_at: Moment,
+  assignment: Assignment,
+  has_passed: Bool,
+  headline: Text,
+  slips: List<Slip>,
+}
+
+pub Entry is Json
+
+// These count problems, and not tries, so sailing the same answer again changes nothing.
+pub data Tally { tried: Int, passed: Int, passed_first_time: Int }
+pub data Habit { key made: Slip, problems: Int }
+
+pub fn tally(entries: [Entry]) -> Tally {
+  var first_tries = Map<Assignment, Bool>()
+  for entry in entries.sorted_by(it => it.sailed_at) {
+    if not first_tries.has(entry.assignment) { first_tries[entry.assignment] = entry.has_passed }
+  }
+
+  Tally {
+    tried: first_tries.size,
+    passed: count_problems(entries.filter(it => it.has_passed)),
+    passed_first_time: first_tries.count((_, has_passed) => has_passed),
+  }
+}
+
+// The slips that have fitted the answers to more than one problem, with the commonest first.
+pub fn habits(entries: [Entry]) -> List<Habit> {
+  counted = Slip.all.map(made => Habit {
+    made,
+    problems: count_problems(entries.filter(it => it.slips.has(made))),
+  })
+
+  counted.filter(it => it.problems > 1).sorted_by(it => -it.problems)
+}
+
+fn count_problems(entries: [Entry]) -> Int { Set.of(entries.map(it => it.assignment)).size }

@@ -1,0 +1,71 @@
+import fields
+import extra/data_table
+import ../rules/logbook { Entry }
+import ../rules/syllabus { Assignment }
+
+data Row { number: Int, chart: Int, exercise: Text, outcome: Text, slips: Text }
+Row is fields.Fields
+
+fn row_of(index: Int, entry: Entry) -> Row {
+  Row {
+    number: index + 1,
+    chart: entry.assignment.chart,
+    exercise: "{entry.assignment.exercise.label}, {entry.assignment.level.name}",
+    outcome: entry.headline,
+    slips: entry.slips.map(it => it.title).join(", or "),
+  }
+}
+
+pub view LogbookPage(entries: List<Entry>, on.choose: Assignment) {
+  live tally = logbook.tally(entries)
+  live habits = logbook.habits(entries)
+
+  if entries.is_empty() {
+    <p class="empty">"Nothing is logged yet. Sail an answer, and it will be written up here."</p>
+  } else {
+    <dl class="stats">
+      <div><dt>"Problems tried"</dt><dd>"{@tally.tried}"</dd></div>
+      <div><dt>"Passed"</dt><dd>"{@tally.passed}"</dd></div>
+      <div><dt>"Passed first time"</dt><dd>"{@tally.passed_first_time}"</dd></div>
+    </dl>
+    if not @habits.is_empty() {
+      <h3>"Watch for these in the exam"</h3>
+      <ul class="habits">
+        for habit in @habits {
+          <li>"{habit.made.title} fitted your answers to {habit.problems} problems."</li>
+        }
+      </ul>
+    }
+    <Entries entries={entries.sorted_by(it => it.sailed_at)} on.choose={on.choose(value)}/>
+  }
+}
+
+view Entries(entries: List<Entry>, on.choose: Assignment) {
+  live columns = [
+    data_table.column("number", "Entry"),
+    data_table.column("chart", "Chart"),
+    data_table.column("exercise", "Exercise"),
+    data_table.column("outcome", "Outcome"),
+    data_table.column("slips", "Possible slip"),
+  ]
+  live rows = List.filled_by(entries.size, i => row_of(i, entries[i]))
+  live listed = data_table.table(
+    @rows,
+    row => "{row.number}",
+    @columns,
+    default_sort: "-number",
+    is_paged: false,
+  )
+
+  <data_table.Table table={@listed} label="Entries" style.max-height="45vh">
+    view cell(row, field) {
+      if field == "chart" {
+        <button class="link" on.click={on.choose(entries[row.number - 1].assignment)}>
+          "Chart {row.chart}"
+        </button>
+      } else {
+        "{@listed.cell_text(row, field)}"
+      }
+    }
+  </data_table.Table>
+}

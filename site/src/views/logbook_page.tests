@@ -1,0 +1,69 @@
+import test_tabs { BrowserTab, css, open_tab, role, wait }
+import ../helpers { steer, verdict }
+
+with test_tabs
+
+// These tests wait, and have no need to draw each frame of a replay meanwhile.
+fn open_still_tab() -> BrowserTab {
+  tab = open_tab("/")
+  tab.set_reduced_motion(true)
+  tab
+}
+
+test "every try is logged, newest first, and outlasts a reload" {
+  tab = open_still_tab()
+  tab.click("Logbook")
+  expect tab.has_text(role(:dialog), "Nothing is logged yet.")
+  tab.click("Close")
+  steer(tab, "100", "76")
+  wait(1s)
+  expect tab.count(css(".tick")) == 0
+  tab.click("Back to my plot")
+  steer(tab, "124", "76")
+  wait(1s)
+  tab.click("Steer")
+  steer(tab, "061", "40")
+  wait(1s)
+
+  tab.reload()
+  expect tab.texts(css("[role=tab]:has(.tick)")) == ["Heading"]
+  tab.click("Logbook")
+  expect tab.texts(css(".stats dd")) == ["2", "1", "0"]
+  expect tab.texts(css(".habits li"))
+    == ["Variation applied backward fitted your answers to 2 problems."]
+  expect tab.texts(css("tbody tr:has(button)")) == [
+    "3 Chart 1 Steer, crew Not close enough Variation applied backward",
+    "2 Chart 1 Heading, crew Passed",
+    "1 Chart 1 Heading, crew Aground on Kettle Rocks Variation applied backward",
+  ]
+}
+
+test "a later visit opens where the last left off, and an entry leads back to its problem" {
+  tab = open_still_tab()
+  steer(tab, "124", "76")
+  tab.click("Fix")
+  tab.type("Level", "Mate: adds deviation")
+  wait(1s)
+  tab.visit("/")
+  expect tab.address() == "/?chart=1&exercise=fix&level=mate" and tab.count(css(".tick")) == 0
+  tab.click("Logbook")
+  tab.click("Chart 1")
+  expect tab.address() == "/?chart=1&exercise=heading&level=crew" and tab.count(role(:dialog)) == 0
+}
+
+test "two tabs write to one logbook, and each keeps its own problem" {
+  (one, other) = (open_still_tab(), open_still_tab())
+  other.click("Steer")
+  steer(one, "124", "76")
+  steer(other, "085", "40")
+  wait(1s)
+  one.click("Logbook")
+  expect one.texts(css(".stats dd")) == ["2", "2", "2"]
+}
+
+test "an answer is still marked when the browser can't save it" {
+  tab = open_still_tab()
+  tab.set_storage_full(true)
+  steer(tab, "124", "76")
+  expect verdict(tab) == ["Passed"]
+}
