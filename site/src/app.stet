@@ -16,6 +16,7 @@ import ./views/booklet { Booklet }
 import ./views/briefing_card { Briefing, Method }
 import ./views/chart_table { ChartTable }
 import ./views/debrief_card { DebriefCard }
+import ./views/help_page { HelpPage }
 import ./views/logbook_page { LogbookPage }
 import ./views/masthead { Masthead }
 import ./views/model_answer { WorkedSums }
@@ -23,6 +24,8 @@ import ./views/playback
 import ./views/toolbar { Toolbar }
 
 const config = site.Config { base: "./" }
+
+type Reading = logbook | help
 
 var opening = address.assignment(saved.last_opened)
 var paper = Paper(@opening.chart)
@@ -32,7 +35,7 @@ var current = Work(@paper, @opening)
 var shelved = Map<Assignment, Work>()
 
 var shows_readouts = true
-var is_logbook_open = false
+var reading: Reading? = none
 var listener = shortcuts.Listener()
 
 const commands = Command.all.map(it => shortcuts.Command { id: it, label: it.label, keys: it.keys })
@@ -75,8 +78,11 @@ fn return_to_plot() {
 view Page() {
   <div class="app" on.keydown={press_key(event)}>
     <Masthead assignment={@current.assignment} on.choose={open(value)}>
-      <button class="ghost" aria-label="Logbook" on.click={@is_logbook_open = true}>
+      <button class="ghost" aria-label="Logbook" on.click={@reading = :logbook}>
         <Icon name={icons.book_open}/><span class="wide-only">"Logbook"</span>
+      </button>
+      <button class="ghost" aria-label="Help" on.click={@reading = :help}>
+        <Icon name={icons.life_buoy}/><span class="wide-only">"Help"</span>
       </button>
     </Masthead>
     <main class="table" id="table">
@@ -94,17 +100,7 @@ view Page() {
       }
     </main>
     <Notebook/>
-    if @is_logbook_open {
-      <Booklet title="Your logbook" on.close={@is_logbook_open = false}>
-        <LogbookPage
-          entries={saved.entries}
-          on.choose={
-            open(value)
-            @is_logbook_open = false
-          }
-        />
-      </Booklet>
-    }
+    <OpenBooklet/>
     <tooltips.Tooltips/>
   </div>
 }
@@ -147,9 +143,28 @@ view Notebook() {
         } else {
           <Briefing posed={@current.posed}/>
           <AnswerForm posed={@current.posed} written={edit @current.written} on.sail={sail(value)}/>
-          <Method posed={@current.posed}/>
+          <Method posed={@current.posed} is_new={saved.is_new_to(@current.assignment.exercise)}/>
         }
       </div>
     </tabs.Panel>
   </aside>
+}
+
+view OpenBooklet() {
+  shown = @reading else return
+
+  match shown {
+    :logbook => <Booklet title="Your logbook" on.close={@reading = none}>
+      <LogbookPage
+        entries={saved.entries}
+        on.choose={
+          open(value)
+          @reading = none
+        }
+      />
+    </Booklet>
+    :help => <Booklet title="At the chart table" on.close={@reading = none}>
+      <HelpPage commands={commands}/>
+    </Booklet>
+  }
 }

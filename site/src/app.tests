@@ -1,4 +1,5 @@
-import test_tabs { css, open_tab }
+import test_tabs { css, open_tab, role }
+import ./helpers { steer }
 import ./views/svg
 
 with test_tabs
@@ -46,4 +47,47 @@ test "a fix doesn't give away where the boat is" {
   expect tab.count(css(".start")) == 1
   tab.click("Fix")
   expect tab.count(css(".start")) == 0 and tab.count(css(".sighted")) == 3
+}
+
+test "the method is open until that kind of exercise has been passed" {
+  tab = open_tab("/")
+  expect tab.texts(css(".steps li")).size == 3
+  steer(tab, "124", "76")
+  tab.click("New coast")
+  expect tab.texts(css(".steps li")) == []
+  tab.click("How it's done")
+  expect tab.texts(css(".steps li")).size == 3
+}
+
+test "the help lists the keys, which don't draw while it's open" {
+  tab = open_tab("/")
+  tab.click("Help")
+  expect tab.has_text(role(:dialog), "Rule a line")
+  tab.press("l")
+  tab.press("escape")
+  expect tab.count(role(:dialog)) == 0 and tab.count(css(".mark")) == 0
+}
+
+test "without readouts, the instruments give no figures" {
+  (tab, readouts) = (open_tab("/"), css(".bearing-readout, .span-readout"))
+  expect tab.texts(readouts) == ["040°", "220°", "1.00 M"]
+  tab.click("Readouts")
+  expect tab.texts(readouts) == []
+}
+
+test "the page fits a phone, and sailing brings the chart back into view" {
+  tab = open_tab("/?level=skipper&exercise=steer")
+  tab.resize(360, 640)
+  expect not tab.overflows_horizontally(css("html"))
+  steer(tab, "100", "30")
+  expect tab.bounding_box(css("svg.chart")).y >= 0.0
+  tab.click("Show the working")
+  expect not tab.overflows_horizontally(css("html"))
+}
+
+test "nothing that's done at random makes the page panic" {
+  set_time_limit(180s)
+  tab = open_tab(each("/?exercise=passage", "/?exercise=estimate"))
+  tab.set_reduced_motion(true)
+  tab.run_random_steps(40)
 }

@@ -3,7 +3,7 @@ import page
 import storage
 import ./rules/logbook { Entry }
 import ./rules/marking { Debrief }
-import ./rules/syllabus { Assignment }
+import ./rules/syllabus { Assignment, Exercise }
 import ./words/report
 
 live log = storage.records<Entry>("logbook")
@@ -28,4 +28,8 @@ pub fn note_sailed(assignment: Assignment, debrief: Debrief) {
 
 pub fn has_passed(assignment: Assignment) -> Bool {
   @entries.any(it => it.assignment == assignment and it.has_passed)
+}
+
+pub fn is_new_to(exercise: Exercise) -> Bool {
+  not @entries.any(it => it.assignment.exercise == exercise and it.has_passed)
 }

@@ -12,8 +12,9 @@ pub view Facts(facts: List<Fact>) {
   </dl>
 }
 
-pub view Method(posed: Problem) {
-  <details class="method">
+// This starts open until the learner has passed an exercise of its kind.
+pub view Method(posed: Problem, is_new: Bool) {
+  <details class="method" open={is_new}>
     <summary>"How it's done"</summary>
     <Steps steps={briefing.method(posed)}/>
   </details>

@@ -1,0 +1,45 @@
+import widgets/shortcuts
+import ../desk/work { Command }
+
+pub view HelpPage(commands: [shortcuts.Command<Command>]) {
+  <div class="topics">
+    <section>
+      <h3>"Parallel rules"</h3>
+      <ul>
+        <li>"Drag the body to slide them. They keep their angle."</li>
+        <li>
+          "Drag a brass end to turn them about the red ring. Drop it on a charted point to aim right at that."
+        </li>
+        <li>"Drag the pencil to draw from the ring, or click it to rule the whole line."</li>
+      </ul>
+    </section>
+    <section>
+      <h3>"Dividers"</h3>
+      <ul>
+        <li>"Drag the hinge or the red needle to carry them. They keep their span."</li>
+        <li>"Drag the blue leg to open them."</li>
+        <li>"Swing an arc to mark that distance all round the needle."</li>
+      </ul>
+    </section>
+    <section>
+      <h3>"The chart"</h3>
+      <ul>
+        <li>"Instruments settle on landmarks, buoys and the places where your lines cross."</li>
+        <li>
+          "Land, green drying shore and anything in a dotted line are hazards. Other water is safe."
+        </li>
+        <li>"Scroll or pinch to zoom, and drag the paper to pan."</li>
+        <li>
+          "After a bearing, T is true, M is magnetic and C is by the steering compass. After a distance, M is nautical miles."
+        </li>
+      </ul>
+    </section>
+    <section>
+      <h3>"Keys"</h3>
+      <p>
+        "Tab to any handle, and move it with the arrows. Shift takes ten steps. Escape drops a drag."
+      </p>
+      <shortcuts.Sheet commands={commands}/>
+    </section>
+  </div>
+}
