@@ -1,5 +1,5 @@
 import test_tabs { css, open_tab, role }
-import ./helpers { steer }
+import ./helpers { numbers, steer }
 import ./views/svg
 
 with test_tabs
@@ -90,4 +90,11 @@ test "nothing that's done at random makes the page panic" {
   tab = open_tab(each("/?exercise=passage", "/?exercise=estimate"))
   tab.set_reduced_motion(true)
   tab.run_random_steps(40)
+}
+
+test "the scales and the rose are labelled where the positions and the variation say" {
+  tab = open_tab("/")
+  expect tab.texts(css(".border text[x='6250']")) == ["19°30′W", "19°30′W"]
+  expect tab.texts(css(".border text[transform*=' 4000)']")) == ["51°20′N", "51°20′N"]
+  expect tab.is_visible("Var 12°W") and numbers(tab, css(".magnetic"), "transform") == [-12.0]
 }

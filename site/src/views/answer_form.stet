@@ -74,27 +74,23 @@ view PlanFields(posed: Problem, edit written: Draft) {
       </div>
     }
     <div class="figures">
-      <label>
+      <label class="input">
         "Heading"
-        <span class="input">
-          <input
-            aria-label="Heading by compass{which}"
-            inputmode="numeric"
-            value={edit @written.legs[i].heading}
-          />
-          "°C"
-        </span>
+        <input
+          aria-label="Heading by compass{which}"
+          inputmode="numeric"
+          value={edit @written.legs[i].heading}
+        />
+        "°C"
       </label>
-      <label>
+      <label class="input">
         "Time"
-        <span class="input">
-          <input
-            aria-label="Time in minutes{which}"
-            inputmode="numeric"
-            value={edit @written.legs[i].minutes}
-          />
-          "min"
-        </span>
+        <input
+          aria-label="Time in minutes{which}"
+          inputmode="numeric"
+          value={edit @written.legs[i].minutes}
+        />
+        "min"
       </label>
     </div>
   }

@@ -8,7 +8,10 @@ pub view DebriefCard(posed: Problem, debrief: Debrief, on.retry, on.next) {
 
   <section class="verdict" class.passed={@has_passed} tabindex="-1" autofocus>
     <h3>{report.headline(debrief.verdict)}</h3>
-    <p>{report.outcome(posed, debrief)}</p>
+    <p>
+      if posed.asks_for_position() { "The skipper sets a course from your pin. " }
+      {report.outcome(posed, debrief)}
+    </p>
     <ul class="checks">
       for check in report.checks(debrief) {
         <li>

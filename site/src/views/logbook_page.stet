@@ -42,22 +42,16 @@ pub view LogbookPage(entries: List<Entry>, on.choose: Assignment) {
 
 view Entries(entries: List<Entry>, on.choose: Assignment) {
   live columns = [
-    data_table.column("number", "Entry"),
-    data_table.column("chart", "Chart"),
+    data_table.column("number", "Entry", width: 80),
+    data_table.column("chart", "Chart", width: 100),
     data_table.column("exercise", "Exercise"),
     data_table.column("outcome", "Outcome"),
     data_table.column("slips", "Possible slip"),
   ]
   live rows = List.filled_by(entries.size, i => row_of(i, entries[i]))
-  live listed = data_table.table(
-    @rows,
-    row => "{row.number}",
-    @columns,
-    default_sort: "-number",
-    is_paged: false,
-  )
+  live listed = data_table.table(@rows, row => "{row.number}", @columns, default_sort: "-number")
 
-  <data_table.Table table={@listed} label="Entries" style.max-height="45vh">
+  <data_table.Table table={@listed} label="Entries">
     view cell(row, field) {
       if field == "chart" {
         <button class="link" on.click={on.choose(entries[row.number - 1].assignment)}>
@@ -68,4 +62,5 @@ view Entries(entries: List<Entry>, on.choose: Assignment) {
       }
     }
   </data_table.Table>
+  if @listed.page_count > 1 { <data_table.Footer table={@listed}/> }
 }

@@ -7,7 +7,9 @@ import ./svg
 
 pub view PlottedAnswer(posed: Problem, written: Draft, is_fixed: Bool, on.touch: Touch) {
   if posed.asks_for_position() {
-    if is_fixed {
+    if is_fixed and written.pin() is some(believed) {
+      // This is the track that the skipper believes the boat to be on.
+      <path class="route" d={svg.through([believed, posed.goal.position])}/>
       <Pin written={written}/>
     } else {
       <Handle grip={:pin} label="Move the pin" on.touch={on.touch(value)}>

@@ -63,3 +63,16 @@ test "the working is shown on request, in figures and as a triangle on the chart
   expect numbers(tab, css(".tide .shaft"), "d") == [4231.0, 3000.0, 5454.0, 4181.0]
   expect numbers(tab, css(".water_track .shaft"), "d") == [5454.0, 4181.0, 9276.0, 3000.0]
 }
+
+test "a wrong fix is sailed from where the boat really is, alongside the track that was meant" {
+  tab = open_tab("/?exercise=fix")
+  tab.type("Latitude minutes", "22.46")
+  tab.type("Longitude minutes", "31.2")
+  tab.click("Sail it")
+  tab.type("Time under way", "1000")
+  expect numbers(tab, css(".route"), "d") == [5500.0, 1540.0, 5400.0, 3200.0]
+  expect numbers(tab, css(".wake"), "d")[..2] == [4894.0, 1539.0]
+  expect position_of(tab, css(".boat")).distance_to(at(4794, 3199)) < 50.0
+  tab.click("Show the working")
+  expect position_of(tab, css(".found")) == at(4894, 1539)
+}

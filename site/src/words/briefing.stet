@@ -53,22 +53,26 @@ pub fn fact(label: Str, value: Str) -> Fact { Fact { label, value } }
 
 // The way to go about it, without any of this problem's figures.
 pub fn method(posed: Problem) -> List<Text> {
-  to_compass = "Head up into the wind by any leeway. Then go from true to compass: add westerly corrections, and subtract easterly ones."
+  has_leeway = posed.conditions.wind.leeway > 0
+  upwind = if has_leeway { "Head up into the wind by the leeway. " } else { "" }
+  downwind = if has_leeway { " Leeway takes you downwind of that." } else { "" }
+  to_compass =
+    "{upwind}Go from true to compass: add westerly corrections, and subtract easterly ones."
   match posed.question {
     :fix(_) => [
       "Go from magnetic to true: add easterly variation, or subtract westerly. A hand compass has no deviation.",
       "Slide the ring of the rules onto a landmark, turn them to its true bearing, and rule a line.",
-      "Do the same for the other two, and drag the pin to where the lines cross.",
+      "Do the same for the other two, and drag the pin to where the lines cross. If they leave a triangle, take its middle.",
     ]
     :estimate(_) => [
-      "Go from compass to true: add easterly corrections, and subtract westerly ones. Any leeway takes you downwind of that.",
+      "Go from compass to true: add easterly corrections, and subtract westerly ones.{downwind}",
       "Rule that water track from Start, and mark the distance by log with the dividers.",
       "From there, lay off the tide for the time that you sailed. Drag the pin to its end.",
     ]
     :steer if posed.conditions.stream.rate == 0 => [
-      "Slide the ring of the rules onto Start, and drag one end onto the buoy. That end shows the true bearing.",
+      "Slide the ring of the rules onto Start, and drag a brass end onto the buoy. That end shows the true bearing.",
       to_compass,
-      "Span the leg with the dividers. The minutes are 60 × distance ÷ speed.",
+      "Carry the red needle of the dividers to Start, and open the blue leg to the buoy. The minutes are 60 × distance ÷ speed.",
     ]
     :steer => [
       "Rule the ground track from Start through the buoy. Then lay off one hour of tide from Start.",
@@ -80,7 +84,7 @@ pub fn method(posed: Problem) -> List<Text> {
     :passage(_) => [
       "Drag the waypoints until every leg is well clear of green shores and dotted danger lines.",
       "For each leg, lay off an hour of tide from its start, and swing an hour of boat speed to cut the track. Halve both if there's no room.",
-      "Go from true to compass: add westerly corrections, and subtract easterly ones.",
+      to_compass,
       "Time each leg by its own speed over the ground.",
     ]
   }

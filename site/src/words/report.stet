@@ -48,7 +48,7 @@ pub fn checks(debrief: Debrief) -> List<Check> {
     (:position(given), :position(right)) => [
       Check {
         given: position_text(given),
-        remark: "{miles_text(given.distance_to(right))} from {position_text(right)}",
+        remark: "{error_text(given.distance_to(right))} from {position_text(right)}",
         is_right: marking.positions_agree(given, right),
       },
     ]
@@ -58,6 +58,9 @@ pub fn checks(debrief: Debrief) -> List<Check> {
     else => []
   }
 }
+
+// Rounding up keeps an answer that's just outside the tolerance from reading as just on it.
+fn error_text(distance: F64) -> Text { miles_text((distance / 10.0).ceil() * 10.0) }
 
 fn order_checks(leg: Str, given: Order, right: Order) -> List<Check> {
   [

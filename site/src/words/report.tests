@@ -34,3 +34,9 @@ test "the lesson on a correction goes the same way as the problem" {
   expect lesson(fixing, :variation_backward)
     .starts_with("From compass to chart, 10°W is subtracted.")
 }
+
+test "a position that only just fails isn't said to be 0.20 miles out" {
+  [check] =
+    checks(marking.mark(fixing, [], :position(Point { x: 5201, y: 6000 }))) else panic("no check")
+  expect not check.is_right and check.remark.starts_with("0.21 M")
+}
