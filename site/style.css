@@ -53,7 +53,8 @@
 .notebook h2 { margin: 16px 0 0; font: 26px/1.1 var(--font-chart) }
 .notebook .stack { --gap: 14px }
 .notebook [role=tablist] { display: flex; justify-content: space-between; gap: 0 }
-.notebook [role=tab] { gap: 2px; padding-inline: 2px }
+.notebook [role=tab] { gap: 1px; padding-inline: 1px }
+.notebook .tick svg { width: 11px; height: 11px; stroke-width: 4 }
 
 @media (max-width: 860px) {
   .app { display: block; height: auto }

@@ -88,7 +88,7 @@ pub fn Drag.finish(self, edit current: Work) {
   }
 }
 
-// Puts back what was being dragged, and leaves anything else that has changed since.
+// Puts back what was being dragged. A line that was ruled by a key meanwhile stays.
 pub fn Drag.cancel(self, edit current: Work) {
   match @grip {
     :rules | :near_end | :far_end => current.rules = @before.rules

@@ -86,8 +86,7 @@ test "a typed estimate moves the pin, and a reversed tide is named" {
   expect mistakes(tab) == ["Tidal stream reversed"]
 }
 
-test "a passage passes by way of a waypoint that's dragged clear" {
-  tab = open_tab("/?exercise=passage")
+fn sail_safe_passage(tab: BrowserTab) {
   drag(tab, position_of(tab, css(".waypoint")), at(4400, 3126))
   for (leg, heading, minutes) in [(1, "039", "29"), (2, "112", "41")] {
     tab.type("Heading by compass, leg {leg}", heading)
@@ -95,6 +94,11 @@ test "a passage passes by way of a waypoint that's dragged clear" {
   }
 
   tab.click("Sail it")
+}
+
+test "a passage passes by way of a waypoint that's dragged clear" {
+  tab = open_tab("/?exercise=passage")
+  sail_safe_passage(tab)
   expect verdict(tab) == ["Passed"] and tab.count(role(:img, "Right")) == 4
 }
 
@@ -133,4 +137,25 @@ test "a half-written answer outlasts a look at another exercise, and its letters
   expect tab.value("Heading by compass") == ""
   tab.click(role(:tab, "Heading"))
   expect tab.value("Heading by compass") == "la" and tab.count(css(".mark")) == 0
+}
+
+test "Next exercise leads through a whole chart, whose five ticks fit a phone" {
+  tab = open_tab("/")
+  tab.set_reduced_motion(true)
+  steer(tab, "124", "76")
+  for (latitude, longitude) in [("22.5", "32.2"), ("21.9", "32.2")] {
+    tab.click("Next exercise")
+    tab.type("Latitude minutes", latitude)
+    tab.type("Longitude minutes", longitude)
+    tab.click("Sail it")
+  }
+
+  tab.click("Next exercise")
+  steer(tab, "085", "40")
+  tab.click("Next exercise")
+  sail_safe_passage(tab)
+  tab.resize(375, 700)
+  expect tab.count(css(".tick")) == 5 and not tab.overflows_horizontally(css("[role=tablist]"))
+  tab.click("Next exercise")
+  expect tab.is_visible("PRACTICE CHART 2") and tab.count(css(".tick")) == 0
 }
