@@ -113,6 +113,7 @@ pub data Outline { corners: List<Point> }
 
 pub fn Outline.edge(self, index: Size) -> Segment {
   require index < @corners.size
+  claim result.from == @corners[index] and result.to == @corners[(index + 1) % @corners.size]
 
   next = if index + 1 == @corners.size { 0 } else { index + 1 }
   Segment { from: @corners[index], to: @corners[next] }

@@ -29,6 +29,11 @@ pub fn mark(posed: Problem, hazards: [Hazard], answer: Answer) -> Debrief {
   }
 
   claim result.track == posed.conditions.sail(posed.start, posed.orders(answer))
+  claim navigation.is_unbroken(result.track, posed.start)
+
+  // The debrief shows the same answers that were compared.
+  claim result.answer == answer
+  claim result.right_answer == worked_answer(posed, answer.waypoints(), none)
 
   // A mistake is named only if making it gives the learner's answer, to within tolerance.
   claim every mistake in result.mistakes {

@@ -1,4 +1,5 @@
 import ./problem { Answer }
+import ./replay
 import ./syllabus { Assignment }
 
 // The answers that are only just within tolerance of the right one.
@@ -60,4 +61,23 @@ test "the exercises run on from chart to chart, and round from the last chart to
   last = Assignment { chart: 9999, exercise: :steer, level: :mate }.next()
   expect last == Assignment { chart: 9999, exercise: :passage, level: :mate }
   expect last.next() == Assignment { chart: 1, exercise: :heading, level: :mate }
+}
+
+// This looks for a hazard in another way than the marking does, by stepping along the track.
+test "on any heading, the boat is stopped before she's ever inside a hazard" {
+  paper = Paper(2)
+  (posed, hazards) = (paper.problem(:passage, :mate), paper.printed.hazards)
+  for heading in 0..360 {
+    orders = [
+      Order { heading, minutes: 20 },
+      Order { heading: bearing.wrap(7 * heading), minutes: 999 },
+    ]
+    debrief = marking.mark(posed, hazards, :plan(posed.safe_waypoints(), orders))
+    expect debrief.verdict is :aground(_)
+    for step in 0..20 {
+      minute = debrief.minutes_afloat() * F64(step) / 20.0
+      boat = replay.scene_at(posed.start, debrief.track, minute).boat
+      expect sheet.holds(boat.vector()) and not hazards.any(it => it.outline.encloses(boat))
+    }
+  }
 }
