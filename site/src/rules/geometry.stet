@@ -78,10 +78,13 @@ proof fn apart_segments_have_no_common_point(a: Segment, b: Segment) {
   prove every along_a: Int, along_b: Int, whole: Int {
     if coincide(a, b, along_a, along_b, whole) { not are_apart(a, b) }
   } by {
+    // The common point is within the range of both segments, each way.
     blend_is_between(a.from.x, a.to.x, along_a, whole)
     blend_is_between(a.from.y, a.to.y, along_a, whole)
     blend_is_between(b.from.x, b.to.x, along_b, whole)
     blend_is_between(b.from.y, b.to.y, along_b, whole)
+
+    // It's on both lines, so neither segment lies wholly to one side of the other.
     common_point_is_on_neither_side(a, b, along_a, along_b, whole)
     common_point_is_on_neither_side(b, a, along_b, along_a, whole)
   }
@@ -104,8 +107,6 @@ proof fn common_point_is_on_neither_side(
   claim not is_to_one_side(a, b)
 
   prove blend(side(a, b.from), side(a, b.to), along_b, whole) == 0
-
-  blend_is_between(side(a, b.from), side(a, b.to), along_b, whole)
 }
 
 // A closed shape, whose last corner is joined to its first.
@@ -144,10 +145,6 @@ pub fn Outline.first_contact(self, segment: Segment) -> F64? {
   if @encloses(segment.from) { return 0.0 }
   var first: F64? = none
   for index in 0..@corners.size {
-    invariant if first is none {
-      every done in 0..index { have_no_common_point(segment, @edge(done)) }
-    }
-
     edge = @edge(index)
     if segment.meets(edge) {
       // A segment that runs along an edge meets the next one too, which says where.

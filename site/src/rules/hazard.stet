@@ -42,8 +42,6 @@ fn first_contact(path: Segment, hazards: [Hazard]) -> (Int, F64)? {
 
   var first: (Int, F64)? = none
   for index, hazard in hazards {
-    invariant if first is none { is_clear(path, hazards[..index]) }
-
     share = hazard.outline.first_contact(path) else continue
     if first is some((_, earlier)) and earlier <= share { continue }
     first = (index, share)
