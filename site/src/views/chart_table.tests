@@ -124,3 +124,28 @@ test "the dividers lie on the chart, whichever latitude scale they stand on" {
   carry_dividers(tab, at(12_100, 6000))
   expect position_of(tab, css(".span-readout")).x == 11_580.0
 }
+
+test "the buoy that's ringed is the one that the problem names" {
+  tab = open_tab("/")
+  expect tab.has_text(css(".notebook"), "bound for Bosun buoy")
+  buoy = position_of(tab, css(".place", text: "Bosun buoy"))
+  expect numbers(tab, css(".goal"), "cx") + numbers(tab, css(".goal"), "cy") == [buoy.x, buoy.y]
+}
+
+test "nothing settles on the position that a fix has to find" {
+  tab = open_tab("/?exercise=fix")
+  slide_rules(tab, at(4894, 1539))
+  expect 30.0 < position_of(tab, css(".rules")).distance_to(at(4894, 1539)) < 80.0
+}
+
+test "Escape puts the pin back, with the figures that had been typed" {
+  tab = open_tab("/?exercise=fix")
+  tab.type("Latitude minutes", "20")
+  point_at(tab, part_of(tab, ".pin", 350.0))
+  tab.pointer_down()
+  point_at(tab, at(6000, 6000))
+  expect tab.value("Latitude minutes").starts_with("17.6")
+  tab.press("escape")
+  tab.pointer_up()
+  expect tab.value("Latitude minutes") == "20" and tab.value("Longitude minutes") == ""
+}

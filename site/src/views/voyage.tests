@@ -14,6 +14,7 @@ test "the boat points along her heading, and is carried sideways by the tide" {
   end = start + at(2611, 590)
   expect numbers(tab, css(".boat"), "transform") == [end.x, end.y, 90.0]
   expect numbers(tab, css(".wake"), "d") == [start.x, start.y, end.x, end.y]
+  expect numbers(tab, css("#tide"), "patternTransform") == [611.0, 590.0, 134.0]
   expect tab.texts(css(".clock")) == ["30 min"] and tab.count(css(".strike")) == 0
   expect tab.is_visible("After 30 minutes, the boat is 0.96 M from Selkie buoy.")
 }
