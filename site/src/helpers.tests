@@ -63,4 +63,14 @@ pub fn steer(tab: BrowserTab, heading: Str, minutes: Str) {
   tab.click("Sail it")
 }
 
+// Each leg has a heading and a time.
+pub fn sail_passage(tab: BrowserTab, legs: [(Str, Str)]) {
+  for index, (heading, minutes) in legs {
+    tab.type("Heading by compass, leg {index + 1}", heading)
+    tab.type("Time in minutes, leg {index + 1}", minutes)
+  }
+
+  tab.click("Sail it")
+}
+
 pub fn verdict(tab: BrowserTab) -> List<Text> { tab.texts(css(".verdict h3")) }

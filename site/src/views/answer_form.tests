@@ -1,7 +1,8 @@
 // Each exercise on chart 1 is worked here as a learner would, with the sums done by hand.
 import test_tabs { BrowserTab, css, open_tab, role }
 import ../helpers {
-  aim_rules, at, carry_dividers, drag, open_dividers, position_of, slide_rules, steer, verdict,
+  aim_rules, at, carry_dividers, drag, open_dividers, position_of, sail_passage, slide_rules, steer,
+  verdict,
 }
 import ../rules/vector { Vector, polar }
 
@@ -88,12 +89,7 @@ test "a typed estimate moves the pin, and a reversed tide is named" {
 
 fn sail_safe_passage(tab: BrowserTab) {
   drag(tab, position_of(tab, css(".waypoint")), at(4400, 3126))
-  for (leg, heading, minutes) in [(1, "039", "29"), (2, "112", "41")] {
-    tab.type("Heading by compass, leg {leg}", heading)
-    tab.type("Time in minutes, leg {leg}", minutes)
-  }
-
-  tab.click("Sail it")
+  sail_passage(tab, [("039", "29"), ("112", "41")])
 }
 
 test "a passage passes by way of a waypoint that's dragged clear" {

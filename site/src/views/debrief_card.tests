@@ -1,0 +1,80 @@
+// A passage is judged on the route that was plotted, as well as on the track that was sailed.
+import test_tabs { BrowserTab, css, open_tab, role, wait }
+import ../helpers { at, drag, position_of, sail_passage, verdict }
+
+with test_tabs
+
+fn open_passage(chart: Int, level: Str) -> BrowserTab {
+  tab = open_tab("/?chart={chart}&exercise=passage&level={level}")
+  tab.set_frame_rate(1)
+  tab
+}
+
+fn sail_to_end(tab: BrowserTab, legs: [(Str, Str)]) {
+  sail_passage(tab, legs)
+  wait(7s)
+}
+
+fn ticked(tab: BrowserTab) -> List<Text> { tab.texts(css(".checks li:has(.right) strong")) }
+
+test "a route through rocks fails, though its figures are good and the boat just misses them" {
+  tab = open_passage(1, "mate")
+  tab.click("Remove waypoint 1")
+  sail_to_end(tab, [("341", "68")])
+  expect verdict(tab) == ["Route crosses Tinker Rocks"] and tab.has_text(css(".verdict p"), "Leg 1")
+  expect ticked(tab) == ["341°C", "68 min"] and tab.count(css(".diagnosis")) == 0
+  expect tab.texts(css(".clock")) == ["68 min"] and tab.count(css(".strike, .passed")) == 0
+  expect not tab.has_text(css(".verdict"), "strikes")
+
+  tab.reload()
+  expect tab.count(css(".tick")) == 0
+  tab.click("Logbook")
+  expect tab.texts(css(".stats dd")) == ["1", "0", "0"]
+  expect tab.texts(css("tbody tr:has(button)"))
+    == ["1 Chart 1 Passage, mate Route crosses Tinker Rocks"]
+}
+
+test "a boat that strikes on an unsafe route is aground" {
+  tab = open_passage(1, "mate")
+  tab.click("Remove waypoint 1")
+  sail_to_end(tab, [("343", "68")])
+  expect verdict(tab) == ["Aground on Tinker Rocks"] and tab.count(css(".strike")) == 1
+  expect tab.has_text(css(".verdict"), "The boat strikes after 49 minutes.")
+}
+
+test "an unsafe route still has its figures checked, and its slip named" {
+  tab = open_passage(1, "mate")
+  tab.click("Remove waypoint 1")
+  sail_to_end(tab, [("331", "68")])
+  expect verdict(tab) == ["Route crosses Tinker Rocks"]
+  expect ticked(tab) == ["68 min"] and tab.count(role(:img, "Wrong")) == 1
+  expect tab.texts(css(".mistake h4")) == ["Variation left out"]
+}
+
+test "the debrief says which leg is unsafe" {
+  tab = open_passage(3, "crew")
+  sail_to_end(tab, [("358", "38"), ("356", "38")])
+  expect verdict(tab) == ["Route crosses Tinker Rocks"] and tab.has_text(css(".verdict p"), "Leg 2")
+  expect ticked(tab).size == 4
+}
+
+test "the first hazard along the route is named, though the boat stops short of it" {
+  tab = open_passage(5, "skipper")
+  sail_to_end(tab, [("116", "1"), ("116", "1")])
+  expect verdict(tab) == ["Route crosses Selkie Wreck"] and tab.has_text(css(".verdict p"), "Leg 1")
+}
+
+test "a route over land crosses the shore" {
+  tab = open_passage(9, "crew")
+  tab.click("Remove waypoint 1")
+  sail_to_end(tab, [("128", "1")])
+  expect verdict(tab) == ["Route crosses the shore"]
+}
+
+test "a clear route doesn't save a boat that's steered onto rocks" {
+  tab = open_passage(1, "crew")
+  drag(tab, position_of(tab, css(".waypoint")), at(4400, 3130))
+  sail_passage(tab, [("080", "29"), ("080", "41")])
+  expect verdict(tab) == ["Aground on Tinker Rocks"]
+  expect tab.texts(css(".verdict p")) == ["The boat strikes after 27 minutes."]
+}
