@@ -28,6 +28,11 @@ pub fn mark(posed: Problem, hazards: [Hazard], answer: Answer) -> Debrief {
     every stretch in result.track { hazard.is_clear(stretch.path, hazards) }
   }
 
+  // Nor does a passage whose plotted route touches one, wherever the boat went.
+  spec has_safe_route = posed.question is not :passage(_)
+    or every leg in posed.legs(answer.waypoints()) { hazard.is_clear(leg, hazards) }
+  claim if result.verdict is :passed { has_safe_route }
+
   claim result.track == posed.conditions.sail(posed.start, posed.orders(answer))
   claim navigation.is_unbroken(result.track, posed.start)
 

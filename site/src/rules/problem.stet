@@ -28,11 +28,18 @@ pub fn Problem.safe_waypoints(self) -> List<Point> {
 }
 
 pub fn Problem.legs(self, waypoints: [Point]) -> List<Segment> {
+  // The route runs from the start, through each waypoint in turn, to the buoy.
+  claim result.size == waypoints.size + 1
+  claim result[0].from == @start and result[waypoints.size].to == @goal.position
+  claim every i, waypoint in waypoints { result[i].to == waypoint and result[i + 1].from == waypoint }
+
   stops = [@start] + waypoints + [@goal.position]
   List.filled_by(stops.size - 1, i => Segment { from: stops[i], to: stops[i + 1] })
 }
 
 pub fn Answer.waypoints(self) -> List<Point> {
+  claim if self is :plan(plotted, _) { result == plotted }
+
   if self is :plan(waypoints, _) { waypoints } else { [] }
 }
 

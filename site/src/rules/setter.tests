@@ -81,3 +81,40 @@ test "on any heading, the boat is stopped before she's ever inside a hazard" {
     }
   }
 }
+
+// The direct line, the safe route, and routes of two to four legs that stray from the direct line.
+fn trial_routes(posed: Problem, seed: Int) -> List<List<Point>> {
+  var rng = random.new(seed), routes: List<List<Point>> = [[], posed.safe_waypoints()]
+  direct = posed.start.run_to(posed.goal.position)
+  for count in [1, 1, 2, 2, 3, 3] {
+    routes.push(List.filled_by(count, i => {
+      stray = polar(spread(edit rng, 0.0, 360.0), spread(edit rng, 0.0, mile))
+      posed.start.moved(direct * F64(i + 1) / F64(count + 1) + stray)
+    }))
+  }
+
+  routes
+}
+
+test "no heading that's within tolerance passes a route that has a step inside a hazard" {
+  number = each(1..=12)
+  paper = Paper(number)
+  hazards = paper.printed.hazards
+  var unsafe_routes = 0
+  for level in Level.all {
+    posed = paper.problem(:passage, level)
+    for waypoints in trial_routes(posed, number) {
+      steps = posed.legs(waypoints)
+        .flat_map(leg => List.filled_by(50, i => Point.nearest(leg.line().at(F64(i) / 50.0))))
+      if not steps.any(step => hazards.any(it => it.outline.encloses(step))) { continue }
+      unsafe_routes += 1
+      right = posed.orders(slip.worked_answer(posed, waypoints, none))
+      for error in -2..=2 {
+        orders = right.map(it => Order { ..it, heading: bearing.wrap(it.heading + error) })
+        expect marking.mark(posed, hazards, :plan(waypoints, orders)).verdict is not :passed
+      }
+    }
+  }
+
+  expect unsafe_routes > 0
+}
