@@ -68,6 +68,12 @@ test "the help lists the keys, which don't draw while it's open" {
   expect tab.count(role(:dialog)) == 0 and tab.count(css(".mark")) == 0
 }
 
+test "the help says that a passage's route has to be clear too" {
+  tab = open_tab("/")
+  tab.click("Help")
+  expect tab.has_text(role(:dialog), "fails if that route or the boat's track touches a hazard")
+}
+
 test "without readouts, the instruments give no figures" {
   (tab, readouts) = (open_tab("/"), css(".bearing-readout, .span-readout"))
   expect tab.texts(readouts) == ["040°", "220°", "1.00 M"]

@@ -1,4 +1,4 @@
-// The dangers on a chart, and whether a track runs into one.
+// The dangers on a chart, and whether a track or a route runs into one.
 import ./geometry { Outline, Point, Segment }
 import ./navigation { Stretch }
 
@@ -7,6 +7,9 @@ pub data Hazard { danger: Danger, name: Text, outline: Outline }
 
 // Where a track first touches a hazard, and how many minutes into the passage that is.
 pub data Strike { hazard: Hazard, position: Point, minute: F64 }
+
+// Where a plotted route first touches a hazard, and the index of the leg that it's on.
+pub data Crossing { hazard: Hazard, position: Point, leg: Int }
 
 // The path doesn't start inside a hazard, and no point of it is on the outline of one.
 pub spec fn is_clear(path: Segment, hazards: [Hazard]) -> Bool {
@@ -31,6 +34,24 @@ pub fn first_strike(track: [Stretch], hazards: [Hazard]) -> Strike? {
     }
 
     elapsed += F64(stretch.minutes)
+  }
+
+  none
+}
+
+pub fn first_crossing(route: [Segment], hazards: [Hazard]) -> Crossing? {
+  claim if result is none {
+    every path in route { is_clear(path, hazards) }
+  }
+
+  for leg, path in route {
+    if first_contact(path, hazards) is some((index, share)) {
+      return Crossing {
+        hazard: hazards[index],
+        position: Point.nearest(path.line().at(share)),
+        leg,
+      }
+    }
   }
 
   none

@@ -24,3 +24,11 @@ test "sea room is measured abeam, ahead, and not at all through a hazard" {
   expect has_sea_room(path, rocks, 199.0) and not has_sea_room(path, rocks, 201.0)
   expect not has_sea_room(stretch(1000, 0, 1000, 2000).path, rocks, 50.0)
 }
+
+test "a route's crossing is the first along it, on the earliest leg that has one" {
+  route = [stretch(0, 0, 1000, 0), stretch(1000, 0, 1000, 1000), stretch(1000, 1000, 1000, 0)].map(
+    it => it.path
+  )
+  expect first_crossing(route, rocks)
+    == Crossing { hazard: rocks[1], position: Point { x: 1000, y: 250 }, leg: 1 }
+}

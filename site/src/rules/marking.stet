@@ -1,7 +1,7 @@
 // Sails an answer, passes or fails it, and looks for the mistake behind a wrong one.
 import ./bearing
 import ./geometry { Point }
-import ./hazard { Hazard, Strike }
+import ./hazard { Crossing, Hazard, Strike }
 import ./navigation { Minutes, Order, Stretch }
 import ./problem { Answer, Problem }
 import ./slip { Mistake, Slip, worked_answer }
@@ -11,7 +11,7 @@ pub const heading_tolerance = 2
 // This is a fifth of a mile.
 pub const position_tolerance = 200
 
-pub type Verdict = passed | wide | aground(Strike)
+pub type Verdict = passed | wide | aground(Strike) | unsafe_route(Crossing)
 
 // Only `mark` can make one of these, so every debrief keeps that function's claims.
 pub type Debrief {
@@ -56,9 +56,14 @@ pub fn mark(posed: Problem, hazards: [Hazard], answer: Answer) -> Debrief {
   right_answer = worked_answer(posed, answer.waypoints(), none)
   is_accurate = agrees(answer, right_answer)
   track = posed.conditions.sail(posed.start, posed.orders(answer))
-  verdict: Verdict = match hazard.first_strike(track, hazards) {
-    some(strike) => :aground(strike)
-    none => if is_accurate { :passed } else { :wide }
+  verdict: Verdict = if hazard.first_strike(track, hazards) is some(strike) {
+    :aground(strike)
+  } else if hazard.first_crossing(posed.plotted_route(answer), hazards) is some(crossing) {
+    :unsafe_route(crossing)
+  } else if is_accurate {
+    :passed
+  } else {
+    :wide
   }
 
   mistakes: List<Mistake> = if is_accurate { [] } else { diagnose(posed, answer) }

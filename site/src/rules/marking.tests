@@ -72,3 +72,24 @@ test "an empty plan, or an answer of the wrong form, doesn't pass" {
   expect mark(crossing, [], :plan([], [])).verdict is :wide
   expect mark(crossing, [], :position(crossing.start)).verdict is :wide
 }
+
+const passage = Problem { ..crossing, question: :passage(Point { x: 4000, y: 4000 }) }
+
+// The route runs due north along x = 5000, and 336°C keeps the boat a little to the west of it.
+test "a route that only touches a danger line fails, and one a hair outside it passes" {
+  expect mark(passage, [rock("Otter", 5100, 3000)], steer(336, 45)).verdict is :unsafe_route(_)
+  expect mark(passage, [rock("Otter", 5101, 3000)], steer(336, 45)).verdict is :passed
+}
+
+test "only a passage is judged on its route" {
+  hazards = [rock("Otter", 5100, 3000)]
+  expect mark(crossing, hazards, steer(336, 45)).verdict is :passed
+  expect mark(fixing, hazards, :position(Point { x: 5150, y: 6000 })).verdict is :passed
+  expect mark(reckoning, hazards, :position(Point { x: 6000, y: 3400 })).verdict is :passed
+}
+
+test "a strike comes before an unsafe route, even on another hazard" {
+  hazards = [rock("Otter", 5000, 5500), rock("Kettle", 6000, 6000)]
+  expect mark(passage, hazards, steer(96, 45)).verdict is :aground(strike)
+    and strike.hazard.name == "Kettle"
+}

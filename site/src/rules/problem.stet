@@ -31,7 +31,9 @@ pub fn Problem.legs(self, waypoints: [Point]) -> List<Segment> {
   // The route runs from the start, through each waypoint in turn, to the buoy.
   claim result.size == waypoints.size + 1
   claim result[0].from == @start and result[waypoints.size].to == @goal.position
-  claim every i, waypoint in waypoints { result[i].to == waypoint and result[i + 1].from == waypoint }
+  claim every i, waypoint in waypoints {
+    result[i].to == waypoint and result[i + 1].from == waypoint
+  }
 
   stops = [@start] + waypoints + [@goal.position]
   List.filled_by(stops.size - 1, i => Segment { from: stops[i], to: stops[i + 1] })
@@ -41,6 +43,11 @@ pub fn Answer.waypoints(self) -> List<Point> {
   claim if self is :plan(plotted, _) { result == plotted }
 
   if self is :plan(waypoints, _) { waypoints } else { [] }
+}
+
+// Only in a passage does the learner lay a route.
+pub fn Problem.plotted_route(self, answer: Answer) -> List<Segment> {
+  if @question is :passage(_) { @legs(answer.waypoints()) } else { [] }
 }
 
 // What the boat does from the start if the skipper believes this answer. Given a position, the

@@ -35,6 +35,15 @@ pub view HelpPage(commands: [shortcuts.Command<Command>]) {
       </ul>
     </section>
     <section>
+      <h3>"Passages"</h3>
+      <ul>
+        <li>"Your route runs from Start, through each waypoint, to the buoy."</li>
+        <li>
+          "A passage fails if that route or the boat's track touches a hazard, however good your figures are."
+        </li>
+      </ul>
+    </section>
+    <section>
       <h3>"Keys"</h3>
       <p>
         "Tab to any handle, and move it with the arrows. Shift takes ten steps. Escape drops a drag."

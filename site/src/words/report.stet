@@ -1,7 +1,7 @@
 // What the debrief says.
 import ../chart/sheet { position_text }
 import ../rules/bearing { Correction }
-import ../rules/hazard { Strike }
+import ../rules/hazard { Crossing, Strike }
 import ../rules/marking { Debrief, Verdict }
 import ../rules/navigation { Order }
 import ../rules/problem { Answer, Problem }
@@ -17,6 +17,7 @@ pub fn headline(verdict: Verdict) -> Text {
     :wide => "Not close enough"
     :aground(strike) if strike.hazard.danger == :uncharted => "Off the chart"
     :aground(strike) => "Aground on {strike.hazard.name}"
+    :unsafe_route(crossing) => "Route crosses {crossing.hazard.name}"
   }
 }
 
@@ -27,7 +28,16 @@ pub fn outcome(posed: Problem, debrief: Debrief) -> Text {
   }
 
   end = debrief.track.last()?.path.to else posed.start
-  "After {time}, the boat is {miles_text(end.distance_to(posed.goal.position))} from {posed.goal.name}."
+  arrival = "After {time}, the boat is {miles_text(end.distance_to(posed.goal.position))} from {posed.goal.name}."
+  if debrief.verdict is :unsafe_route(crossing) {
+    "{objection(crossing)} {arrival}"
+  } else {
+    arrival
+  }
+}
+
+fn objection(crossing: Crossing) -> Text {
+  "Leg {crossing.leg + 1} is plotted across {crossing.hazard.name}. A route that touches a hazard never passes, even if the boat misses it."
 }
 
 fn accident(strike: Strike) -> Text {

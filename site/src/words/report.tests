@@ -27,6 +27,14 @@ test "good figures that run aground are told why they failed" {
     .starts_with("The boat strikes after 20 minutes. Your figures are good")
 }
 
+test "an unsafe route is told its leg, and where the boat ended up" {
+  posed = Problem { ..crossing, question: :passage(Point { x: 4000, y: 4000 }) }
+  debrief = marking.mark(posed, [rock("Otter Rocks", 5000, 3000)], steer(338, 20))
+  expect headline(debrief.verdict) == "Route crosses Otter Rocks"
+  expect outcome(posed, debrief)
+    == "Leg 1 is plotted across Otter Rocks. A route that touches a hazard never passes, even if the boat misses it. After 20 minutes, the boat is 2.00 M from North buoy."
+}
+
 test "the lesson on a correction goes the same way as the problem" {
   expect lesson(crossing, :variation_backward).starts_with("From chart to compass, 10°W is added.")
   expect lesson(crossing, :deviation_forgotten)
