@@ -25,7 +25,7 @@ Turn **Readouts** off to take bearings from the rose and distances from the lati
 
 **A track that crosses a charted hazard never passes.** It's proved that a passing track runs unbroken from the start, and that no point of it lies on the outline of any hazard (rules/marking.stet and rules/geometry.stet). These are only tested: turning headings into that track, telling whether a leg starts inside a hazard, that a clear track isn't called aground, and that the outlines drawn are the ones checked.
 
-**A passage never passes if its plotted route touches a hazard,** however good its figures, and even if the boat misses it. That's proved in the same way, for every leg from Start through each waypoint to the buoy (rules/marking.stet and rules/problem.stet). Such a route can still be handed in. If the boat strikes or leaves the chart, the debrief reports that. Otherwise it names the first hazard along the route, as in "Route crosses Tinker Rocks", and says which leg. Finding which hazard comes first is only tested, as is that the waypoints judged are the ones drawn.
+**A passage never passes if its plotted route touches a hazard,** however good its figures, and even if the boat misses it. That's proved in the same way, for every leg from Start through each waypoint to the buoy (rules/marking.stet and rules/problem.stet). Such a route can still be handed in. If the boat strikes or leaves the chart, the debrief reports that. Otherwise it names the first hazard along the route, as in "Route crosses Tinker Rocks", says which leg, and marks the place with a yellow diamond, where a strike has a red ring. Finding which hazard comes first is only tested, as is that the waypoints judged are the ones drawn.
 
 It's also proved that an answer outside tolerance never passes, that sliding the rules keeps their angle, and that carrying the dividers keeps their span.
 

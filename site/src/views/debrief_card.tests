@@ -34,12 +34,27 @@ test "a route through rocks fails, though its figures are good and the boat just
     == ["1 Chart 1 Passage, mate Route crosses Tinker Rocks"]
 }
 
+// The route runs from (6303, 8319) to (5400, 3200), and meets the danger line on its way from
+// (5687, 4696) to (5630, 4670).
+test "the chart marks where the route first touches the hazard, and the boat sails past it" {
+  tab = open_passage(1, "mate")
+  tab.click("Remove waypoint 1")
+  sail_passage(tab, [("341", "68")])
+  expect position_of(tab, css(".crossing")) == at(5662, 4685)
+  wait(7s)
+  expect position_of(tab, css(".crossing")) == at(5662, 4685)
+  expect position_of(tab, css(".boat")).distance_to(at(5400, 3200)) < 300.0
+  tab.click("Back to my plot")
+  expect tab.count(css(".crossing")) == 0
+}
+
 test "a boat that strikes on an unsafe route is aground" {
   tab = open_passage(1, "mate")
   tab.click("Remove waypoint 1")
   sail_to_end(tab, [("343", "68")])
   expect verdict(tab) == ["Aground on Tinker Rocks"] and tab.count(css(".strike")) == 1
   expect tab.has_text(css(".verdict"), "The boat strikes after 49 minutes.")
+  expect tab.count(css(".crossing")) == 0
 }
 
 test "an unsafe route still has its figures checked, and its slip named" {

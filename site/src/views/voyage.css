@@ -8,6 +8,8 @@ path { stroke-linecap: round; stroke-linejoin: round }
 .deck { fill: #c89550; stroke: #674815; stroke-width: 10 }
 .strike circle { fill: #d23b2440; stroke: #d23b24; stroke-width: 26 }
 .ripple { opacity: 0 }
+.crossing path { fill: #ffd21f70; stroke: var(--ink); stroke-width: 30 }
+.crossing circle { fill: var(--ink); stroke: white; stroke-width: 16 }
 
 @media (prefers-reduced-motion: no-preference) {
   .ripple { animation: ripple 1s ease-out 3 }

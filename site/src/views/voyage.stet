@@ -24,6 +24,13 @@ pub view Voyage(posed: Problem, debrief: Debrief) {
       <circle class="ripple" r="340"/>
     </g>
   }
+  // This fault is in the plan, so it shows all through the replay.
+  if debrief.verdict is :unsafe_route(crossing) {
+    <g class="crossing" transform={svg.placed(crossing.position.vector())}>
+      <path d="M0 -400 L400 0 L0 400 L-400 0 Z"/>
+      <circle r="45"/>
+    </g>
+  }
   <g class="boat" transform={svg.placed(@scene.boat.vector(), degrees: F64(@scene.heading))}>
     <path class="lubber-line" d="M0 -300 V-1000"/>
     <path class="hull" d="M0 -290 C115 -150 130 60 85 220 H-85 C-130 60 -115 -150 0 -290 Z"/>

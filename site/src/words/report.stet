@@ -37,7 +37,7 @@ pub fn outcome(posed: Problem, debrief: Debrief) -> Text {
 }
 
 fn objection(crossing: Crossing) -> Text {
-  "Leg {crossing.leg + 1} is plotted across {crossing.hazard.name}. A route that touches a hazard never passes, even if the boat misses it."
+  "Leg {crossing.leg + 1} is plotted across {crossing.hazard.name}, at the yellow diamond. A route that touches a hazard never passes, even if the boat misses it."
 }
 
 fn accident(strike: Strike) -> Text {

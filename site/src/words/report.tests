@@ -32,7 +32,7 @@ test "an unsafe route is told its leg, and where the boat ended up" {
   debrief = marking.mark(posed, [rock("Otter Rocks", 5000, 3000)], steer(338, 20))
   expect headline(debrief.verdict) == "Route crosses Otter Rocks"
   expect outcome(posed, debrief)
-    == "Leg 1 is plotted across Otter Rocks. A route that touches a hazard never passes, even if the boat misses it. After 20 minutes, the boat is 2.00 M from North buoy."
+    == "Leg 1 is plotted across Otter Rocks, at the yellow diamond. A route that touches a hazard never passes, even if the boat misses it. After 20 minutes, the boat is 2.00 M from North buoy."
 }
 
 test "the lesson on a correction goes the same way as the problem" {
