@@ -24,6 +24,7 @@ pub view Voyage(posed: Problem, debrief: Debrief) {
       <circle class="ripple" r="340"/>
     </g>
   }
+
   // This fault is in the plan, so it shows all through the replay.
   if debrief.verdict is :unsafe_route(crossing) {
     <g class="crossing" transform={svg.placed(crossing.position.vector())}>

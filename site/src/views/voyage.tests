@@ -1,5 +1,5 @@
 import test_tabs { css, open_tab, role, wait }
-import ../helpers { at, numbers, position_of, steer }
+import ../helpers { at, drag, numbers, position_of, sail_passage, steer, verdict }
 
 with test_tabs
 
@@ -76,4 +76,14 @@ test "a wrong fix is sailed from where the boat really is, alongside the track t
   expect position_of(tab, css(".boat")).distance_to(at(4794, 3199)) < 50.0
   tab.click("Show the working")
   expect position_of(tab, css(".found")) == at(4894, 1539)
+}
+
+// In SVG, whatever comes later is drawn on top.
+test "the track runs under a waypoint's number" {
+  tab = open_tab("/?exercise=passage")
+  drag(tab, position_of(tab, css(".waypoint")), at(4400, 3130))
+  sail_passage(tab, [("039", "29"), ("112", "41")])
+  tab.type("Time under way", "1000")
+  expect verdict(tab) == ["Passed"]
+  expect tab.texts(css("g:has(> .wake) ~ .waypoint")) == ["1"]
 }
