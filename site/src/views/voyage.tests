@@ -87,3 +87,15 @@ test "the track runs under a waypoint's number" {
   expect verdict(tab) == ["Passed"]
   expect tab.texts(css("g:has(> .wake) ~ .waypoint")) == ["1"]
 }
+
+test "nothing in a debrief is drawn over the waypoints, whether or not the boat strikes" {
+  (minutes, headline) = each(("1", "Route crosses Tinker Rocks"), ("14", "Aground on Tinker Rocks"))
+  tab = open_tab("/?exercise=passage")
+  for _ in 0..2 { tab.click("Add a waypoint") }
+  sail_passage(tab, [("080", minutes); 4])
+  tab.type("Time under way", "1000")
+  tab.click("Show the working")
+  expect verdict(tab) == [headline]
+  expect tab.texts(css(".chart > :last-child > .waypoint")) == ["1", "2", "3"]
+  expect tab.count(css(".waypoint ~ :not(.waypoint)")) == 0
+}
