@@ -10,7 +10,7 @@ import ../rules/vector { Vector }
 import ./drawn_instruments { DividersOnChart, RulesOnChart }
 import ./handle { Touch }
 import ./model_answer { Construction }
-import ./plotted_answer { PlottedAnswer }
+import ./plotted_answer { PlottedAnswer, Waypoints }
 import ./printed_chart { PrintedChart }
 import ./svg
 import ./voyage { Voyage }
@@ -119,6 +119,11 @@ pub view ChartTable(printed: Chart, edit current: Work, shows_readouts: Bool) {
             }
             <Voyage posed={@current.posed} debrief={debrief}/>
           }
+          <Waypoints
+            written={@current.written}
+            is_fixed={@current.debrief is not none}
+            on.touch={touch(value)}
+          />
           if @drag?.target is some(target) and target.is_settled {
             <circle class="settled" cx={target.position.x} cy={target.position.y} r="170"/>
           }

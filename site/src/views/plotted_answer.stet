@@ -18,17 +18,22 @@ pub view PlottedAnswer(posed: Problem, written: Draft, is_fixed: Bool, on.touch:
     }
   } else if posed.question is :passage(_) {
     <path class="route" d={svg.through([posed.start] + written.legs.map(leg => leg.to))}/>
-    for i, waypoint in written.waypoints() key i {
-      <g transform={svg.placed(waypoint.vector())} class="waypoint">
-        if is_fixed {
+  }
+}
+
+// These are apart from their route so that they can go above the track, which would hide their
+// numbers.
+pub view Waypoints(written: Draft, is_fixed: Bool, on.touch: Touch) {
+  for i, waypoint in written.waypoints() key i {
+    <g transform={svg.placed(waypoint.vector())} class="waypoint">
+      if is_fixed {
+        <Waypoint number={i + 1}/>
+      } else {
+        <Handle grip={:waypoint(i)} label="Move waypoint {i + 1}" on.touch={on.touch(value)}>
           <Waypoint number={i + 1}/>
-        } else {
-          <Handle grip={:waypoint(i)} label="Move waypoint {i + 1}" on.touch={on.touch(value)}>
-            <Waypoint number={i + 1}/>
-          </Handle>
-        }
-      </g>
-    }
+        </Handle>
+      }
+    </g>
   }
 }
 
