@@ -1,4 +1,4 @@
-import test_tabs { BrowserTab, css, open_tab }
+import test_tabs { BoundingBox, BrowserTab, css, open_tab }
 import ../helpers {
   aim_rules, at, carry_dividers, drag, numbers, open_dividers, part_of, point_at, position_of,
   slide_rules,
@@ -148,4 +148,14 @@ test "Escape puts the pin back, with the figures that had been typed" {
   tab.press("escape")
   tab.pointer_up()
   expect tab.value("Latitude minutes") == "20" and tab.value("Longitude minutes") == ""
+}
+
+fn zoom_buttons(tab: BrowserTab) -> List<BoundingBox> {
+  ["Zoom in", "Zoom out", "Show all"].map(label => tab.bounding_box(label))
+}
+
+test "at 1280 by 800, the zoom buttons don't cover the scales" {
+  tab = open_tab("/")
+  tab.resize(1280, 800)
+  expect not zoom_buttons(tab).any(it => it.overlaps(tab.bounding_box(css(".border"))))
 }
