@@ -1,7 +1,7 @@
 import test_tabs { BoundingBox, BrowserTab, css, open_tab }
 import ../helpers {
   aim_rules, at, carry_dividers, drag, numbers, open_dividers, part_of, point_at, position_of,
-  slide_rules,
+  slide_rules, steer,
 }
 
 with test_tabs
@@ -158,4 +158,17 @@ test "at 1280 by 800, the zoom buttons don't cover the scales" {
   tab = open_tab("/")
   tab.resize(1280, 800)
   expect not zoom_buttons(tab).any(it => it.overlaps(tab.bounding_box(css(".border"))))
+}
+
+test "in any window, the zoom buttons can be pressed, and cover neither the chart nor a control" {
+  (across, down) = each((360, 640), (860, 1000), (861, 600), (1024, 768), (1280, 800), (1920, 1080))
+  tab = open_tab("/")
+  tab.set_reduced_motion(true)
+  tab.resize(across, down)
+  for is_debrief in [false, true] {
+    if is_debrief { steer(tab, "124", "76") }
+    others = tab.bounding_boxes(css("svg.chart, .toolbar > *, .notebook"))
+    expect not zoom_buttons(tab).any(button => others.any(it => it.overlaps(button)))
+    tab.click("Zoom in")
+  }
 }
