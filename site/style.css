@@ -44,6 +44,10 @@
 
 .toolbar label { margin-inline-start: 8px }
 
+/* The zoom buttons hang below the chart, clear of its scales, and the toolbar leaves them room. */
+.table .zoomable-buttons { inset-block: calc(100% + 10px) auto; inset-inline-end: 0 }
+.table .toolbar { padding-inline-end: 112px }
+
 .notebook {
   overflow-y: auto;
   padding: 8px 18px 20px;
@@ -59,4 +63,9 @@
 @media (max-width: 860px) {
   .app { display: block; height: auto }
   .table { padding: 6px }
+}
+
+/* A phone has no room for them beside the toolbar, so they go above it. */
+@media (max-width: 480px) {
+  .table .toolbar { padding: 38px 0 0 }
 }

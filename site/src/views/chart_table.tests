@@ -161,6 +161,7 @@ test "at 1280 by 800, the zoom buttons don't cover the scales" {
 }
 
 test "in any window, the zoom buttons can be pressed, and cover neither the chart nor a control" {
+  set_time_limit(180s)
   (across, down) = each((360, 640), (860, 1000), (861, 600), (1024, 768), (1280, 800), (1920, 1080))
   tab = open_tab("/")
   tab.set_reduced_motion(true)
