@@ -23,9 +23,11 @@ Turn **Readouts** off to take bearings from the rose and distances from the lati
 
 **A mistake is named only if making it reproduces your answer within tolerance.** That's proved, and so is that an answer within tolerance of the right one is accused of nothing (rules/marking.stet). Working out what the right answer is, and what each slip gives, is only tested, against sums done by hand. So is that a slip which fits does get named.
 
-**A track that crosses a charted hazard never passes.** It's proved that a passing track runs unbroken from the start, and that no point of it lies on the outline of any hazard (rules/marking.stet and rules/geometry.stet). These are only tested: turning headings into that track, telling whether a leg starts inside a hazard, that a clear track isn't called aground, and that the outlines drawn are the ones checked.
+**A track that crosses a charted hazard never passes.** It's proved that a passing track runs unbroken from the start, and that no point of it lies on the outline of any hazard (rules/marking.stet and rules/geometry.stet). These are only tested: turning headings into that track, telling whether a leg starts inside a hazard, and that the outlines drawn are the ones checked.
 
 **A passage never passes if its plotted route touches a hazard,** however good its figures, and even if the boat misses it. That's proved in the same way, for every leg from Start through each waypoint to the buoy (rules/marking.stet and rules/problem.stet). Such a route can still be handed in. If the boat strikes or leaves the chart, the debrief reports that. Otherwise it names the first hazard along the route, as in "Route crosses Tinker Rocks", says which leg, and marks the place with a yellow diamond, where a strike has a red ring. Finding which hazard comes first is only tested, as is that the waypoints judged are the ones drawn.
+
+**An answer within tolerance passes if its track is clear, and in a passage its route too.** That's proved, and so is that a clear track is never called aground, and a clear route never said to cross a hazard (rules/marking.stet). It rests on the same tested parts as the rules above.
 
 It's also proved that an answer outside tolerance never passes, that sliding the rules keeps their angle, and that carrying the dividers keeps their span.
 

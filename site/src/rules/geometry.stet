@@ -43,9 +43,10 @@ pub spec fn have_no_common_point(a: Segment, b: Segment) -> Bool {
 
 // Touching counts as meeting, even if it's only at an end.
 pub fn Segment.meets(self, other: Segment) -> Bool {
-  claim result or have_no_common_point(self, other)
+  claim result == not have_no_common_point(self, other)
 
   proof apart_segments_have_no_common_point(self, other)
+  proof other_segments_have_a_common_point(self, other)
   not are_apart(self, other)
 }
 
@@ -109,6 +110,69 @@ proof fn common_point_is_on_neither_side(
   prove blend(side(a, b.from), side(a, b.to), along_b, whole) == 0
 }
 
+proof fn other_segments_have_a_common_point(a: Segment, b: Segment) {
+  claim are_apart(a, b) or not have_no_common_point(a, b)
+
+  if not are_apart(a, b) {
+    prove side(b, a.from) - side(b, a.to) == side(a, b.to) - side(a, b.from)
+    if side(b, a.from) != side(b, a.to) {
+      slanted_segments_cross(a, b)
+    } else {
+      // They lie along one line, so an end of one is on the other.
+      if spans(a, b.from) {
+        point_is_on_segment(a, b.from)
+        prove coincide(a, b, progress(a, b.from), 0, extent(a))
+      } else if spans(a, b.to) {
+        point_is_on_segment(a, b.to)
+        prove coincide(a, b, progress(a, b.to), extent(a), extent(a))
+      } else {
+        point_is_on_segment(b, a.from)
+        prove coincide(a, b, 0, progress(b, a.from), extent(b))
+      }
+    }
+  }
+}
+
+// Each is cut in proportion to how far its ends lie to either side of the other.
+proof fn slanted_segments_cross(a: Segment, b: Segment) {
+  require side(b, a.from) != side(b, a.to) and not is_to_one_side(a, b) and not is_to_one_side(b, a)
+  claim not have_no_common_point(a, b)
+
+  (along_a, along_b, whole) = (side(b, a.from), -side(a, b.from), side(b, a.from) - side(b, a.to))
+  prove whole == side(a, b.to) - side(a, b.from)
+  prove blend(a.from.x, a.to.x, along_a, whole) == blend(b.from.x, b.to.x, along_b, whole)
+  prove blend(a.from.y, a.to.y, along_a, whole) == blend(b.from.y, b.to.y, along_b, whole)
+  if whole > 0 {
+    prove coincide(a, b, along_a, along_b, whole)
+  } else {
+    prove coincide(a, b, -along_a, -along_b, -whole)
+  }
+}
+
+// A point on a segment's line is placed along it by x, or by y if it runs north and south.
+spec fn spans(segment: Segment, point: Point) -> Bool {
+  (from, to) = (segment.from, segment.to)
+  min(from.x, to.x) <= point.x <= max(from.x, to.x)
+    and (from.x != to.x or min(from.y, to.y) <= point.y <= max(from.y, to.y))
+}
+
+spec fn progress(segment: Segment, point: Point) -> Int {
+  from = segment.from
+  if from.x != segment.to.x { (point.x - from.x).abs() } else { (point.y - from.y).abs() }
+}
+
+spec fn extent(segment: Segment) -> Int { max(1, progress(segment, segment.to)) }
+
+proof fn point_is_on_segment(segment: Segment, point: Point) {
+  require side(segment, point) == 0 and spans(segment, point)
+
+  spec along = progress(segment, point)
+  spec whole = extent(segment)
+  claim 0 <= along <= whole
+  claim blend(segment.from.x, segment.to.x, along, whole) == point.x * whole
+  claim blend(segment.from.y, segment.to.y, along, whole) == point.y * whole
+}
+
 // A closed shape, whose last corner is joined to its first.
 pub data Outline { corners: List<Point> }
 
@@ -140,11 +204,14 @@ pub spec fn never_crosses(segment: Segment, outline: Outline) -> Bool {
 
 // The share of the way along a segment at which it first touches the shape, if it does.
 pub fn Outline.first_contact(self, segment: Segment) -> F64? {
-  claim if result is none { never_crosses(segment, self) and not @encloses(segment.from) }
+  claim (result is none) == (never_crosses(segment, self) and not @encloses(segment.from))
 
   if @encloses(segment.from) { return 0.0 }
   var first: F64? = none
   for index in 0..@corners.size {
+    invariant (first is none)
+      == every earlier in 0..index { have_no_common_point(segment, @edge(earlier)) }
+
     edge = @edge(index)
     if segment.meets(edge) {
       // A segment that runs along an edge meets the next one too, which says where.

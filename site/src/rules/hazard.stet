@@ -19,9 +19,7 @@ pub spec fn is_clear(path: Segment, hazards: [Hazard]) -> Bool {
 }
 
 pub fn first_strike(track: [Stretch], hazards: [Hazard]) -> Strike? {
-  claim if result is none {
-    every stretch in track { is_clear(stretch.path, hazards) }
-  }
+  claim (result is none) == every stretch in track { is_clear(stretch.path, hazards) }
 
   var elapsed = 0.0
   for stretch in track {
@@ -40,9 +38,7 @@ pub fn first_strike(track: [Stretch], hazards: [Hazard]) -> Strike? {
 }
 
 pub fn first_crossing(route: [Segment], hazards: [Hazard]) -> Crossing? {
-  claim if result is none {
-    every path in route { is_clear(path, hazards) }
-  }
+  claim (result is none) == every path in route { is_clear(path, hazards) }
 
   for leg, path in route {
     if first_contact(path, hazards) is some((index, share)) {
@@ -59,7 +55,7 @@ pub fn first_crossing(route: [Segment], hazards: [Hazard]) -> Crossing? {
 
 // The index of the first hazard along the path, and the share of the way that it lies at.
 fn first_contact(path: Segment, hazards: [Hazard]) -> (Int, F64)? {
-  claim if result is none { is_clear(path, hazards) }
+  claim (result is none) == is_clear(path, hazards)
 
   var first: (Int, F64)? = none
   for index, hazard in hazards {

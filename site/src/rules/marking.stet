@@ -24,9 +24,8 @@ pub type Debrief {
 
 pub fn mark(posed: Problem, hazards: [Hazard], answer: Answer) -> Debrief {
   // A track that crosses a charted hazard never passes.
-  claim if result.verdict is :passed {
-    every stretch in result.track { hazard.is_clear(stretch.path, hazards) }
-  }
+  spec has_clear_track = every stretch in result.track { hazard.is_clear(stretch.path, hazards) }
+  claim if result.verdict is :passed { has_clear_track }
 
   // Nor does a passage whose plotted route touches one, wherever the boat went.
   spec has_safe_route = posed.question is not :passage(_)
@@ -52,6 +51,12 @@ pub fn mark(posed: Problem, hazards: [Hazard], answer: Answer) -> Debrief {
   } else {
     result.verdict is not :passed
   }
+
+  claim if is_right and has_clear_track and has_safe_route { result.verdict is :passed }
+
+  // Whatever the figures, a strike is reported first, and then an unsafe route.
+  claim (result.verdict is :aground(_)) == not has_clear_track
+  claim (result.verdict is :unsafe_route(_)) == (has_clear_track and not has_safe_route)
 
   right_answer = worked_answer(posed, answer.waypoints(), none)
   is_accurate = agrees(answer, right_answer)
