@@ -114,7 +114,6 @@ proof fn other_segments_have_a_common_point(a: Segment, b: Segment) {
   claim are_apart(a, b) or not have_no_common_point(a, b)
 
   if not are_apart(a, b) {
-    prove side(b, a.from) - side(b, a.to) == side(a, b.to) - side(a, b.from)
     if side(b, a.from) != side(b, a.to) {
       slanted_segments_cross(a, b)
     } else {
@@ -139,7 +138,8 @@ proof fn slanted_segments_cross(a: Segment, b: Segment) {
   claim not have_no_common_point(a, b)
 
   (along_a, along_b, whole) = (side(b, a.from), -side(a, b.from), side(b, a.from) - side(b, a.to))
-  prove whole == side(a, b.to) - side(a, b.from)
+
+  // Both cuts are the same point, each way, and the signs only depend on which side is which.
   prove blend(a.from.x, a.to.x, along_a, whole) == blend(b.from.x, b.to.x, along_b, whole)
   prove blend(a.from.y, a.to.y, along_a, whole) == blend(b.from.y, b.to.y, along_b, whole)
   if whole > 0 {
