@@ -1,0 +1,107 @@
+// Old links and logbook entries name a problem only by its chart's number, its exercise and its
+// level. So every chart and problem has to stay as it was first published, and these tests hold
+// them to their fingerprints. If one fails, mend the code, and don't record a new fingerprint.
+import codec
+import sha256
+import ../chart/chart { Chart, ChartNumber, Place, chart_count }
+import ./geometry { Outline, Point }
+import ./problem { Problem }
+import ./setter { Paper }
+import ./syllabus { Exercise, Level }
+
+// Each part is spelled out, so that renaming a field or adding one changes no fingerprint.
+fn point_text(point: Point) -> Text { "{point.x},{point.y}" }
+fn outline_text(outline: Outline) -> Text { outline.corners.map(point_text).join(" ") }
+
+fn place_text(place: Place) -> Text {
+  "{place.name} {place.symbol.name} {point_text(place.position)}"
+}
+
+fn chart_lines(printed: Chart) -> List<Text> {
+  var lines: List<Text> = [
+    "{printed.number} {printed.title} {point_text(printed.title_position)}",
+    "{printed.variation} {point_text(printed.rose)}",
+  ]
+  lines += printed.hazards.map(it => "{it.name} {it.danger.name} {outline_text(it.outline)}")
+  lines += printed.places().map(place_text)
+  lines += printed.soundings.map(it => "{it.metres} {point_text(it.position)}")
+  lines + (printed.shallows + printed.land).map(layer => layer.map(outline_text).join(";"))
+}
+
+fn problem_lines(posed: Problem) -> List<Text> {
+  conditions = posed.conditions
+  (stream, wind) = (conditions.stream, conditions.wind)
+  question: Text = match posed.question {
+    :fix(sights) => sights.map(it => "{place_text(it.landmark)} {it.magnetic}").join(";")
+    :estimate(run) => "{run.heading} for {run.minutes}"
+    :steer => "steer"
+    :passage(safe_waypoint) => "by {point_text(safe_waypoint)}"
+  }
+
+  [
+    question,
+    "{point_text(posed.start)} to {place_text(posed.goal)}",
+    "{conditions.speed} {conditions.variation} {conditions.deviation}",
+    "{stream.set} {stream.rate} {wind.from} {wind.leeway}",
+  ]
+}
+
+fn digest(lines: [Text]) -> Text { codec.hex(sha256.sha256(lines.join("\n"))[..6]) }
+
+// This covers all that's printed on the chart, and every figure of its 15 problems.
+fn fingerprint(number: ChartNumber) -> Text {
+  paper = Paper(number)
+  var lines = chart_lines(paper.printed)
+  for exercise in [Exercise.heading, :fix, :estimate, :steer, :passage] {
+    for level in [Level.crew, :mate, :skipper] {
+      lines.push("{exercise.name} {level.name}")
+      lines += problem_lines(paper.problem(exercise, level))
+    }
+  }
+
+  digest(lines)
+}
+
+// Folio 0 is charts 1 to 100, and so on.
+fn folio_fingerprint(folio: Int) -> Text {
+  var fingerprints = List<Text>()
+  for number in 100 * folio + 1..=min(100 * folio + 100, chart_count) {
+    fingerprints.push(fingerprint(number))
+  }
+
+  digest(fingerprints)
+}
+
+// This has a line for each folio. slow/every_chart.sh checks them all.
+const published_folios: Str = embed "folios.txt"
+
+fn is_as_published(folio: Int) -> Bool {
+  folio_fingerprint(folio) == published_folios.lines()[folio]
+}
+
+test "the first and the last hundred charts are as they were published" {
+  set_time_limit(120s)
+  expect is_as_published(each(0, 99))
+}
+
+// The last three are charts whose first coast was too cramped, and was thrown away.
+test fingerprint {
+  1    => "96d069a9df57"
+  2    => "f19694c79f89"
+  199  => "5e157e081a5f"
+  3570 => "a24b2ea1a716"
+  5017 => "ee40f148625c"
+  6152 => "8282a762a692"
+  9999 => "755e2267801b"
+  94   => "cf9d99442b81"
+  2401 => "72d382471ed6"
+  9096 => "1db30ebbb329"
+}
+
+test "exercises and levels keep the names that old links and entries have for them" {
+  expect ["heading", "fix", "estimate", "steer", "passage"].map(
+    it => Exercise.from_name(it)?.label else ""
+  ) == ["Heading", "Fix", "Estimate", "Steer", "Passage"]
+  expect ["crew", "mate", "skipper"].map(it => Level.from_name(it)?.label else "")
+    == ["Crew", "Mate", "Skipper"]
+}
