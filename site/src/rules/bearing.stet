@@ -13,8 +13,17 @@ pub fn wrap(degrees: Int) -> Bearing {
 
 // Rounding comes before wrapping, so that 359.6° becomes 000° and never 360°.
 pub fn nearest(degrees: F64) -> Bearing {
-  wrap(degrees.round().to_int() else panic("an angle isn't finite"))
+  claim if degrees.abs() <= 1e6 {
+    any whole: Int { rounds_to(degrees, whole) and (whole - result) % 360 == 0 }
+  }
+
+  whole = degrees.round().to_int() else panic("an angle isn't finite")
+  prove if degrees.abs() <= 1e6 { rounds_to(degrees, whole) }
+  wrap(whole)
 }
+
+// The billionth allows for the rounding of this subtraction itself.
+spec fn rounds_to(degrees: F64, whole: Int) -> Bool { (F64(whole) - degrees).abs() <= 0.500000001 }
 
 pub fn reciprocal(bearing: Bearing) -> Bearing {
   claim (result - bearing).abs() == 180
@@ -52,7 +61,11 @@ pub fn to_compass(true_bearing: Bearing, correction: Correction) -> Bearing {
 }
 
 // Navigators always write three figures, as in "007°".
-pub fn text(bearing: Bearing) -> Text { "{bearing.zero_pad(3)}°" }
+pub fn text(bearing: Bearing) -> Text {
+  claim result == "{bearing / 100}{bearing / 10 % 10}{bearing % 10}°"
+
+  "{bearing.zero_pad(3)}°"
+}
 
 pub fn correction_text(correction: Correction) -> Text {
   "{correction.abs()}°{if correction < 0 { "W" } else { "E" }}"

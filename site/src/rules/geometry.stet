@@ -10,10 +10,19 @@ pub data Point { x: Coordinate, y: Coordinate }
 pub data Segment { from: Point, to: Point }
 
 pub fn Point.nearest(position: Vector) -> Point {
+  claim is_rounded_from(result, position)
+
   Point { x: coordinate(position.x), y: coordinate(position.y) }
 }
 
+// Each way, the point is within half a unit. The rest allows for rounding in the subtraction.
+pub spec fn is_rounded_from(point: Point, position: Vector) -> Bool {
+  (F64(point.x) - position.x).abs() <= 0.500001 and (F64(point.y) - position.y).abs() <= 0.500001
+}
+
 fn coordinate(value: F64) -> Coordinate {
+  claim (F64(result) - value).abs() <= 0.500001
+
   value.round().to_int(-1_000_000, 1_000_000) else panic("a point is far off the chart")
 }
 

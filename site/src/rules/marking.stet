@@ -54,6 +54,9 @@ pub fn mark(posed: Problem, hazards: [Hazard], answer: Answer) -> Debrief {
 
   claim if is_right and has_clear_track and has_safe_route { result.verdict is :passed }
 
+  // Every slip that would explain a wrong answer is named.
+  claim is_right or names_all_that_fit(posed, answer, result.mistakes)
+
   // Whatever the figures, a strike is reported first, and then an unsafe route.
   claim (result.verdict is :aground(_)) == not has_clear_track
   claim (result.verdict is :unsafe_route(_)) == (has_clear_track and not has_safe_route)
@@ -73,6 +76,24 @@ pub fn mark(posed: Problem, hazards: [Hazard], answer: Answer) -> Debrief {
 
   mistakes: List<Mistake> = if is_accurate { [] } else { diagnose(posed, answer) }
   Debrief { answer, right_answer, track, verdict, mistakes }
+}
+
+spec fn fits(posed: Problem, answer: Answer, mistake: Mistake) -> Bool {
+  is_within_tolerance(answer, worked_answer(posed, answer.waypoints(), mistake))
+}
+
+// A slip that fits when it's made throughout is named as that. One that fits on a leg is named too.
+spec fn names_all_that_fit(posed: Problem, answer: Answer, named: [Mistake]) -> Bool {
+  every slip: Slip {
+    if slip.is_possible(posed) { is_named_if_it_fits(posed, answer, named, slip) }
+  }
+}
+
+spec fn is_named_if_it_fits(posed: Problem, answer: Answer, named: [Mistake], slip: Slip) -> Bool {
+  if fits(posed, answer, Mistake { slip }) { return named.has(Mistake { slip }) }
+  every leg in 0..=answer.waypoints().size {
+    if fits(posed, answer, Mistake { slip, only_leg: leg }) { named.any(it => it.slip == slip) }
+  }
 }
 
 // The tolerances as the page states them. They're written out again here so that a slip in
@@ -127,20 +148,29 @@ pub fn time_tolerance(minutes: Minutes) -> Int { max(2, minutes / 20) }
 // Every slip that would explain the answer, whether it's made throughout or on a single leg.
 fn diagnose(posed: Problem, answer: Answer) -> List<Mistake> {
   claim every mistake in result {
-    agrees(answer, worked_answer(posed, answer.waypoints(), mistake))
+    mistake.slip.is_possible(posed) and fits(posed, answer, mistake)
+  }
+
+  claim names_all_that_fit(posed, answer, result)
+
+  Slip.all.filter(it => it.is_possible(posed)).filter_map(it => way_that_fits(posed, answer, it))
+}
+
+fn way_that_fits(posed: Problem, answer: Answer, slip: Slip) -> Mistake? {
+  claim if result is some(way) { way.slip == slip and fits(posed, answer, way) }
+  claim if fits(posed, answer, Mistake { slip }) { result == Mistake { slip } }
+  claim every leg in 0..=answer.waypoints().size {
+    if fits(posed, answer, Mistake { slip, only_leg: leg }) { result is not none }
   }
 
   waypoints = answer.waypoints()
-  var found = List<Mistake>()
-  for suspect in Slip.all.filter(it => it.is_possible(posed)) {
-    ways = [Mistake { slip: suspect }]
-      + List.filled_by(waypoints.size + 1, leg => Mistake { slip: suspect, only_leg: leg })
-    found.push(
-      ways.first_where(way => agrees(answer, worked_answer(posed, waypoints, way))) else continue
-    )
+  if agrees(answer, worked_answer(posed, waypoints, Mistake { slip })) { return Mistake { slip } }
+  for leg in 0..waypoints.size + 1 {
+    way = Mistake { slip, only_leg: leg }
+    if agrees(answer, worked_answer(posed, waypoints, way)) { return way }
   }
 
-  found
+  none
 }
 
 // How long the boat sails before her orders run out, or she strikes.

@@ -51,14 +51,21 @@ pub fn Stream.drift(self, minutes: Int) -> Vector { polar(F64(@set), distance_ru
 
 // A wind on the port side pushes the boat to starboard, which is a positive turn.
 pub fn Wind.push(self, heading: Bearing) -> Int {
+  claim result == if (@from - heading).floor_mod(360) > 180 { @leeway } else { -@leeway }
+
   if bearing.turn(heading, @from) < 0 { @leeway } else { -@leeway }
 }
 
 pub fn Conditions.true_heading(self, compass: Bearing) -> Bearing {
+  claim result == (compass + @variation + @deviation).floor_mod(360)
+
   bearing.to_true(compass, @variation + @deviation)
 }
 
 pub fn Conditions.water_track(self, compass: Bearing) -> Bearing {
+  claim result
+    == (compass + @variation + @deviation + @wind.push(@true_heading(compass))).floor_mod(360)
+
   heading = @true_heading(compass)
   bearing.wrap(heading + @wind.push(heading))
 }
@@ -78,18 +85,45 @@ pub spec fn is_unbroken(track: [Stretch], start: Point) -> Bool {
   }
 }
 
+// The boat holds the heading for the time that was ordered. She moves by her run along the water
+// track, and by the tide's drift in that time.
+pub spec fn obeys(stretch: Stretch, order: Order, given: Conditions) -> Bool {
+  stretch.minutes == order.minutes
+    and stretch.heading == (order.heading + given.variation + given.deviation).floor_mod(360)
+    and geometry.is_rounded_from(
+      stretch.path.to,
+      stretch.path.from.vector() + reckoned(order, given),
+    )
+}
+
+pub spec fn reckoned(order: Order, given: Conditions) -> Vector {
+  laid_off(given.water_track(order.heading), given.speed, order.minutes)
+    + laid_off(given.stream.set, given.stream.rate, order.minutes)
+}
+
+// A tenth of a knot takes 600 minutes to cover a mile.
+pub spec fn laid_off(toward: Bearing, tenths_of_a_knot: Int, minutes: Minutes) -> Vector {
+  require 0 <= tenths_of_a_knot <= 100
+
+  polar(F64(toward), F64(tenths_of_a_knot * minutes) * 1000.0 / 600.0)
+}
+
 // Where the orders really take the boat.
 pub fn Conditions.sail(self, start: Point, orders: [Order]) -> List<Stretch> {
   claim result.size == orders.size and is_unbroken(result, start)
+  claim every i, order in orders { obeys(result[i], order, self) }
 
   var track = List<Stretch>()
-  for order in orders {
-    from = track.last()?.path.to else start
-    path = Segment { from, to: from.moved(@over_ground(order)) }
-    track.push(Stretch { path, heading: @true_heading(order.heading), minutes: order.minutes })
-  }
+  for order in orders { track.push(@obey(track.last()?.path.to else start, order)) }
 
   track
+}
+
+fn Conditions.obey(self, from: Point, order: Order) -> Stretch {
+  claim result.path.from == from and obeys(result, order, self)
+
+  path = Segment { from, to: from.moved(@over_ground(order)) }
+  Stretch { path, heading: @true_heading(order.heading), minutes: order.minutes }
 }
 
 // Solves the tidal triangle. The boat heads into the stream by just enough to cancel the part of

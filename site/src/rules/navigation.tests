@@ -48,3 +48,33 @@ test "sailing a worked course arrives, to within its rounding" (
   run = polar(F64(track), 4.0 * mile)
   expect conditions.over_ground(conditions.course(run).order).distance_to(run) < 0.1 * mile
 }
+
+type Leeway = Int where 0 <= it <= 10
+
+// The claims take `polar` on trust, so this has trigonometry of its own.
+test "a stretch ends where a minute-by-minute reckoning does" (
+  speed: BoatSpeed,
+  stream: Stream,
+  variation: CompassError,
+  deviation: CompassError,
+  leeway: Leeway,
+  order: Order,
+) {
+  bow = order.heading + variation + deviation
+  (wind_off_bow, slide) = each((-100, leeway), (60, -leeway))
+  wind = Wind { from: bearing.wrap(bow + wind_off_bow), leeway }
+  var miles_east = 0.0, miles_north = 0.0
+  for _ in 0..order.minutes {
+    for (degrees, knots) in [
+      (F64(bow + slide), F64(speed) / 10.0),
+      (F64(stream.set), F64(stream.rate) / 10.0),
+    ] {
+      miles_east += degrees.to_radians().sin() * knots / 60.0
+      miles_north += degrees.to_radians().cos() * knots / 60.0
+    }
+  }
+
+  end = Conditions { speed, variation, deviation, stream, wind }.sail(origin, [order])[0].path.to
+  expect F64(end.x).is_near(1000.0 * miles_east, 0.501)
+  expect F64(end.y).is_near(-1000.0 * miles_north, 0.501)
+}

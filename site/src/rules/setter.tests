@@ -118,3 +118,25 @@ test "no heading that's within tolerance passes a route that has a step inside a
 
   expect unsafe_routes > 0
 }
+
+test "on a real problem, each slip fails and is named, and those that aren't tried add nothing" {
+  paper = Paper(each(1..=10))
+  for exercise in Exercise.all {
+    for level in Level.all {
+      posed = paper.problem(exercise, level)
+      right = slip.worked_answer(posed, posed.safe_waypoints(), none)
+      for made in Slip.all {
+        answer = slip.worked_answer(posed, posed.safe_waypoints(), Mistake { slip: made })
+        debrief = marking.mark(posed, paper.printed.hazards, answer)
+        if made.is_possible(posed) {
+          expect debrief.verdict is not :passed and debrief.mistakes.has(Mistake { slip: made })
+        } else if made == :both_backward {
+          // With no deviation to apply, this is just the variation.
+          expect debrief.mistakes.has(Mistake { slip: :variation_backward })
+        } else {
+          expect answer == right
+        }
+      }
+    }
+  }
+}

@@ -3,7 +3,7 @@ import ../chart/sheet
 import ./bearing { Correction }
 import ./geometry { Point, Segment }
 import ./navigation { Conditions, Order, Stream, Wind }
-import ./problem { Answer, Problem }
+import ./problem { Answer, Problem, Question }
 import ./vector { Vector, mile }
 
 pub table Slip        | title: Str {
@@ -32,6 +32,9 @@ const short_mile = sheet.longitude_minute / mile
 
 // Whether a problem's working has the step that this slip gets wrong.
 pub fn Slip.is_possible(self, posed: Problem) -> Bool {
+  // No slip is passed over that the problem has a figure for.
+  claim if arises_in(self, posed.question) { result == has_figure_for(self, posed.conditions) }
+
   has_deviation = posed.conditions.deviation != 0
   has_tide = posed.conditions.stream.rate > 0
   match self {
@@ -44,6 +47,26 @@ pub fn Slip.is_possible(self, posed: Problem) -> Bool {
     :tide_joined_to_goal | :timed_by_boat_speed => has_tide and not posed.asks_for_position()
     :leeway_backward | :leeway_forgotten => posed.conditions.wind.leeway > 0
     :reciprocal | :longitude_scale => posed.question is not :fix(_)
+  }
+}
+
+spec fn arises_in(slip: Slip, question: Question) -> Bool {
+  match question {
+    :fix(_) => slip is :variation_backward | :variation_forgotten | :deviation_on_sights
+    :estimate(_) => slip is not :deviation_on_sights | :tide_joined_to_goal | :timed_by_boat_speed
+    :steer | :passage(_) => slip is not :deviation_on_sights | :whole_hour_of_tide
+  }
+}
+
+spec fn has_figure_for(slip: Slip, given: Conditions) -> Bool {
+  match slip {
+    :variation_backward | :variation_forgotten => given.variation != 0
+    :deviation_backward | :deviation_forgotten | :both_backward | :deviation_on_sights =>
+      given.deviation != 0
+    :tide_reversed | :tide_forgotten | :whole_hour_of_tide => given.stream.rate != 0
+    :tide_joined_to_goal | :timed_by_boat_speed => given.stream.rate != 0
+    :leeway_backward | :leeway_forgotten => given.wind.leeway > 0
+    :reciprocal | :longitude_scale => true
   }
 }
 
