@@ -2,6 +2,8 @@
 // no rounding can let a boat slip between two edges of an outline.
 import ./vector { Line, Vector }
 
+part proofs/inside
+
 // A thousand miles each way is further than any answer can send the boat.
 pub type Coordinate = Int where -1_000_000 <= it <= 1_000_000
 
@@ -50,6 +52,12 @@ pub spec fn have_no_common_point(a: Segment, b: Segment) -> Bool {
   every along_a: Int, along_b: Int, whole: Int { not coincide(a, b, along_a, along_b, whole) }
 }
 
+pub spec fn lies_on(point: Point, path: Segment) -> Bool {
+  any along: Int, whole: Int {
+    coincide(path, Segment { from: point, to: point }, along, 0, whole)
+  }
+}
+
 // Touching counts as meeting, even if it's only at an end.
 pub fn Segment.meets(self, other: Segment) -> Bool {
   claim result == not have_no_common_point(self, other)
@@ -88,16 +96,23 @@ proof fn apart_segments_have_no_common_point(a: Segment, b: Segment) {
   prove every along_a: Int, along_b: Int, whole: Int {
     if coincide(a, b, along_a, along_b, whole) { not are_apart(a, b) }
   } by {
-    // The common point is within the range of both segments, each way.
-    blend_is_between(a.from.x, a.to.x, along_a, whole)
-    blend_is_between(a.from.y, a.to.y, along_a, whole)
-    blend_is_between(b.from.x, b.to.x, along_b, whole)
-    blend_is_between(b.from.y, b.to.y, along_b, whole)
-
-    // It's on both lines, so neither segment lies wholly to one side of the other.
-    common_point_is_on_neither_side(a, b, along_a, along_b, whole)
-    common_point_is_on_neither_side(b, a, along_b, along_a, whole)
+    common_point_joins(a, b, along_a, along_b, whole)
   }
+}
+
+proof fn common_point_joins(a: Segment, b: Segment, along_a: Int, along_b: Int, whole: Int) {
+  require coincide(a, b, along_a, along_b, whole)
+  claim not are_apart(a, b)
+
+  // The common point is within the range of both segments, each way.
+  blend_is_between(a.from.x, a.to.x, along_a, whole)
+  blend_is_between(a.from.y, a.to.y, along_a, whole)
+  blend_is_between(b.from.x, b.to.x, along_b, whole)
+  blend_is_between(b.from.y, b.to.y, along_b, whole)
+
+  // It's on both lines, so neither segment lies wholly to one side of the other.
+  common_point_is_on_neither_side(a, b, along_a, along_b, whole)
+  common_point_is_on_neither_side(b, a, along_b, along_a, whole)
 }
 
 proof fn blend_is_between(from: Int, to: Int, along: Int, whole: Int) {
@@ -195,8 +210,12 @@ pub fn Outline.edge(self, index: Size) -> Segment {
 
 // A point is inside if a line due east from it crosses the outline an odd number of times.
 pub fn Outline.encloses(self, point: Point) -> Bool {
+  claim result == has_odd_edges_east(self, point, @corners.size)
+
   var is_inside = false
   for index in 0..@corners.size {
+    invariant is_inside == has_odd_edges_east(self, point, index)
+
     edge = @edge(index)
     is_level = (edge.from.y > point.y) != (edge.to.y > point.y)
     if is_level and (side(edge, point) > 0) == (edge.to.y > edge.from.y) {
@@ -205,6 +224,62 @@ pub fn Outline.encloses(self, point: Point) -> Bool {
   }
 
   is_inside
+}
+
+// These three say what "inside" means, without a word about how `encloses` works it out.
+pub proof fn far_water_is_outside(outline: Outline, point: Point) {
+  require is_beyond(point, outline)
+  claim not outline.encloses(point)
+
+  far_point_has_even_edges_east(outline, point)
+}
+
+pub proof fn only_the_outline_leads_in_or_out(outline: Outline, path: Segment) {
+  require never_crosses(path, outline)
+  claim every point: Point {
+    if lies_on(point, path) { outline.encloses(point) == outline.encloses(path.from) }
+  }
+
+  prove every point: Point, along: Int, whole: Int {
+    if coincide(path, Segment { from: point, to: point }, along, 0, whole) {
+      outline.encloses(point) == outline.encloses(path.from)
+    }
+  } by {
+    part_of_path_stays_on_its_side(outline, path, point, along, whole)
+  }
+}
+
+pub proof fn crossing_an_edge_leads_in_or_out(outline: Outline, path: Segment, crossed: Size) {
+  require crossed < outline.corners.size and cuts_only(path, outline, crossed)
+  claim outline.encloses(path.to) != outline.encloses(path.from)
+
+  count_changes_by_cuts(outline, path, crossed, outline.corners.size)
+}
+
+// The point is further west, east, north or south than every corner.
+pub spec fn is_beyond(point: Point, outline: Outline) -> Bool {
+  (every corner in outline.corners { point.x < corner.x })
+    or (every corner in outline.corners { point.x > corner.x })
+    or (every corner in outline.corners { point.y < corner.y })
+    or (every corner in outline.corners { point.y > corner.y })
+}
+
+// The path goes right through the edge with this index, and touches no other.
+pub spec fn cuts_only(path: Segment, outline: Outline, crossed: Int) -> Bool {
+  every index in 0..outline.corners.size {
+    edge = outline.edge(index)
+    if index == crossed {
+      straddles(path, edge) and straddles(edge, path)
+    } else {
+      have_no_common_point(path, edge)
+    }
+  }
+}
+
+// The segment has an end on each side of the line.
+spec fn straddles(segment: Segment, line: Segment) -> Bool {
+  (first, second) = (side(line, segment.from), side(line, segment.to))
+  (first > 0 and second < 0) or (first < 0 and second > 0)
 }
 
 pub spec fn never_crosses(segment: Segment, outline: Outline) -> Bool {

@@ -53,3 +53,12 @@ test "grazing a corner, following an edge and staying inside are all contact" {
 }
 
 expect diamond.first_contact(segment(0, -1, 20, -1)) is none
+
+test "a bay isn't inside its coast, whichever way round the corners are listed" {
+  corners: List<Point> = [(0, 0), (4, 0), (4, 8), (8, 8), (8, 0), (12, 0), (12, 12), (0, 12)].map(
+    ((x, y)) => Point { x, y }
+  )
+  coast = Outline { corners: each(corners, corners.reversed()) }
+  (x, y) = (each(-1, 2, 6, 10, 13), each(-1, 4, 10, 13))
+  expect coast.encloses(Point { x, y }) == (0 < x < 12 and 0 < y < 12 and (x, y) != (6, 4))
+}

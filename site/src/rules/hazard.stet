@@ -18,6 +18,29 @@ pub spec fn is_clear(path: Segment, hazards: [Hazard]) -> Bool {
   }
 }
 
+pub spec fn stays_outside(path: Segment, hazards: [Hazard]) -> Bool {
+  every hazard in hazards {
+    every point: Point {
+      if geometry.lies_on(point, path) { not hazard.outline.encloses(point) }
+    }
+  }
+}
+
+pub proof fn clear_path_stays_outside(path: Segment, hazards: [Hazard]) {
+  about stays_outside
+  claim if is_clear(path, hazards) { stays_outside(path, hazards) }
+
+  if is_clear(path, hazards) {
+    prove every hazard in hazards {
+      every point: Point {
+        if geometry.lies_on(point, path) { not hazard.outline.encloses(point) }
+      }
+    } by {
+      geometry.only_the_outline_leads_in_or_out(hazard.outline, path)
+    }
+  }
+}
+
 pub fn first_strike(track: [Stretch], hazards: [Hazard]) -> Strike? {
   claim (result is none) == every stretch in track { is_clear(stretch.path, hazards) }
 

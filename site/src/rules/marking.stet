@@ -26,6 +26,9 @@ pub fn mark(posed: Problem, hazards: [Hazard], answer: Answer) -> Debrief {
   // A track that crosses a charted hazard never passes.
   spec has_clear_track = every stretch in result.track { hazard.is_clear(stretch.path, hazards) }
   claim if result.verdict is :passed { has_clear_track }
+  claim if result.verdict is :passed {
+    every stretch in result.track { hazard.stays_outside(stretch.path, hazards) }
+  }
 
   // Nor does a passage whose plotted route touches one, wherever the boat went.
   spec has_safe_route = posed.question is not :passage(_)
