@@ -2,6 +2,7 @@
 // no rounding can let a boat slip between two edges of an outline.
 import ./vector { Line, Vector }
 
+part proofs/contact
 part proofs/inside
 
 // A thousand miles each way is further than any answer can send the boat.
@@ -129,9 +130,8 @@ proof fn common_point_is_on_neither_side(
   whole: Int,
 ) {
   require coincide(a, b, along_a, along_b, whole)
+  claim blend(side(a, b.from), side(a, b.to), along_b, whole) == 0
   claim not is_to_one_side(a, b)
-
-  prove blend(side(a, b.from), side(a, b.to), along_b, whole) == 0
 }
 
 proof fn other_segments_have_a_common_point(a: Segment, b: Segment) {
@@ -174,18 +174,18 @@ proof fn slanted_segments_cross(a: Segment, b: Segment) {
 }
 
 // A point on a segment's line is placed along it by x, or by y if it runs north and south.
-spec fn spans(segment: Segment, point: Point) -> Bool {
+fn spans(segment: Segment, point: Point) -> Bool {
   (from, to) = (segment.from, segment.to)
   min(from.x, to.x) <= point.x <= max(from.x, to.x)
     and (from.x != to.x or min(from.y, to.y) <= point.y <= max(from.y, to.y))
 }
 
-spec fn progress(segment: Segment, point: Point) -> Int {
+fn progress(segment: Segment, point: Point) -> Int {
   from = segment.from
   if from.x != segment.to.x { (point.x - from.x).abs() } else { (point.y - from.y).abs() }
 }
 
-spec fn extent(segment: Segment) -> Int { max(1, progress(segment, segment.to)) }
+fn extent(segment: Segment) -> Int { max(1, progress(segment, segment.to)) }
 
 proof fn point_is_on_segment(segment: Segment, point: Point) {
   require side(segment, point) == 0 and spans(segment, point)
@@ -286,22 +286,108 @@ pub spec fn never_crosses(segment: Segment, outline: Outline) -> Bool {
   every index in 0..outline.corners.size { have_no_common_point(segment, outline.edge(index)) }
 }
 
-// The share of the way along a segment at which it first touches the shape, if it does.
-pub fn Outline.first_contact(self, segment: Segment) -> F64? {
-  claim (result is none) == (never_crosses(segment, self) and not @encloses(segment.from))
+// An exact share of the way along a segment, so that no rounding decides what's touched first.
+pub data Share { along: Int, whole: Int } where 0 <= along <= whole and whole > 0
 
-  if @encloses(segment.from) { return 0.0 }
-  var first: F64? = none
+pub fn Share.fraction(self) -> F64 { F64(@along) / F64(@whole) }
+
+pub fn Share.is_before(self, other: Share) -> Bool {
+  i128(@along) * i128(other.whole) < i128(other.along) * i128(@whole)
+}
+
+// The point that's this share of the way along the path is on the edge.
+pub spec fn reaches(path: Segment, edge: Segment, share: Share) -> Bool {
+  any on_edge: Int { coincide(path, edge, share.along, on_edge, share.whole) }
+}
+
+pub spec fn misses_until(path: Segment, edge: Segment, share: Share) -> Bool {
+  every along: Int, on_edge: Int, whole: Int {
+    if coincide(path, edge, along, on_edge, whole) { share.along * whole <= along * share.whole }
+  }
+}
+
+fn Segment.first_meeting(self, edge: Segment) -> Share? {
+  claim (result is none) == have_no_common_point(self, edge)
+  claim if result is some(share) {
+    reaches(self, edge, share) and misses_until(self, edge, share)
+  }
+
+  if not @meets(edge) { return none }
+  proof apart_segments_have_no_common_point(self, edge)
+  if side(edge, @from) != side(edge, @to) {
+    cut_of(self, edge)
+  } else {
+    start_of_overlap(self, edge)
+  }
+}
+
+// The path is cut in proportion to how far its ends lie to either side of the edge.
+fn cut_of(path: Segment, edge: Segment) -> Share {
+  proved require not are_apart(path, edge) and side(edge, path.from) != side(edge, path.to)
+  claim reaches(path, edge, result) and misses_until(path, edge, result)
+
+  (near, far) = (side(edge, path.from), side(edge, path.to))
+  share = if near > far {
+    Share { along: near, whole: near - far }
+  } else {
+    Share { along: -near, whole: far - near }
+  }
+
+  proof cut_is_only_meeting(path, edge, share)
+  share
+}
+
+// Along one line, the path starts on the edge, or else comes to its nearer end.
+fn start_of_overlap(path: Segment, edge: Segment) -> Share {
+  proved require not are_apart(path, edge) and side(edge, path.from) == side(edge, path.to)
+  claim reaches(path, edge, result) and misses_until(path, edge, result)
+
+  if spans(edge, path.from) {
+    proof point_is_on_segment(edge, path.from)
+    prove coincide(path, edge, 0, progress(edge, path.from), extent(edge))
+    return Share { along: 0, whole: extent(edge) }
+  }
+
+  share = Share {
+    along: min(progress(path, edge.from), progress(path, edge.to)),
+    whole: extent(path),
+  }
+
+  proof nearer_end_is_first_meeting(path, edge, share)
+  share
+}
+
+// At this share of the way, the path is on the outline, or else it's starting out inside it.
+pub spec fn touches_at(path: Segment, outline: Outline, share: Share) -> Bool {
+  (share.along == 0 and outline.encloses(path.from))
+    or any index in 0..outline.corners.size { reaches(path, outline.edge(index), share) }
+}
+
+pub spec fn is_clear_until(path: Segment, outline: Outline, share: Share) -> Bool {
+  (share.along == 0 or not outline.encloses(path.from))
+    and every index in 0..outline.corners.size { misses_until(path, outline.edge(index), share) }
+}
+
+// The share of the way along a segment at which it first touches the shape, if it does.
+pub fn Outline.first_contact(self, segment: Segment) -> Share? {
+  claim (result is none) == (never_crosses(segment, self) and not @encloses(segment.from))
+  claim if result is some(share) {
+    touches_at(segment, self, share) and is_clear_until(segment, self, share)
+  }
+
+  if @encloses(segment.from) { return Share { along: 0, whole: 1 } }
+  var first: Share? = none
   for index in 0..@corners.size {
     invariant (first is none)
       == every earlier in 0..index { have_no_common_point(segment, @edge(earlier)) }
-
-    edge = @edge(index)
-    if segment.meets(edge) {
-      // A segment that runs along an edge meets the next one too, which says where.
-      share = segment.line().cut_by(edge.line()) else 1.0
-      first = min(share, first else 1.0)
+    invariant if first is some(nearest) { touches_at(segment, self, nearest) }
+    invariant if first is some(nearest) {
+      every earlier in 0..index { misses_until(segment, @edge(earlier), nearest) }
     }
+
+    share = segment.first_meeting(@edge(index)) else continue
+    if first is some(nearest) and not share.is_before(nearest) { continue }
+    first = share
   }
 
   first

@@ -42,14 +42,19 @@ test "an outline encloses its inside, even level with a corner" {
 }
 
 test "contact is at the near side of a shape" {
-  expect diamond.first_contact(segment(-10, 10, 30, 10)) == 0.25
-  expect diamond.first_contact(segment(40, 10, 0, 10)) == 0.5
+  expect diamond.first_contact(segment(-10, 10, 30, 10))?.fraction() == 0.25
+  expect diamond.first_contact(segment(40, 10, 0, 10))?.fraction() == 0.5
 }
 
 test "grazing a corner, following an edge and staying inside are all contact" {
-  expect diamond.first_contact(segment(0, 0, 20, 0)) == 0.5
-  expect diamond.first_contact(segment(0, -10, 40, 30)) == 0.25
-  expect diamond.first_contact(segment(9, 9, 11, 11)) == 0.0
+  expect diamond.first_contact(segment(0, 0, 20, 0))?.fraction() == 0.5
+  expect diamond.first_contact(segment(0, -10, 40, 30))?.fraction() == 0.25
+  expect diamond.first_contact(segment(9, 9, 11, 11))?.fraction() == 0.0
+}
+
+test "a path that starts on an edge, and follows it, is in contact from its start" {
+  path = each(segment(12, 2, 18, 8), segment(12, 2, 30, 20), segment(8, 2, 2, 8))
+  expect diamond.first_contact(path)?.fraction() == 0.0
 }
 
 expect diamond.first_contact(segment(0, -1, 20, -1)) is none

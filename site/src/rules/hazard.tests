@@ -32,3 +32,24 @@ test "a route's crossing is the first along it, on the earliest leg that has one
   expect first_crossing(route, rocks)
     == Crossing { hazard: rocks[1], position: Point { x: 1000, y: 250 }, leg: 1 }
 }
+
+test "of two hazards that are touched at once, the one that's charted first is named" {
+  pair = [rock("port", 900, 500), rock("starboard", 1100, 500)]
+  charted: List<Hazard> = each([pair[0], pair[1]], [pair[1], pair[0]])
+  expect first_strike([stretch(1000, 0, 1000, 1000)], charted)
+    == Strike { hazard: charted[0], position: Point { x: 1000, y: 400 }, minute: 8.0 }
+}
+
+test "shares are compared without overflow, at the furthest that a point can be" {
+  far = 1_000_000
+  walls: List<Hazard> = [2, 1].map(x => {
+    corners: List<Point> = [
+      Point { x: x - far, y: far },
+      Point { x: far, y: x - far },
+      Point { x: far, y: far },
+    ]
+    Hazard { danger: :shore, name: "{x}", outline: Outline { corners } }
+  })
+
+  expect first_strike([stretch(-far, -far, far, far)], walls)?.hazard.name == "1"
+}

@@ -64,6 +64,15 @@ pub fn mark(posed: Problem, hazards: [Hazard], answer: Answer) -> Debrief {
   claim (result.verdict is :aground(_)) == not has_clear_track
   claim (result.verdict is :unsafe_route(_)) == (has_clear_track and not has_safe_route)
 
+  // Either names the first hazard that's touched, with the right place, and minute or leg.
+  claim if result.verdict is :aground(strike) {
+    hazard.is_first_strike(strike, result.track, hazards)
+  }
+
+  claim if result.verdict is :unsafe_route(crossing) {
+    hazard.is_first_crossing(crossing, posed.legs(answer.waypoints()), hazards)
+  }
+
   right_answer = worked_answer(posed, answer.waypoints(), none)
   is_accurate = agrees(answer, right_answer)
   track = posed.conditions.sail(posed.start, posed.orders(answer))
