@@ -11,9 +11,12 @@ pub type StreamRate = Int where 0 <= it <= 25
 pub type CompassError = Int where -20 <= it <= 20
 pub type Minutes = Int where 1 <= it <= 999
 
+// This is in degrees. It's only negative for a navigator who applies it backward.
+pub type Leeway = Int where -90 <= it <= 90
+
 // A tidal stream is named for where it goes, and a wind for where it comes from.
 pub data Stream { set: Bearing = 0, rate: StreamRate = 0 }
-pub data Wind { from: Bearing = 0, leeway: Int = 0 }
+pub data Wind { from: Bearing = 0, leeway: Leeway = 0 }
 
 pub data Conditions {
   speed: BoatSpeed,
@@ -126,22 +129,44 @@ fn Conditions.obey(self, from: Point, order: Order) -> Stretch {
   Stretch { path, heading: @true_heading(order.heading), minutes: order.minutes }
 }
 
-// Solves the tidal triangle. The boat heads into the stream by just enough to cancel the part of
-// it that sets across her track.
 pub fn Conditions.course(self, run: Vector) -> Course {
-  along = polar(run.degrees(), 1.0)
-  (tide, speed) = (@stream.drift(60), distance_run(@speed, 60))
-  offset = (-along.cross(tide) / speed).asin()
-  made_good_hourly = speed * offset.cos() + along.dot(tide)
+  // The wind and the compass change only the heading, and not the water track or the time.
+  spec solved = tidal_triangle(@speed, @stream, run)
+  claim result.headings == @headings_for(solved.water_track)
+  claim result.order == Order { heading: result.headings.compass, minutes: solved.minutes }
 
-  headings = @headings_for(bearing.nearest(run.degrees() + offset.to_degrees()))
-  minutes = whole_minutes(run.length() / made_good_hourly * 60.0)
+  Triangle { water_track, made_good_hourly, minutes } = tidal_triangle(@speed, @stream, run)
+  headings = @headings_for(water_track)
   order = Order { heading: headings.compass, minutes }
   Course { distance: run.length(), made_good_hourly, headings, order }
 }
 
+data Triangle { water_track: Bearing, made_good_hourly: F64, minutes: Minutes }
+
+// The boat heads into the stream by just enough to cancel the part of it that sets across her
+// track.
+fn tidal_triangle(boat_speed: BoatSpeed, stream: Stream, run: Vector) -> Triangle {
+  along = polar(run.degrees(), 1.0)
+  (tide, speed) = (stream.drift(60), distance_run(boat_speed, 60))
+  offset = (-along.cross(tide) / speed).asin()
+  made_good_hourly = speed * offset.cos() + along.dot(tide)
+  Triangle {
+    water_track: bearing.nearest(run.degrees() + offset.to_degrees()),
+    made_good_hourly,
+    minutes: whole_minutes(run.length() / made_good_hourly * 60.0),
+  }
+}
+
 pub fn Conditions.headings_for(self, water_track: Bearing) -> Headings {
   claim @true_heading(result.compass) == result.true_heading
+  claim result.water_track == water_track
+  claim result.compass
+    == (water_track - @wind.push(water_track) - @variation - @deviation).floor_mod(360)
+
+  // Steering that heading makes good the water track, unless the wind is all but dead ahead.
+  claim if 0 <= @wind.leeway < bearing.gap(water_track, @wind.from) or @wind.leeway == 0 {
+    @water_track(result.compass) == water_track
+  }
 
   true_heading = bearing.wrap(water_track - @wind.push(water_track))
   magnetic = bearing.to_compass(true_heading, @variation)

@@ -49,8 +49,6 @@ test "sailing a worked course arrives, to within its rounding" (
   expect conditions.over_ground(conditions.course(run).order).distance_to(run) < 0.1 * mile
 }
 
-type Leeway = Int where 0 <= it <= 10
-
 // The claims take `polar` on trust, so this has trigonometry of its own.
 test "a stretch ends where a minute-by-minute reckoning does" (
   speed: BoatSpeed,
@@ -77,4 +75,29 @@ test "a stretch ends where a minute-by-minute reckoning does" (
   end = Conditions { speed, variation, deviation, stream, wind }.sail(origin, [order])[0].path.to
   expect F64(end.x).is_near(1000.0 * miles_east, 0.501)
   expect F64(end.y).is_near(-1000.0 * miles_north, 0.501)
+}
+
+type LegLength = Int where 500 <= it <= 15_000
+
+test "the tidal triangle agrees with a search for the heading that stays on the track" (
+  speed: BoatSpeed,
+  stream: Stream,
+  track: Bearing,
+  length: LegLength,
+) {
+  (along, tide) = (polar(F64(track), 1.0), polar(F64(stream.set), F64(stream.rate) / 10.0))
+  var port = F64(track - 90), starboard = F64(track + 90)
+  for _ in 0..40 {
+    tried = (port + starboard) / 2.0
+    if along.cross(polar(tried, F64(speed) / 10.0) + tide) > 0.0 {
+      starboard = tried
+    } else {
+      port = tried
+    }
+  }
+
+  knots = (polar(port, F64(speed) / 10.0) + tide).length()
+  order = Conditions { speed, stream }.course(along * F64(length)).order
+  expect F64(track + bearing.turn(track, order.heading)).is_near(port, 0.501)
+  expect F64(order.minutes).is_near(60.0 * F64(length) / 1000.0 / knots, 0.501)
 }

@@ -1,10 +1,12 @@
 // The classic mistakes, and the answer that comes of making each one.
 import ../chart/sheet
-import ./bearing { Correction }
+import ./bearing { Bearing, Correction }
 import ./geometry { Point, Segment }
-import ./navigation { Conditions, Order, Stream, Wind }
-import ./problem { Answer, Problem, Question }
+import ./navigation { Conditions, Order, Stream, Wind, laid_off }
+import ./problem { Answer, Problem, Question, Sight }
 import ./vector { Vector, mile }
+
+part proofs/beliefs
 
 pub table Slip        | title: Str {
   variation_backward  | "Variation applied backward"
@@ -73,6 +75,28 @@ spec fn has_figure_for(slip: Slip, given: Conditions) -> Bool {
 // The answer of a navigator who goes by these waypoints, and makes this mistake and no other.
 // With no mistake, it's the right answer.
 pub fn worked_answer(posed: Problem, waypoints: [Point], mistake: Mistake?) -> Answer {
+  claim if posed.question is :fix(sights) {
+    result is :position(point) and is_fix(point, posed.conditions, sights, mistake?.slip)
+  }
+
+  claim if posed.question is :estimate(run) {
+    result is :position(point)
+      and geometry.is_rounded_from(
+        point,
+        posed.start.vector() + estimated_run(posed.conditions, run, mistake?.slip),
+      )
+  }
+
+  // A plan keeps the waypoints, and has an order for each leg. A slip on one leg spares the others.
+  claim if posed.question is :steer | :passage(_) {
+    result is :plan(kept, orders)
+      and kept == waypoints
+      and orders.size == waypoints.size + 1
+      and every i, leg in posed.legs(waypoints) {
+        is_order_for(orders[i], posed.conditions, leg, slip_on_leg(mistake, i))
+      }
+  }
+
   (conditions, slip) = (posed.conditions, mistake?.slip)
   match posed.question {
     :fix(sights) => :position(problem.fix_from(sights, sight_correction(conditions, slip)))
@@ -113,7 +137,12 @@ fn sight_correction(real: Conditions, slip: Slip?) -> Correction {
 }
 
 fn reckoned_run(real: Conditions, run: Order, slip: Slip?) -> Vector {
+  claim identical(result, estimated_run(real, run, slip)) by {
+    if slip is some(made) { cases made }
+  }
+
   believed = as_believed(real, slip)
+  proof if slip is some(made) { believed_water_track(real, made, run.heading) }
   (through_water, tide) = (believed.through_water(run), believed.stream.drift(run.minutes))
   match slip {
     some(:whole_hour_of_tide) => through_water + believed.stream.drift(60)
@@ -124,10 +153,16 @@ fn reckoned_run(real: Conditions, run: Order, slip: Slip?) -> Vector {
 }
 
 fn leg_order(real: Conditions, leg: Segment, slip: Slip?) -> Order {
+  claim is_order_for(result, real, leg, slip) by {
+    if slip is some(made) { cases made }
+  }
+
   believed = as_believed(real, slip)
   still_water = Conditions { ..believed, stream: Stream {} }
   run = leg.line().run()
   course = believed.course(run)
+  proof if slip is some(made) { believed_heading(real, made, course.headings.water_track) }
+  proof reciprocal_heading(real, course.headings.water_track)
   match slip {
     some(:tide_joined_to_goal) => still_water.course(run - believed.stream.drift(60)).order
     some(:timed_by_boat_speed) => Order {
@@ -140,5 +175,88 @@ fn leg_order(real: Conditions, leg: Segment, slip: Slip?) -> Order {
     }
     some(:longitude_scale) => believed.course(run / short_mile).order
     else => course.order
+  }
+}
+
+// The rest of this file says what each slip does to an answer, and what's right when there's none.
+spec fn slip_on_leg(mistake: Mistake?, leg: Int) -> Slip? {
+  made = mistake else return none
+  if made.only_leg is some(only) and only != leg { none } else { made.slip }
+}
+
+spec fn is_fix(point: Point, real: Conditions, sights: [Sight; 3], slip: Slip?) -> Bool {
+  correction = match slip {
+    some(:variation_backward | :both_backward) => -real.variation
+    some(:variation_forgotten) => 0
+    some(:deviation_on_sights) => real.variation + real.deviation
+    else => real.variation
+  }
+
+  point == problem.fix_from(sights, correction)
+}
+
+// With no slip, this is the run that the boat really makes.
+spec fn estimated_run(real: Conditions, run: Order, slip: Slip?) -> Vector {
+  made = slip else return navigation.reckoned(run, real)
+  through_water = laid_off(mistaken_water_track(real, made, run.heading), real.speed, run.minutes)
+  (set, rate) = (real.stream.set, real.stream.rate)
+  tide = laid_off(set, rate, run.minutes)
+  match made {
+    :tide_reversed => through_water + laid_off((set + 180) % 360, rate, run.minutes)
+    :tide_forgotten => through_water + laid_off(0, 0, run.minutes)
+    :whole_hour_of_tide => through_water + laid_off(set, rate, 60)
+    :reciprocal => tide - through_water
+    :longitude_scale => (through_water + tide) * 0.625
+    else => through_water + tide
+  }
+}
+
+spec fn mistaken_water_track(real: Conditions, made: Slip, compass: Bearing) -> Bearing {
+  heading = (real.true_heading(compass) - compass_error(real, made)).floor_mod(360)
+  (heading + real.wind.push(heading) - leeway_error(real, made, heading)).floor_mod(360)
+}
+
+spec fn is_order_for(order: Order, real: Conditions, leg: Segment, slip: Slip?) -> Bool {
+  run = leg.from.run_to(leg.to)
+  right = real.course(run)
+  made = slip else return order == right.order
+  slack = Conditions { ..real, stream: Stream {} }
+  reversed = Stream { ..real.stream, set: (real.stream.set + 180) % 360 }
+  (ahead, astern) = (right.headings.water_track, (right.headings.water_track + 180) % 360)
+  match made {
+    :tide_reversed => order == Conditions { ..real, stream: reversed }.course(run).order
+    :tide_forgotten => order == slack.course(run).order
+    :tide_joined_to_goal => order == slack.course(run - real.stream.drift(60)).order
+    :timed_by_boat_speed => order
+      == Order { ..right.order, minutes: slack.course(run).order.minutes }
+    :longitude_scale => order == real.course(run / 0.625).order
+    :reciprocal =>
+      is_turned_by(order, right.order, 180 + real.wind.push(ahead) - real.wind.push(astern))
+    else =>
+      is_turned_by(order, right.order, compass_error(real, made) + leeway_error(real, made, ahead))
+  }
+}
+
+spec fn is_turned_by(order: Order, right: Order, degrees: Int) -> Bool {
+  order.minutes == right.minutes and order.heading == (right.heading + degrees).floor_mod(360)
+}
+
+// How much of the compass's easterly error the slip leaves uncorrected.
+spec fn compass_error(real: Conditions, made: Slip) -> Int {
+  match made {
+    :variation_forgotten => real.variation
+    :variation_backward => 2 * real.variation
+    :deviation_forgotten => real.deviation
+    :deviation_backward => 2 * real.deviation
+    :both_backward => 2 * (real.variation + real.deviation)
+    else => 0
+  }
+}
+
+spec fn leeway_error(real: Conditions, made: Slip, heading: Bearing) -> Int {
+  match made {
+    :leeway_forgotten => real.wind.push(heading)
+    :leeway_backward => 2 * real.wind.push(heading)
+    else => 0
   }
 }

@@ -1,0 +1,22 @@
+// Why faultless working from the wrong figures turns a heading by just what each slip should.
+part of slip
+
+proof fn believed_water_track(real: Conditions, made: Slip, compass: Bearing) {
+  claim as_believed(real, made).water_track(compass) == mistaken_water_track(real, made, compass)
+
+  prove as_believed(real, made).true_heading(compass)
+    == (real.true_heading(compass) - compass_error(real, made)).floor_mod(360)
+}
+
+proof fn believed_heading(real: Conditions, made: Slip, water_track: Bearing) {
+  spec error = compass_error(real, made) + leeway_error(real, made, water_track)
+  claim as_believed(real, made).headings_for(water_track).compass
+    == (real.headings_for(water_track).compass + error).floor_mod(360)
+}
+
+proof fn reciprocal_heading(real: Conditions, ahead: Bearing) {
+  spec astern = (ahead + 180) % 360
+  spec error = 180 + real.wind.push(ahead) - real.wind.push(astern)
+  claim real.headings_for(bearing.reciprocal(ahead)).compass
+    == (real.headings_for(ahead).compass + error).floor_mod(360)
+}
