@@ -6,9 +6,6 @@ import widgets/tabs
 import widgets/tooltips
 import ./address
 import ./desk/work { Command, Work }
-import ./rules/marking
-import ./rules/problem { Answer }
-import ./rules/setter { Paper }
 import ./rules/syllabus { Assignment, Exercise }
 import ./saved
 import ./views/answer_form { AnswerForm }
@@ -27,9 +24,7 @@ const config = site.Config { base: "./" }
 
 type Reading = logbook | help
 
-var opening = address.assignment(saved.last_opened)
-var paper = Paper(@opening.chart)
-var current = Work(@paper, @opening)
+var current = Work(address.assignment(saved.last_opened))
 
 // Work on other problems is kept, so that looking at another tab loses nothing.
 var shelved = Map<Assignment, Work>()
@@ -48,8 +43,7 @@ fn press_key(event: KeyEvent) {
 
 fn open(assignment: Assignment) {
   @shelved[@current.assignment] = @current
-  if assignment.chart != @paper.printed.number { @paper = Paper(assignment.chart) }
-  @current = @shelved.swap_remove(assignment) else Work(@paper, assignment)
+  @current = @shelved.swap_remove(assignment) else @current.another(assignment)
   playback.skip_to_end()
 }
 
@@ -60,10 +54,10 @@ task keep_place {
   saved.note_opened(@current.assignment)
 }
 
-fn sail(answer: Answer) {
-  debrief = marking.mark(@current.posed, @paper.printed.hazards, answer)
-  saved.note_sailed(@current.assignment, debrief)
-  @current.debrief = debrief
+fn sail() {
+  // The form shows the complaint.
+  @current.sail() catch _ { return }
+  if @current.debrief is some(debrief) { saved.note_sailed(@current.assignment, debrief) }
   playback.begin()
 
   // On a phone, the form is below the chart.
@@ -71,7 +65,7 @@ fn sail(answer: Answer) {
 }
 
 fn return_to_plot() {
-  @current.debrief = none
+  @current.return_to_plot()
   Window.focus("sail")
 }
 
@@ -89,7 +83,6 @@ view Page() {
       // A new key ends any drag, and shows the whole chart again.
       <ChartTable
         key={(@current.assignment, @current.debrief is none)}
-        printed={@paper.printed}
         current={edit @current}
         shows_readouts={@shows_readouts}
       />
@@ -142,7 +135,7 @@ view Notebook() {
           }
         } else {
           <Briefing posed={@current.posed}/>
-          <AnswerForm posed={@current.posed} written={edit @current.written} on.sail={sail(value)}/>
+          <AnswerForm posed={@current.posed} written={edit @current.written} on.sail={sail()}/>
           <Method posed={@current.posed} is_new={saved.is_new_to(@current.assignment.exercise)}/>
         }
       </div>

@@ -1,6 +1,7 @@
 import test_tabs { css, open_tab, role }
 import ./helpers { numbers, steer }
 import ./views/svg
+import ./rules/setter { Paper }
 
 with test_tabs
 

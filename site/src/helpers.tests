@@ -57,6 +57,11 @@ pub fn open_dividers(tab: BrowserTab, to: Vector) {
   drag(tab, part_of(tab, ".dividers", -position_of(tab, css(".lead")).y), to)
 }
 
+pub fn turn_to_chart(tab: BrowserTab, number: Int) {
+  tab.type("Chart", "{number}")
+  tab.press("enter")
+}
+
 pub fn steer(tab: BrowserTab, heading: Str, minutes: Str) {
   tab.type("Heading by compass", heading)
   tab.type("Time in minutes", minutes)

@@ -62,6 +62,15 @@ pub fn Draft.put_waypoint(edit self, index: Int, position: Vector) {
 }
 
 pub fn Draft.answer(self, posed: Problem) -> Answer {
+  // What's handed in is what the learner plotted and typed.
+  claim if succeeds and posed.asks_for_position() { result is :position(given) and @pin() == given }
+  claim if succeeds and not posed.asks_for_position() {
+    result is :plan(plotted, given)
+      and plotted == @waypoints()
+      and given.size == @legs.size
+      and every i, leg in @legs { leg.states(given[i]) }
+  }
+
   if posed.asks_for_position() { return :position(@position()) }
 
   waypoints = @waypoints()
@@ -93,7 +102,16 @@ fn Draft.position(self) -> Point {
   @pin() else fail Complaint { text: "That position is off the chart." }
 }
 
+// The figures are whole numbers, taken just as they're typed, so 360 isn't wrapped or 12.5 rounded.
+spec fn Leg.states(self, order: Order) -> Bool {
+  typed = @heading.trim()
+  (typed.strip_suffix("°") else typed).parse_digits(10) == order.heading
+    and @minutes.trim().parse_digits(10) == order.minutes
+}
+
 fn Leg.order(self, name: Str) -> Order {
+  claim if succeeds { @states(result) }
+
   heading = read_heading(@heading) else fail Complaint {
     text: "{name} needs a heading in whole degrees from 0 to 359. North is 000.",
   }

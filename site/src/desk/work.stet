@@ -1,8 +1,10 @@
 // All that a learner has done toward one problem.
 import extra/undo { History }
 import ../chart/sheet
+import ../rules/geometry { Point, Segment }
+import ../rules/hazard { Hazard }
 import ../rules/marking { Debrief }
-import ../rules/problem { Problem }
+import ../rules/problem { Problem, leg_of }
 import ../rules/setter { Paper }
 import ../rules/syllabus { Assignment }
 import ../rules/vector { Vector, mile }
@@ -10,23 +12,58 @@ import ./draft { Draft }
 import ./instruments { Dividers, ParallelRules }
 import ./pencil { Mark }
 
-pub data Work {
-  assignment: Assignment,
-  posed: Problem,
+pub type Work {
+  pub readonly assignment: Assignment,
+  pub readonly paper: Frozen<Paper>,
+  pub readonly posed: Problem,
   charted_points: List<Vector>,
-  rules: ParallelRules,
-  dividers: Dividers,
-  marks: List<Mark> = [],
+  pub rules: ParallelRules,
+  pub dividers: Dividers,
+  pub readonly marks: List<Mark> = [],
   history: History<List<Mark>> = History<List<Mark>>.new(),
-  written: Draft,
+  pub written: Draft,
 
   // This is there from when the answer is sailed until the learner goes back to the plot.
-  debrief: Debrief? = none,
-  shows_working: Bool = false,
+  pub readonly debrief: Debrief? = none,
+  pub shows_working: Bool = false,
+}
+  // The chart and the problem are the ones that the assignment names.
+  claim @paper.printed.number == @assignment.chart
+  claim @posed == @paper.problem(@assignment.exercise, @assignment.level)
+  // A debrief is always what `mark` makes of its answer, on this problem and this chart's hazards.
+  claim if @debrief is some(shown) {
+    identical(shown, marking.mark(@posed, @paper.printed.hazards, shown.answer))
+  }
+  claim if @debrief is some(shown) and shown.verdict is :passed {
+    is_safe(shown, @posed, @paper.printed.hazards)
+  }
+
+// The track is clear of the hazards, and in a passage, so is the route.
+spec fn is_safe(shown: Debrief, posed: Problem, hazards: [Hazard]) -> Bool {
+  (every stretch in shown.track { hazard.is_clear(stretch.path, hazards) })
+    and if posed.question is :passage(_) {
+      shown.answer is :plan(waypoints, _)
+        and every i in 0..=waypoints.size { hazard.is_clear(leg_of(posed, waypoints, i), hazards) }
+    }
+}
+
+pub fn Work.new(assignment: Assignment) -> Work {
+  claim result.assignment == assignment and result.debrief is none
+
+  begin(Frozen.of(Paper(assignment.chart)), assignment)
+}
+
+// Fresh work on another problem. A chart takes a while to invent, so this shares it if it can.
+pub fn Work.another(self, assignment: Assignment) -> Work {
+  claim result.assignment == assignment and result.debrief is none
+
+  if assignment.chart == @assignment.chart { begin(@paper, assignment) } else { Work(assignment) }
 }
 
 // The rules start on the rose, and the dividers on the latitude scale that's further from it.
-pub fn Work.new(paper: Paper, assignment: Assignment) -> Work {
+fn begin(paper: Frozen<Paper>, assignment: Assignment) -> Work {
+  proved require paper.printed.number == assignment.chart
+
   posed = paper.problem(assignment.exercise, assignment.level)
   rose = paper.printed.rose.vector()
   var charted_points = paper.printed.places().map(it => it.position.vector()) + [rose]
@@ -42,12 +79,54 @@ pub fn Work.new(paper: Paper, assignment: Assignment) -> Work {
 
   Work {
     assignment,
+    paper,
     posed,
     charted_points,
     rules: ParallelRules { ring: rose, degrees: 40.0 },
     dividers,
     written: Draft(posed),
   }
+}
+
+// This fails with a Complaint if the draft isn't ready.
+pub fn Work.sail(edit self) {
+  claim @assignment == old @assignment and @written == old @written
+  claim if succeeds {
+    @debrief is some(shown) and @written.answer(@posed) returns given and shown.answer == given
+  }
+
+  // The waypoints that are judged are the ones that the learner plotted.
+  claim if succeeds and @posed.question is :passage(_) { @waypoints() == @written.waypoints() }
+
+  @debrief = marking.mark(@posed, @paper.printed.hazards, @written.answer(@posed))
+}
+
+pub fn Work.return_to_plot(edit self) { @debrief = none }
+
+// The waypoints to draw. In a debrief, those are the ones that were judged.
+pub fn Work.waypoints(self) -> List<Point> {
+  claim if @debrief is none { result == @written.waypoints() }
+
+  if @debrief is some(shown) { shown.answer.waypoints() } else { @written.waypoints() }
+}
+
+// The points that a passage's route is drawn through.
+pub fn Work.route(self) -> List<Point> {
+  // Beside a pass, the route that's drawn is clear of every hazard on the chart that's open.
+  claim if @posed.question is :passage(_) and @debrief?.verdict is some(:passed) {
+    every i in 1..result.size {
+      hazard.is_clear(Segment { from: result[i - 1], to: result[i] }, @paper.printed.hazards)
+    }
+  }
+
+  claim result == [@posed.start] + @waypoints() + [@posed.goal.position]
+
+  stops = @posed.stops(@waypoints())
+  prove every i in 1..stops.size {
+    leg_of(@posed, @waypoints(), i - 1) == Segment { from: stops[i - 1], to: stops[i] }
+  }
+
+  stops
 }
 
 // The points that an instrument settles on when it's brought near.

@@ -27,6 +27,10 @@ pub fn Problem.safe_waypoints(self) -> List<Point> {
   if @question is :passage(waypoint) { [waypoint] } else { [] }
 }
 
+pub fn Problem.stops(self, waypoints: [Point]) -> List<Point> {
+  [@start] + waypoints + [@goal.position]
+}
+
 pub fn Problem.legs(self, waypoints: [Point]) -> List<Segment> {
   // The route runs from the start, through each waypoint in turn, to the buoy.
   claim result.size == waypoints.size + 1
@@ -35,8 +39,19 @@ pub fn Problem.legs(self, waypoints: [Point]) -> List<Segment> {
     result[i].to == waypoint and result[i + 1].from == waypoint
   }
 
-  stops = [@start] + waypoints + [@goal.position]
+  claim every i in 0..result.size { result[i] == leg_of(self, waypoints, i) }
+
+  stops = @stops(waypoints)
   List.filled_by(stops.size - 1, i => Segment { from: stops[i], to: stops[i + 1] })
+}
+
+pub spec fn leg_of(posed: Problem, waypoints: [Point], index: Int) -> Segment {
+  require 0 <= index <= waypoints.size
+
+  Segment {
+    from: if index == 0 { posed.start } else { waypoints[index - 1] },
+    to: if index == waypoints.size { posed.goal.position } else { waypoints[index] },
+  }
 }
 
 pub fn Answer.waypoints(self) -> List<Point> {

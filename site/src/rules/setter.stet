@@ -23,6 +23,8 @@ pub type Paper { pub readonly printed: Chart, problems: List<Problem> }
 
 // A few coasts are too cramped for some exercise, and those are thrown away.
 pub fn Paper.new(number: ChartNumber) -> Paper {
+  claim result.printed.number == number
+
   var edition = 0
   loop {
     printed = survey.invent(number, edition)

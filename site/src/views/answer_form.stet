@@ -2,17 +2,17 @@ import icons { Icon }
 import ../chart/sheet
 import ../desk/draft { Draft }
 import ../rules/marking
-import ../rules/problem { Answer, Problem }
+import ../rules/problem { Problem }
 import ../rules/vector { miles_text }
 
-pub view AnswerForm(posed: Problem, edit written: Draft, on.sail: Answer) {
+pub view AnswerForm(posed: Problem, edit written: Draft, on.sail) {
   // Once there's been a try, the complaint follows the draft until it's mended.
   var has_tried = false
   live complaint = if @has_tried { @written.complaint(posed) } else { none }
 
   fn submit() {
     @has_tried = true
-    on.sail(@written.answer(posed) catch _ { return })
+    on.sail()
   }
 
   <form class="answer" autocomplete="off" on.submit={submit()}>

@@ -1,6 +1,5 @@
 // The chart, with everything that lies on it.
 import extra/zoomable { Zoomable }
-import ../chart/chart { Chart }
 import ../chart/sheet { height, margin, width }
 import ../desk/handling { Drag, Grip, Hand }
 import ../desk/pencil { Mark }
@@ -29,7 +28,7 @@ fn hand_of(event: PointerEvent) -> Hand {
   }
 }
 
-pub view ChartTable(printed: Chart, edit current: Work, shows_readouts: Bool) {
+pub view ChartTable(edit current: Work, shows_readouts: Bool) {
   // A handle says that it's been pressed, and then the event bubbles to the chart, which knows
   // where.
   var pressed: Grip? = none
@@ -77,7 +76,12 @@ pub view ChartTable(printed: Chart, edit current: Work, shows_readouts: Bool) {
   }
 
   <div class="chart-frame">
-    <Zoomable label="Chart of {printed.title}" fills={true} wheel_zooms={true} most={6.0}>
+    <Zoomable
+      label="Chart of {@current.paper.printed.title}"
+      fills={true}
+      wheel_zooms={true}
+      most={6.0}
+    >
       <svg
         class="chart"
         class.dragging={@drag is not none}
@@ -87,7 +91,7 @@ pub view ChartTable(printed: Chart, edit current: Work, shows_readouts: Bool) {
         on.pointerup={release(event)}
         on.pointercancel={if @drag?.pointer == event.id { cancel() }}
       >
-        <PrintedChart printed={printed}/>
+        <PrintedChart printed={@current.paper.printed}/>
         <g class="overlay">
           <Givens posed={@current.posed}/>
           <svg width={width} height={height}>
@@ -107,12 +111,7 @@ pub view ChartTable(printed: Chart, edit current: Work, shows_readouts: Bool) {
               on.touch={touch(value)}
             />
           }
-          <PlottedAnswer
-            posed={@current.posed}
-            written={@current.written}
-            is_fixed={@current.debrief is not none}
-            on.touch={touch(value)}
-          />
+          <PlottedAnswer current={@current} on.touch={touch(value)}/>
           if @current.debrief is some(debrief) {
             if @current.shows_working {
               <Construction posed={@current.posed} right_answer={debrief.right_answer}/>
@@ -120,7 +119,7 @@ pub view ChartTable(printed: Chart, edit current: Work, shows_readouts: Bool) {
             <Voyage posed={@current.posed} debrief={debrief}/>
           }
           <Waypoints
-            written={@current.written}
+            waypoints={@current.waypoints()}
             is_fixed={@current.debrief is not none}
             on.touch={touch(value)}
           />

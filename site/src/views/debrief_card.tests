@@ -1,6 +1,6 @@
 // A passage is judged on the route that was plotted, as well as on the track that was sailed.
 import test_tabs { BrowserTab, css, open_tab, role, wait }
-import ../helpers { at, drag, position_of, sail_passage, verdict }
+import ../helpers { at, drag, numbers, position_of, sail_passage, turn_to_chart, verdict }
 
 with test_tabs
 
@@ -92,4 +92,29 @@ test "a clear route doesn't save a boat that's steered onto rocks" {
   sail_passage(tab, [("080", "29"), ("080", "41")])
   expect verdict(tab) == ["Aground on Tinker Rocks"]
   expect tab.texts(css(".verdict p")) == ["The boat strikes after 27 minutes."]
+}
+
+test "work that's left for another chart is judged on its own chart, by the route that's drawn" {
+  tab = open_passage(1, "crew")
+  drag(tab, position_of(tab, css(".waypoint")), at(4400, 3130))
+  (start, waypoint) = (position_of(tab, css(".start")), position_of(tab, css(".waypoint")))
+  plotted = [start.x, start.y, waypoint.x, waypoint.y]
+    + numbers(tab, css(".goal"), "cx")
+    + numbers(tab, css(".goal"), "cy")
+  expect numbers(tab, css(".route"), "d") == plotted
+
+  turn_to_chart(tab, 3)
+  sail_passage(tab, [("358", "38"), ("356", "38")])
+  expect verdict(tab) == ["Route crosses Tinker Rocks"]
+
+  turn_to_chart(tab, 1)
+  sail_passage(tab, [("039", "29"), ("112", "41")])
+  expect verdict(tab) == ["Passed"] and tab.is_visible("PRACTICE CHART 1")
+  expect numbers(tab, css(".route"), "d") == plotted
+    and position_of(tab, css(".waypoint")) == waypoint
+  expect tab.count(css(".tick")) == 1 and tab.count(css(".passed")) == 2
+
+  turn_to_chart(tab, 3)
+  expect verdict(tab) == ["Route crosses Tinker Rocks"] and tab.is_visible("PRACTICE CHART 3")
+  expect tab.count(css(".tick, .passed")) == 0
 }

@@ -1,13 +1,16 @@
 // The part of an answer that's given on the chart: a pin, or a route through waypoints.
 import ../desk/draft { Draft }
 import ../desk/handling
-import ../rules/problem { Problem }
+import ../desk/work { Work }
+import ../rules/geometry { Point }
 import ./handle { Handle, Touch }
 import ./svg
 
-pub view PlottedAnswer(posed: Problem, written: Draft, is_fixed: Bool, on.touch: Touch) {
+pub view PlottedAnswer(current: Work, on.touch: Touch) {
+  (posed, written) = (current.posed, current.written)
+
   if posed.asks_for_position() {
-    if is_fixed and written.pin() is some(believed) {
+    if current.debrief is not none and written.pin() is some(believed) {
       // This is the track that the skipper believes the boat to be on.
       <path class="route" d={svg.through([believed, posed.goal.position])}/>
       <Pin written={written}/>
@@ -17,14 +20,14 @@ pub view PlottedAnswer(posed: Problem, written: Draft, is_fixed: Bool, on.touch:
       </Handle>
     }
   } else if posed.question is :passage(_) {
-    <path class="route" d={svg.through([posed.start] + written.legs.map(leg => leg.to))}/>
+    <path class="route" d={svg.through(current.route())}/>
   }
 }
 
 // These are apart from their route so that they can go above the track, which would hide their
 // numbers.
-pub view Waypoints(written: Draft, is_fixed: Bool, on.touch: Touch) {
-  for i, waypoint in written.waypoints() key i {
+pub view Waypoints(waypoints: List<Point>, is_fixed: Bool, on.touch: Touch) {
+  for i, waypoint in waypoints key i {
     <g transform={svg.placed(waypoint.vector())} class="waypoint">
       if is_fixed {
         <Waypoint number={i + 1}/>
