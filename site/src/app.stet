@@ -22,6 +22,9 @@ import ./views/toolbar { Toolbar }
 
 const config = site.Config { base: "./" }
 
+// Every entry that `saved.write` adds to the logbook is the record of a debrief.
+claim never uses saved.write except [saved.note_sailed]
+
 type Reading = logbook | help
 
 var current = Work(address.assignment(saved.last_opened))
@@ -57,7 +60,7 @@ task keep_place {
 fn sail() {
   // The form shows the complaint.
   @current.sail() catch _ { return }
-  if @current.debrief is some(debrief) { saved.note_sailed(@current.assignment, debrief) }
+  saved.note_sailed(@current)
   playback.begin()
 
   // On a phone, the form is below the chart.

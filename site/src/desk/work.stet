@@ -3,11 +3,13 @@ import extra/undo { History }
 import ../chart/sheet
 import ../rules/geometry { Point, Segment }
 import ../rules/hazard { Hazard }
+import ../rules/logbook { Entry }
 import ../rules/marking { Debrief }
 import ../rules/problem { Problem, leg_of }
 import ../rules/setter { Paper }
 import ../rules/syllabus { Assignment }
 import ../rules/vector { Vector, mile }
+import ../words/report
 import ./draft { Draft }
 import ./instruments { Dividers, ParallelRules }
 import ./pencil { Mark }
@@ -102,6 +104,28 @@ pub fn Work.sail(edit self) {
 }
 
 pub fn Work.return_to_plot(edit self) { @debrief = none }
+
+pub fn Work.log_entry(self, now: Moment) -> Entry? {
+  claim if result is some(entry) { @is_recorded_by(entry) } else { @debrief is none }
+
+  shown = try @debrief
+  Entry {
+    sailed_at: now,
+    assignment: @assignment,
+    has_passed: shown.verdict is :passed,
+    headline: report.headline(shown.verdict),
+    slips: shown.mistakes.map(it => it.slip),
+  }
+}
+
+// The entry is for this problem, and says what its debrief does.
+pub spec fn Work.is_recorded_by(self, entry: Entry) -> Bool {
+  @debrief is some(shown)
+    and entry.assignment == @assignment
+    and entry.has_passed == (shown.verdict is :passed)
+    and entry.has_passed == (entry.headline == "Passed")
+    and entry.slips == shown.mistakes.map(it => it.slip)
+}
 
 // The waypoints to draw. In a debrief, those are the ones that were judged.
 pub fn Work.waypoints(self) -> List<Point> {

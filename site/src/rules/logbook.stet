@@ -17,6 +17,18 @@ pub Entry is Json
 pub data Tally { tried: Int, passed: Int, passed_first_time: Int }
 pub data Habit { key made: Slip, problems: Int }
 
+// Whether this very problem has been passed, which earns a tick on its tab.
+pub fn has_passed(entries: [Entry], assignment: Assignment) -> Bool {
+  claim result == any entry in entries {
+    logged = entry.assignment
+    entry.has_passed
+      and (logged.chart, logged.exercise, logged.level)
+        == (assignment.chart, assignment.exercise, assignment.level)
+  }
+
+  entries.any(it => it.assignment == assignment and it.has_passed)
+}
+
 pub fn tally(entries: [Entry]) -> Tally {
   var first_tries = Map<Assignment, Bool>()
   for entry in entries.sorted_by(it => it.sailed_at) {

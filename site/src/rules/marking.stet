@@ -120,9 +120,17 @@ spec fn is_within_tolerance(given: Answer, worked: Answer) -> Bool {
 }
 
 spec fn is_close(given: Order, worked: Order) -> Bool {
+  is_heading_close(given, worked) and is_time_close(given, worked)
+}
+
+pub spec fn is_heading_close(given: Order, worked: Order) -> Bool {
   degrees = (given.heading - worked.heading).abs()
+  degrees <= 2 or degrees >= 358
+}
+
+pub spec fn is_time_close(given: Order, worked: Order) -> Bool {
   minutes = (given.minutes - worked.minutes).abs()
-  (degrees <= 2 or degrees >= 358) and (minutes <= 2 or minutes * 100 <= worked.minutes * 5)
+  minutes <= 2 or minutes * 100 <= worked.minutes * 5
 }
 
 pub fn agrees(given: Answer, worked: Answer) -> Bool {

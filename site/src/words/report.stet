@@ -12,6 +12,13 @@ import ../rules/vector { miles_text }
 pub data Check { key given: Text, remark: Text, is_right: Bool }
 
 pub fn headline(verdict: Verdict) -> Text {
+  claim (result == "Passed") == (verdict is :passed)
+  claim if verdict is :aground(strike) and strike.hazard.danger != :uncharted {
+    result.ends_with(strike.hazard.name)
+  }
+
+  claim if verdict is :unsafe_route(crossing) { result.ends_with(crossing.hazard.name) }
+
   match verdict {
     :passed => "Passed"
     :wide => "Not close enough"
@@ -54,6 +61,10 @@ fn advice(debrief: Debrief) -> Text {
 }
 
 pub fn checks(debrief: Debrief) -> List<Check> {
+  claim if (debrief.answer, debrief.right_answer) is (:position(_), :position(_)) {
+    result.size == 1 and result[0].is_right == marking.agrees(debrief.answer, debrief.right_answer)
+  }
+
   match (debrief.answer, debrief.right_answer) {
     (:position(given), :position(right)) => [
       Check {
@@ -73,6 +84,10 @@ pub fn checks(debrief: Debrief) -> List<Check> {
 fn error_text(distance: F64) -> Text { miles_text((distance / 10.0).ceil() * 10.0) }
 
 fn order_checks(leg: Str, given: Order, right: Order) -> List<Check> {
+  claim result.size == 2
+  claim result[0].is_right == marking.is_heading_close(given, right)
+  claim result[1].is_right == marking.is_time_close(given, right)
+
   [
     Check {
       given: "{leg}{bearing.text(given.heading)}C",

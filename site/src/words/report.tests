@@ -48,3 +48,13 @@ test "a position that only just fails isn't said to be 0.20 miles out" {
     checks(marking.mark(fixing, [], :position(Point { x: 5201, y: 6000 }))) else panic("no check")
   expect not check.is_right and check.remark.starts_with("0.21 M")
 }
+
+test "in a passage, each figure is ticked or crossed against its own leg" {
+  errors = [each(2, 3), each(-2, -3), each(-2, -3), each(2, 3)]
+  orders: List<Order> = [
+    Order { heading: 338 + errors[0], minutes: 30 + errors[1] },
+    Order { heading: 338 + errors[2], minutes: 15 + errors[3] },
+  ]
+  debrief = marking.mark(crossing, [], :plan([Point { x: 5000, y: 3600 }], orders))
+  expect checks(debrief).map(it => it.is_right) == errors.map(it => it.abs() == 2)
+}
