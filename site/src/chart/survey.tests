@@ -24,3 +24,16 @@ test "there's no way off the chart but through uncharted water" {
   path = Segment { from, to: from.moved(polar(F64(each(0..360)), 20.0 * mile)) }
   expect not hazard.has_sea_room(path, uncharted_waters(), 0.0)
 }
+
+type Easting = Int where 0 < it < 12_000
+type Southing = Int where 0 < it < 9000
+
+test "from anywhere on the chart, a path is in uncharted water just if it reaches an edge" (
+  x: Easting,
+  y: Southing,
+  anywhere: Point,
+) {
+  to = Point { x: each(anywhere.x, 0, 1, 11_999, 12_000), y: each(anywhere.y, 0, 1, 8999, 9000) }
+  expect hazard.has_sea_room(Segment { from: Point { x, y }, to }, uncharted_waters(), 0.0)
+    == (0 < to.x < 12_000 and 0 < to.y < 9000)
+}

@@ -1,0 +1,62 @@
+// What's drawn is read back into corners here, without the code that wrote it.
+import test_tabs { BrowserTab, css, open_tab }
+import ../helpers { numbers, turn_to_chart }
+import ../rules/geometry { Outline }
+import ../rules/setter { Paper }
+
+// This takes only closed shapes with straight sides, as in "M0 0 L9 0 L0 9 Z".
+fn outlines_in(path: Str) -> List<Outline> {
+  path.split('M').list()[1..].map(shape => {
+    sides = shape.trim().strip_suffix("Z") else panic("a shape isn't closed")
+    Outline {
+      corners: sides.split('L').list().map(it => corner_in(it) else panic("that's no corner")),
+    }
+  })
+}
+
+fn corner_in(text: Str) -> Point? {
+  (x, y) = text.trim().cut(' ')
+  Point { x: try x.to_int(), y: try y?.to_int() }
+}
+
+fn drawn(tab: BrowserTab, selector: Str) -> List<Outline> {
+  outlines_in(tab.attribute(css(selector), "d") else panic("it has no path"))
+}
+
+// Charts 94 and 2401 each had a first coast that was thrown away.
+test "chart after chart, the outlines that are drawn are just the ones that are checked"
+    with test_tabs {
+  set_time_limit(120s)
+  tab = open_tab("/?chart=42")
+  for number in List.filled_by(20, i => i + 1) + [94, 2401, 5017, 9999] {
+    turn_to_chart(tab, number)
+    hazards = Paper(number).printed.hazards
+    expect drawn(tab, ".foreshore")
+      == hazards.filter(it => it.danger == :shore).map(it => it.outline)
+
+    // Any new kind of danger has to be drawn too.
+    offshore = hazards.filter(it => it.danger is not :shore | :uncharted)
+    expect tab.texts(css(".hazard")) == offshore.map(it => it.name)
+    for index, charted in offshore {
+      expect drawn(tab, ":not(.hazard){" + .hazard".repeat(index + 1)} > .danger-line")
+        == [charted.outline]
+    }
+  }
+}
+
+test "the hazards are drawn in the boat's own units, within the edges that are checked"
+    with test_tabs {
+  tab = open_tab("/")
+  expect tab.count(css("svg.chart > .printed > .foreshore")) == 1
+  for part in [".printed", ".foreshore", ".hazard", ".danger-line", ".overlay"] {
+    expect tab.count(css(part)) > 0 and tab.count(css("{part}[transform]")) == 0
+  }
+
+  expect numbers(tab, css(".deep"), "width") + numbers(tab, css(".deep"), "height")
+    == [12_000.0, 9000.0]
+}
+
+test "any outlines read back from their path" (outlines: List<Outline>) {
+  shapes = outlines.filter(it => not it.corners.is_empty())
+  expect outlines_in(svg.shapes(shapes)) == shapes
+}
