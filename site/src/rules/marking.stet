@@ -34,6 +34,9 @@ pub fn mark(posed: Problem, hazards: [Hazard], answer: Answer) -> Debrief {
   spec has_safe_route = posed.question is not :passage(_)
     or every leg in posed.legs(answer.waypoints()) { hazard.is_clear(leg, hazards) }
   claim if result.verdict is :passed { has_safe_route }
+  claim if result.verdict is :passed and posed.question is :passage(_) {
+    every leg in posed.legs(answer.waypoints()) { hazard.stays_outside(leg, hazards) }
+  }
 
   claim result.track == posed.conditions.sail(posed.start, posed.orders(answer))
   claim navigation.is_unbroken(result.track, posed.start)

@@ -69,6 +69,14 @@ pub fn Problem.plotted_route(self, answer: Answer) -> List<Segment> {
 // skipper works out a faultless course from there to the buoy.
 pub fn Problem.orders(self, answer: Answer) -> List<Order> {
   claim if answer is :plan(_, stated) { result == stated }
+  claim if answer is :position(believed) {
+    result.last() == @conditions.course(believed.run_to(@goal.position)).order
+      and if @question is :estimate(run) {
+        result.size == 2 and result[0] == run
+      } else {
+        result.size == 1
+      }
+  }
 
   match answer {
     :plan(_, orders) => orders
