@@ -145,12 +145,7 @@ pub fn Work.route(self) -> List<Point> {
 
   claim result == [@posed.start] + @waypoints() + [@posed.goal.position]
 
-  stops = @posed.stops(@waypoints())
-  prove every i in 1..stops.size {
-    leg_of(@posed, @waypoints(), i - 1) == Segment { from: stops[i - 1], to: stops[i] }
-  }
-
-  stops
+  @posed.stops(@waypoints())
 }
 
 // The points that an instrument settles on when it's brought near.

@@ -163,14 +163,14 @@ proof fn slanted_segments_cross(a: Segment, b: Segment) {
 
   (along_a, along_b, whole) = (side(b, a.from), -side(a, b.from), side(b, a.from) - side(b, a.to))
 
-  // Both cuts are the same point, each way, and the signs only depend on which side is which.
+  // Both cuts are as far east.
   prove blend(a.from.x, a.to.x, along_a, whole) == blend(b.from.x, b.to.x, along_b, whole)
+
+  // They're as far south too, so they're the same point.
   prove blend(a.from.y, a.to.y, along_a, whole) == blend(b.from.y, b.to.y, along_b, whole)
-  if whole > 0 {
-    prove coincide(a, b, along_a, along_b, whole)
-  } else {
-    prove coincide(a, b, -along_a, -along_b, -whole)
-  }
+
+  // The signs only depend on which side is which.
+  prove coincide(a, b, along_a, along_b, whole) or coincide(a, b, -along_a, -along_b, -whole)
 }
 
 // A point on a segment's line is placed along it by x, or by y if it runs north and south.
@@ -214,8 +214,6 @@ pub fn Outline.encloses(self, point: Point) -> Bool {
 
   var is_inside = false
   for index in 0..@corners.size {
-    invariant is_inside == has_odd_edges_east(self, point, index)
-
     edge = @edge(index)
     is_level = (edge.from.y > point.y) != (edge.to.y > point.y)
     if is_level and (side(edge, point) > 0) == (edge.to.y > edge.from.y) {
@@ -313,7 +311,6 @@ fn Segment.first_meeting(self, edge: Segment) -> Share? {
   }
 
   if not @meets(edge) { return none }
-  proof apart_segments_have_no_common_point(self, edge)
   if side(edge, @from) != side(edge, @to) {
     cut_of(self, edge)
   } else {
@@ -344,7 +341,6 @@ fn start_of_overlap(path: Segment, edge: Segment) -> Share {
 
   if spans(edge, path.from) {
     proof point_is_on_segment(edge, path.from)
-    prove coincide(path, edge, 0, progress(edge, path.from), extent(edge))
     return Share { along: 0, whole: extent(edge) }
   }
 
@@ -380,7 +376,6 @@ pub fn Outline.first_contact(self, segment: Segment) -> Share? {
   for index in 0..@corners.size {
     invariant (first is none)
       == every earlier in 0..index { have_no_common_point(segment, @edge(earlier)) }
-    invariant if first is some(nearest) { touches_at(segment, self, nearest) }
     invariant if first is some(nearest) {
       every earlier in 0..index { misses_until(segment, @edge(earlier), nearest) }
     }

@@ -107,15 +107,11 @@ pub fn first_strike(track: [Stretch], hazards: [Hazard]) -> Strike? {
     invariant every earlier in 0..leg { is_clear(track[earlier].path, hazards) }
 
     if first_contact(stretch.path, hazards) is some((index, share)) {
-      strike = Strike {
+      return Strike {
         hazard: hazards[index],
         position: place_along(stretch.path, share),
         minute: F64(elapsed) + share.fraction() * F64(stretch.minutes),
       }
-
-      prove is_timed_at(strike.minute, elapsed, stretch, share)
-      prove is_strike_at(strike, track, hazards, leg, share)
-      return strike
     }
 
     elapsed += stretch.minutes

@@ -176,7 +176,20 @@ fn diagnose(posed: Problem, answer: Answer) -> List<Mistake> {
 
   claim names_all_that_fit(posed, answer, result)
 
-  Slip.all.filter(it => it.is_possible(posed)).filter_map(it => way_that_fits(posed, answer, it))
+  var found = List<Mistake>()
+  for tried, suspect in Slip.all {
+    invariant every slip: Slip {
+      if Int(slip) < tried and slip.is_possible(posed) {
+        is_named_if_it_fits(posed, answer, found, slip)
+      }
+    }
+
+    if suspect.is_possible(posed) and way_that_fits(posed, answer, suspect) is some(way) {
+      found.push(way)
+    }
+  }
+
+  found
 }
 
 fn way_that_fits(posed: Problem, answer: Answer, slip: Slip) -> Mistake? {

@@ -137,9 +137,7 @@ fn sight_correction(real: Conditions, slip: Slip?) -> Correction {
 }
 
 fn reckoned_run(real: Conditions, run: Order, slip: Slip?) -> Vector {
-  claim identical(result, estimated_run(real, run, slip)) by {
-    if slip is some(made) { cases made }
-  }
+  claim identical(result, estimated_run(real, run, slip))
 
   believed = as_believed(real, slip)
   proof if slip is some(made) { believed_water_track(real, made, run.heading) }
@@ -153,9 +151,7 @@ fn reckoned_run(real: Conditions, run: Order, slip: Slip?) -> Vector {
 }
 
 fn leg_order(real: Conditions, leg: Segment, slip: Slip?) -> Order {
-  claim is_order_for(result, real, leg, slip) by {
-    if slip is some(made) { cases made }
-  }
+  claim is_order_for(result, real, leg, slip)
 
   believed = as_believed(real, slip)
   still_water = Conditions { ..believed, stream: Stream {} }

@@ -11,24 +11,6 @@ pub proof fn missing_until_later_is_missing_until_sooner(
   claim if misses_until(path, edge, later) and sooner.is_before(later) {
     misses_until(path, edge, sooner)
   }
-
-  if misses_until(path, edge, later) and sooner.is_before(later) {
-    prove every along: Int, on_edge: Int, whole: Int {
-      if coincide(path, edge, along, on_edge, whole) {
-        sooner.along * whole <= along * sooner.whole
-      }
-    } by {
-      shares_are_in_order(sooner, later, along, whole)
-    }
-  }
-}
-
-proof fn shares_are_in_order(sooner: Share, later: Share, along: Int, whole: Int) {
-  require whole > 0 and sooner.is_before(later) and later.along * whole <= along * later.whole
-  claim sooner.along * whole <= along * sooner.whole
-
-  prove sooner.along * later.whole * whole <= later.along * sooner.whole * whole
-  prove later.along * whole * sooner.whole <= along * later.whole * sooner.whole
 }
 
 proof fn cut_is_only_meeting(path: Segment, edge: Segment, share: Share) {
@@ -41,15 +23,15 @@ proof fn cut_is_only_meeting(path: Segment, edge: Segment, share: Share) {
   claim reaches(path, edge, share) and misses_until(path, edge, share)
 
   on_edge = -side(path, edge.from)
+
+  // The cuts of the path and of the edge are as far east.
   prove blend(path.from.x, path.to.x, near, near - far)
     == blend(edge.from.x, edge.to.x, on_edge, near - far)
+
+  // They're as far south too, so they're the same point.
   prove blend(path.from.y, path.to.y, near, near - far)
     == blend(edge.from.y, edge.to.y, on_edge, near - far)
-  if near > far {
-    prove coincide(path, edge, share.along, on_edge, share.whole)
-  } else {
-    prove coincide(path, edge, share.along, -on_edge, share.whole)
-  }
+  prove coincide(path, edge, share.along, if near > far { on_edge } else { -on_edge }, share.whole)
 
   prove every along: Int, along_edge: Int, whole: Int {
     if coincide(path, edge, along, along_edge, whole) { share.along * whole <= along * share.whole }
@@ -64,7 +46,6 @@ proof fn nearer_end_is_first_meeting(path: Segment, edge: Segment, share: Share)
   require share.along == min(progress(path, edge.from), progress(path, edge.to))
   claim reaches(path, edge, share) and misses_until(path, edge, share)
 
-  prove side(path, edge.from) == 0 and side(path, edge.to) == 0
   prove path.from.x != path.to.x or edge.from.x == edge.to.x
   prove if path.from.x != path.to.x {
     not (min(edge.from.x, edge.to.x) <= path.from.x <= max(edge.from.x, edge.to.x))
@@ -72,6 +53,8 @@ proof fn nearer_end_is_first_meeting(path: Segment, edge: Segment, share: Share)
 
   if share.along == progress(path, edge.from) {
     point_is_on_segment(path, edge.from)
+
+    // They meet at the nearer end of the edge.
     prove coincide(path, edge, share.along, 0, share.whole)
   } else {
     point_is_on_segment(path, edge.to)
@@ -105,6 +88,4 @@ proof fn range_is_entered_by_nearer_end(
   require 0 <= along and 0 <= within <= whole and not (min(a, b) <= from <= max(a, b))
   require blend(from, to, along, whole) == blend(a, b, within, whole)
   claim min((a - from).abs(), (b - from).abs()) * whole <= along * (to - from).abs()
-
-  blend_is_between(a, b, within, whole)
 }

@@ -38,10 +38,7 @@ proof fn every_level_edge_is_east(outline: Outline, point: Point, count: Int) {
       == ((outline.corners[0].y > point.y) != (outline.edge(count - 1).to.y > point.y))
   }
 
-  if count > 0 {
-    every_level_edge_is_east(outline, point, count - 1)
-    edge_is_where_its_ends_are(outline.edge(count - 1), point)
-  }
+  if count > 0 { every_level_edge_is_east(outline, point, count - 1) }
 }
 
 proof fn no_edge_is_east(outline: Outline, point: Point, count: Int) {
@@ -49,22 +46,7 @@ proof fn no_edge_is_east(outline: Outline, point: Point, count: Int) {
   require is_beyond(point, outline) and not every corner in outline.corners { point.x < corner.x }
   claim not has_odd_edges_east(outline, point, count)
 
-  if count > 0 {
-    no_edge_is_east(outline, point, count - 1)
-    edge_is_where_its_ends_are(outline.edge(count - 1), point)
-  }
-}
-
-proof fn edge_is_where_its_ends_are(edge: Segment, point: Point) {
-  claim if point.x < min(edge.from.x, edge.to.x) {
-    is_east_of(edge, point) == is_level_with(edge, point)
-  }
-
-  claim if point.x > max(edge.from.x, edge.to.x) { not is_east_of(edge, point) }
-
-  prove side(edge, point)
-    == (edge.from.x - point.x) * (edge.to.y - point.y)
-      - (edge.to.x - point.x) * (edge.from.y - point.y)
+  if count > 0 { no_edge_is_east(outline, point, count - 1) }
 }
 
 proof fn part_of_path_stays_on_its_side(
@@ -107,7 +89,6 @@ proof fn part_of_path_misses(edge: Segment, path: Segment, point: Point, along: 
     blend_scales(edge.from.x, edge.to.x, on_edge, parts, whole)
     blend_scales(edge.from.y, edge.to.y, on_edge, parts, whole)
     prove 0 <= on_part * along <= parts * whole
-    prove 0 <= on_edge * whole <= parts * whole
     common_point_joins(path, edge, on_part * along, on_edge * whole, parts * whole)
   }
 }
@@ -167,8 +148,6 @@ proof fn cut_edge_crosses_one_more_bound(path: Segment, edge: Segment) {
   require straddles(path, edge) and straddles(edge, path)
   claim not is_balanced(path, edge)
 
-  lines_cross_at_one_latitude(path, edge, path.from.y)
-  lines_cross_at_one_latitude(path, edge, path.to.y)
   lines_cross_at_one_latitude(path, edge, edge.from.y)
   lines_cross_at_one_latitude(path, edge, edge.to.y)
 }
@@ -178,20 +157,13 @@ proof fn apart_edge_enters_shadow_by_an_end(path: Segment, edge: Segment) {
   claim is_balanced(path, edge)
 
   other_segments_have_a_common_point(path, edge)
-  prove side(edge, path.from) - side(edge, path.to) == side(path, edge.to) - side(path, edge.from)
-  if is_to_one_side(path, edge) or is_to_one_side(edge, path) {
-    lines_cross_at_one_latitude(path, edge, path.from.y)
-    lines_cross_at_one_latitude(path, edge, path.to.y)
-    lines_cross_at_one_latitude(path, edge, edge.from.y)
-    lines_cross_at_one_latitude(path, edge, edge.to.y)
-  } else if side(edge, path.from) != side(edge, path.to) {
-    slanted_segments_cross(path, edge)
-  } else {
-    // They lie along one line, so neither has an end that's level with the other.
-    level_point_is_spanned(edge, path.from)
-    level_point_is_spanned(edge, path.to)
-    level_point_is_spanned(path, edge.from)
-    level_point_is_spanned(path, edge.to)
+  if not is_to_one_side(path, edge) and not is_to_one_side(edge, path) {
+    if side(edge, path.from) != side(edge, path.to) {
+      slanted_segments_cross(path, edge)
+    } else {
+      // They lie along one line, so neither has an end that's level with the other.
+      level_point_is_spanned(edge, path.from)
+    }
   }
 }
 
@@ -203,8 +175,6 @@ proof fn level_point_is_spanned(segment: Segment, point: Point) {
   claim if from.y != to.y and min(from.y, to.y) <= point.y <= max(from.y, to.y) {
     spans(segment, point)
   }
-
-  prove (from.x - point.x) * (to.y - point.y) == (to.x - point.x) * (from.y - point.y)
 }
 
 // Each side of this is how far south of `y` the two lines cross, to the same scale.
