@@ -5,7 +5,7 @@ Chartwork practice for a sailing exam. The page invents 9,999 numbered coasts, a
 It's written in Stet, whose pages are experimental. It has only been tried in Chromium.
 
     stet run --watch    # serves it on port 8080, and needs Node 22.15 or later
-    stet test           # runs the tests
+    stet test           # runs the tests, and with --scripts checks the charts in JavaScript too
     stet prove          # proves the claims
     stet release        # writes the site to site/dist
 
@@ -19,19 +19,38 @@ Turn **Readouts** off to take bearings from the rose and distances from the lati
 
 ## Its rules
 
-**Bearings wrap through north, and are whole degrees from 0 to 359.** It's proved that wrapping, reciprocals, the angle between two bearings and compass corrections are right, including through north (rules/bearing.stet). Rounding a measured angle, writing it in three figures, and refusing a typed 360 or 12.5 are only tested.
+**Bearings wrap through north, and are whole degrees from 0 to 359.**
+- Proved (rules/bearing.stet, desk/draft.stet): wrapping, reciprocals, the angle between two bearings and compass corrections are right, including through north. A measured angle, of up to a million degrees, goes to the nearest whole bearing, and that's written in three figures. A heading is only accepted as the whole number that was typed, so 360 and 12.5 are refused.
+- Only tested: measuring the angle of a line, and that a properly typed answer is accepted.
 
-**A mistake is named only if making it reproduces your answer within tolerance.** That's proved, and so is that an answer within tolerance of the right one is accused of nothing (rules/marking.stet). Working out what the right answer is, and what each slip gives, is only tested, against sums done by hand. So is that a slip which fits does get named.
+**A mistake is named only if making it reproduces your answer within tolerance.**
+- Proved (rules/marking.stet): that rule, and its converse. If your answer is wrong, each slip that applies to the problem and fits, throughout or on one leg, is named. An answer within tolerance of the right one is accused of nothing.
+- Proved (rules/slip.stet): what each slip does to an answer, such as that variation applied backward turns a heading by twice the variation, and leaves the time alone. The right estimate is where the boat really gets to. The right fix corrects its sights for variation alone. The right heading allows for leeway, variation and deviation, each the right way.
+- Only tested: solving the tidal triangle, and finding the middle of three position lines. Both are checked against sums done by hand, and on generated input. The proof about a fix leaves out parallel position lines, which no problem has.
 
-**A track that crosses a charted hazard never passes.** It's proved that a passing track runs unbroken from the start, and that no point of it lies on the outline of any hazard (rules/marking.stet and rules/geometry.stet). These are only tested: turning headings into that track, telling whether a leg starts inside a hazard, and that the outlines drawn are the ones checked.
+**A track that crosses a charted hazard never passes.**
+- Proved (rules/marking.stet, rules/navigation.stet): the track runs unbroken from the start. Each stretch has the heading and time that were ordered, and ends where the run through the water and the tide's drift take the boat. No point of a passing track is on a hazard's outline, or inside one.
+- Proved (rules/geometry.stet): "inside" means what it should. Water beyond an outline's furthest corner is outside, a path that misses the outline stays on its side, and one that goes through a single edge changes side.
+- Only tested: the sine and cosine that lay off a bearing, that the hazards cover the land and the chart's edges, and that the outlines drawn are the ones checked. The drawing is read back on 24 charts.
 
-**A passage never passes if its plotted route touches a hazard,** however good its figures, and even if the boat misses it. That's proved in the same way, for every leg from Start through each waypoint to the buoy (rules/marking.stet and rules/problem.stet). Such a route can still be handed in. If the boat strikes or leaves the chart, the debrief reports that. Otherwise it names the first hazard along the route, as in "Route crosses Tinker Rocks", says which leg, and marks the place with a yellow diamond, where a strike has a red ring. Finding which hazard comes first is only tested, as is that the waypoints judged are the ones drawn.
+**A passage never passes if its plotted route touches a hazard,** however good its figures, and even if the boat misses it. Such a route can still be handed in. If the boat strikes or leaves the chart, the debrief reports that. Otherwise it names the first hazard along the route, as in "Route crosses Tinker Rocks", says which leg, and marks the place with a yellow diamond, where a strike has a red ring.
+- Proved (rules/marking.stet, rules/hazard.stet): that rule, for every leg from Start through each waypoint to the buoy. A strike or a crossing has a hazard that's really touched, with none touched sooner. It has the place of that touch, to a thousandth of a mile, and its minute or its leg.
+- Only tested: how that place, minute and leg are worded and drawn.
 
-**An answer within tolerance passes if its track is clear, and in a passage its route too.** That's proved, and so is that a clear track is never called aground, and a clear route never said to cross a hazard (rules/marking.stet). It rests on the same tested parts as the rules above.
+**An answer within tolerance passes if its track is clear, and in a passage its route too.**
+- Proved (rules/marking.stet): that rule, and that an answer outside tolerance never passes. A clear track is never called aground, and a clear route is never said to cross a hazard. These rest on the same tested parts as the rules above.
 
-It's also proved that an answer outside tolerance never passes, that sliding the rules keeps their angle, and that carrying the dividers keeps their span.
+**The page shows, logs and ticks a pass only for an answer that passed.**
+- Proved (desk/work.stet): whatever a handler does, a debrief is the marking of its answer on the open problem and the open chart's hazards. Sailing marks the pin, or the waypoints and figures, that you gave. The route that's handed to the chart beside a pass is clear of that chart's hazards.
+- Proved (words/report.stet, saved.stet, rules/logbook.stet): the headline is "Passed" just for a pass. Noting a debrief writes one entry, with its problem, its slips and whether it passed. A problem earns its tick just if it has an entry that passed.
+- Only tested: that the views draw those values, that each sailing is noted, and that the browser keeps the entries. So are the logbook's totals, and setting each leg's ticks and crosses beside the right figures. No claim stops new code in saved.stet from writing to the log directly.
 
-All else is only tested, including everything that the page shows and every gesture. Page tests work each exercise from start to debrief. `slow/every_chart.sh` checks that every problem on every chart can be passed. It takes a few minutes, so the gate tries only some 50 charts.
+**Every chart and problem stays as it was published,** since old links and logbook entries have only its number.
+- Only tested (rules/published.tests): the gate checks the fingerprints of some 200 charts and their problems, both natively and as the page's JavaScript. If one changes, mend the code, and don't record a new one.
+
+It's also proved that sliding the rules keeps their angle, and that carrying the dividers keeps their span.
+
+A proof says nothing of a call that panics, and those about handlers rest on Stet's experimental model of a page. All else is only tested, including every gesture. Page tests work each exercise from start to debrief. `slow/every_chart.sh` checks the fingerprints of all 9,999 charts, and that every problem on them can be passed. It takes some minutes, so the gate tries passing only some 50 charts.
 
 ## Where the brief was silent
 
@@ -44,6 +63,6 @@ All else is only tested, including everything that the page shows and every gest
 
 ## The code
 
-Under site/src, chart/ invents a coast, rules/ sets and marks problems, desk/ has the instruments and the draft answer, and words/ has what the page says. None of those has any vars or views. views/ draws them, and app.stet holds the state. A chart comes only from its number, so changing how charts or problems are invented changes what old links and logbook entries lead to.
+Under site/src, chart/ invents a coast, rules/ sets and marks problems, desk/ has the instruments and the draft answer, and words/ has what the page says. None of those has any vars or views. views/ draws them, and app.stet holds the state. The longer lemmas are in rules/proofs/.
 
 The page uses Stet's look, zoomable, data_table, undo, icons, tabs, dialog, tooltips and shortcuts. It leaves out toasts, since a complaint belongs beside its form until it's mended, and extra/gestures, since zoomable already pans the chart and the instruments need dragging that settles on points.
