@@ -26,10 +26,10 @@ Turn **Readouts** off to take bearings from the rose and distances from the lati
 **A mistake is named only if making it reproduces your answer within tolerance.**
 - Proved (rules/marking.stet): that rule, and its converse. If your answer is wrong, each slip that applies to the problem and fits, throughout or on one leg, is named. An answer within tolerance of the right one is accused of nothing.
 - Proved (rules/slip.stet): what each slip does to an answer, such as that variation applied backward turns a heading by twice the variation, and leaves the time alone. The right estimate is where the boat really gets to. The right fix corrects its sights for variation alone. The right heading allows for leeway, variation and deviation, each the right way.
-- Only tested: solving the tidal triangle, and finding the middle of three position lines. Both are checked against sums done by hand, and on generated input. The proof about a fix leaves out parallel position lines, which no problem has.
+- Only tested: solving the tidal triangle, and laying off three position lines to find their middle. Both are checked against sums done by hand, and on generated input. The proof about a fix leaves out parallel position lines, which no problem has.
 
 **A track that crosses a charted hazard never passes.**
-- Proved (rules/marking.stet, rules/navigation.stet): the track runs unbroken from the start. Each stretch has the heading and time that were ordered, and ends where the run through the water and the tide's drift take the boat. No point of a passing track is on a hazard's outline, or inside one.
+- Proved (rules/marking.stet, rules/navigation.stet): the track runs unbroken from the start. Each stretch has the heading and time that were ordered, and ends where the run through the water and the tide's drift take the boat. No point of a passing track is on a hazard's outline, and no position on it, in whole thousandths of a mile, is inside one.
 - Proved (rules/geometry.stet): "inside" means what it should. Water beyond an outline's furthest corner is outside, a path that misses the outline stays on its side, and one that goes through a single edge changes side.
 - Only tested: the sine and cosine that lay off a bearing, that the hazards cover the land and the chart's edges, and that the outlines drawn are the ones checked. The drawing is read back on 24 charts.
 
@@ -43,12 +43,12 @@ Turn **Readouts** off to take bearings from the rose and distances from the lati
 **The page shows, logs and ticks a pass only for an answer that passed.**
 - Proved (desk/work.stet): whatever a handler does, a debrief is the marking of its answer on the open problem and the open chart's hazards. Sailing marks the pin, or the waypoints and figures, that you gave. The route that's handed to the chart beside a pass is clear of that chart's hazards.
 - Proved (words/report.stet, saved.stet, rules/logbook.stet): the headline is "Passed" just for a pass. Noting a debrief writes one entry, with its problem, its slips and whether it passed. A problem earns its tick just if it has an entry that passed.
-- Only tested: that the views draw those values, that each sailing is noted, and that the browser keeps the entries. So are the logbook's totals, and setting each leg's ticks and crosses beside the right figures. No claim stops new code in saved.stet from writing to the log directly.
+- Only tested: that the views draw those values, that each sailing is noted, and that the browser keeps the entries. So are placing the pin by its latitude and longitude, the logbook's totals, and setting each leg's ticks and crosses beside the right figures. No claim stops new code in saved.stet from writing to the log directly.
 
 **Every chart and problem stays as it was published,** since old links and logbook entries have only its number.
 - Only tested (rules/published.tests): the gate checks the fingerprints of some 200 charts and their problems, both natively and as the page's JavaScript. If one changes, mend the code, and don't record a new one.
 
-It's also proved that sliding the rules keeps their angle, and that carrying the dividers keeps their span.
+It's also proved that sliding the rules keeps their angle, and that carrying the dividers keeps their span. Both go to the place on the chart that they're moved to.
 
 A proof says nothing of a call that panics, and those about handlers rest on Stet's experimental model of a page. All else is only tested, including every gesture. Page tests work each exercise from start to debrief. `slow/every_chart.sh` checks the fingerprints of all 9,999 charts, and that every problem on them can be passed. It takes some minutes, so the gate tries passing only some 50 charts.
 

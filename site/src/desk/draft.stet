@@ -34,7 +34,12 @@ pub fn Draft.put_pin(edit self, position: Vector) {
   @longitude = sheet.longitude_minutes(point).to_fixed(2)
 }
 
-pub fn Draft.waypoints(self) -> List<Point> { @legs[..@legs.size - 1].map(leg => leg.to) }
+pub fn Draft.waypoints(self) -> List<Point> {
+  claim result.size == @legs.size - 1 and every i, waypoint in result { waypoint == @legs[i].to }
+
+  @legs[..@legs.size - 1].map(leg => leg.to)
+}
+
 pub fn Draft.has_room_for_waypoint(self) -> Bool { @legs.size < most_legs }
 
 // Splits the longest leg, whose figures then no longer apply.

@@ -24,6 +24,7 @@ pub fn ParallelRules.bearing(self) -> Bearing { bearing.nearest(@degrees) }
 
 pub fn ParallelRules.slide(edit self, to: Vector) {
   claim identical(@degrees, old @degrees)
+  claim if sheet.holds(to) { @ring == to }
 
   ring = sheet.keep_on(to)
   @lean = (@lean + (ring - @ring).dot(polar(@degrees, 1.0)) / 25.0).clamp(-48.0, 48.0)
@@ -66,6 +67,7 @@ pub fn Dividers.arc(self) -> Arc { Arc { center: @needle, radius: @span() } }
 
 pub fn Dividers.carry(edit self, to: Vector) {
   claim identical(@spread, old @spread)
+  claim if sheet.holds(to) { @needle == to }
 
   @needle = sheet.keep_on(to)
 }
