@@ -1,4 +1,5 @@
 import ../rules/samples { crossing, fixing, reckoning }
+import ../rules/setter { Paper }
 
 fn sums(posed: Problem) -> List<Text> {
   parts(posed, [])[0].sums.map(it => "{it.label}: {it.value}")
@@ -42,4 +43,12 @@ test "the working for a fix" {
     == ["A: 010°M → 000°T", "B: 100°M → 090°T", "C: 235°M → 225°T", "Fix: 51°18.00′N 19°32.00′W"]
   expect parts(fixing, [])[0].strokes.count(it => it.line.distance_to(fixing.start.vector()) < 1.0)
     == 3
+}
+
+// Start is 0.62 of a mile from the south edge, and the tide sets toward it at 1.6 knots.
+test "a tidal triangle isn't drawn off the chart where the tide sets toward its edge" {
+  posed = Paper(5).problem(:passage, :crew)
+  for stroke in parts(posed, posed.safe_waypoints())[0].strokes {
+    expect sheet.holds(stroke.line.from) and sheet.holds(stroke.line.to)
+  }
 }
