@@ -1,5 +1,7 @@
+import ../rules/navigation { BoatSpeed, Stream }
 import ../rules/samples { crossing, fixing, reckoning }
 import ../rules/setter { Paper }
+import ../rules/syllabus { Exercise, Level }
 
 fn sums(posed: Problem) -> List<Text> {
   parts(posed, [])[0].sums.map(it => "{it.label}: {it.value}")
@@ -50,5 +52,47 @@ test "a tidal triangle isn't drawn off the chart where the tide sets toward its 
   posed = Paper(5).problem(:passage, :crew)
   for stroke in parts(posed, posed.safe_waypoints())[0].strokes {
     expect sheet.holds(stroke.line.from) and sheet.holds(stroke.line.to)
+  }
+}
+
+// A waypoint can be anywhere that's a fifth of a mile inside the chart.
+type Easting = Int where 200 <= it <= 11_800
+type Northing = Int where 200 <= it <= 8_800
+
+// A triangle is for an hour, unless the sums say otherwise.
+fn stated_minutes(part: Part) -> Int {
+  stated = part.sums.first_where(it => it.label == "Triangle drawn for") else return 60
+  stated.value.strip_suffix(" min")?.to_int() else panic("it isn't a time")
+}
+
+test "any leg's triangle is all on the chart, closes, and is to scale for the time that's stated" (
+  speed: BoatSpeed,
+  stream: Stream,
+  from: (Easting, Northing),
+  to: (Easting, Northing),
+) {
+  path = Segment { from: Point { x: from.0, y: from.1 }, to: Point { x: to.0, y: to.1 } }
+  if stream.rate == 0 or path.from.distance_to(path.to) < 0.5 * mile { return }
+  part = leg("Leg 1", Conditions { speed, stream }, path)
+  [ground, tide, water] = part.strokes.map(it => it.line) else panic("it isn't a triangle")
+  expect [ground, tide, water].all(side => sheet.holds(side.from) and sheet.holds(side.to))
+  expect ground.from == path.from.vector() and tide.from == ground.from and water.from == tide.to
+  expect ground.distance_to(water.to) < 0.001 and ground.distance_to(path.to.vector()) < 0.001
+
+  hours = F64(stated_minutes(part)) / 60.0
+  expect tide.run().distance_to(vector.polar(F64(stream.set), F64(100 * stream.rate) * hours))
+    < 0.001
+  expect water.run().length().is_near(F64(100 * speed) * hours, 0.001)
+}
+
+test "on a real problem, the working is all on the paper" {
+  paper = Paper(each(1..=10))
+  for exercise in Exercise.all {
+    for level in Level.all {
+      posed = paper.problem(exercise, level)
+      for stroke in parts(posed, posed.safe_waypoints()).flat_map(it => it.strokes) {
+        expect [stroke.line.from, stroke.line.to].all(it => sheet.holds(it, inset: -sheet.margin))
+      }
+    }
   }
 }
