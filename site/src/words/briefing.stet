@@ -83,7 +83,7 @@ pub fn method(posed: Problem) -> List<Text> {
     ]
     :passage(_) => [
       "Drag the waypoints until every leg is well clear of green shores and dotted danger lines.",
-      "For each leg, lay off an hour of tide from its start, and swing an hour of boat speed to cut the track. Halve both if there's no room.",
+      "For each leg, lay off an hour of tide from its start, and swing an hour of boat speed to cut the track. Halve both until there's room.",
       to_compass,
       "Time each leg by its own speed over the ground.",
     ]

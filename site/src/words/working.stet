@@ -2,7 +2,7 @@
 import ../chart/sheet
 import ../rules/bearing { Correction }
 import ../rules/geometry { Point, Segment }
-import ../rules/navigation { Conditions, Order, knots_text }
+import ../rules/navigation { Conditions, Order, Stream, knots_text }
 import ../rules/problem { Problem, Sight }
 import ../rules/vector { Line, mile, miles_text }
 import ./briefing { Fact, fact }
@@ -105,16 +105,26 @@ fn leg(title: Str, conditions: Conditions, path: Segment) -> Part {
   correct(edit sums, "Deviation", conditions.deviation, "{bearing.text(headings.compass)}C")
   sums.push(fact("Speed over the ground", "{(course.made_good_hourly / mile).to_fixed(2)} kn"))
   sums.push(fact("Steer", "{bearing.text(course.order.heading)}C for {course.order.minutes} min"))
-  Part { title, sums, strokes: triangle(conditions, path.line(), course.made_good_hourly) }
+  track = path.line()
+  if stream.rate == 0 {
+    return Part { title, sums, strokes: [Stroke { role: :ground_track, line: track }] }
+  }
+
+  minutes = triangle_minutes.first_where(it => {
+    triangle(stream, track, course.made_good_hourly, it).all(side => sheet.holds(side.line.to))
+  }) else panic("a leg is too near the edge for any triangle")
+
+  if minutes != 60 { sums.push(fact("Triangle drawn for", "{minutes} min")) }
+  Part { title, sums, strokes: triangle(stream, track, course.made_good_hourly, minutes) }
 }
 
-// The triangle is drawn for an hour, or for half of one if that wouldn't fit on the chart.
-fn triangle(conditions: Conditions, track: Line, made_good_hourly: F64) -> List<Stroke> {
-  if conditions.stream.rate == 0 { return [Stroke { role: :ground_track, line: track }] }
-  hourly_share = made_good_hourly / track.run().length()
-  minutes = if sheet.holds(track.at(hourly_share)) { 60 } else { 30 }
-  share = hourly_share * F64(minutes) / 60.0
-  tide_end = track.from + conditions.stream.drift(minutes)
+// A triangle is drawn for the longest of these times that fits on the chart. The last always does,
+// since a leg is at least half a mile long, and its ends are a fifth of a mile from the edge.
+const triangle_minutes = [60, 30, 15, 6, 3]
+
+fn triangle(stream: Stream, track: Line, made_good_hourly: F64, minutes: Int) -> List<Stroke> {
+  share = made_good_hourly / track.run().length() * F64(minutes) / 60.0
+  tide_end = track.from + stream.drift(minutes)
   [
     Stroke { role: :ground_track, line: Line { ..track, to: track.at(max(share, 1.0)) } },
     Stroke { role: :tide, line: Line { ..track, to: tide_end } },
