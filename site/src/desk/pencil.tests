@@ -1,3 +1,6 @@
+import ../rules/vector { polar }
+import ./instruments { ParallelRules }
+
 fn line(x1: F64, y1: F64, x2: F64, y2: F64) -> Mark {
   :line(Line { from: Vector { x: x1, y: y1 }, to: Vector { x: x2, y: y2 } })
 }
@@ -23,4 +26,11 @@ test "an arc cuts a line twice, once or not at all" {
 test "two arcs cross, unless they're apart or share a center" {
   expect cuts(arc(0.0, 15.0), arc(14.0, 13.0)) == [(9.0, -12.0), (9.0, 12.0)]
   expect cuts(arc(0.0, 5.0), arc(20.0, 5.0)) == [] and cuts(arc(0.0, 5.0), arc(0.0, 5.0)) == []
+}
+
+test "a line doesn't cross itself when the rules are slid along it, and it's ruled again" {
+  var rules = ParallelRules { ring: Vector { x: 4231.0, y: 3000.0 }, degrees: 20.0 }
+  first = rules.edge()
+  rules.slide(rules.stroke_to(rules.ring + polar(20.0, 2500.0) + Vector { x: 13.0 }).to)
+  expect cuts(:line(first), :line(rules.edge())) == []
 }
