@@ -1,3 +1,4 @@
+import ../rules/bearing { Bearing }
 import ../rules/vector { polar }
 import ./instruments { ParallelRules }
 
@@ -33,4 +34,37 @@ test "a line doesn't cross itself when the rules are slid along it, and it's rul
   first = rules.edge()
   rules.slide(rules.stroke_to(rules.ring + polar(20.0, 2500.0) + Vector { x: 13.0 }).to)
   expect cuts(:line(first), :line(rules.edge())) == []
+}
+
+type Easting = Int where 0 <= it <= 12_000
+type Northing = Int where 0 <= it <= 9_000
+type Reach = Int where 100 <= it < 15_000
+
+// The whole line, and a stroke of the pencil each way from the ring.
+fn lines_along(rules: ParallelRules, reach: Reach) -> List<Mark> {
+  strokes = [reach, -reach].map(it => rules.stroke_to(rules.ring + polar(rules.degrees, F64(it))))
+  ([rules.edge()] + strokes).map(it => Mark.line(it))
+}
+
+test "lines along one edge never cross, and lines at an angle cross only where they meet" (
+  ring: (Easting, Northing),
+  degrees: Bearing,
+  reach: Reach,
+  slid: Reach,
+  turn: Bearing,
+) {
+  rules = ParallelRules { ring: Vector { x: F64(ring.0), y: F64(ring.1) }, degrees: F64(degrees) }
+  further = rules.ring + polar(rules.degrees, F64(slid))
+  same_edge = [0.0, 180.0].flat_map(it => {
+    lines_along(ParallelRules { ring: further, degrees: rules.degrees + it }, reach)
+  })
+
+  for drawn in lines_along(rules, reach) {
+    expect same_edge.all(other => crossings(drawn, other).is_empty())
+  }
+
+  // Even one degree makes a crossing.
+  turned = ParallelRules { ring: further, degrees: F64(degrees + 1 + turn % 179) }
+  expect crossings(:line(rules.edge()), :line(turned.edge())) is [point]
+    and point.distance_to(further) < 0.001
 }
