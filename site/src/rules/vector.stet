@@ -32,7 +32,9 @@ pub fn Line.at(self, share: F64) -> Vector { @from.toward(@to, share) }
 // The share at which another line cuts this one, if both are extended. Parallel lines have none.
 pub fn Line.cut_by(self, other: Line) -> F64? {
   slant = @run().cross(other.run())
-  if slant.abs() < 1e-9 { return none }
+
+  // Rounding leaves parallel lines a slant that grows with their lengths.
+  if slant.abs() <= 1e-9 * @run().length() * other.run().length() { return none }
   (other.from - @from).cross(other.run()) / slant
 }
 
