@@ -38,3 +38,10 @@ test "the dividers open in steps, measure a known point exactly, and never quite
   dividers.open_to(Target { position: spot, is_settled: true })
   expect dividers.span().is_near(span_step, 0.001)
 }
+
+// The chart is 12 miles by 9.
+test "a key that's held down opens the dividers no wider than the chart" {
+  var dividers = Dividers { needle: spot, spread: Vector { x: mile } }
+  for _ in 0..2010 { dividers.widen(10) }
+  expect dividers.span().is_near(15.0 * mile, 0.001)
+}
