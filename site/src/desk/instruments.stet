@@ -61,6 +61,9 @@ pub data Dividers { needle: Vector, spread: Vector }
 // Unless they're set on a known point, the dividers open by a twentieth of a mile at a time.
 pub const span_step = 50.0
 
+// They reach from one corner of the chart to the other.
+const widest_span = Vector { x: sheet.width, y: sheet.height }.length()
+
 pub fn Dividers.lead(self) -> Vector { @needle + @spread }
 pub fn Dividers.span(self) -> F64 { @spread.length() }
 pub fn Dividers.arc(self) -> Arc { Arc { center: @needle, radius: @span() } }
@@ -79,7 +82,8 @@ pub fn Dividers.open_to(edit self, target: Target) {
 }
 
 pub fn Dividers.widen(edit self, steps: Int) {
-  @spread = polar(@spread.degrees(), max(whole_steps(@span()) + F64(steps) * span_step, span_step))
+  span = whole_steps(@span()) + F64(steps) * span_step
+  @spread = polar(@spread.degrees(), span.clamp(span_step, widest_span))
 }
 
 pub fn Dividers.swing(edit self, degrees: Int) {
