@@ -150,6 +150,34 @@ test "Escape puts the pin back, with the figures that had been typed" {
   expect tab.value("Latitude minutes") == "20" and tab.value("Longitude minutes") == ""
 }
 
+fn hold_first_waypoint(tab: BrowserTab) {
+  point_at(tab, position_of(tab, css(".waypoint", text: "1")))
+  tab.pointer_down()
+  point_at(tab, at(6000, 6000))
+}
+
+test "Escape puts a waypoint back, and leaves a figure that was typed while it was held" {
+  tab = open_tab("/?exercise=passage")
+  plotted = position_of(tab, css(".waypoint"))
+  hold_first_waypoint(tab)
+  tab.press_in("Heading by compass, leg 2", "7")
+  tab.press("escape")
+  tab.pointer_up()
+  expect position_of(tab, css(".waypoint")) == plotted
+  expect tab.value("Heading by compass, leg 2") == "7"
+}
+
+test "a drag doesn't pass to the next waypoint when its own is removed" {
+  tab = open_tab("/?exercise=passage")
+  tab.click("Add a waypoint")
+  second = position_of(tab, css(".waypoint", text: "2"))
+  hold_first_waypoint(tab)
+  tab.press_in("Remove waypoint 1", "enter")
+  point_at(tab, at(7000, 7000))
+  tab.pointer_up()
+  expect position_of(tab, css(".waypoint")) == second
+}
+
 fn zoom_buttons(tab: BrowserTab) -> List<BoundingBox> {
   ["Zoom in", "Zoom out", "Show all"].map(label => tab.bounding_box(label))
 }
