@@ -41,3 +41,36 @@ test "wherever any grip is dragged, everything stays within reach of the chart" 
     }
   }
 }
+
+// What the keys can do while a grip is held by the pointer, other than move that grip.
+fn work_meanwhile(edit current: Work, held: Grip) {
+  for edit leg in current.written.legs { (leg.heading, leg.minutes) = ("123", "45") }
+  if held != :pin { current.written.latitude = "20" }
+  current.draw(:line(Line { from: Vector {}, to: sheet.middle }))
+  for other in [Grip.rules, :dividers, :waypoint(0), :waypoint(1)] {
+    if owner_of(other) != owner_of(held) { nudge(edit current, other, 10, 0) }
+  }
+}
+
+fn owner_of(grip: Grip) -> Grip {
+  match grip {
+    :near_end | :far_end => :rules
+    :lead => :dividers
+    else => grip
+  }
+}
+
+test "a drag that's dropped leaves everything as if it had never begun" {
+  var start = fresh(:passage)
+  start.written.add_waypoint(start.posed)
+  for grip in grips {
+    var dragged = copy start, untouched = copy start
+    var drag = Drag(dragged, grip, 1, sheet.middle)
+    drag.follow(edit dragged, Hand { position: sheet.middle + Vector { y: 900.0 }, reach: 150.0 })
+    work_meanwhile(edit dragged, grip)
+    drag.cancel(edit dragged)
+    work_meanwhile(edit untouched, grip)
+    expect (dragged.written, dragged.marks) == (untouched.written, untouched.marks)
+    expect (dragged.rules, dragged.dividers) == (untouched.rules, untouched.dividers)
+  }
+}

@@ -178,6 +178,20 @@ test "a drag doesn't pass to the next waypoint when its own is removed" {
   expect position_of(tab, css(".waypoint")) == second
 }
 
+test "once a waypoint is added or removed, a drag that began before moves none of them" {
+  tab = open_tab("/?exercise=passage")
+  for button in ["Add a waypoint", "Add a waypoint", "Remove waypoint 2", "Remove waypoint 1"] {
+    hold_first_waypoint(tab)
+    tab.press_in(button, "enter")
+    route = numbers(tab, css(".route"), "d")
+    point_at(tab, at(7000, 7000))
+    expect numbers(tab, css(".route"), "d") == route
+    tab.press("escape")
+    tab.pointer_up()
+    expect numbers(tab, css(".route"), "d") == route
+  }
+}
+
 fn zoom_buttons(tab: BrowserTab) -> List<BoundingBox> {
   ["Zoom in", "Zoom out", "Show all"].map(label => tab.bounding_box(label))
 }
