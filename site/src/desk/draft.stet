@@ -60,10 +60,9 @@ pub fn Draft.remove_waypoint(edit self, index: Int) {
 }
 
 pub fn Draft.put_waypoint(edit self, index: Int, position: Vector) {
-  // A waypoint can be removed by the keys while it's being dragged.
-  if index < @legs.size - 1 {
-    @legs[index].to = Point.nearest(sheet.keep_on(position, inset: 200.0))
-  }
+  require 0 <= index < @legs.size - 1
+
+  @legs[index].to = Point.nearest(sheet.keep_on(position, inset: 200.0))
 }
 
 pub fn Draft.answer(self, posed: Problem) -> Answer {

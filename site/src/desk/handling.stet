@@ -88,12 +88,16 @@ pub fn Drag.finish(self, edit current: Work) {
   }
 }
 
-// Puts back what was being dragged. A line that was ruled by a key meanwhile stays.
+// Puts back what was being dragged. Whatever was ruled or typed meanwhile stays.
 pub fn Drag.cancel(self, edit current: Work) {
   match @grip {
     :rules | :near_end | :far_end => current.rules = @before.rules
     :dividers | :lead => current.dividers = @before.dividers
-    :pin | :waypoint(_) => current.written = @before.written
+    :pin => {
+      current.written.latitude = @before.written.latitude
+      current.written.longitude = @before.written.longitude
+    }
+    :waypoint(index) => current.written.legs[index].to = @before.written.legs[index].to
     :pencil => {}
   }
 }

@@ -75,6 +75,13 @@ pub view ChartTable(edit current: Work, shows_readouts: Bool) {
     cancel()
   }
 
+  // A waypoint is held by its number, which may go to another when one is added or removed.
+  task let_go_of_waypoint {
+    restart on @current.written.legs.size
+
+    if @drag?.grip is some(:waypoint(_)) { @drag = none }
+  }
+
   <div class="chart-frame">
     <Zoomable
       label="Chart of {@current.paper.printed.title}"
