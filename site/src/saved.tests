@@ -1,4 +1,5 @@
-import test_tabs { css, open_tab }
+import test_tabs { BrowserTab, css, open_tab }
+import ./helpers { steer, turn_to_chart, verdict }
 
 with test_tabs
 
@@ -8,4 +9,86 @@ test "pencil work and a half-written answer outlast a reload" {
   tab.type("Heading by compass", "12")
   tab.reload()
   expect tab.count(css(".mark")) == 1 and tab.value("Heading by compass") == "12"
+}
+
+// All that the learner has drawn, plotted and typed on the open problem.
+fn plot_on(tab: BrowserTab) -> List<Text?> {
+  var found = List<Text?>()
+  for (selector, name) in [
+    ("path.mark", "d"), ("circle.mark", "transform"), ("circle.mark", "r"), (".route", "d"),
+    (".pin", "transform"),
+  ] {
+    for place in 1..=tab.count(css(selector)) {
+      found.push(tab.attribute(css("{selector}:nth-child({place} of {selector})"), name))
+    }
+  }
+
+  for row in 1..=tab.count(css(".figures")) {
+    for column in 1..=2 {
+      found.push(
+        tab.value(css(".figures:nth-child({row} of .figures) > :nth-child({column}) input"))
+      )
+    }
+  }
+
+  found
+}
+
+fn expect_kept(tab: BrowserTab, change: fn()) {
+  before = plot_on(tab)
+  change()
+  changed = plot_on(tab)
+  tab.reload()
+  expect changed != before and plot_on(tab) == changed
+}
+
+test "whatever has just changed in a plot, a reload leaves it as it was" {
+  tab = open_tab("/?exercise=passage")
+  expect_kept(tab, () => tab.click("Rule a line"))
+  expect_kept(tab, () => tab.click("Swing an arc"))
+  expect_kept(tab, () => tab.press_in("Move waypoint 1", "shift+up"))
+  expect_kept(tab, () => tab.click("Add a waypoint"))
+  expect_kept(tab, () => tab.type("Heading by compass, leg 3", " 07°"))
+  expect_kept(tab, () => tab.type("Time in minutes, leg 1", "soon"))
+  expect_kept(tab, () => tab.click("Remove waypoint 1"))
+  expect_kept(tab, () => tab.click("Rub out all"))
+  tab.click("Fix")
+  expect_kept(tab, () => tab.type("Longitude minutes", "30,5"))
+  expect_kept(tab, () => tab.press_in("Move the pin", "down"))
+}
+
+fn choose(tab: BrowserTab, chart: Int, exercise: Str, level: Str) {
+  turn_to_chart(tab, chart)
+  tab.click(test_tabs.role(:tab, exercise))
+  tab.type("Level", level)
+}
+
+test "each problem gets its own plot back, and each tab keeps its own" {
+  (tab, other) = (open_tab("/"), open_tab("/"))
+  (crew, mate) = ("Crew: variation only", "Mate: adds deviation")
+  problems = [(1, "Heading", crew), (1, "Steer", crew), (1, "Steer", mate), (2, "Steer", mate)]
+  for index, (chart, exercise, level) in problems {
+    choose(tab, chart, exercise, level)
+    expect tab.value("Heading by compass") == ""
+    tab.type("Heading by compass", "{index}")
+  }
+
+  other.type("Heading by compass", "99")
+  tab.reload()
+  for index, (chart, exercise, level) in problems {
+    choose(tab, chart, exercise, level)
+    expect tab.value("Heading by compass") == "{index}"
+  }
+
+  other.reload()
+  expect other.value("Heading by compass") == "99"
+}
+
+test "an answer that was sailed is still there after a reload, and isn't logged again" {
+  tab = open_tab("/")
+  steer(tab, "124", "76")
+  tab.reload()
+  expect verdict(tab) == [] and tab.value("Heading by compass") == "124"
+  tab.click("Logbook")
+  expect tab.texts(css("tbody tr:has(button)")) == ["1 Chart 1 Heading, crew Passed"]
 }
