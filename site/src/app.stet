@@ -27,7 +27,7 @@ claim never uses saved.write except [saved.note_sailed]
 
 type Reading = logbook | help
 
-var current = Work(address.assignment(saved.last_opened))
+var current = saved.resumed(Work(address.assignment(saved.last_opened)))
 
 // Work on other problems is kept, so that looking at another tab loses nothing.
 var shelved = Map<Assignment, Work>()
@@ -46,7 +46,7 @@ fn press_key(event: KeyEvent) {
 
 fn open(assignment: Assignment) {
   @shelved[@current.assignment] = @current
-  @current = @shelved.swap_remove(assignment) else @current.another(assignment)
+  @current = @shelved.swap_remove(assignment) else saved.resumed(@current.another(assignment))
   playback.skip_to_end()
 }
 
@@ -55,6 +55,12 @@ task keep_place {
 
   address.show(@current.assignment)
   saved.note_opened(@current.assignment)
+}
+
+task keep_plot {
+  restart on @current.plot()
+
+  saved.note_plotted(@current)
 }
 
 fn sail() {

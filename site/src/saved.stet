@@ -1,7 +1,8 @@
 // What's kept in the browser from one visit to the next.
+import json
 import page
 import storage
-import ./desk/work { Work }
+import ./desk/work { Plot, Work }
 import ./rules/logbook { Entry }
 import ./rules/syllabus { Assignment, Exercise }
 
@@ -12,6 +13,21 @@ pub live entries = @log.all.values()
 pub live last_opened = @bookmark.value
 
 pub fn note_opened(assignment: Assignment) { @bookmark.set(assignment) }
+
+// Each tab keeps its own plots, until it's closed.
+fn plot_key(of: Assignment) -> Text { "plot/{of.chart}/{of.exercise.name}/{of.level.name}" }
+
+// If the browser has no room, the plot is still there until the page is reloaded.
+pub fn note_plotted(plotted: Work) {
+  _ = Storage.set(:session, plot_key(plotted.assignment), json.encode(plotted.plot()))
+}
+
+// Gives fresh work whatever was plotted on its problem before a reload.
+pub fn resumed(take fresh: Work) -> Work {
+  text = Storage.get(:session, plot_key(fresh.assignment)) else return fresh
+  if json.try_decode<Plot>(text) is some(earlier) { fresh.resume(earlier) }
+  fresh
+}
 
 pub fn note_sailed(sailed: Work) {
   claim before write(entry) { sailed.is_recorded_by(entry) }

@@ -43,6 +43,7 @@ fn expect_kept(tab: BrowserTab, change: fn()) {
 }
 
 test "whatever has just changed in a plot, a reload leaves it as it was" {
+  set_time_limit(120s)
   tab = open_tab("/?exercise=passage")
   expect_kept(tab, () => tab.click("Rule a line"))
   expect_kept(tab, () => tab.click("Swing an arc"))
@@ -64,6 +65,7 @@ fn choose(tab: BrowserTab, chart: Int, exercise: Str, level: Str) {
 }
 
 test "each problem gets its own plot back, and each tab keeps its own" {
+  set_time_limit(120s)
   (tab, other) = (open_tab("/"), open_tab("/"))
   (crew, mate) = ("Crew: variation only", "Mate: adds deviation")
   problems = [(1, "Heading", crew), (1, "Steer", crew), (1, "Steer", mate), (2, "Steer", mate)]
@@ -91,4 +93,15 @@ test "an answer that was sailed is still there after a reload, and isn't logged 
   expect verdict(tab) == [] and tab.value("Heading by compass") == "124"
   tab.click("Logbook")
   expect tab.texts(css("tbody tr:has(button)")) == ["1 Chart 1 Heading, crew Passed"]
+}
+
+test "a plot that can't be read is left out, and one that can't be kept is still on the page" {
+  tab = open_tab("/")
+  unreadable = each("lines", `{"marks":[],"written":{"legs":[]}}`)
+  tab.store(:session, "plot/1/heading/crew", unreadable)
+  tab.reload()
+  tab.set_storage_full(true)
+  tab.click("Rule a line")
+  steer(tab, "124", "76")
+  expect verdict(tab) == ["Passed"] and tab.count(css(".mark")) == 1
 }

@@ -1,4 +1,5 @@
 // An answer that's still being written. Its figures stay as they were typed until it's handed in.
+import json { Json }
 import ../chart/sheet
 import ../rules/bearing { Bearing }
 import ../rules/geometry { Point }
@@ -10,9 +11,11 @@ const most_legs = 4
 const shortest_leg = 0.5 * mile
 
 pub data Leg { to: Point, heading: Text = "", minutes: Text = "" }
+pub Leg is Json
 
 // The last leg ends at the buoy, and the others at waypoints.
 pub data Draft { latitude: Text = "", longitude: Text = "", legs: List<Leg> }
+pub Draft is Json
 
 // Why a draft can't be sailed yet.
 pub data Complaint { text: Text }

@@ -1,8 +1,12 @@
 // Pencil marks, and the points where they cross.
+import json { Json }
 import ../rules/vector { Line, Vector }
 
 pub data Arc { center: Vector, radius: F64 }
+pub Arc is Json
+
 pub type Mark = line(Line) | arc(Arc)
+pub Mark is Json
 
 // The points of a construction that an instrument can be set on.
 pub fn points_of(marks: [Mark]) -> List<Vector> {

@@ -1,4 +1,5 @@
 // All that a learner has done toward one problem.
+import json { Json }
 import extra/undo { History }
 import ../chart/sheet
 import ../rules/geometry { Point, Segment }
@@ -88,6 +89,17 @@ fn begin(paper: Frozen<Paper>, assignment: Assignment) -> Work {
     dividers,
     written: Draft(posed),
   }
+}
+
+// What the learner has drawn and written, which is the part of their work that outlasts a reload.
+pub data Plot { marks: List<Mark>, written: Draft } where written.legs.size > 0
+pub Plot is Json { is_saved = true }
+
+pub fn Work.plot(self) -> Plot { Plot { marks: @marks, written: @written } }
+
+pub fn Work.resume(edit self, earlier: Plot) {
+  @marks = earlier.marks
+  @written = earlier.written
 }
 
 // This fails with a Complaint if the draft isn't ready.

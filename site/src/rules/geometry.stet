@@ -1,5 +1,6 @@
 // Exact geometry, for deciding whether a track touches a hazard. It uses whole numbers, so that
 // no rounding can let a boat slip between two edges of an outline.
+import json { Json }
 import ./vector { Line, Vector }
 
 part proofs/contact
@@ -10,6 +11,8 @@ pub type Coordinate = Int where -1_000_000 <= it <= 1_000_000
 
 // A point has the same units and axes as a Vector.
 pub data Point { x: Coordinate, y: Coordinate }
+pub Point is Json
+
 pub data Segment { from: Point, to: Point }
 
 pub fn Point.nearest(position: Vector) -> Point {

@@ -1,11 +1,13 @@
 // Positions and runs on the chart, in thousandths of a nautical mile. As on a screen, x grows to
 // the east and y to the south.
+import json { Json }
 import ./bearing { Bearing }
 
 pub const mile = 1000.0
 
 pub data Vector { x: F64 = 0.0, y: F64 = 0.0 }
 pub Vector is vector
+pub Vector is Json
 
 // A run of this length, at an angle in degrees clockwise from north.
 pub fn polar(degrees: F64, length: F64) -> Vector {
@@ -25,6 +27,7 @@ pub fn Vector.toward(self, other: Vector, share: F64) -> Vector { self + (other 
 
 // A line through two points. A share along it is 0 at the first, and 1 at the second.
 pub data Line { from: Vector, to: Vector }
+pub Line is Json
 
 pub fn Line.run(self) -> Vector { @to - @from }
 pub fn Line.at(self, share: F64) -> Vector { @from.toward(@to, share) }
