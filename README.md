@@ -43,7 +43,8 @@ Turn **Readouts** off to take bearings from the rose and distances from the lati
 **The page shows, logs and ticks a pass only for an answer that passed.**
 - Proved (desk/work.stet): whatever a handler does, a debrief is the marking of its answer on the open problem and the open chart's hazards. Sailing marks the pin, or the waypoints and figures, that you gave. The route that's handed to the chart beside a pass is clear of that chart's hazards.
 - Proved (words/report.stet, saved.stet, rules/logbook.stet): the headline is "Passed" just for a pass. Noting a debrief writes one entry, with its problem, its slips and whether it passed. A problem earns its tick just if it has an entry that passed.
-- Only tested: that the views draw those values, that each sailing is noted, and that the browser keeps the entries. So are placing the pin by its latitude and longitude, the logbook's totals, and setting each leg's ticks and crosses beside the right figures. No claim stops new code in saved.stet from writing to the log directly.
+- Checked by the compiler (app.stet): no code outside rules/logbook.stet can make an entry, except from a debrief or by reading JSON. No claim stops new code in saved.stet from repeating an entry, or removing one.
+- Only tested: that the views draw those values, that each sailing is noted, and that the browser keeps the entries. So are placing the pin by its latitude and longitude, the logbook's totals, and setting each leg's ticks and crosses beside the right figures.
 
 **Every chart and problem stays as it was published,** since old links and logbook entries have only its number.
 - Only tested (rules/published.tests): the gate checks the fingerprints of some 200 charts and their problems, both natively and as the page's JavaScript. If one changes, mend the code, and don't record a new one.

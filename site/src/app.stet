@@ -6,6 +6,7 @@ import widgets/tabs
 import widgets/tooltips
 import ./address
 import ./desk/work { Command, Work }
+import ./rules/logbook { Entry }
 import ./rules/syllabus { Assignment, Exercise }
 import ./saved
 import ./views/answer_form { AnswerForm }
@@ -24,6 +25,9 @@ const config = site.Config { base: "./" }
 
 // Every entry that `saved.write` adds to the logbook is the record of a debrief.
 claim never uses saved.write except [saved.note_sailed]
+
+// Code that went round `saved.write` couldn't make up an entry either.
+claim never uses Entry.new except [Work.log_entry]
 
 type Reading = logbook | help
 

@@ -121,13 +121,8 @@ pub fn Work.log_entry(self, now: Moment) -> Entry? {
   claim if result is some(entry) { @is_recorded_by(entry) } else { @debrief is none }
 
   shown = try @debrief
-  Entry {
-    sailed_at: now,
-    assignment: @assignment,
-    has_passed: shown.verdict is :passed,
-    headline: report.headline(shown.verdict),
-    slips: shown.mistakes.map(it => it.slip),
-  }
+  slips = shown.mistakes.map(it => it.slip)
+  Entry(now, @assignment, shown.verdict is :passed, report.headline(shown.verdict), slips)
 }
 
 // The entry is for this problem, and says what its debrief does.

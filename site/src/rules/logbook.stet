@@ -3,15 +3,26 @@ import json { Json }
 import ./slip { Slip }
 import ./syllabus { Assignment }
 
-pub data Entry {
-  sailed_at: Moment,
-  assignment: Assignment,
-  has_passed: Bool,
-  headline: Text,
-  slips: List<Slip>,
+pub type Entry {
+  pub readonly sailed_at: Moment,
+  pub readonly assignment: Assignment,
+  pub readonly has_passed: Bool,
+  pub readonly headline: Text,
+  pub readonly slips: List<Slip>,
 }
 
 pub Entry is Json
+
+// This is the one way for other modules to make an entry, and app.stet limits who may call it.
+pub fn Entry.new(
+  sailed_at: Moment,
+  assignment: Assignment,
+  has_passed: Bool,
+  headline: Str,
+  slips: [Slip],
+) -> Entry {
+  Entry { sailed_at, assignment, has_passed, headline, slips }
+}
 
 // These count problems, and not tries, so sailing the same answer again changes nothing.
 pub data Tally { tried: Int, passed: Int, passed_first_time: Int }
