@@ -24,9 +24,10 @@ Turn **Readouts** off to take bearings from the rose and distances from the lati
 - Only tested: measuring the angle of a line, and that a properly typed answer is accepted.
 
 **A mistake is named only if making it reproduces your answer within tolerance.**
-- Proved (rules/marking.stet): that rule, and its converse. If your answer is wrong, each slip that applies to the problem and fits, throughout or on one leg, is named. An answer within tolerance of the right one is accused of nothing.
+- Proved (rules/marking.stet): that rule, and its converse. If your answer is wrong, each slip that applies to the problem and fits, throughout or on one leg, is named. No slip is named that doesn't apply, and an answer within tolerance of the right one is accused of nothing.
 - Proved (rules/slip.stet): what each slip does to an answer, such as that variation applied backward turns a heading by twice the variation, and leaves the time alone. The right estimate is where the boat really gets to. The right fix corrects its sights for variation alone. The right heading allows for leeway, variation and deviation, each the right way.
 - Only tested: solving the tidal triangle, and laying off three position lines to find their middle. Both are checked against sums done by hand, and on generated input. The proof about a fix leaves out parallel position lines, which no problem has.
+- Only tested (words/report.tests): that each slip is shown under its own title, and with its leg's number.
 
 **A track that crosses a charted hazard never passes.**
 - Proved (rules/marking.stet, rules/navigation.stet): the track runs unbroken from the start. Each stretch has the heading and time that were ordered, and ends where the run through the water and the tide's drift take the boat. No point of a passing track is on a hazard's outline, and no position on it, in whole thousandths of a mile, is inside one.

@@ -50,6 +50,9 @@ pub fn mark(posed: Problem, hazards: [Hazard], answer: Answer) -> Debrief {
     is_within_tolerance(answer, worked_answer(posed, answer.waypoints(), mistake))
   }
 
+  // Nor is anyone accused of getting wrong a step that their problem doesn't have.
+  claim every mistake in result.mistakes { mistake.slip.is_possible(posed) }
+
   // A wrong answer never passes. A right one is accused of nothing, and fails only by a hazard.
   spec is_right = is_within_tolerance(answer, worked_answer(posed, answer.waypoints(), none))
   claim if is_right {

@@ -1,5 +1,5 @@
 import ../rules/geometry { Point }
-import ../rules/samples { crossing, fixing, rock, steer }
+import ../rules/samples { crossing, fixing, reckoning, rock, steer }
 
 test "each figure is compared with the right one" {
   expect checks(marking.mark(crossing, [], steer(24, 46))) == [
@@ -57,4 +57,54 @@ test "in a passage, each figure is ticked or crossed against its own leg" {
   ]
   debrief = marking.mark(crossing, [], :plan([Point { x: 5000, y: 3600 }], orders))
   expect checks(debrief).map(it => it.is_right) == errors.map(it => it.abs() == 2)
+}
+
+// The claims are about a slip's case, but a learner only sees its title.
+test "the title that's shown is that of the slip which gives the answer" {
+  (heading, minutes, title) = each(
+    (318, 45, "Variation applied backward"),
+    (328, 45, "Variation left out"),
+    (346, 45, "Deviation applied backward"),
+    (342, 45, "Deviation left out"),
+    (326, 45, "Both compass corrections applied backward"),
+    (24, 45, "Tidal stream reversed"),
+    (1, 42, "Tidal stream left out"),
+    (332, 48, "Tide vector joined to the destination"),
+    (338, 42, "Time taken from speed through the water"),
+    (348, 45, "Leeway applied backward"),
+    (343, 45, "Leeway left out"),
+    (168, 45, "Reciprocal bearing used"),
+    (338, 72, "Distance taken from the longitude scale"),
+  )
+
+  figures = "This slip alone gives {heading.zero_pad(3)}°C for {minutes} min."
+  debrief = marking.mark(crossing, [], steer(heading, minutes))
+  exact = debrief.mistakes.filter(it => evidence(crossing, debrief.answer, it) == figures)
+  expect exact.map(mistake_title) == [title]
+}
+
+fn titles(posed: Problem, answer: Answer) -> List<Text> {
+  marking.mark(posed, [], answer).mistakes.map(mistake_title)
+}
+
+test "the slips that only a position can have are given their titles" {
+  expect titles(reckoning, :position(Point { x: 7100, y: 3400 }))
+    == ["Exactly one hour of tide allowed"]
+
+  // The sample's own deviation moves the fix by less than the tolerance.
+  var posed = fixing
+  posed.conditions.deviation = -20
+  :fix(sights) = posed.question else panic("it isn't a fix")
+  expect titles(posed, :position(problem.fix_from(sights, -30)))
+    == ["Deviation applied to a hand compass"]
+}
+
+test "a slip on one leg is told that leg's number, counting from 1" {
+  (first, second, leg) = each((24, 338, 1), (338, 24, 2))
+  orders: List<Order> = [
+    Order { heading: first, minutes: 30 },
+    Order { heading: second, minutes: 15 },
+  ]
+  expect titles(crossing, :plan([Point { x: 5000, y: 3600 }], orders))
+    == ["Tidal stream reversed on leg {leg}"]
 }
