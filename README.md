@@ -40,6 +40,7 @@ Turn **Readouts** off to take bearings from the rose and distances from the lati
 
 **An answer within tolerance passes if its track is clear, and in a passage its route too.**
 - Proved (rules/marking.stet): that rule, and that an answer outside tolerance never passes. A clear track is never called aground, and a clear route is never said to cross a hazard. These rest on the same tested parts as the rules above.
+- Only tested (words/briefing.tests): that the briefing gives the figures that an answer is marked by. A candidate with only its words, the chart and sums of their own passes every problem on 30 charts.
 
 **The page shows, logs and ticks a pass only for an answer that passed.**
 - Proved (desk/work.stet): whatever a handler does, a debrief is the marking of its answer on the open problem and the open chart's hazards. Sailing marks the pin, or the waypoints and figures, that you gave. The route that's handed to the chart beside a pass is clear of that chart's hazards.
