@@ -60,3 +60,9 @@ test "any outlines read back from their path" (outlines: List<Outline>) {
   shapes = outlines.filter(it => not it.corners.is_empty())
   expect outlines_in(svg.shapes(shapes)) == shapes
 }
+
+// The patch is 0.03 of a mile across, which is two pixels, and it's all that makes this passage.
+test "a drying patch that's too small to see is ringed" with test_tabs {
+  tab = open_tab("/?chart=906&exercise=passage&level=mate")
+  expect tab.count(css(".speck[cx='5897'][cy='7198']")) == 1
+}
