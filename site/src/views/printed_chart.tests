@@ -1,8 +1,10 @@
 // What's drawn is read back into corners here, without the code that wrote it.
 import test_tabs { BrowserTab, css, open_tab }
+import ../chart/sheet
 import ../helpers { numbers, turn_to_chart }
 import ../rules/geometry { Outline }
 import ../rules/setter { Paper }
+import ../rules/vector { Vector }
 
 // This takes only closed shapes with straight sides, as in "M0 0 L9 0 L0 9 Z".
 fn outlines_in(path: Str) -> List<Outline> {
@@ -65,4 +67,44 @@ test "any outlines read back from their path" (outlines: List<Outline>) {
 test "a drying patch that's too small to see is ringed" with test_tabs {
   tab = open_tab("/?chart=906&exercise=passage&level=mate")
   expect tab.count(css(".speck[cx='5897'][cy='7198']")) == 1
+}
+
+// This is ten pixels on a laptop, and the height of the smallest name.
+fn is_big_enough_to_see(outline: Outline) -> Bool {
+  outline.corners.any(a => outline.corners.any(b => a.distance_to(b) >= 150.0))
+}
+
+fn rings_on(tab: BrowserTab) -> List<(Point, F64)> {
+  List.filled_by(tab.count(css(".speck")), i => {
+    ring = css(":nth-child({i + 1} of .speck)")
+    figures = ["cx", "cy", "r"].map(name => numbers(tab, ring, name)[0])
+    (Point.nearest(Vector { x: figures[0], y: figures[1] }), figures[2])
+  })
+}
+
+test "every hazard that a boat could reach can be seen, and nothing else is ringed" with test_tabs {
+  set_time_limit(120s)
+  tab = open_tab("/")
+  for number in [3, 7, 12, 102, 203, 906, 1011, 2885, 3807] {
+    turn_to_chart(tab, number)
+    outlines = Paper(number).printed.hazards.map(it => it.outline)
+
+    // A pond has an outline too, but it's inside another.
+    unseen = outlines.filter(outline => {
+      not is_big_enough_to_see(outline)
+        and outline.corners.any(it => sheet.holds(it.vector()))
+        and not outlines.any(other => other != outline and other.encloses(outline.corners[0]))
+    })
+
+    rings = rings_on(tab)
+    expect rings.size == unseen.size and rings.all(((_, radius)) => radius >= 75.0)
+    for outline in unseen {
+      expect rings.any(
+        ((center, radius)) => outline.corners.all(it => it.distance_to(center) < radius)
+      )
+    }
+
+    // In SVG, whatever comes later is drawn on top.
+    expect tab.count(css(".speck ~ :not(.speck, .border)")) == 0
+  }
 }
