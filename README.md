@@ -59,7 +59,7 @@ A proof says nothing of a call that panics, and those about handlers rest on Ste
 
 - The tolerance is 2° for a heading, 0.2 miles for a position, and for a time 2 minutes or 5%, whichever is more. Each leg of a passage is marked against your own waypoints.
 - A position is sailed too. The skipper sets a faultless course to a buoy from where you said the boat was, and she sails it from where she really is.
-- The hazards are land, drying shore, anything inside a dotted danger line, and the chart's edge. Touching one counts. All other water is safe, whatever its depth.
+- The hazards are land, drying shore, anything inside a dotted danger line, and the chart's edge. Touching one counts. All other water is safe, whatever its depth. A drying patch that's under 0.15 miles across is pointed out by a green ring, which isn't itself a hazard.
 - Slips are tried one at a time, either throughout or on one leg. If several fit, all are shown. Two slips together aren't recognized, except for both compass corrections backward.
 - A problem is only set if each slip that it allows would fail. For a passage, that's checked on one safe route, and you may choose another.
 - The tide is the same everywhere for the whole of a problem, and deviation is one figure rather than a card. A passage is motored in a calm, so it has no leeway, and a fix has neither leeway nor tide.

@@ -82,7 +82,7 @@ pub fn method(posed: Problem) -> List<Text> {
       "From Start to the cut is one hour over the ground. The minutes are 60 × distance ÷ that speed.",
     ]
     :passage(_) => [
-      "Drag the waypoints until every leg is well clear of green shores and dotted danger lines.",
+      "Drag the waypoints until every leg is well clear of green shores, ringed patches and dotted danger lines.",
       "For each leg, lay off an hour of tide from its start, and swing an hour of boat speed to cut the track. Halve both until there's room.",
       to_compass,
       "Time each leg by its own speed over the ground.",
