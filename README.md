@@ -9,6 +9,13 @@ It's written in Stet, whose pages are experimental. It has only been tried in Ch
     stet prove          # proves the claims
     stet release        # writes the site to site/dist
 
+## Open questions for the owner
+
+1. **Should a slip pass if it stays within tolerance on the learner's own route?** It does now, and isn't named. On about 6% of safe routes, timing the legs by boat speed passes, since each short leg is allowed 2 minutes. Joining the tide to the destination passes on 0.4%. The alternative is to mark the whole passage's time too, or to warn of a slip beside a pass.
+2. **Should a plot outlast its tab?** Closing the tab loses pencil work and answers, with no warning. The alternative is to keep them like the logbook, but then a problem that's tried again opens already worked.
+3. **Should Undo cover the answer?** It takes back only pencil marks. Adding or removing a waypoint clears the figures of the legs that it changes, for good, and a double click on Remove takes two waypoints.
+4. **Should two slips together be named?** Trying every pair would name more, but would also fit more answers by chance.
+
 ## Using it
 
 1. Choose an exercise and a level. Crew has variation, Mate adds deviation, and Skipper adds leeway.
@@ -32,7 +39,7 @@ Turn **Readouts** off to take bearings from the rose and distances from the lati
 **A track that crosses a charted hazard never passes.**
 - Proved (rules/marking.stet, rules/navigation.stet): the track runs unbroken from the start. Each stretch has the heading and time that were ordered, and ends where the run through the water and the tide's drift take the boat. No point of a passing track is on a hazard's outline, and no position on it, in whole thousandths of a mile, is inside one.
 - Proved (rules/geometry.stet): "inside" means what it should. Water beyond an outline's furthest corner is outside, a path that misses the outline stays on its side, and one that goes through a single edge changes side.
-- Only tested: the sine and cosine that lay off a bearing, that the hazards cover the land and the chart's edges, and that the outlines drawn are the ones checked. The drawing is read back on 24 charts.
+- Only tested: the sine and cosine that lay off a bearing, that the hazards cover the land and the chart's edges, and that the outlines drawn are the ones checked. The drawing is read back on 24 charts, and the rings round the smallest hazards on nine.
 
 **A passage never passes if its plotted route touches a hazard,** however good its figures, and even if the boat misses it. Such a route can still be handed in. If the boat strikes or leaves the chart, the debrief reports that. Otherwise it names the first hazard along the route, as in "Route crosses Tinker Rocks", says which leg, and marks the place with a yellow diamond, where a strike has a red ring.
 - Proved (rules/marking.stet, rules/hazard.stet): that rule, for every leg from Start through each waypoint to the buoy. A strike or a crossing has a hazard that's really touched, with none touched sooner. It has the place of that touch, to a thousandth of a mile, and its minute or its leg.
@@ -53,12 +60,12 @@ Turn **Readouts** off to take bearings from the rose and distances from the lati
 
 It's also proved that sliding the rules keeps their angle, and that carrying the dividers keeps their span. Both go to the place on the chart that they're moved to.
 
-A proof says nothing of a call that panics, and those about handlers rest on Stet's experimental model of a page. All else is only tested, including every gesture. Page tests work each exercise from start to debrief. `slow/every_chart.sh` checks the fingerprints of all 9,999 charts, and that every problem on them can be passed. It takes some minutes, so the gate tries passing only some 50 charts.
+A proof says nothing of a call that panics, and those about handlers rest on Stet's experimental model of a page. All else is only tested, including every gesture, the model working, and that a plot outlasts a reload. Page tests work each exercise from start to debrief. `slow/every_chart.sh` checks the fingerprints of all 9,999 charts, and that every problem on them can be passed. It takes some minutes, so the gate tries passing only some 50 charts.
 
 ## Where the brief was silent
 
 - The tolerance is 2° for a heading, 0.2 miles for a position, and for a time 2 minutes or 5%, whichever is more. Each leg of a passage is marked against your own waypoints.
-- A position is sailed too. The skipper sets a faultless course to a buoy from where you said the boat was, and she sails it from where she really is.
+- A position is sailed too. The skipper sets a faultless course to a buoy from where you said the boat was, and she sails it from where she really is. A wrong position can put the buoy nearer to dead upwind than the leeway. No heading makes that track good, and she strays from it by twice the leeway.
 - The hazards are land, drying shore, anything inside a dotted danger line, and the chart's edge. Touching one counts. All other water is safe, whatever its depth. A drying patch that's under 0.15 miles across is pointed out by a green ring, which isn't itself a hazard.
 - Slips are tried one at a time, either throughout or on one leg. If several fit, all are shown. Two slips together aren't recognized, except for both compass corrections backward.
 - A problem is only set if each slip that it allows would fail. For a passage, that's checked on one safe route, and you may choose another.
