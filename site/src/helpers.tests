@@ -1,5 +1,10 @@
 // Steps that the page tests share.
-import test_tabs { BrowserTab, css }
+import json
+import test_tabs { BrowserTab, css, open_blank_tab }
+import ./chart/chart { ChartNumber }
+import ./chart/sheet
+import ./desk/work { Work }
+import ./rules/syllabus { Assignment, Level }
 import ./rules/vector { Vector, polar }
 
 pub fn at(x: Int, y: Int) -> Vector { Vector { x: F64(x), y: F64(y) } }
@@ -69,13 +74,26 @@ pub fn steer(tab: BrowserTab, heading: Str, minutes: Str) {
 }
 
 // Each leg has a heading and a time.
-pub fn sail_passage(tab: BrowserTab, legs: [(Str, Str)]) {
+pub fn type_legs(tab: BrowserTab, legs: [(Str, Str)]) {
   for index, (heading, minutes) in legs {
     tab.type("Heading by compass, leg {index + 1}", heading)
     tab.type("Time in minutes, leg {index + 1}", minutes)
   }
+}
 
+pub fn sail_passage(tab: BrowserTab, legs: [(Str, Str)]) {
+  type_legs(tab, legs)
   tab.click("Sail it")
+}
+
+// Opens a passage with one waypoint, which is plotted more exactly than a drag could put it.
+pub fn open_passage_by(chart: ChartNumber, level: Level, latitude: F64, longitude: F64) -> BrowserTab {
+  var plotted = Work(Assignment { chart, exercise: :passage, level })
+  plotted.written.legs[0].to = sheet.point_at(latitude, longitude) else panic("it's off the chart")
+  tab = open_blank_tab()
+  tab.store(:session, "plot/{chart}/passage/{level.name}", json.encode(plotted.plot()))
+  tab.visit("/?chart={chart}&exercise=passage&level={level.name}")
+  tab
 }
 
 pub fn verdict(tab: BrowserTab) -> List<Text> { tab.texts(css(".verdict h3")) }
