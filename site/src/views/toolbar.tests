@@ -54,3 +54,17 @@ test "a passage still passes after a waypoint is added and taken back" {
   tab.click("Sail it")
   expect verdict(tab) == ["Passed"]
 }
+
+// A short window scrolls as the form shrinks, which brings another button under the pointer.
+test "a double click on any Remove takes just its own waypoint, wherever the form is scrolled" {
+  set_time_limit(120s)
+  tab = open_four_legs()
+  (across, down) = each((1280, 800), (1280, 560))
+  (number, left) = each((1, "/ 030/13 040/14"), (2, "010/11 / 040/14"), (3, "010/11 020/12 /"))
+  tab.resize(across, down)
+  tab.focus("How it's done")
+  plotted = route(tab)
+  tab.double_click("Remove waypoint {number}")
+  expect route(tab) == plotted[..2 * number] + plotted[2 * number + 2..]
+  expect figures(tab).join(" ") == left
+}
