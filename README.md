@@ -13,14 +13,15 @@ It's written in Stet, whose pages are experimental. It has only been tried in Ch
 
 1. **Should a slip pass if it stays within tolerance on the learner's own route?** It does now, and isn't named. On about 6% of safe routes, timing the legs by boat speed passes, since each short leg is allowed 2 minutes. Joining the tide to the destination passes on 0.4%. The alternative is to mark the whole passage's time too, or to warn of a slip beside a pass.
 2. **Should a plot outlast its tab?** Closing the tab loses pencil work and answers, with no warning. The alternative is to keep them like the logbook, but then a problem that's tried again opens already worked.
-3. **Should Undo cover the answer?** It takes back only pencil marks. Adding or removing a waypoint clears the figures of the legs that it changes, for good, and a double click on Remove takes two waypoints.
-4. **Should two slips together be named?** Trying every pair would name more, but would also fit more answers by chance.
+3. **Should two slips together be named?** Trying every pair would name more, but would also fit more answers by chance.
 
 ## Using it
 
 1. Choose an exercise and a level. Crew has variation, Mate adds deviation, and Skipper adds leeway.
 2. Drag the rules by their body to slide them, and by a brass end to turn them. Drag or click their pencil to draw. Carry the dividers by the hinge, open them by the blue leg, and swing an arc. Both settle on charted points and on the places where your lines cross. The arrow keys move them too.
 3. Type a heading and a time, or drag the pin to your position, and press **Sail it**.
+
+**Undo** and **Redo** go through one list of steps: each pencil mark, rubbing out, and adding or removing a waypoint. Typing and dragging aren't steps, and don't clear Redo. Undo puts back a removed waypoint, or takes away an added one, and restores the figures of the legs that the step changed. Whatever has since been typed on other legs, or dragged elsewhere, stays. Redo brings back exactly what that Undo replaced, and a second Undo what that Redo replaced. A double click on Remove takes one waypoint.
 
 Turn **Readouts** off to take bearings from the rose and distances from the latitude scale, as on paper. The address names the problem, so it can be shared. The logbook is kept in your browser. Your pencil work and your answer to each problem outlast a reload, and last until the tab is closed, if the browser has room for them. A reload puts the instruments back, closes a debrief, and forgets what Undo could take back.
 
@@ -55,6 +56,11 @@ Turn **Readouts** off to take bearings from the rose and distances from the lati
 - Checked by the compiler (app.stet): no code outside rules/logbook.stet can make an entry, except from a debrief or by reading JSON. No claim stops new code in saved.stet from repeating an entry, or removing one.
 - Only tested: that the views draw those values, that each sailing is noted, and that the browser keeps the entries. So are placing the pin by its latitude and longitude, the logbook's totals, and setting each leg's ticks and crosses beside the right figures.
 
+**Undo straight after Add or Remove gives back your route and every figure, and Redo straight after Undo loses nothing.**
+- Proved (desk/proofs/undo.stet): that rule, for the waypoints, the figures and the pencil marks.
+- Checked by the compiler (app.stet): the page only calls the functions that add or remove a waypoint as a step, or to start a blank passage.
+- Only tested (desk/work.tests, views/toolbar.tests): what Undo keeps of later typing and dragging, and the order of several steps, both against a model. So are the buttons, and the double click.
+
 **Every chart and problem stays as it was published,** since old links and logbook entries have only its number.
 - Only tested (rules/published.tests): the gate checks the fingerprints of some 200 charts and their problems, both natively and as the page's JavaScript. If one changes, mend the code, and don't record a new one.
 
@@ -73,6 +79,6 @@ A proof says nothing of a call that panics, and those about handlers rest on Ste
 
 ## The code
 
-Under site/src, chart/ invents a coast, rules/ sets and marks problems, desk/ has the instruments and the draft answer, and words/ has what the page says. None of those has any vars or views. views/ draws them, and app.stet holds the state. The longer lemmas are in rules/proofs/.
+Under site/src, chart/ invents a coast, rules/ sets and marks problems, desk/ has the instruments and the draft answer, and words/ has what the page says. None of those has any vars or views. views/ draws them, and app.stet holds the state. The longer lemmas are in rules/proofs/ and desk/proofs/.
 
 The page uses Stet's look, zoomable, data_table, undo, icons, tabs, dialog, tooltips and shortcuts. It leaves out toasts, since a complaint belongs beside its form until it's mended, and extra/gestures, since zoomable already pans the chart and the instruments need dragging that settles on points.

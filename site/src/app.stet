@@ -5,6 +5,7 @@ import widgets/shortcuts
 import widgets/tabs
 import widgets/tooltips
 import ./address
+import ./desk/draft { Draft }
 import ./desk/work { Command, Work }
 import ./rules/logbook { Entry }
 import ./rules/syllabus { Assignment, Exercise }
@@ -28,6 +29,10 @@ claim never uses saved.write except [saved.note_sailed]
 
 // Code that went round `saved.write` couldn't make up an entry either.
 claim never uses Entry.new except [Work.log_entry]
+
+// Undo finds a waypoint by its index, so each one that's added or removed has to be a step.
+claim never uses Draft.add_waypoint except [Work.add_waypoint, Draft.new]
+claim never uses Draft.remove_waypoint except [Work.remove_waypoint]
 
 type Reading = logbook | help
 
@@ -148,7 +153,7 @@ view Notebook() {
           }
         } else {
           <Briefing posed={@current.posed}/>
-          <AnswerForm posed={@current.posed} written={edit @current.written} on.sail={sail()}/>
+          <AnswerForm current={edit @current} on.sail={sail()}/>
           <Method posed={@current.posed} is_new={saved.is_new_to(@current.assignment.exercise)}/>
         }
       </div>

@@ -75,6 +75,12 @@ test "the help says that a passage's route has to be clear too" {
   expect tab.has_text(role(:dialog), "fails if that route or the boat's track touches a hazard")
 }
 
+test "the help says what Undo takes back" {
+  tab = open_tab("/")
+  tab.click("Help")
+  expect tab.has_text(role(:dialog), "rubbing out, or adding or removing a waypoint")
+}
+
 test "without readouts, the instruments give no figures" {
   (tab, readouts) = (open_tab("/"), css(".bearing-readout, .span-readout"))
   expect tab.texts(readouts) == ["040°", "220°", "1.00 M"]

@@ -87,7 +87,12 @@ pub fn sail_passage(tab: BrowserTab, legs: [(Str, Str)]) {
 }
 
 // Opens a passage with one waypoint, which is plotted more exactly than a drag could put it.
-pub fn open_passage_by(chart: ChartNumber, level: Level, latitude: F64, longitude: F64) -> BrowserTab {
+pub fn open_passage_by(
+  chart: ChartNumber,
+  level: Level,
+  latitude: F64,
+  longitude: F64,
+) -> BrowserTab {
   var plotted = Work(Assignment { chart, exercise: :passage, level })
   plotted.written.legs[0].to = sheet.point_at(latitude, longitude) else panic("it's off the chart")
   tab = open_blank_tab()

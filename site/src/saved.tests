@@ -53,6 +53,8 @@ test "whatever has just changed in a plot, a reload leaves it as it was" {
   expect_kept(tab, () => tab.type("Time in minutes, leg 1", "soon"))
   expect_kept(tab, () => tab.click("Remove waypoint 1"))
   expect_kept(tab, () => tab.click("Rub out all"))
+  tab.click("Remove waypoint 1")
+  expect_kept(tab, () => tab.click("Undo"))
   tab.click("Fix")
   expect_kept(tab, () => tab.type("Longitude minutes", "30,5"))
   expect_kept(tab, () => tab.press_in("Move the pin", "down"))

@@ -22,7 +22,7 @@ pub data Complaint { text: Text }
 
 pub fn Draft.new(posed: Problem) -> Draft {
   var blank = Draft { legs: [Leg { to: posed.goal.position }] }
-  if posed.question is :passage(_) { blank.add_waypoint(posed) }
+  if posed.question is :passage(_) { _ = blank.add_waypoint(posed) }
   blank
 }
 
@@ -45,8 +45,8 @@ pub fn Draft.waypoints(self) -> List<Point> {
 
 pub fn Draft.has_room_for_waypoint(self) -> Bool { @legs.size < most_legs }
 
-// Splits the longest leg, whose figures then no longer apply.
-pub fn Draft.add_waypoint(edit self, posed: Problem) {
+// Splits the longest leg, whose figures then no longer apply. Returns the new waypoint's index.
+pub fn Draft.add_waypoint(edit self, posed: Problem) -> Int {
   lines = posed.legs(@waypoints()).map(leg => leg.line())
   var longest = 0
   for index, line in lines {
@@ -55,11 +55,24 @@ pub fn Draft.add_waypoint(edit self, posed: Problem) {
 
   @legs[longest] = Leg { to: @legs[longest].to }
   @legs.insert(longest, Leg { to: Point.nearest(lines[longest].at(0.5)) })
+  longest
 }
 
 pub fn Draft.remove_waypoint(edit self, index: Int) {
   _ = @legs.remove(index)
   @legs[index] = Leg { to: @legs[index].to }
+}
+
+// Puts back the waypoint at `index` if `other` has one more, or else takes it away. The legs that
+// this changes get their figures from `other`, and every other figure and waypoint stays.
+pub fn Draft.restore_waypoint(edit self, index: Int, other: [Leg]) {
+  if other.size > @legs.size {
+    @legs[index] = Leg { ..other[index + 1], to: @legs[index].to }
+    @legs.insert(index, other[index])
+  } else {
+    _ = @legs.remove(index)
+    @legs[index] = Leg { ..other[index], to: @legs[index].to }
+  }
 }
 
 pub fn Draft.put_waypoint(edit self, index: Int, position: Vector) {

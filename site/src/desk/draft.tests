@@ -39,7 +39,7 @@ test "adding or removing a waypoint clears just the legs that it changes" {
   var written = Draft(passage)
   written.put_waypoint(0, Vector { x: 5000.0, y: 5000.0 })
   (written.legs[0].heading, written.legs[1].heading) = ("010", "020")
-  written.add_waypoint(passage)
+  expect written.add_waypoint(passage) == 1
   expect written.legs.map(it => (it.to.y, it.heading)) == [(5000, "010"), (3700, ""), (2400, "")]
   (written.legs[1].heading, written.legs[2].heading) = ("030", "040")
   written.remove_waypoint(0)

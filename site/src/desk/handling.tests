@@ -62,7 +62,7 @@ fn owner_of(grip: Grip) -> Grip {
 
 test "a drag that's dropped leaves everything as if it had never begun" {
   var start = fresh(:passage)
-  start.written.add_waypoint(start.posed)
+  start.add_waypoint()
   for grip in grips {
     var dragged = copy start, untouched = copy start
     var drag = Drag(dragged, grip, 1, sheet.middle)

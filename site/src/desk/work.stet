@@ -11,9 +11,11 @@ import ../rules/setter { Paper }
 import ../rules/syllabus { Assignment }
 import ../rules/vector { Vector, mile }
 import ../words/report
-import ./draft { Draft }
+import ./draft { Draft, Leg }
 import ./instruments { Dividers, ParallelRules }
 import ./pencil { Mark }
+
+part proofs/undo
 
 pub type Work {
   pub readonly assignment: Assignment,
@@ -23,8 +25,9 @@ pub type Work {
   pub rules: ParallelRules,
   pub dividers: Dividers,
   pub readonly marks: List<Mark> = [],
-  history: History<List<Mark>> = History<List<Mark>>.new(),
   pub written: Draft,
+  history: History<Stage> = History<Stage>.new(),
+  latest_step: Step = :pencil,
 
   // This is there from when the answer is sailed until the learner goes back to the plot.
   pub readonly debrief: Debrief? = none,
@@ -40,6 +43,14 @@ pub type Work {
   claim if @debrief is some(shown) and shown.verdict is :passed {
     is_safe(shown, @posed, @paper.printed.hazards)
   }
+  // There's always room to remember a step.
+  claim @history.max_steps > 0
+
+// A step changes the pencil marks, or adds or removes the waypoint at an index.
+type Step = pencil | waypoint(Int)
+
+// The plot as it stood between two steps, with the first of those.
+data Stage { marks: List<Mark>, legs: List<Leg>, latest_step: Step }
 
 // The track is clear of the hazards, and in a passage, so is the route.
 spec fn is_safe(shown: Debrief, posed: Problem, hazards: [Hazard]) -> Bool {
@@ -167,7 +178,53 @@ pub fn Work.fixed_points(self) -> List<Vector> {
 
 // Going over a mark again adds nothing, so that one Undo always makes a difference.
 pub fn Work.draw(edit self, mark: Mark) {
-  if not @marks.has(mark) { @history.change(edit @marks, it => it.push(mark)) }
+  if not @marks.has(mark) { @set_marks(@marks + [mark]) }
+}
+
+fn Work.set_marks(edit self, take marks: List<Mark>) {
+  @record(:pencil, @stage())
+  @marks = marks
+}
+
+pub fn Work.add_waypoint(edit self) {
+  before = @stage()
+  index = @written.add_waypoint(@posed)
+  @record(:waypoint(index), before)
+}
+
+pub fn Work.remove_waypoint(edit self, index: Int) {
+  @record(:waypoint(index), @stage())
+  @written.remove_waypoint(index)
+}
+
+fn Work.stage(self) -> Stage {
+  Stage { marks: @marks, legs: @written.legs, latest_step: @latest_step }
+}
+
+fn Work.record(edit self, step: Step, take before: Stage) {
+  @history.record(before)
+  @latest_step = step
+}
+
+fn Work.undo(edit self) {
+  var stage = @stage()
+  if @history.undo(edit stage) { @cross(@latest_step, stage) }
+}
+
+fn Work.redo(edit self) {
+  var stage = @stage()
+  if @history.redo(edit stage) { @cross(stage.latest_step, stage) }
+}
+
+// Goes to the stage on the other side of a step. Typing and dragging aren't steps, so this takes
+// from that stage only what the step changed.
+fn Work.cross(edit self, step: Step, other: Stage) {
+  match step {
+    :pencil => @marks = other.marks
+    :waypoint(index) => @written.restore_waypoint(index, other.legs)
+  }
+
+  @latest_step = other.latest_step
 }
 
 pub table Command | label: Str     | keys: Str {
@@ -192,8 +249,8 @@ pub fn Work.run(edit self, command: Command) {
   match command {
     :rule_line => @draw(:line(@rules.edge()))
     :swing_arc => @draw(:arc(@dividers.arc()))
-    :undo => @history.undo(edit @marks)
-    :redo => @history.redo(edit @marks)
-    :rub_out => @history.change(edit @marks, it => it.clear())
+    :undo => @undo()
+    :redo => @redo()
+    :rub_out => if not @marks.is_empty() { @set_marks([]) }
   }
 }

@@ -48,7 +48,7 @@ fn act_on_both(edit current: Work, edit model: Model, act: Act, turn: Int) {
   (legs, somewhere) = (page.route.size, Point { x: 300 + turn, y: 300 + turn * 3700 % 8000 })
   match act {
     :add => if legs < 4 {
-      current.written.add_waypoint(current.posed)
+      current.add_waypoint()
       split = current.written.legs.find_where(it => not model.written().legs.has(it))
         else panic("no leg was split")
       model.stops.push(current.written.legs[split].to)
@@ -57,7 +57,7 @@ fn act_on_both(edit current: Work, edit model: Model, act: Act, turn: Int) {
       model.step_to(page)
     }
     :remove(index) => if index < legs - 1 {
-      current.written.remove_waypoint(index)
+      current.remove_waypoint(index)
       _ = page.route.remove(index)
       page.route[index] = model.blank_leg(page.route[index].stop)
       model.step_to(page)

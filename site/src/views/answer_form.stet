@@ -1,14 +1,14 @@
 import icons { Icon }
 import ../chart/sheet
 import ../desk/draft { Draft }
+import ../desk/work { Work }
 import ../rules/marking
-import ../rules/problem { Problem }
 import ../rules/vector { miles_text }
 
-pub view AnswerForm(posed: Problem, edit written: Draft, on.sail) {
+pub view AnswerForm(edit current: Work, on.sail) {
   // Once there's been a try, the complaint follows the draft until it's mended.
   var has_tried = false
-  live complaint = if @has_tried { @written.complaint(posed) } else { none }
+  live complaint = if @has_tried { @current.written.complaint(@current.posed) } else { none }
 
   fn submit() {
     @has_tried = true
@@ -17,10 +17,10 @@ pub view AnswerForm(posed: Problem, edit written: Draft, on.sail) {
 
   <form class="answer" autocomplete="off" on.submit={submit()}>
     <h3>"Your answer"</h3>
-    if posed.asks_for_position() {
-      <PositionFields written={edit @written}/>
+    if @current.posed.asks_for_position() {
+      <PositionFields written={edit @current.written}/>
     } else {
-      <PlanFields posed={posed} written={edit @written}/>
+      <PlanFields current={edit @current}/>
     }
     if @complaint is some(text) { <p class="alert danger" role="alert">{text}</p> }
     <button class="primary" id="sail"><Icon name={icons.sailboat}/>"Sail it"</button>
@@ -51,22 +51,27 @@ view PositionFields(edit written: Draft) {
   </small>
 }
 
-view PlanFields(posed: Problem, edit written: Draft) {
-  live is_passage = posed.question is :passage(_)
+view PlanFields(edit current: Work) {
+  live is_passage = @current.posed.question is :passage(_)
 
-  for i in 0..@written.legs.size {
+  // By the second click of a double click, the same button is the next waypoint's.
+  fn remove(index: Int, event: PointerEvent) {
+    if event.click_count < 2 { @current.remove_waypoint(index) }
+  }
+
+  for i in 0..@current.written.legs.size {
     which = if @is_passage { ", leg {i + 1}" } else { "" }
     if @is_passage {
       <div class="leg">
-        if i + 1 == @written.legs.size {
-          <strong>"Leg {i + 1}, to {posed.goal.name}"</strong>
+        if i + 1 == @current.written.legs.size {
+          <strong>"Leg {i + 1}, to {@current.posed.goal.name}"</strong>
         } else {
           <strong>"Leg {i + 1}, to waypoint {i + 1}"</strong>
           <button
             type="button"
             class="link"
             aria-label="Remove waypoint {i + 1}"
-            on.click={@written.remove_waypoint(i)}
+            on.click={remove(i, event)}
           >
             "Remove"
           </button>
@@ -79,7 +84,7 @@ view PlanFields(posed: Problem, edit written: Draft) {
         <input
           aria-label="Heading by compass{which}"
           inputmode="numeric"
-          value={edit @written.legs[i].heading}
+          value={edit @current.written.legs[i].heading}
         />
         "°C"
       </label>
@@ -88,7 +93,7 @@ view PlanFields(posed: Problem, edit written: Draft) {
         <input
           aria-label="Time in minutes{which}"
           inputmode="numeric"
-          value={edit @written.legs[i].minutes}
+          value={edit @current.written.legs[i].minutes}
         />
         "min"
       </label>
@@ -97,8 +102,8 @@ view PlanFields(posed: Problem, edit written: Draft) {
   if @is_passage {
     <button
       type="button"
-      disabled={not @written.has_room_for_waypoint()}
-      on.click={@written.add_waypoint(posed)}
+      disabled={not @current.written.has_room_for_waypoint()}
+      on.click={@current.add_waypoint()}
     >
       <Icon name={icons.plus}/>"Add a waypoint"
     </button>

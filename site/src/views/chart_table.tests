@@ -180,7 +180,9 @@ test "a drag doesn't pass to the next waypoint when its own is removed" {
 
 test "once a waypoint is added or removed, a drag that began before moves none of them" {
   tab = open_tab("/?exercise=passage")
-  for button in ["Add a waypoint", "Add a waypoint", "Remove waypoint 2", "Remove waypoint 1"] {
+  for button in [
+    "Add a waypoint", "Add a waypoint", "Remove waypoint 2", "Remove waypoint 1", "Undo", "Redo",
+  ] {
     hold_first_waypoint(tab)
     tab.press_in(button, "enter")
     route = numbers(tab, css(".route"), "d")

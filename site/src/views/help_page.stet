@@ -45,6 +45,17 @@ pub view HelpPage(commands: [shortcuts.Command<Command>]) {
       </ul>
     </section>
     <section>
+      <h3>"Undo and Redo"</h3>
+      <ul>
+        <li>
+          "A step is a pencil mark, rubbing out, or adding or removing a waypoint. Typing and dragging aren't steps."
+        </li>
+        <li>
+          "Undoing Add or Remove restores the figures of the legs that it changed, and leaves the other legs as they are now. Redo brings back what Undo replaced."
+        </li>
+      </ul>
+    </section>
+    <section>
       <h3>"Keys"</h3>
       <p>
         "Tab to any handle, and move it with the arrows. Shift takes ten steps. Escape drops a drag."

@@ -55,6 +55,18 @@ test "a passage still passes after a waypoint is added and taken back" {
   expect verdict(tab) == ["Passed"]
 }
 
+test "the keys undo a step whose button has gone, or has been disabled" {
+  tab = open_tab("/?exercise=passage")
+  tab.press_in("Remove waypoint 1", "enter")
+  tab.press("ctrl+z")
+  expect tab.count(css(".waypoint")) == 1
+  for _ in 0..2 { tab.press_in("Add a waypoint", "enter") }
+  tab.press("ctrl+z")
+  expect tab.count(css(".waypoint")) == 2
+  tab.press("ctrl+shift+z")
+  expect tab.count(css(".waypoint")) == 3
+}
+
 // A short window scrolls as the form shrinks, which brings another button under the pointer.
 test "a double click on any Remove takes just its own waypoint, wherever the form is scrolled" {
   set_time_limit(120s)
