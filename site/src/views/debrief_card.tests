@@ -1,6 +1,8 @@
 // A passage is judged on the route that was plotted, as well as on the track that was sailed.
 import test_tabs { BrowserTab, css, open_tab, role, wait }
-import ../helpers { at, drag, numbers, position_of, sail_passage, turn_to_chart, verdict }
+import ../helpers {
+  at, drag, numbers, open_passage_by, position_of, sail_passage, turn_to_chart, verdict,
+}
 
 with test_tabs
 
@@ -117,4 +119,50 @@ test "work that's left for another chart is judged on its own chart, by the rout
   turn_to_chart(tab, 3)
   expect verdict(tab) == ["Route crosses Tinker Rocks"] and tab.is_visible("PRACTICE CHART 3")
   expect tab.count(css(".tick, .passed")) == 0
+}
+
+fn cautions(tab: BrowserTab) -> List<Text> { tab.texts(css(".caution h4")) }
+
+// The right figures are 253 for 29, and then 293 for 14.
+fn sail_chart_102(first_minutes: Str, second_minutes: Str) -> BrowserTab {
+  tab = open_passage_by(102, :mate, 18.40, 27.28)
+  sail_passage(tab, [("253", first_minutes), ("293", second_minutes)])
+  tab
+}
+
+test "legs that are timed by boat speed pass with a caution, and are logged as a plain pass" {
+  tab = sail_chart_102("31", each("16", "15"))
+  expect verdict(tab) == ["Passed"] and ticked(tab).size == 4
+  expect cautions(tab) == ["Time taken from speed through the water"]
+  expect tab.texts(css(".cautions h3")) == ["Your answer passed, but is nearer to this slip"]
+  expect tab.texts(css(".caution p, .caution small")) == [
+    "The tide changes your speed too. Time the leg by speed over the ground.",
+    "This slip alone gives 253°C for 31 min, then 293°C for 16 min.",
+  ]
+  expect tab.count(css(".diagnosis, .mistake")) == 0 and tab.count(role(:img, "Wrong")) == 0
+  expect tab.texts(css("[role=tab]:has(.tick)")) == ["Passage"]
+  tab.click("Logbook")
+  expect tab.texts(css("tbody tr:has(button)")) == ["1 Chart 102 Passage, mate Passed"]
+}
+
+test "figures that are right, or as near to right as to a slip, get no caution" {
+  (first, second) = each(("30", "15"), ("29", "14"))
+  tab = sail_chart_102(first, second)
+  expect verdict(tab) == ["Passed"] and tab.count(css(".cautions")) == 0
+}
+
+test "a slip that's out of tolerance is named and logged, and isn't a caution" {
+  tab = sail_chart_102("32", "16")
+  expect verdict(tab) == ["Not close enough"] and tab.count(css(".cautions")) == 0
+  expect tab.texts(css(".mistake h4")) == ["Time taken from speed through the water"]
+  tab.click("Logbook")
+  expect tab.texts(css("tbody tr:has(button)"))
+    == ["1 Chart 102 Passage, mate Not close enough Time taken from speed through the water"]
+}
+
+// The right figures are 192 for 65, and then 270 for 67.
+test "a tide that's joined to the destination passes with a caution" {
+  tab = open_passage_by(9, :mate, 16.30, 30.64)
+  sail_passage(tab, [("192", "64"), ("272", "68")])
+  expect verdict(tab) == ["Passed"] and cautions(tab) == ["Tide vector joined to the destination"]
 }
