@@ -20,6 +20,9 @@ pub type Debrief {
   pub readonly track: List<Stretch>,
   pub readonly verdict: Verdict,
   pub readonly mistakes: List<Mistake>,
+
+  // The slips that a passage is nearer to than to the right answer, although it passed.
+  pub readonly cautions: List<Slip>,
 }
 
 pub fn mark(posed: Problem, hazards: [Hazard], answer: Answer) -> Debrief {
@@ -66,6 +69,19 @@ pub fn mark(posed: Problem, hazards: [Hazard], answer: Answer) -> Debrief {
   // Every slip that would explain a wrong answer is named.
   claim is_right or names_all_that_fit(posed, answer, result.mistakes)
 
+  // A passage that passes is cautioned for just the slips that would explain it better than
+  // faultless working does. No other answer is cautioned.
+  claim every slip: Slip {
+    result.cautions.has(slip)
+      == (result.verdict is :passed
+        and posed.question is :passage(_)
+        and explains_better(posed, answer, slip))
+  }
+
+  // Nobody is cautioned for exactly right figures, or for a slip that doesn't give their own.
+  claim if answer == result.right_answer { result.cautions.is_empty() }
+  claim every slip in result.cautions { fits(posed, answer, Mistake { slip }) }
+
   // Whatever the figures, a strike is reported first, and then an unsafe route.
   claim (result.verdict is :aground(_)) == not has_clear_track
   claim (result.verdict is :unsafe_route(_)) == (has_clear_track and not has_safe_route)
@@ -93,7 +109,7 @@ pub fn mark(posed: Problem, hazards: [Hazard], answer: Answer) -> Debrief {
   }
 
   mistakes: List<Mistake> = if is_accurate { [] } else { diagnose(posed, answer) }
-  Debrief { answer, right_answer, track, verdict, mistakes }
+  Debrief { answer, right_answer, track, verdict, mistakes, cautions: [] }
 }
 
 spec fn fits(posed: Problem, answer: Answer, mistake: Mistake) -> Bool {
@@ -112,6 +128,22 @@ spec fn is_named_if_it_fits(posed: Problem, answer: Answer, named: [Mistake], sl
   every leg in 0..=answer.waypoints().size {
     if fits(posed, answer, Mistake { slip, only_leg: leg }) { named.any(it => it.slip == slip) }
   }
+}
+
+spec fn explains_better(posed: Problem, answer: Answer, slip: Slip) -> Bool {
+  waypoints = answer.waypoints()
+  slip.is_possible(posed)
+    and fits(posed, answer, Mistake { slip })
+    and degrees_and_minutes_apart(answer, worked_answer(posed, waypoints, Mistake { slip }))
+      < degrees_and_minutes_apart(answer, worked_answer(posed, waypoints, none))
+}
+
+spec fn degrees_and_minutes_apart(given: Answer, worked: Answer) -> Int {
+  (:plan(_, a), :plan(_, b)) = (given, worked) else return 0
+  range_list(0, min(a.size, b.size)).sum(i => {
+    degrees = (a[i].heading - b[i].heading).abs()
+    min(degrees, 360 - degrees) + (a[i].minutes - b[i].minutes).abs()
+  })
 }
 
 // The tolerances as the page states them. They're written out again here so that a slip in

@@ -93,3 +93,26 @@ test "a strike comes before an unsafe route, even on another hazard" {
   expect mark(passage, hazards, steer(96, 45)).verdict is :aground(strike)
     and strike.hazard.name == "Kettle"
 }
+
+// Timing by boat speed gives 338 for 42, and leaving out deviation gives 342 for 45.
+test "a pass is cautioned just where it's within tolerance of a slip, and nearer to that" {
+  (heading, minutes) = (each(335..=341), each(42..=48))
+  is_cautioned = 336 <= heading <= 340 and minutes == 43
+  expect mark(passage, [], steer(heading, minutes)).cautions
+    == if is_cautioned { [:timed_by_boat_speed] } else { [] }
+}
+
+test "the gap to a slip goes through north, and each slip that's nearer gets a caution" {
+  var posed = passage
+  (posed.conditions.variation, posed.conditions.deviation) = (-3, 3)
+  (posed.conditions.stream.rate, posed.conditions.wind.leeway) = (0, 3)
+  expect worked_answer(posed, [], none) == steer(357, 42)
+  expect mark(posed, [], steer(359, 42)).cautions == [:deviation_forgotten, :leeway_forgotten]
+  expect mark(posed, [], steer(358, 42)).cautions == []
+}
+
+test "there's no caution in another exercise, or for good figures that fail by a hazard" {
+  expect mark(crossing, [], steer(338, 43)).cautions == []
+  failed = mark(passage, [rock("Otter", each(5000, 5100), 3000)], steer(336, 43))
+  expect failed.verdict is :aground(_) | :unsafe_route(_) and failed.cautions == []
+}
