@@ -11,15 +11,16 @@ It's written in Stet, whose pages are experimental. It has only been tried in Ch
 
 ## Open questions for the owner
 
-1. **Should a slip pass if it stays within tolerance on the learner's own route?** It does now, and isn't named. On about 6% of safe routes, timing the legs by boat speed passes, since each short leg is allowed 2 minutes. Joining the tide to the destination passes on 0.4%. The alternative is to mark the whole passage's time too, or to warn of a slip beside a pass.
-2. **Should a plot outlast its tab?** Closing the tab loses pencil work and answers, with no warning. The alternative is to keep them like the logbook, but then a problem that's tried again opens already worked.
-3. **Should two slips together be named?** Trying every pair would name more, but would also fit more answers by chance.
+1. **Should a plot outlast its tab?** Closing the tab loses pencil work and answers, with no warning. The alternative is to keep them like the logbook, but then a problem that's tried again opens already worked.
+2. **Should two slips together be named?** Trying every pair would name more, but would also fit more answers by chance.
 
 ## Using it
 
 1. Choose an exercise and a level. Crew has variation, Mate adds deviation, and Skipper adds leeway.
 2. Drag the rules by their body to slide them, and by a brass end to turn them. Drag or click their pencil to draw. Carry the dividers by the hinge, open them by the blue leg, and swing an arc. Both settle on charted points and on the places where your lines cross. The arrow keys move them too.
 3. Type a heading and a time, or drag the pin to your position, and press **Sail it**.
+
+A passage that passes may come with a **caution**, since on some routes a slip stays within tolerance. The gap between two answers is their differences in degrees, the short way round, and in minutes, added up over the legs. Each slip that applies is tried on every leg. You're cautioned for each whose figures reproduce yours within tolerance, and whose gap from yours is smaller than the right answer's, so a tie gives none. A caution gives the slip's title, its lesson and its figures. The logbook records a plain pass.
 
 **Undo** and **Redo** go through one list of steps: each pencil mark, rubbing out, and adding or removing a waypoint. Typing and dragging aren't steps, and don't clear Redo. Undo puts back a removed waypoint, or takes away an added one, and restores the figures of the legs that the step changed. Whatever has since been typed on other legs, or dragged elsewhere, stays. Redo brings back exactly what that Undo replaced, and a second Undo what that Redo replaced. A double click on Remove takes one waypoint.
 
@@ -32,10 +33,14 @@ Turn **Readouts** off to take bearings from the rose and distances from the lati
 - Only tested: measuring the angle of a line, and that a properly typed answer is accepted.
 
 **A mistake is named only if making it reproduces your answer within tolerance.**
-- Proved (rules/marking.stet): that rule, and its converse. If your answer is wrong, each slip that applies to the problem and fits, throughout or on one leg, is named. No slip is named that doesn't apply, and an answer within tolerance of the right one is accused of nothing.
+- Proved (rules/marking.stet): that rule, and its converse. If your answer is wrong, each slip that applies to the problem and fits, throughout or on one leg, is named. No slip is named that doesn't apply, and an answer within tolerance of the right one gets a caution at most.
 - Proved (rules/slip.stet): what each slip does to an answer, such as that variation applied backward turns a heading by twice the variation, and leaves the time alone. The right estimate is where the boat really gets to. The right fix corrects its sights for variation alone. The right heading allows for leeway, variation and deviation, each the right way.
 - Only tested: solving the tidal triangle, and laying off three position lines to find their middle. Both are checked against sums done by hand, and on generated input. The proof about a fix leaves out parallel position lines, which no problem has.
 - Only tested (words/report.tests): that each slip is shown under its own title, and with its leg's number.
+
+**A caution never changes a verdict, is never given for exactly right figures, and names only a slip that reproduces your answer within tolerance.**
+- Proved (rules/marking.stet): that rule, and that a passed passage is cautioned for just the slips that are described above. Failed answers and the other four exercises get none. The rules for a verdict, below, hold with or without a caution.
+- Only tested (views/debrief_card.tests): how a caution is worded and shown.
 
 **A track that crosses a charted hazard never passes.**
 - Proved (rules/marking.stet, rules/navigation.stet): the track runs unbroken from the start. Each stretch has the heading and time that were ordered, and ends where the run through the water and the tide's drift take the boat. No point of a passing track is on a hazard's outline, and no position on it, in whole thousandths of a mile, is inside one.

@@ -75,10 +75,11 @@ test "the help says that a passage's route has to be clear too" {
   expect tab.has_text(role(:dialog), "fails if that route or the boat's track touches a hazard")
 }
 
-test "the help says what Undo takes back" {
+test "the help explains Undo and cautions" {
   tab = open_tab("/")
   tab.click("Help")
   expect tab.has_text(role(:dialog), "rubbing out, or adding or removing a waypoint")
+  expect tab.has_text(role(:dialog), "A pass comes with a caution if")
 }
 
 test "without readouts, the instruments give no figures" {

@@ -109,7 +109,9 @@ pub fn mark(posed: Problem, hazards: [Hazard], answer: Answer) -> Debrief {
   }
 
   mistakes: List<Mistake> = if is_accurate { [] } else { diagnose(posed, answer) }
-  Debrief { answer, right_answer, track, verdict, mistakes, cautions: [] }
+  is_passed_passage = verdict is :passed and posed.question is :passage(_)
+  cautions: List<Slip> = if is_passed_passage { nearer_slips(posed, answer) } else { [] }
+  Debrief { answer, right_answer, track, verdict, mistakes, cautions }
 }
 
 spec fn fits(posed: Problem, answer: Answer, mistake: Mistake) -> Bool {
@@ -139,6 +141,8 @@ spec fn explains_better(posed: Problem, answer: Answer, slip: Slip) -> Bool {
 }
 
 spec fn degrees_and_minutes_apart(given: Answer, worked: Answer) -> Int {
+  claim result >= 0 and if given == worked { result == 0 }
+
   (:plan(_, a), :plan(_, b)) = (given, worked) else return 0
   range_list(0, min(a.size, b.size)).sum(i => {
     degrees = (a[i].heading - b[i].heading).abs()
@@ -242,6 +246,32 @@ fn way_that_fits(posed: Problem, answer: Answer, slip: Slip) -> Mistake? {
   }
 
   none
+}
+
+// The slips that, made on every leg, reproduce the answer more nearly than faultless working does.
+fn nearer_slips(posed: Problem, answer: Answer) -> List<Slip> {
+  claim every slip: Slip { result.has(slip) == explains_better(posed, answer, slip) }
+
+  waypoints = answer.waypoints()
+  gap_from_right = gap(answer, worked_answer(posed, waypoints, none))
+  Slip.all.filter(slip => {
+    if not slip.is_possible(posed) { return false }
+    slipped = worked_answer(posed, waypoints, Mistake { slip })
+    agrees(answer, slipped) and gap(answer, slipped) < gap_from_right
+  })
+}
+
+// The degrees and minutes between two plans, added up over their legs.
+fn gap(given: Answer, worked: Answer) -> Int {
+  claim result == degrees_and_minutes_apart(given, worked)
+
+  (:plan(_, a), :plan(_, b)) = (given, worked) else panic("only a plan has legs")
+  var total = 0
+  for i in 0..a.size {
+    total += bearing.gap(a[i].heading, b[i].heading) + (a[i].minutes - b[i].minutes).abs()
+  }
+
+  total
 }
 
 // How long the boat sails before her orders run out, or she strikes.

@@ -20,6 +20,8 @@ small { color: var(--muted-foreground) }
 .checks small { display: inline-block }
 .checks span { color: var(--bad) }
 .checks .right { color: var(--good) }
-.mistake { gap: 3px; padding: 10px 14px; border-radius: 8px; background: light-dark(#f8ebc4, #38301b) }
+.mistake, .caution { gap: 3px; padding: 10px 14px; border-radius: 8px }
+.mistake { background: light-dark(#f8ebc4, #38301b) }
+.caution { background: light-dark(#e3eef5, #1d3240) }
 .onward { display: grid; grid-template-columns: 1fr 1fr; gap: 8px }
 .onward button { width: 100% }

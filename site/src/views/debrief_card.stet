@@ -1,6 +1,7 @@
 import icons { Icon }
 import ../rules/marking { Debrief }
-import ../rules/problem { Problem }
+import ../rules/problem { Answer, Problem }
+import ../rules/slip { Mistake }
 import ../words/report
 
 pub view DebriefCard(posed: Problem, debrief: Debrief, on.retry, on.next) {
@@ -30,6 +31,7 @@ pub view DebriefCard(posed: Problem, debrief: Debrief, on.retry, on.next) {
   if not marking.agrees(debrief.answer, debrief.right_answer) {
     <Diagnosis posed={posed} debrief={debrief}/>
   }
+  if not debrief.cautions.is_empty() { <Cautions posed={posed} debrief={debrief}/> }
   <div class="onward">
     <button class.primary={not @has_passed} on.click={on.retry()}>"Back to my plot"</button>
     <button class.primary={@has_passed} on.click={on.next()}>
@@ -47,10 +49,27 @@ view Diagnosis(posed: Problem, debrief: Debrief) {
     }
     for mistake in debrief.mistakes key mistake.slip {
       <article class="mistake">
-        <h4>{report.mistake_title(mistake)}</h4>
-        <p>{report.lesson(posed, mistake.slip)}</p>
-        <small>{report.evidence(posed, debrief.answer, mistake)}</small>
+        <Explanation posed={posed} answer={debrief.answer} mistake={mistake}/>
       </article>
     }
   </section>
+}
+
+view Cautions(posed: Problem, debrief: Debrief) {
+  which = if debrief.cautions.size == 1 { "this slip" } else { "these slips" }
+
+  <section class="cautions">
+    <h3>"Your answer passed, but is nearer to {which}"</h3>
+    for slip in debrief.cautions {
+      <article class="caution">
+        <Explanation posed={posed} answer={debrief.answer} mistake={Mistake { slip }}/>
+      </article>
+    }
+  </section>
+}
+
+view Explanation(posed: Problem, answer: Answer, mistake: Mistake) {
+  <h4>{report.mistake_title(mistake)}</h4>
+  <p>{report.lesson(posed, mistake.slip)}</p>
+  <small>{report.evidence(posed, answer, mistake)}</small>
 }

@@ -42,6 +42,9 @@ pub view HelpPage(commands: [shortcuts.Command<Command>]) {
         <li>
           "A passage fails if that route or the boat's track touches a hazard, however good your figures are."
         </li>
+        <li>
+          "A pass comes with a caution if your figures are within tolerance of a classic slip's, and nearer to those than to the right ones. It's still logged as a plain pass."
+        </li>
       </ul>
     </section>
     <section>
