@@ -67,3 +67,14 @@ test "an answer is still marked when the browser can't save it" {
   steer(tab, "124", "76")
   expect verdict(tab) == ["Passed"]
 }
+
+fn notices(tab: BrowserTab) -> List<Text> { tab.texts(css("dialog .alert, dialog .empty")) }
+
+test "a logbook whose only entry is damaged says so, and isn't called empty" {
+  tab = open_tab("/")
+  tab.store_file("logbook/damaged", `{"sailed_at":`.bytes)
+  tab.reload()
+  tab.click("Logbook")
+  expect notices(tab)
+    == ["1 entry couldn't be read. It's still stored, but isn't shown or counted."]
+}
