@@ -102,3 +102,11 @@ pub fn open_passage_by(
 }
 
 pub fn verdict(tab: BrowserTab) -> List<Text> { tab.texts(css(".verdict h3")) }
+
+// A logbook entry for a passed fix, as the browser keeps it.
+pub fn stored_entry(chart: Int) -> Text {
+  """
+    \{"sailed_at":"2026-01-01T00:00:00Z","assignment":\{"chart":{chart},"exercise":"fix","level":"crew"},
+    "has_passed":true,"headline":"Passed","slips":[]}
+    """
+}

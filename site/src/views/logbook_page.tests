@@ -1,5 +1,5 @@
 import test_tabs { BrowserTab, css, open_tab, role, wait }
-import ../helpers { steer, verdict }
+import ../helpers { steer, stored_entry, verdict }
 
 with test_tabs
 
@@ -77,4 +77,47 @@ test "a logbook whose only entry is damaged says so, and isn't called empty" {
   tab.click("Logbook")
   expect notices(tab)
     == ["1 entry couldn't be read. It's still stored, but isn't shown or counted."]
+}
+
+fn damaged_entries() -> List<List<u8>> {
+  [
+    [],
+    [0xff, 0xfe, 0x00],
+    concat(["null"]),
+    concat([stored_entry(1)[..40]]),
+    concat([stored_entry(10_000)]),
+    concat([stored_entry(1).replace("[]", `["unheard_of"]`)]),
+  ]
+}
+
+test "each entry is either shown and totalled, or counted as unreadable and left as it is" {
+  set_time_limit(120s)
+  (sound, damaged) = (each(0, 2), damaged_entries()[..each(0, 2, 6)].list())
+  tab = open_tab("/")
+  for chart in 1..=sound {
+    tab.store_file("logbook/sound-{chart}", stored_entry(chart).bytes)
+  }
+
+  for index, bytes in damaged { tab.store_file("logbook/damaged-{index}", bytes) }
+  tab.reload()
+  tab.click("Logbook")
+  unread: List<Text> = if damaged.is_empty() {
+    []
+  } else {
+    ["{damaged.size} entries couldn't be read. They're still stored, but aren't shown or counted."]
+  }
+
+  expect tab.texts(css("dialog .alert")) == unread
+  expect tab.has_text(role(:dialog), "Nothing is logged yet") == (sound + damaged.size == 0)
+  expect tab.count(css("tbody tr:has(button)")) == sound
+
+  tab.click("Close")
+  steer(tab, "100", "76")
+  tab.reload()
+  tab.click("Logbook")
+  expect notices(tab) == unread
+  expect tab.texts(css(".stats dd")) == ["{sound + 1}", "{sound}", "{sound}"]
+  for index, bytes in damaged {
+    expect tab.stored_file("logbook/damaged-{index}")?.body == bytes
+  }
 }
