@@ -5,7 +5,7 @@ Chartwork practice for a sailing exam. The page invents 9,999 numbered coasts, a
 It's written in Stet, whose pages are experimental. It has only been tried in Chromium.
 
     stet run --watch    # serves it on port 8080, and needs Node 22.15 or later
-    stet test           # runs the tests, and with --scripts checks the charts in JavaScript too
+    stet test           # runs the tests, and with --scripts those in test/ too
     stet prove          # proves the claims
     stet release        # writes the site to site/dist
 
@@ -24,7 +24,9 @@ A passage that passes may come with a **caution**, since on some routes a slip s
 
 **Undo** and **Redo** go through one list of steps: each pencil mark, rubbing out, and adding or removing a waypoint. Typing and dragging aren't steps, and don't clear Redo. Undo puts back a removed waypoint, or takes away an added one, and restores the figures of the legs that the step changed. Whatever has since been typed on other legs, or dragged elsewhere, stays. Redo brings back exactly what that Undo replaced, and a second Undo what that Redo replaced. A double click on Remove takes one waypoint.
 
-Turn **Readouts** off to take bearings from the rose and distances from the latitude scale, as on paper. The address names the problem, so it can be shared. The logbook is kept in your browser. Your pencil work and your answer to each problem outlast a reload, and last until the tab is closed, if the browser has room for them. A reload puts the instruments back, closes a debrief, and forgets what Undo could take back.
+Turn **Readouts** off to take bearings from the rose and distances from the latitude scale, as on paper. The address names the problem, so it can be shared. Your pencil work and your answer to each problem outlast a reload, and last until the tab is closed, if the browser has room for them. A reload puts the instruments back, closes a debrief, and forgets what Undo could take back.
+
+The **logbook** is kept in your browser. If some entries can't be read, it says how many, shows and totals the rest, and leaves the damaged ones stored. It also says if the browser refuses to read it, or is still reading. "Nothing is logged yet" is only for a logbook that's known to be empty.
 
 ## Its rules
 
@@ -59,7 +61,7 @@ Turn **Readouts** off to take bearings from the rose and distances from the lati
 - Proved (desk/work.stet): whatever a handler does, a debrief is the marking of its answer on the open problem and the open chart's hazards. Sailing marks the pin, or the waypoints and figures, that you gave. The route that's handed to the chart beside a pass is clear of that chart's hazards.
 - Proved (words/report.stet, saved.stet, rules/logbook.stet): the headline is "Passed" just for a pass. Noting a debrief writes one entry, with its problem, its slips and whether it passed. A problem earns its tick just if it has an entry that passed.
 - Checked by the compiler (app.stet): no code outside rules/logbook.stet can make an entry, except from a debrief or by reading JSON. No claim stops new code in saved.stet from repeating an entry, or removing one.
-- Only tested: that the views draw those values, that each sailing is noted, and that the browser keeps the entries. So are placing the pin by its latitude and longitude, the logbook's totals, and setting each leg's ticks and crosses beside the right figures.
+- Only tested: that the views draw those values, that each sailing is noted, and that the browser keeps the entries. So are placing the pin by its latitude and longitude, the logbook's totals, what it says of entries that it can't read, and setting each leg's ticks and crosses beside the right figures.
 
 **Undo straight after Add or Remove gives back your route and every figure, and Redo straight after Undo loses nothing.**
 - Proved (desk/proofs/undo.stet): that rule, for the waypoints, the figures and the pencil marks.

@@ -168,6 +168,7 @@ view OpenBooklet() {
     :logbook => <Booklet title="Your logbook" on.close={@reading = none}>
       <LogbookPage
         entries={saved.entries}
+        retrieval={saved.retrieval}
         on.choose={
           open(value)
           @reading = none

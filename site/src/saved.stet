@@ -3,13 +3,21 @@ import json
 import page
 import storage
 import ./desk/work { Plot, Work }
-import ./rules/logbook { Entry }
+import ./rules/logbook { Entry, Retrieval }
 import ./rules/syllabus { Assignment, Exercise }
 
 live log = storage.records<Entry>("logbook")
 live bookmark = storage.slot("bookmark", Assignment { chart: 1, exercise: :heading, level: :crew })
 
 pub live entries = @log.all.values()
+pub live retrieval: Retrieval = if @log.is_unavailable {
+  :refused
+} else if @log.is_loading {
+  :pending
+} else {
+  :finished(@log.unreadable.size)
+}
+
 pub live last_opened = @bookmark.value
 
 pub fn note_opened(assignment: Assignment) { @bookmark.set(assignment) }

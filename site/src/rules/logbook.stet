@@ -24,6 +24,9 @@ pub fn Entry.new(
   Entry { sailed_at, assignment, has_passed, headline, slips }
 }
 
+// How far the browser has got with reading the stored entries.
+pub type Retrieval = pending | refused | finished(unreadable: Size)
+
 // These count problems, and not tries, so sailing the same answer again changes nothing.
 pub data Tally { tried: Int, passed: Int, passed_first_time: Int }
 pub data Habit { key made: Slip, problems: Int }

@@ -1,6 +1,6 @@
 import fields
 import extra/data_table
-import ../rules/logbook { Entry }
+import ../rules/logbook { Entry, Retrieval }
 import ../rules/syllabus { Assignment }
 
 data Row { number: Int, chart: Int, exercise: Text, outcome: Text, slips: Text }
@@ -16,13 +16,26 @@ fn row_of(index: Int, entry: Entry) -> Row {
   }
 }
 
-pub view LogbookPage(entries: List<Entry>, on.choose: Assignment) {
+pub view LogbookPage(entries: List<Entry>, retrieval: Retrieval, on.choose: Assignment) {
   live tally = logbook.tally(entries)
   live habits = logbook.habits(entries)
 
-  if entries.is_empty() {
-    <p class="empty">"Nothing is logged yet. Sail an answer, and it will be written up here."</p>
-  } else {
+  match retrieval {
+    :pending => <p class="empty">"Reading your logbook…"</p>
+    :refused => <p class="alert warning">
+      "The browser refused to read your logbook, so earlier entries can't be shown."
+    </p>
+    :finished(0) => if entries.is_empty() {
+      <p class="empty">"Nothing is logged yet. Sail an answer, and it will be written up here."</p>
+    }
+    :finished(1) => <p class="alert warning">
+      "1 entry couldn't be read. It's still stored, but isn't shown or counted."
+    </p>
+    :finished(count) => <p class="alert warning">
+      "{count} entries couldn't be read. They're still stored, but aren't shown or counted."
+    </p>
+  }
+  if not entries.is_empty() {
     <dl class="stats">
       <div><dt>"Problems tried"</dt><dd>"{@tally.tried}"</dd></div>
       <div><dt>"Passed"</dt><dd>"{@tally.passed}"</dd></div>
