@@ -121,3 +121,31 @@ test "each entry is either shown and totalled, or counted as unreadable and left
     expect tab.stored_file("logbook/damaged-{index}")?.body == bytes
   }
 }
+
+test "sixty sailings are each logged once, beside an entry that's damaged" {
+  set_time_limit(240s)
+  tab = open_still_tab()
+  tab.store_file("logbook/damaged", `{"sailed_at":`.bytes)
+  tab.reload()
+  steer(tab, "100", "76")
+  tab.click("Back to my plot")
+  tab.type("Heading by compass", "124")
+  for _ in 0..59 {
+    // Entries are ordered by their times, and a test's clock stands still until it waits.
+    wait(10ms)
+    tab.press_in("Sail it", "enter")
+    tab.press_in("Back to my plot", "enter")
+  }
+
+  tab.click("Fix")
+  tab.reload()
+  tab.click("Logbook")
+  expect tab.texts(css(".stats dd")) == ["1", "1", "0"]
+  expect tab.has_text(css("dialog .alert"), "1 entry couldn't be read.")
+  expect tab.texts(css("tbody tr:has(button)"))[0] == "60 Chart 1 Heading, crew Passed"
+  tab.click("Entry")
+  expect tab.texts(css("tbody tr:has(button)"))[..2] == [
+    "1 Chart 1 Heading, crew Aground on Kettle Rocks Variation applied backward",
+    "2 Chart 1 Heading, crew Passed",
+  ]
+}
