@@ -60,8 +60,13 @@ The **logbook** is kept in your browser. If some entries can't be read, it says 
 **The page shows, logs and ticks a pass only for an answer that passed.**
 - Proved (desk/work.stet): whatever a handler does, a debrief is the marking of its answer on the open problem and the open chart's hazards. Sailing marks the pin, or the waypoints and figures, that you gave. The route that's handed to the chart beside a pass is clear of that chart's hazards.
 - Proved (words/report.stet, saved.stet, rules/logbook.stet): the headline is "Passed" just for a pass. Noting a debrief writes one entry, with its problem, its slips and whether it passed. A problem earns its tick just if it has an entry that passed.
-- Checked by the compiler (app.stet): no code outside rules/logbook.stet can make an entry, except from a debrief or by reading JSON. No claim stops new code in saved.stet from repeating an entry, or removing one.
-- Only tested: that the views draw those values, that each sailing is noted, and that the browser keeps the entries. So are placing the pin by its latitude and longitude, the logbook's totals, what it says of entries that it can't read, and setting each leg's ticks and crosses beside the right figures.
+- Checked by the compiler (app.stet): no code outside rules/logbook.stet can make an entry, except from a debrief or by reading JSON.
+- Only tested: that the views draw those values. So are placing the pin by its latitude and longitude, the logbook's totals, what it says of entries that it can't read, and setting each leg's ticks and crosses beside the right figures.
+
+**No logbook entry is ever dropped or repeated.**
+- Proved (app.stet, saved.stet): each answer that's sailed is handed to the logbook once, and one that's refused isn't.
+- Checked by the compiler (app.stet, package.stet): nothing else hands it an entry, and no module but ledger.stet can change or remove a stored one.
+- Only tested (ledger.tests, views/logbook_page.tests): that ledger.stet's one-line `write` stores each entry under a new key and leaves the others, and that the browser keeps them. That's tried with 60 sailings, and with two tabs and 260 earlier entries. No claim can name the storage library's `remove`, so an edit to ledger.stet that only dropped entries from a longer logbook wouldn't be caught.
 
 **Undo straight after Add or Remove gives back your route and every figure, and Redo straight after Undo loses nothing.**
 - Proved (desk/proofs/undo.stet): that rule, for the waypoints, the figures and the pencil marks.
@@ -86,6 +91,6 @@ A proof says nothing of a call that panics, and those about handlers rest on Ste
 
 ## The code
 
-Under site/src, chart/ invents a coast, rules/ sets and marks problems, desk/ has the instruments and the draft answer, and words/ has what the page says. None of those has any vars or views. views/ draws them, and app.stet holds the state. The longer lemmas are in rules/proofs/ and desk/proofs/.
+Under site/src, chart/ invents a coast, rules/ sets and marks problems, desk/ has the instruments and the draft answer, and words/ has what the page says. None of those has any vars or views. views/ draws them, and app.stet holds the state. ledger.stet stores the logbook, and saved.stet the rest. The longer lemmas are in rules/proofs/ and desk/proofs/.
 
 The page uses Stet's look, zoomable, data_table, undo, icons, tabs, dialog, tooltips and shortcuts. It leaves out toasts, since a complaint belongs beside its form until it's mended, and extra/gestures, since zoomable already pans the chart and the instruments need dragging that settles on points.

@@ -7,6 +7,7 @@ import widgets/tooltips
 import ./address
 import ./desk/draft { Draft }
 import ./desk/work { Command, Work }
+import ./ledger
 import ./rules/logbook { Entry }
 import ./rules/syllabus { Assignment, Exercise }
 import ./saved
@@ -24,10 +25,11 @@ import ./views/toolbar { Toolbar }
 
 const config = site.Config { base: "./" }
 
-// Every entry that `saved.write` adds to the logbook is the record of a debrief.
-claim never uses saved.write except [saved.note_sailed]
+// Every entry that's added to the logbook is the record of a debrief, and only sailing adds one.
+claim never uses ledger.write except [saved.note_sailed]
+claim never uses saved.note_sailed except [sail_and_log]
 
-// Code that went round `saved.write` couldn't make up an entry either.
+// Code that went round `ledger.write` couldn't make up an entry either.
 claim never uses Entry.new except [Work.log_entry]
 
 // Undo finds a waypoint by its index, so each one that's added or removed has to be a step.
@@ -72,10 +74,16 @@ task keep_plot {
   saved.note_plotted(@current)
 }
 
+fn sail_and_log() {
+  claim saved.note_sailed.calls.size == if succeeds { 1 } else { 0 }
+
+  @current.sail()
+  saved.note_sailed(@current)
+}
+
 fn sail() {
   // The form shows the complaint.
-  @current.sail() catch _ { return }
-  saved.note_sailed(@current)
+  sail_and_log() catch _ { return }
   playback.begin()
 
   // On a phone, the form is below the chart.
@@ -167,8 +175,8 @@ view OpenBooklet() {
   match shown {
     :logbook => <Booklet title="Your logbook" on.close={@reading = none}>
       <LogbookPage
-        entries={saved.entries}
-        retrieval={saved.retrieval}
+        entries={ledger.entries}
+        retrieval={ledger.retrieval}
         on.choose={
           open(value)
           @reading = none

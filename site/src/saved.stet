@@ -1,22 +1,12 @@
 // What's kept in the browser from one visit to the next.
 import json
-import page
 import storage
 import ./desk/work { Plot, Work }
-import ./rules/logbook { Entry, Retrieval }
+import ./ledger
+import ./rules/logbook
 import ./rules/syllabus { Assignment, Exercise }
 
-live log = storage.records<Entry>("logbook")
 live bookmark = storage.slot("bookmark", Assignment { chart: 1, exercise: :heading, level: :crew })
-
-pub live entries = @log.all.values()
-pub live retrieval: Retrieval = if @log.is_unavailable {
-  :refused
-} else if @log.is_loading {
-  :pending
-} else {
-  :finished(@log.unreadable.size)
-}
 
 pub live last_opened = @bookmark.value
 
@@ -38,17 +28,14 @@ pub fn resumed(take fresh: Work) -> Work {
 }
 
 pub fn note_sailed(sailed: Work) {
-  claim before write(entry) { sailed.is_recorded_by(entry) }
-  claim write.calls.size == if sailed.debrief is none { 0 } else { 1 }
+  claim before ledger.write(entry) { sailed.is_recorded_by(entry) }
+  claim ledger.write.calls.size == if sailed.debrief is none { 0 } else { 1 }
 
-  if sailed.log_entry(Clock.now()) is some(entry) { write(entry) }
+  if sailed.log_entry(Clock.now()) is some(entry) { ledger.write(entry) }
 }
 
-// The claims only see what goes through here, so nothing else should change `log`.
-fn write(entry: Entry) { @log.set(page.uuid(), entry) }
-
-pub fn has_passed(assignment: Assignment) -> Bool { logbook.has_passed(@entries, assignment) }
+pub fn has_passed(assignment: Assignment) -> Bool { logbook.has_passed(ledger.entries, assignment) }
 
 pub fn is_new_to(exercise: Exercise) -> Bool {
-  not @entries.any(it => it.assignment.exercise == exercise and it.has_passed)
+  not ledger.entries.any(it => it.assignment.exercise == exercise and it.has_passed)
 }
