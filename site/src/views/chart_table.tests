@@ -217,3 +217,24 @@ test "in any window, the zoom buttons can be pressed, and cover neither the char
     tab.click("Zoom in")
   }
 }
+
+fn is_in_view(tab: BrowserTab, target: Str) -> Bool {
+  (frame, box) = (tab.bounding_box(css(".chart-frame")), tab.bounding_box(target))
+  frame.x <= box.x <= frame.x + frame.width - box.width
+    and frame.y <= box.y <= frame.y + frame.height - box.height
+}
+
+fn paper_size(tab: BrowserTab) -> F64 { tab.bounding_box(css("svg.chart")).width.round() }
+
+test "Tab and the arrow keys keep the dividers in view on a zoomed chart" {
+  set_time_limit(120s)
+  (tab, dividers) = (open_tab("/"), "Carry the dividers")
+  for _ in 0..2 { tab.click("Zoom in") }
+  zoomed = paper_size(tab)
+  expect not is_in_view(tab, dividers)
+  tab.press("shift+tab")
+  expect tab.is_focused(dividers) and is_in_view(tab, dividers) and paper_size(tab) == zoomed
+  for _ in 0..100 { tab.press("right") }
+  expect position_of(tab, css(".dividers")) == at(5000, 4000)
+  expect is_in_view(tab, dividers) and paper_size(tab) == zoomed
+}
