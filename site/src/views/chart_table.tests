@@ -238,3 +238,57 @@ test "Tab and the arrow keys keep the dividers in view on a zoomed chart" {
   expect position_of(tab, css(".dividers")) == at(5000, 4000)
   expect is_in_view(tab, dividers) and paper_size(tab) == zoomed
 }
+
+// Far in, the rules and the dividers are larger than the frame, so this looks for their rings.
+fn expect_focus_shown(tab: BrowserTab, window: BoundingBox) {
+  part = css(".handle:focus :is(.ring, .knob, .pencil, .pin > path), .waypoint :focus > rect")
+  expect is_in_view(tab, part) and tab.bounding_box(part).overlaps(window)
+}
+
+test "in any window, each handle is in view once the keyboard has focused or moved it" {
+  set_time_limit(240s)
+  (exercise, across, down, zooms) =
+    each(("passage", 1280, 800, 3), ("fix", 1900, 700, 2), ("fix", 390, 700, 3))
+  tab = open_tab("/?exercise={exercise}")
+  tab.resize(across, down)
+  window = BoundingBox { x: 0.0, y: 0.0, width: F64(across), height: F64(down) }
+  for _ in 0..zooms { tab.click("Zoom in") }
+  zoomed = paper_size(tab)
+  tab.focus(css(".zoomable-frame"))
+  for _ in 0..tab.count(css(".handle")) {
+    tab.press("tab")
+    expect_focus_shown(tab, window)
+    for key in ["shift+down", "shift+right", "shift+up", "shift+left"] {
+      for _ in 0..(if tab.is_focused("Open the dividers") { 1 } else { 3 }) { tab.press(key) }
+      expect_focus_shown(tab, window)
+    }
+  }
+
+  expect paper_size(tab) == zoomed
+}
+
+test "the keyboard pans nothing while its handle is in view" {
+  (tab, paper) = (open_tab("/?exercise=passage"), css("svg.chart"))
+  for _ in 0..2 { tab.click("Zoom in") }
+  zoomed = tab.bounding_box(paper)
+  tab.press("shift+tab")
+  tab.press("shift+right")
+  expect tab.is_focused("Move waypoint 1") and tab.bounding_box(paper) == zoomed
+}
+
+test "a mouse or a finger pans nothing by taking a handle that's partly out of view" {
+  (tab, paper, dividers) = (open_tab("/"), css("svg.chart"), "Carry the dividers")
+  carry_dividers(tab, at(7400, 4500))
+  for _ in 0..2 { tab.click("Zoom in") }
+  tab.press("tab")
+  zoomed = tab.bounding_box(paper)
+  if each(true, false) {
+    drag(tab, at(7400, 4500), at(7400, 4500))
+  } else {
+    tab.finger_down(paper, 7400.0, 4500.0)
+    tab.finger_up()
+  }
+
+  expect tab.is_focused(dividers) and not is_in_view(tab, dividers)
+  expect tab.bounding_box(paper) == zoomed
+}
