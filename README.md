@@ -17,7 +17,7 @@ It's written in Stet, whose pages are experimental. It has only been tried in Ch
 ## Using it
 
 1. Choose an exercise and a level. Crew has variation, Mate adds deviation, and Skipper adds leeway.
-2. Drag the rules by their body to slide them, and by a brass end to turn them. Drag or click their pencil to draw. Carry the dividers by the hinge, open them by the blue leg, and swing an arc. Both settle on charted points and on the places where your lines cross. The arrow keys move them too.
+2. Drag the rules by their body to slide them, and by a brass end to turn them. Drag or click their pencil to draw. Carry the dividers by the hinge, open them by the blue leg, and swing an arc. Both settle on charted points and on the places where your lines cross. The arrow keys move them too, and a zoomed chart pans to show a handle that you tab to or move out of view. Taking one with a pointer pans nothing.
 3. Type a heading and a time, or drag the pin to your position, and press **Sail it**.
 
 A passage that passes may come with a **caution**, since on some routes a slip stays within tolerance. The gap between two answers is their differences in degrees, the short way round, and in minutes, added up over the legs. Each slip that applies is tried on every leg. You're cautioned for each whose figures reproduce yours within tolerance, and whose gap from yours is smaller than the right answer's, so a tie gives none. A caution gives the slip's title, its lesson and its figures. The logbook records a plain pass.
@@ -78,7 +78,7 @@ The **logbook** is kept in your browser. If some entries can't be read, it says 
 
 It's also proved that sliding the rules keeps their angle, and that carrying the dividers keeps their span. Both go to the place on the chart that they're moved to.
 
-A proof says nothing of a call that panics, and those about handlers rest on Stet's experimental model of a page. All else is only tested, including every gesture, the model working, and that a plot outlasts a reload. Page tests work each exercise from start to debrief. `slow/every_chart.sh` checks the fingerprints of all 9,999 charts, and that every problem on them can be passed. It takes some minutes, so the gate tries passing only some 50 charts.
+A proof says nothing of a call that panics, and those about handlers rest on Stet's experimental model of a page. All else is only tested, including every gesture, panning to a handle, the model working, and that a plot outlasts a reload. Page tests work each exercise from start to debrief. `slow/every_chart.sh` checks the fingerprints of all 9,999 charts, and that every problem on them can be passed. It takes some minutes, so the gate tries passing only some 50 charts.
 
 ## Where the brief was silent
 

@@ -1,5 +1,5 @@
 // The chart, with everything that lies on it.
-import extra/zoomable { Zoomable }
+import extra/zoomable { Zoom, Zoomable }
 import ../chart/sheet { height, margin, width }
 import ../desk/handling { Drag, Grip, Hand }
 import ../desk/pencil { Mark }
@@ -7,6 +7,7 @@ import ../desk/work { Work }
 import ../rules/problem { Problem }
 import ../rules/vector { Vector }
 import ./drawn_instruments { DividersOnChart, RulesOnChart }
+import ./framing
 import ./handle { Touch }
 import ./model_answer { Construction }
 import ./plotted_answer { PlottedAnswer, Waypoints }
@@ -33,11 +34,26 @@ pub view ChartTable(edit current: Work, shows_readouts: Bool) {
   // where.
   var pressed: Grip? = none
   var drag: Drag? = none
+  var zoom = Zoom()
+
+  action pan_to_focus() {
+    restart if running
+
+    await next_draw()
+    if framing.showing_focus(@zoom) is some(panned) { @zoom = panned }
+
+    // In a narrow window, the browser has scrolled the page to where the handle was.
+    Window.scroll_into_view("chart-frame")
+  }
 
   fn touch(what: Touch) {
     match what {
       :pressed(grip) => @pressed = grip
-      :nudged(grip, right, up) => handling.nudge(edit @current, grip, right, up)
+      :tabbed_to => pan_to_focus()
+      :nudged(grip, right, up) => {
+        handling.nudge(edit @current, grip, right, up)
+        pan_to_focus()
+      }
       :entered(grip) => if grip == :pencil { @current.run(:rule_line) }
     }
   }
@@ -82,9 +98,10 @@ pub view ChartTable(edit current: Work, shows_readouts: Bool) {
     if @drag?.grip is some(:waypoint(_)) { @drag = none }
   }
 
-  <div class="chart-frame">
+  <div class="chart-frame" id="chart-frame">
     <Zoomable
       label="Chart of {@current.paper.printed.title}"
+      zoom={edit @zoom}
       fills={true}
       wheel_zooms={true}
       most={6.0}

@@ -34,7 +34,7 @@ pub view RulesOnChart(rules: ParallelRules, stroke: Line?, shows_readout: Bool, 
         <circle class="rivet" cx="130" cy={y} r="28"/>
         <circle class="rivet" cx={130.0 + @link.x} cy={y + @link.y} r="28"/>
       }
-      <circle class="ring" r="105"/>
+      <circle class="ring spot" r="105"/>
     </g>
   </Handle>
   for is_far in [false, true] {
@@ -122,7 +122,7 @@ view Leg(point: Vector, hinge: Vector, is_lead: Bool) {
 
   <g transform={svg.placed(point, degrees: (hinge - point).degrees())} class.lead={is_lead}>
     <rect class="reach" x="-130" y={-@length} width="260" height={@length}/>
-    <circle class="ring" r="105"/>
+    <circle class="ring spot" r="105"/>
     <path class="steel" d="M0 0 L-36 -480 H36 Z"/>
     <path class="brass" d="M-45 -460 L-72 {-@length} H72 L45 -460 Z"/>
     if is_lead {

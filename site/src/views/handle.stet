@@ -1,7 +1,8 @@
+import page
 import ../desk/handling { Grip }
 
 // What a person has done to a grip.
-pub type Touch = pressed(Grip) | nudged(grip: Grip, right: Int, up: Int) | entered(Grip)
+pub type Touch = pressed(Grip) | tabbed_to | nudged(grip: Grip, right: Int, up: Int) | entered(Grip)
 
 // A part of the drawing that can be dragged, or given the focus and moved by the arrow keys.
 pub view Handle(grip: Grip, label: Str, on.touch: Touch, children: view()) {
@@ -27,6 +28,7 @@ pub view Handle(grip: Grip, label: Str, on.touch: Touch, children: view()) {
     tabindex="0"
     aria-label={label}
     on.pointerdown={on.touch(:pressed(grip))}
+    on.focus={if page.exists(".handle:focus-visible") { on.touch(:tabbed_to) }}
     on.keydown={press_key(event)}
   >
     <title>{label}</title>

@@ -61,7 +61,7 @@ pub view HelpPage(commands: [shortcuts.Command<Command>]) {
     <section>
       <h3>"Keys"</h3>
       <p>
-        "Tab to any handle, and move it with the arrows. Shift takes ten steps. Escape drops a drag."
+        "Tab to any handle, and move it with the arrows. A zoomed chart pans to show it. Shift takes ten steps. Escape drops a drag."
       </p>
       <shortcuts.Sheet commands={commands}/>
     </section>

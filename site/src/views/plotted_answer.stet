@@ -43,7 +43,7 @@ pub view Waypoints(waypoints: List<Point>, is_fixed: Bool, on.touch: Touch) {
 view Pin(written: Draft) {
   <g class="pin" transform={svg.placed(handling.pin_position(written))}>
     <circle class="reach" cy="-280" r="280"/>
-    <path d="M0 0 L-135 -280 A160 160 0 1 1 135 -280 Z"/>
+    <path class="spot" d="M0 0 L-135 -280 A160 160 0 1 1 135 -280 Z"/>
     <circle cy="-365" r="62" fill="white"/>
     if written.pin() is none {
       <rect x="230" y="-510" width="2350" height="290" rx="145"/>
