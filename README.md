@@ -9,10 +9,13 @@ It's written in Stet, whose pages are experimental. It has only been tried in Ch
     stet prove          # proves the claims
     stet release        # writes the site to site/dist
 
-## Open questions for the owner
+## Limits
 
-1. **Should a plot outlast its tab?** Closing the tab loses pencil work and answers, with no warning. The alternative is to keep them like the logbook, but then a problem that's tried again opens already worked.
-2. **Should two slips together be named?** Trying every pair would name more, but would also fit more answers by chance.
+- A plot ends with its tab. Closing the tab loses pencil work and answers, with no warning.
+- Two slips together aren't named, except for both compass corrections backward.
+- A few cramped charts, such as 5755, pause the page for some seconds while they're invented.
+- From a wrong pin that's dead downwind of the buoy, or within the leeway of that, no heading makes the skipper's track good. The boat strays from it by twice the leeway.
+- Panning stops at the paper's edge. So a handle that hangs beyond that, such as an end of the rules, stays hidden until its instrument is moved or turned.
 
 ## Using it
 
@@ -83,10 +86,10 @@ A proof says nothing of a call that panics, and those about handlers rest on Ste
 ## Where the brief was silent
 
 - The tolerance is 2° for a heading, 0.2 miles for a position, and for a time 2 minutes or 5%, whichever is more. Each leg of a passage is marked against your own waypoints.
-- A position is sailed too. The skipper sets a faultless course to a buoy from where you said the boat was, and she sails it from where she really is. A wrong position can put the buoy nearer to dead upwind than the leeway. No heading makes that track good, and she strays from it by twice the leeway.
+- A position is sailed too. The skipper sets a faultless course to a buoy from where you said the boat was, and she sails it from where she really is.
 - The hazards are land, drying shore, anything inside a dotted danger line, and the chart's edge. Touching one counts. All other water is safe, whatever its depth. A drying patch that's under 0.15 miles across is pointed out by a green ring, which isn't itself a hazard.
-- Slips are tried one at a time, either throughout or on one leg. If several fit, all are shown. Two slips together aren't recognized, except for both compass corrections backward.
-- A problem is only set if each slip that it allows would fail. For a passage, that's checked on one safe route, and you may choose another.
+- Slips are tried one at a time, either throughout or on one leg. If several fit, all are shown.
+- A problem is only set if each slip that it allows would fail. For a passage, that's checked on one safe route, and you may choose another, which is why there are cautions.
 - The tide is the same everywhere for the whole of a problem, and deviation is one figure rather than a card. A passage is motored in a calm, so it has no leeway, and a fix has neither leeway nor tide.
 
 ## The code
