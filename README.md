@@ -68,12 +68,12 @@ The **logbook** is kept in your browser. If some entries can't be read, it says 
 
 **No logbook entry is ever dropped or repeated.**
 - Proved (app.stet, saved.stet): each answer that's sailed is handed to the logbook once, and one that's refused isn't.
-- Checked by the compiler (app.stet, package.stet): nothing else hands it an entry, and no module but ledger.stet can change or remove a stored one.
+- Checked by the compiler (app.stet, package.stet): nothing else sails an answer or hands the logbook an entry, and no module but ledger.stet can change or remove a stored one.
 - Only tested (ledger.tests, views/logbook_page.tests): that ledger.stet's one-line `write` stores each entry under a new key and leaves the others, and that the browser keeps them. That's tried with 60 sailings, and with two tabs and 260 earlier entries. No claim can name the storage library's `remove`, so an edit to ledger.stet that only dropped entries from a longer logbook wouldn't be caught.
 
 **Undo straight after Add or Remove gives back your route and every figure, and Redo straight after Undo loses nothing.**
 - Proved (desk/proofs/undo.stet): that rule, for the waypoints, the figures and the pencil marks.
-- Checked by the compiler (app.stet): the page only calls the functions that add or remove a waypoint as a step, or to start a blank passage.
+- Checked by the compiler (app.stet): the page only calls the functions that add or remove a waypoint as a step, for Undo or Redo, or to start a blank passage.
 - Only tested (desk/work.tests, views/toolbar.tests): what Undo keeps of later typing and dragging, and the order of several steps, both against a model. So are the buttons, and the double click.
 
 **Every chart and problem stays as it was published,** since old links and logbook entries have only its number.

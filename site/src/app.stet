@@ -29,12 +29,16 @@ const config = site.Config { base: "./" }
 claim never uses ledger.write except [saved.note_sailed]
 claim never uses saved.note_sailed except [sail_and_log]
 
+// Nor is any answer sailed without being logged.
+claim never uses Work.sail except [sail_and_log]
+
 // Code that went round `ledger.write` couldn't make up an entry either.
 claim never uses Entry.new except [Work.log_entry]
 
 // Undo finds a waypoint by its index, so each one that's added or removed has to be a step.
 claim never uses Draft.add_waypoint except [Work.add_waypoint, Draft.new]
 claim never uses Draft.remove_waypoint except [Work.remove_waypoint]
+claim never uses Draft.restore_waypoint except [Work.run]
 
 type Reading = logbook | help
 
