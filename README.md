@@ -1,6 +1,6 @@
 # Coastal Chart Table
 
-Chartwork practice for a sailing exam. The page invents 9,999 numbered coasts, and sets five exercises on each: a heading in slack water, a three-point fix, an estimated position, a course to steer, and a passage round a hazard. You plot with parallel rules and dividers. The debrief then sails your answer, names any of 15 classic slips that would explain it, and shows the working.
+Chartwork practice for a sailing exam. The page invents 9,999 numbered coasts, and sets five exercises on each: a heading in slack water, a three-point fix, an estimated position, a course to steer, and a passage round a hazard. You plot with parallel rules and dividers. The debrief then sails your answer, names any of 20 classic slips that would explain it, and shows the working.
 
 It's written in Stet, whose pages are experimental. It has only been tried in Chromium.
 
@@ -19,7 +19,7 @@ It's written in Stet, whose pages are experimental. It has only been tried in Ch
 
 ## Using it
 
-1. Choose an exercise and a level. Crew has variation, Mate adds deviation, and Skipper adds leeway.
+1. Choose an exercise and a level. Crew has variation, Mate adds deviation, Skipper adds leeway, and Navigator adds tables.
 2. Drag the rules by their body to slide them, and by a brass end to turn them. Drag or click their pencil to draw. Carry the dividers by the hinge, open them by the blue leg, and swing an arc. Both settle on charted points and on the places where your lines cross. The arrow keys move them too, and a zoomed chart pans to show a handle that you tab to or move out of view. Taking one with a pointer pans nothing.
 3. Type a heading and a time, or drag the pin to your position, and press **Sail it**.
 
@@ -30,6 +30,23 @@ A passage that passes may come with a **caution**, since on some routes a slip s
 Turn **Readouts** off to take bearings from the rose and distances from the latitude scale, as on paper. The address names the problem, so it can be shared. Your pencil work and your answer to each problem outlast a reload, and last until the tab is closed, if the browser has room for them. A reload puts the instruments back, closes a debrief, and forgets what Undo could take back.
 
 The **logbook** is kept in your browser. If some entries can't be read, it says how many, shows and totals the rest, and leaves the damaged ones stored. It also says if the browser refuses to read it, or is still reading. "Nothing is logged yet" is only for a logbook that's known to be empty.
+
+## Navigator's tables
+
+Navigator is like Skipper, but you look up the deviation and the tidal stream. Each chart has its own deviation card and its own table of streams. A heading in slack water needs only the card. A fix has no tables, and keeps its one figure for deviation.
+
+**The deviation card** lists every 30° by compass, with the deviation and the magnetic heading.
+- Enter it by the heading that you have: compass for an estimate, and magnetic for a heading to steer. Interpolate between the rows on either side, through north too. Round to a whole degree, with halves away from zero.
+- The boat has the deviation of the compass heading that she's steering, right or wrong. Rounding may leave a right heading 1° out.
+- The three slips in steering deviation always apply. Someone making any slip reads the card at the heading that their working has reached.
+
+**The tidal streams** give a set, a spring rate and a neap rate for each hour from HW−6 to HW+6, and the mean spring and neap ranges. The briefing gives the time of high water in UT, the day's range, and the time that you leave Start, all on one day. In about half the problems your clock is on summer time, an hour ahead of UT.
+- A tidal hour runs from 30 minutes before its time to 30 after, and a boundary belongs to the later hour. You leave in one from HW−5 to HW+5.
+- The day's range is at neaps, at springs or, usually, between them. The rate lies between the two rates in the same proportion, to the nearest tenth, with halves up.
+- The stream of the hour in which you leave holds for the whole problem. An estimate's run, and Steer's right answer, end within that hour.
+- There are five slips in this lookup: an hour too early, an hour too late (as from forgetting summer time), before and after high water confused, the spring rate, and the neap rate. Each applies only where it changes the set or the rate that's read.
+
+Nothing gives away a looked-up figure, or its row, before you sail. The working then shows each lookup step by step, and marks the rows used. At every level, the debrief can show the question again, with any tables.
 
 ## Its rules
 
@@ -90,7 +107,7 @@ A proof says nothing of a call that panics, and those about handlers rest on Ste
 - The hazards are land, drying shore, anything inside a dotted danger line, and the chart's edge. Touching one counts. All other water is safe, whatever its depth. A drying patch that's under 0.15 miles across is pointed out by a green ring, which isn't itself a hazard.
 - Slips are tried one at a time, either throughout or on one leg. If several fit, all are shown.
 - A problem is only set if each slip that it allows would fail. For a passage, that's checked on one safe route, and you may choose another, which is why there are cautions.
-- The tide is the same everywhere for the whole of a problem, and deviation is one figure rather than a card. A passage is motored in a calm, so it has no leeway, and a fix has neither leeway nor tide.
+- The tide is the same everywhere for the whole of a problem, and below Navigator, deviation is one figure rather than a card. A passage is motored in a calm, so it has no leeway, and a fix has neither leeway nor tide.
 
 ## The code
 
