@@ -1,5 +1,6 @@
 // Hand-made values that the tests of the rules share.
 import ../chart/chart { Place }
+import ./deviation { Card }
 import ./geometry { Outline, Point }
 import ./hazard { Hazard }
 import ./navigation { Conditions, Order, Stream, Wind }
@@ -47,3 +48,5 @@ pub const fixing = Problem {
   ]),
   conditions: Conditions { speed: 52, variation: -10, deviation: 4 },
 }
+
+pub const card = Card { deviations: [-2, 1, 4, 6, 6, 5, 2, -1, -4, -6, -6, -5] }

@@ -1,0 +1,56 @@
+// Why a heading that's worked from the card is never more than 1° out when it's steered.
+part of deviation
+
+pub proof fn reads_back(card: Card, magnetic: Bearing, allowed: CompassError, met: CompassError) {
+  spec compass = (magnetic - allowed).floor_mod(360)
+
+  require is_read_from(allowed, card, :magnetic, magnetic)
+  require is_read_from(met, card, :compass, (magnetic - allowed).floor_mod(360))
+
+  claim (met - allowed).abs() <= 1
+
+  near = magnetic / 30
+  row = if magnetic < listed_heading(card, :magnetic, near) {
+    near - 1
+  } else if magnetic < listed_heading(card, :magnetic, near + 1) {
+    near
+  } else {
+    near + 1
+  }
+
+  prove lies_after(card, :magnetic, row, magnetic)
+  (first, second) = (card.deviations[row.floor_mod(12)], card.deviations[(row + 1).floor_mod(12)])
+  past = magnetic - 30 * row - first
+  prove (second - first).abs() <= 5 by { cases row }
+  prove is_interpolated(allowed, first, second, past, 30 + second - first) by { cases row }
+  lands_between(first, second, past, allowed)
+
+  // The compass heading lies between the same two rows.
+  prove compass == 30 * row.floor_mod(12) + past + first - allowed
+  prove is_interpolated(met, first, second, past + first - allowed, 30) by { cases row }
+  nearly_agree(first, second, past, allowed, met)
+}
+
+proof fn lands_between(
+  first: CompassError,
+  second: CompassError,
+  past: Int,
+  allowed: CompassError,
+) {
+  require (second - first).abs() <= 5 and 0 <= past < 30 + second - first
+  require is_interpolated(allowed, first, second, past, 30 + second - first)
+  claim 0 <= past + first - allowed < 30
+}
+
+proof fn nearly_agree(
+  first: CompassError,
+  second: CompassError,
+  past: Int,
+  allowed: CompassError,
+  met: CompassError,
+) {
+  require (second - first).abs() <= 5 and 0 <= past < 30 + second - first
+  require is_interpolated(allowed, first, second, past, 30 + second - first)
+  require is_interpolated(met, first, second, past + first - allowed, 30)
+  claim (met - allowed).abs() <= 1
+}
