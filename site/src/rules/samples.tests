@@ -5,6 +5,7 @@ import ./geometry { Outline, Point }
 import ./hazard { Hazard }
 import ./navigation { Conditions, Order, Stream, Wind }
 import ./problem { Answer, Problem, Sight }
+import ./tides { Almanac, Departure, Diamond, Row }
 
 // A square, 200 across, with its middle at this point.
 pub fn rock(name: Str, x: Int, y: Int) -> Hazard {
@@ -50,3 +51,31 @@ pub const fixing = Problem {
 }
 
 pub const card = Card { deviations: [-2, 1, 4, 6, 6, 5, 2, -1, -4, -6, -6, -5] }
+
+const diamond = Diamond {
+  rows: [
+    Row { set: 20, springs: 8, neaps: 4 },
+    Row { set: 45, springs: 15, neaps: 8 },
+    Row { set: 60, springs: 21, neaps: 11 },
+    Row { set: 70, springs: 23, neaps: 12 },
+    Row { set: 85, springs: 18, neaps: 9 },
+    Row { set: 110, springs: 11, neaps: 6 },
+    Row { set: 170, springs: 6, neaps: 3 },
+    Row { set: 220, springs: 12, neaps: 6 },
+    Row { set: 250, springs: 23, neaps: 12 },
+    Row { set: 285, springs: 24, neaps: 12 },
+    Row { set: 295, springs: 17, neaps: 9 },
+    Row { set: 320, springs: 10, neaps: 5 },
+    Row { set: 5, springs: 7, neaps: 4 },
+  ],
+  spring_range: 48,
+  neap_range: 24,
+}
+
+// High water is at 1015 UT, and the boat leaves at 1245 summer time, which is in HW+2.
+pub const almanac = Almanac {
+  diamond,
+  high_water: 10 * 60 + 15,
+  range: 36,
+  leaves: Departure { clock: 12 * 60 + 45, is_summer_time: true },
+}
