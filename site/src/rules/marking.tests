@@ -13,7 +13,7 @@ test "a course passes within two degrees and two minutes, and no further" {
 
 test "the tolerance reaches through north" {
   var posed = crossing
-  posed.conditions.deviation = -17
+  posed.conditions.deviation = :fixed(-17)
   expect worked_answer(posed, [], none) == steer(359, 45)
   passing =
     List.filled_by(360, it => it).filter(it => mark(posed, [], steer(it, 45)).verdict is :passed)
@@ -104,7 +104,7 @@ test "a pass is cautioned just where it's within tolerance of a slip, and nearer
 
 test "the gap to a slip goes through north, and each slip that's nearer gets a caution" {
   var posed = passage
-  (posed.conditions.variation, posed.conditions.deviation) = (-3, 3)
+  (posed.conditions.variation, posed.conditions.deviation) = (-3, :fixed(3))
   (posed.conditions.stream.rate, posed.conditions.wind.leeway) = (0, 3)
   expect worked_answer(posed, [], none) == steer(357, 42)
   expect mark(posed, [], steer(359, 42)).cautions == [:deviation_forgotten, :leeway_forgotten]

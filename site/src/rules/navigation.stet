@@ -1,5 +1,6 @@
 // How a boat moves through wind and tide, and the heading that takes her where she's bound.
 import ./bearing { Bearing }
+import ./deviation { Deviation }
 import ./geometry { Point, Segment }
 import ./vector { Vector, mile, polar }
 
@@ -21,7 +22,7 @@ pub data Wind { from: Bearing = 0, leeway: Leeway = 0 }
 pub data Conditions {
   speed: BoatSpeed,
   variation: CompassError = 0,
-  deviation: CompassError = 0,
+  deviation: Deviation = :fixed(0),
   stream: Stream = Stream {},
   wind: Wind = Wind {},
 }
@@ -59,15 +60,16 @@ pub fn Wind.push(self, heading: Bearing) -> Int {
   if bearing.turn(heading, @from) < 0 { @leeway } else { -@leeway }
 }
 
+// The boat has the deviation of the compass heading that she's steering, right or wrong.
 pub fn Conditions.true_heading(self, compass: Bearing) -> Bearing {
-  claim result == (compass + @variation + @deviation).floor_mod(360)
+  claim result == (compass + @variation + @deviation.on(:compass, compass)).floor_mod(360)
 
-  bearing.to_true(compass, @variation + @deviation)
+  bearing.to_true(compass, @variation + @deviation.on(:compass, compass))
 }
 
 pub fn Conditions.water_track(self, compass: Bearing) -> Bearing {
-  claim result
-    == (compass + @variation + @deviation + @wind.push(@true_heading(compass))).floor_mod(360)
+  spec error = @variation + @deviation.on(:compass, compass)
+  claim result == (compass + error + @wind.push(@true_heading(compass))).floor_mod(360)
 
   heading = @true_heading(compass)
   bearing.wrap(heading + @wind.push(heading))
@@ -91,8 +93,9 @@ pub spec fn is_unbroken(track: [Stretch], start: Point) -> Bool {
 // The boat holds the heading for the time that was ordered. She moves by her run along the water
 // track, and by the tide's drift in that time.
 pub spec fn obeys(stretch: Stretch, order: Order, given: Conditions) -> Bool {
+  error = given.variation + given.deviation.on(:compass, order.heading)
   stretch.minutes == order.minutes
-    and stretch.heading == (order.heading + given.variation + given.deviation).floor_mod(360)
+    and stretch.heading == (order.heading + error).floor_mod(360)
     and geometry.is_rounded_from(
       stretch.path.to,
       stretch.path.from.vector() + reckoned(order, given),
@@ -158,22 +161,29 @@ fn tidal_triangle(boat_speed: BoatSpeed, stream: Stream, run: Vector) -> Triangl
 }
 
 pub fn Conditions.headings_for(self, water_track: Bearing) -> Headings {
-  claim @true_heading(result.compass) == result.true_heading
   claim result.water_track == water_track
+  claim result.magnetic == (water_track - @wind.push(water_track) - @variation).floor_mod(360)
   claim result.compass
-    == (water_track - @wind.push(water_track) - @variation - @deviation).floor_mod(360)
+    == (result.magnetic - @deviation.on(:magnetic, result.magnetic)).floor_mod(360)
 
-  // Steering that heading makes good the water track, unless the wind is all but dead ahead.
-  claim if 0 <= @wind.leeway < bearing.gap(water_track, @wind.from) or @wind.leeway == 0 {
+  // The boat heads as she's meant to, though rounding on a card may leave her 1° out.
+  spec is_exact = @true_heading(result.compass) == result.true_heading
+  claim if @deviation is :fixed(_) { is_exact }
+  claim bearing.gap(@true_heading(result.compass), result.true_heading) <= 1
+
+  // Heading that way makes good the water track, unless the wind is all but dead ahead.
+  claim if is_exact
+      and (0 <= @wind.leeway < bearing.gap(water_track, @wind.from) or @wind.leeway == 0) {
     @water_track(result.compass) == water_track
   }
 
   true_heading = bearing.wrap(water_track - @wind.push(water_track))
   magnetic = bearing.to_compass(true_heading, @variation)
-  Headings {
-    water_track,
-    true_heading,
-    magnetic,
-    compass: bearing.to_compass(magnetic, @deviation),
+  allowed = @deviation.on(:magnetic, magnetic)
+  compass = bearing.to_compass(magnetic, allowed)
+  proof if @deviation is :by_card(card) {
+    deviation.reads_back(card, magnetic, allowed, @deviation.on(:compass, compass))
   }
+
+  Headings { water_track, true_heading, magnetic, compass }
 }

@@ -1,3 +1,5 @@
+import ./samples { card }
+
 const origin = Point { x: 0, y: 0 }
 const north = Vector { y: -4800.0 }
 
@@ -17,10 +19,25 @@ test "a fair tide shortens the time, and a foul one lengthens it" {
 
 test "leeway, variation and deviation are allowed for in turn, through north" {
   wind = Wind { from: 270, leeway: 5 }
-  course = Conditions { speed: 48, variation: -9, deviation: 6, wind }.course(north)
+  course = Conditions { speed: 48, variation: -9, deviation: :fixed(6), wind }.course(north)
   expect course.headings
     == Headings { water_track: 0, true_heading: 355, magnetic: 4, compass: 358 }
   expect course.order.heading == 358
+}
+
+test "each heading is sailed with its own deviation from the card" {
+  conditions = Conditions { speed: 50, variation: -12, deviation: :by_card(card) }
+  orders = [1, 45, 270].map(heading => Order { heading, minutes: 10 })
+  expect conditions.sail(origin, orders).map(it => it.heading) == [347, 36, 252]
+}
+
+// 046°M has 2.4°E, which makes 044°C. That has 2.4°E too, but 047°M has 2.45°E, and 045°C has
+// 2.5°E.
+test "rounding on a card can leave a right heading 1° out" {
+  conditions = Conditions { speed: 50, deviation: :by_card(card) }
+  compass = [46, 47, 48].map(track => conditions.headings_for(track).compass)
+  expect compass == [44, 45, 45]
+  expect compass.map(it => conditions.true_heading(it)) == [46, 48, 48]
 }
 
 test "the wind pushes the boat away from itself" {
@@ -40,11 +57,11 @@ test "sailing a worked course arrives, to within its rounding" (
   speed: BoatSpeed,
   stream: Stream,
   variation: CompassError,
-  deviation: CompassError,
+  east: CompassError,
   track: Bearing,
 ) {
   wind = Wind { from: bearing.wrap(track + each(-90, 90)), leeway: 8 }
-  conditions = Conditions { speed, variation, deviation, stream, wind }
+  conditions = Conditions { speed, variation, deviation: :fixed(east), stream, wind }
   run = polar(F64(track), 4.0 * mile)
   expect conditions.over_ground(conditions.course(run).order).distance_to(run) < 0.1 * mile
 }
@@ -54,11 +71,11 @@ test "a stretch ends where a minute-by-minute reckoning does" (
   speed: BoatSpeed,
   stream: Stream,
   variation: CompassError,
-  deviation: CompassError,
+  east: CompassError,
   leeway: Leeway,
   order: Order,
 ) {
-  bow = order.heading + variation + deviation
+  bow = order.heading + variation + east
   (wind_off_bow, slide) = each((-100, leeway), (60, -leeway))
   wind = Wind { from: bearing.wrap(bow + wind_off_bow), leeway }
   var miles_east = 0.0, miles_north = 0.0
@@ -72,7 +89,9 @@ test "a stretch ends where a minute-by-minute reckoning does" (
     }
   }
 
-  end = Conditions { speed, variation, deviation, stream, wind }.sail(origin, [order])[0].path.to
+  end = Conditions { speed, variation, deviation: :fixed(east), stream, wind }.sail(origin, [
+    order,
+  ])[0].path.to
   expect F64(end.x).is_near(1000.0 * miles_east, 0.501)
   expect F64(end.y).is_near(-1000.0 * miles_north, 0.501)
 }

@@ -4,6 +4,7 @@
 import codec
 import sha256
 import ../chart/chart { Chart, ChartNumber, Place, chart_count }
+import ./deviation { Deviation }
 import ./geometry { Outline, Point }
 import ./problem { Problem }
 import ./setter { Paper }
@@ -28,6 +29,13 @@ fn chart_lines(printed: Chart) -> List<Text> {
   lines + (printed.shallows + printed.land).map(layer => layer.map(outline_text).join(";"))
 }
 
+fn deviation_text(given: Deviation) -> Text {
+  match given {
+    :fixed(degrees) => "{degrees}"
+    :by_card(card) => card.deviations.map(degrees => "{degrees}").join(",")
+  }
+}
+
 fn problem_lines(posed: Problem) -> List<Text> {
   conditions = posed.conditions
   (stream, wind) = (conditions.stream, conditions.wind)
@@ -41,7 +49,7 @@ fn problem_lines(posed: Problem) -> List<Text> {
   [
     question,
     "{point_text(posed.start)} to {place_text(posed.goal)}",
-    "{conditions.speed} {conditions.variation} {conditions.deviation}",
+    "{conditions.speed} {conditions.variation} {deviation_text(conditions.deviation)}",
     "{stream.set} {stream.rate} {wind.from} {wind.leeway}",
   ]
 }

@@ -28,7 +28,7 @@ pub const crossing = Problem {
   conditions: Conditions {
     speed: 52,
     variation: -10,
-    deviation: 4,
+    deviation: :fixed(4),
     stream: Stream { set: 90, rate: 20 },
     wind: Wind { from: 270, leeway: 5 },
   },
@@ -47,7 +47,7 @@ pub const fixing = Problem {
     Sight { landmark: place("B", 9000, 6000), magnetic: 100 },
     Sight { landmark: place("C", 4000, 7000), magnetic: 235 },
   ]),
-  conditions: Conditions { speed: 52, variation: -10, deviation: 4 },
+  conditions: Conditions { speed: 52, variation: -10, deviation: :fixed(4) },
 }
 
 pub const card = Card { deviations: [-2, 1, 4, 6, 6, 5, 2, -1, -4, -6, -6, -5] }

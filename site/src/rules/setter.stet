@@ -107,7 +107,7 @@ fn draw_conditions(
   track: Bearing,
 ) -> Conditions {
   var conditions = Conditions { speed: 40 + 5 * rng.below(5), variation: printed.variation }
-  if level != :crew { conditions.deviation = either_way(edit rng, 4, 7) }
+  if level != :crew { conditions.deviation = :fixed(either_way(edit rng, 4, 7)) }
   if exercise is :estimate | :steer | :passage {
     set_toward = bearing.wrap(track + either_way(edit rng, 35, 135))
     conditions.stream = Stream { set: set_toward, rate: 10 + 3 * Int(level) + rng.below(9) }

@@ -53,7 +53,7 @@ test "each level brings in its own correction" {
   paper = Paper(3)
   set_at = Level.all.map(level => paper.problem(:steer, level).conditions)
   expect set_at.map(it => it.variation) == [paper.printed.variation; 3]
-  expect set_at.map(it => it.deviation != 0) == [false, true, true]
+  expect set_at.map(it => it.deviation != :fixed(0)) == [false, true, true]
   expect set_at.map(it => it.wind.leeway != 0) == [false, false, true]
 }
 

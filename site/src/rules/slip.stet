@@ -1,8 +1,9 @@
 // The classic mistakes, and the answer that comes of making each one.
 import ../chart/sheet
 import ./bearing { Bearing, Correction }
+import ./deviation { Deviation }
 import ./geometry { Point, Segment }
-import ./navigation { Conditions, Order, Stream, Wind, laid_off }
+import ./navigation { CompassError, Conditions, Course, Order, Stream, Wind, laid_off }
 import ./problem { Answer, Problem, Question, Sight }
 import ./vector { Vector, mile }
 
@@ -37,13 +38,14 @@ pub fn Slip.is_possible(self, posed: Problem) -> Bool {
   // No slip is passed over that the problem has a figure for.
   claim if arises_in(self, posed.question) { result == has_figure_for(self, posed.conditions) }
 
-  has_deviation = posed.conditions.deviation != 0
+  has_deviation = posed.conditions.deviation != :fixed(0)
   has_tide = posed.conditions.stream.rate > 0
   match self {
     :variation_backward | :variation_forgotten => posed.conditions.variation != 0
     :deviation_backward | :deviation_forgotten | :both_backward =>
       has_deviation and posed.question is not :fix(_)
-    :deviation_on_sights => has_deviation and posed.question is :fix(_)
+    :deviation_on_sights =>
+      one_figure(posed.conditions.deviation) != 0 and posed.question is :fix(_)
     :tide_reversed | :tide_forgotten => has_tide
     :whole_hour_of_tide => has_tide and posed.question is :estimate(_)
     :tide_joined_to_goal | :timed_by_boat_speed => has_tide and not posed.asks_for_position()
@@ -63,8 +65,8 @@ spec fn arises_in(slip: Slip, question: Question) -> Bool {
 spec fn has_figure_for(slip: Slip, given: Conditions) -> Bool {
   match slip {
     :variation_backward | :variation_forgotten => given.variation != 0
-    :deviation_backward | :deviation_forgotten | :both_backward | :deviation_on_sights =>
-      given.deviation != 0
+    :deviation_backward | :deviation_forgotten | :both_backward => given.deviation is not :fixed(0)
+    :deviation_on_sights => given.deviation is :fixed(degrees) and degrees != 0
     :tide_reversed | :tide_forgotten | :whole_hour_of_tide => given.stream.rate != 0
     :tide_joined_to_goal | :timed_by_boat_speed => given.stream.rate != 0
     :leeway_backward | :leeway_forgotten => given.wind.leeway > 0
@@ -113,15 +115,14 @@ pub fn worked_answer(posed: Problem, waypoints: [Point], mistake: Mistake?) -> A
   }
 }
 
-// Most slips come to the same as faultless working from the wrong figures.
+// Most slips come to the same as faultless working from the wrong figures. Deviation can't be
+// turned backward here, since the card has to be read first.
 fn as_believed(real: Conditions, slip: Slip?) -> Conditions {
   var believed = real
   match slip else return real {
-    :variation_backward => believed.variation = -real.variation
+    :variation_backward | :both_backward => believed.variation = -real.variation
     :variation_forgotten => believed.variation = 0
-    :deviation_backward => believed.deviation = -real.deviation
-    :deviation_forgotten => believed.deviation = 0
-    :both_backward => (believed.variation, believed.deviation) = (-real.variation, -real.deviation)
+    :deviation_forgotten => believed.deviation = :fixed(0)
     :tide_reversed => believed.stream.set = bearing.reciprocal(real.stream.set)
     :tide_forgotten => believed.stream = Stream {}
     :leeway_backward => believed.wind.leeway = -real.wind.leeway
@@ -132,14 +133,29 @@ fn as_believed(real: Conditions, slip: Slip?) -> Conditions {
   believed
 }
 
+fn as_believed_on(compass: Bearing, real: Conditions, slip: Slip?) -> Conditions {
+  var believed = as_believed(real, slip)
+  if slip is some(:deviation_backward | :both_backward) {
+    believed.deviation = :fixed(-real.deviation.on(:compass, compass))
+  }
+
+  believed
+}
+
 fn sight_correction(real: Conditions, slip: Slip?) -> Correction {
-  as_believed(real, slip).variation + if slip == :deviation_on_sights { real.deviation } else { 0 }
+  misapplied = if slip == :deviation_on_sights { one_figure(real.deviation) } else { 0 }
+  as_believed(real, slip).variation + misapplied
+}
+
+// A fix has no heading to enter a card by, so it's never given one.
+fn one_figure(given: Deviation) -> CompassError {
+  if given is :fixed(degrees) { degrees } else { 0 }
 }
 
 fn reckoned_run(real: Conditions, run: Order, slip: Slip?) -> Vector {
   claim identical(result, estimated_run(real, run, slip))
 
-  believed = as_believed(real, slip)
+  believed = as_believed_on(run.heading, real, slip)
   proof if slip is some(made) { believed_water_track(real, made, run.heading) }
   (through_water, tide) = (believed.through_water(run), believed.stream.drift(run.minutes))
   match slip {
@@ -160,6 +176,13 @@ fn leg_order(real: Conditions, leg: Segment, slip: Slip?) -> Order {
   proof if slip is some(made) { believed_heading(real, made, course.headings.water_track) }
   proof reciprocal_heading(real, course.headings.water_track)
   match slip {
+    some(:deviation_backward | :both_backward) => {
+      magnetic = course.headings.magnetic
+      Order {
+        ..course.order,
+        heading: bearing.to_compass(magnetic, -real.deviation.on(:magnetic, magnetic)),
+      }
+    }
     some(:tide_joined_to_goal) => still_water.course(run - believed.stream.drift(60)).order
     some(:timed_by_boat_speed) => Order {
       ..course.order,
@@ -184,7 +207,7 @@ spec fn is_fix(point: Point, real: Conditions, sights: [Sight; 3], slip: Slip?) 
   correction = match slip {
     some(:variation_backward | :both_backward) => -real.variation
     some(:variation_forgotten) => 0
-    some(:deviation_on_sights) => real.variation + real.deviation
+    some(:deviation_on_sights) if real.deviation is :fixed(degrees) => real.variation + degrees
     else => real.variation
   }
 
@@ -208,7 +231,7 @@ spec fn estimated_run(real: Conditions, run: Order, slip: Slip?) -> Vector {
 }
 
 spec fn mistaken_water_track(real: Conditions, made: Slip, compass: Bearing) -> Bearing {
-  heading = (real.true_heading(compass) - compass_error(real, made)).floor_mod(360)
+  heading = (real.true_heading(compass) - compass_error(real, made, compass)).floor_mod(360)
   (heading + real.wind.push(heading) - leeway_error(real, made, heading)).floor_mod(360)
 }
 
@@ -227,24 +250,48 @@ spec fn is_order_for(order: Order, real: Conditions, leg: Segment, slip: Slip?) 
       == Order { ..right.order, minutes: slack.course(run).order.minutes }
     :longitude_scale => order == real.course(run / 0.625).order
     :reciprocal =>
-      is_turned_by(order, right.order, 180 + real.wind.push(ahead) - real.wind.push(astern))
-    else =>
-      is_turned_by(order, right.order, compass_error(real, made) + leeway_error(real, made, ahead))
+      is_turned_by(order, right, real, made, 180 + real.wind.push(ahead) - real.wind.push(astern))
+    else => is_turned_by(
+      order,
+      right,
+      real,
+      made,
+      variation_error(real, made) + leeway_error(real, made, ahead),
+    )
   }
 }
 
-spec fn is_turned_by(order: Order, right: Order, degrees: Int) -> Bool {
-  order.minutes == right.minutes and order.heading == (right.heading + degrees).floor_mod(360)
+// The magnetic heading is turned, and the deviation is read at the heading that this reaches.
+spec fn is_turned_by(
+  order: Order,
+  right: Course,
+  real: Conditions,
+  made: Slip,
+  degrees: Int,
+) -> Bool {
+  magnetic = (right.headings.magnetic + degrees).floor_mod(360)
+  east = real.deviation.on(:magnetic, magnetic)
+  order.minutes == right.order.minutes
+    and order.heading == (magnetic - east + deviation_error(east, made)).floor_mod(360)
 }
 
 // How much of the compass's easterly error the slip leaves uncorrected.
-spec fn compass_error(real: Conditions, made: Slip) -> Int {
+spec fn compass_error(real: Conditions, made: Slip, compass: Bearing) -> Int {
+  variation_error(real, made) + deviation_error(real.deviation.on(:compass, compass), made)
+}
+
+spec fn variation_error(real: Conditions, made: Slip) -> Int {
   match made {
     :variation_forgotten => real.variation
-    :variation_backward => 2 * real.variation
-    :deviation_forgotten => real.deviation
-    :deviation_backward => 2 * real.deviation
-    :both_backward => 2 * (real.variation + real.deviation)
+    :variation_backward | :both_backward => 2 * real.variation
+    else => 0
+  }
+}
+
+spec fn deviation_error(east: Int, made: Slip) -> Int {
+  match made {
+    :deviation_forgotten => east
+    :deviation_backward | :both_backward => 2 * east
     else => 0
   }
 }

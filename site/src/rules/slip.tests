@@ -1,5 +1,5 @@
 // Every answer here was worked out by hand, from the figures in samples.tests.
-import ./samples { crossing, fixing, reckoning, steer }
+import ./samples { card, crossing, fixing, reckoning, steer }
 
 fn making(slip: Slip, posed: Problem) -> Answer { worked_answer(posed, [], Mistake { slip }) }
 
@@ -58,4 +58,47 @@ test "a slip on one leg leaves the other leg right" {
   orders: List<Order> = [Order { heading: 338, minutes: 30 }, Order { heading: 24, minutes: 15 }]
   mistake = Mistake { slip: :tide_reversed, only_leg: 1 }
   expect worked_answer(crossing, [halfway], mistake) == :plan([halfway], orders)
+}
+
+fn with_card(posed: Problem) -> Problem {
+  Problem { ..posed, conditions: Conditions { ..posed.conditions, deviation: :by_card(card) } }
+}
+
+// The right working reaches 342°M, where the card gives 3°W. Variation applied backward reaches
+// 322°M and 5°W, leeway applied backward 352°M and 3°W, and the reciprocal 172°M and 3°E.
+test "whoever makes a slip reads the card at the heading that their working has reached" {
+  (slip, heading) = each(
+    (Slip.variation_backward, 327),
+    (Slip.variation_forgotten, 336),
+    (Slip.deviation_backward, 339),
+    (Slip.deviation_forgotten, 342),
+    (Slip.both_backward, 317),
+    (Slip.leeway_backward, 355),
+    (Slip.reciprocal, 169),
+    (Slip.tide_reversed, 27),
+  )
+
+  expect worked_answer(with_card(crossing), [], none) == steer(345, 45)
+  expect making(slip, with_card(crossing)) == steer(heading, 45)
+}
+
+// The card gives 2°W for 001°C.
+test "in an estimate, every slip reads the card at the heading that was steered" {
+  var alike = reckoning
+  alike.conditions.deviation = :fixed(-2)
+  for slip in Slip.all {
+    expect making(slip, with_card(reckoning)) == making(slip, alike)
+  }
+}
+
+test "with a card, the three slips in steering deviation apply even on a heading that has none" {
+  posed = Problem {
+    ..with_card(reckoning),
+    question: :estimate(Order { heading: 20, minutes: 30 }),
+  }
+
+  expect posed.conditions.deviation.on(:compass, 20) == 0
+  expect [Slip.deviation_backward, :deviation_forgotten, :both_backward].all(
+    it => it.is_possible(posed)
+  )
 }

@@ -34,8 +34,8 @@ pub fn facts(posed: Problem) -> List<Fact> {
 
   if posed.question is not :fix(_) { listed.append(wind_and_tide(conditions)) }
   listed.push(fact("Variation", bearing.correction_text(conditions.variation)))
-  if conditions.deviation != 0 {
-    listed.push(fact("Steering compass deviation", bearing.correction_text(conditions.deviation)))
+  if conditions.deviation is :fixed(degrees) and degrees != 0 {
+    listed.push(fact("Steering compass deviation", bearing.correction_text(degrees)))
   }
 
   listed

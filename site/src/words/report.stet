@@ -133,7 +133,10 @@ pub fn lesson(posed: Problem, made: Slip) -> Text {
   conditions = posed.conditions
   match made {
     :variation_backward | :variation_forgotten => correction_lesson(posed, conditions.variation)
-    :deviation_backward | :deviation_forgotten => correction_lesson(posed, conditions.deviation)
+    :deviation_backward | :deviation_forgotten => match conditions.deviation {
+      :fixed(degrees) => correction_lesson(posed, degrees)
+      :by_card(_) => card_lesson(posed)
+    }
     :both_backward =>
       "Remember CADET: from Compass, ADd East for True. From true to compass, it's the other way."
     :deviation_on_sights =>
@@ -157,5 +160,16 @@ fn correction_lesson(posed: Problem, correction: Correction) -> Text {
   is_toward_true = posed.asks_for_position()
   way = if is_toward_true { "From compass to chart" } else { "From chart to compass" }
   verb = if (correction > 0) == is_toward_true { "added" } else { "subtracted" }
-  "{way}, {bearing.correction_text(correction)} is {verb}. Error west, compass best; error east, compass least."
+  "{way}, {bearing.correction_text(correction)} is {verb}. {compass_rhyme}"
 }
+
+// A card has another figure for each leg, so this gives the rule for both names.
+fn card_lesson(posed: Problem) -> Text {
+  if posed.asks_for_position() {
+    "Enter the card by the compass heading. From compass to chart, east is added and west is subtracted. {compass_rhyme}"
+  } else {
+    "Enter the card by the magnetic heading. From chart to compass, east is subtracted and west is added. {compass_rhyme}"
+  }
+}
+
+const compass_rhyme = "Error west, compass best; error east, compass least."

@@ -1,5 +1,5 @@
 import ../rules/geometry { Point }
-import ../rules/samples { crossing, fixing, reckoning, rock, steer }
+import ../rules/samples { card, crossing, fixing, reckoning, rock, steer }
 
 test "each figure is compared with the right one" {
   expect checks(marking.mark(crossing, [], steer(24, 46))) == [
@@ -41,6 +41,17 @@ test "the lesson on a correction goes the same way as the problem" {
     .starts_with("From chart to compass, 4°E is subtracted.")
   expect lesson(fixing, :variation_backward)
     .starts_with("From compass to chart, 10°W is subtracted.")
+}
+
+test "the lesson on a card says which heading to enter it by" {
+  var (steering, estimating) = (crossing, reckoning)
+  steering.conditions.deviation = :by_card(card)
+  estimating.conditions.deviation = :by_card(card)
+  expect lesson(steering, :deviation_backward).starts_with(
+    "Enter the card by the magnetic heading. From chart to compass, east is subtracted"
+  )
+  expect lesson(estimating, :deviation_forgotten)
+    .starts_with("Enter the card by the compass heading. From compass to chart, east is added")
 }
 
 test "a position that only just fails isn't said to be 0.20 miles out" {
@@ -93,7 +104,7 @@ test "the slips that only a position can have are given their titles" {
 
   // The sample's own deviation moves the fix by less than the tolerance.
   var posed = fixing
-  posed.conditions.deviation = -20
+  posed.conditions.deviation = :fixed(-20)
   :fix(sights) = posed.question else panic("it isn't a fix")
   expect titles(posed, :position(problem.fix_from(sights, -30)))
     == ["Deviation applied to a hand compass"]

@@ -64,8 +64,8 @@ fn estimate(posed: Problem, run: Order) -> Part {
   tide = Line { from: water.to, to: start + conditions.over_ground(run) }
 
   var sums: List<Fact> = [fact("Steered", "{bearing.text(run.heading)}C")]
-  magnetic = bearing.to_true(run.heading, conditions.deviation)
-  correct(edit sums, "Deviation", conditions.deviation, "{bearing.text(magnetic)}M")
+  east = conditions.deviation.on(:compass, run.heading)
+  correct(edit sums, "Deviation", east, "{bearing.text(bearing.to_true(run.heading, east))}M")
   correct(
     edit sums,
     "Variation",
@@ -102,7 +102,8 @@ fn leg(title: Str, conditions: Conditions, path: Segment) -> Part {
   }
 
   correct(edit sums, "Variation", conditions.variation, "{bearing.text(headings.magnetic)}M")
-  correct(edit sums, "Deviation", conditions.deviation, "{bearing.text(headings.compass)}C")
+  east = conditions.deviation.on(:magnetic, headings.magnetic)
+  correct(edit sums, "Deviation", east, "{bearing.text(headings.compass)}C")
   sums.push(fact("Speed over the ground", "{(course.made_good_hourly / mile).to_fixed(2)} kn"))
   sums.push(fact("Steer", "{bearing.text(course.order.heading)}C for {course.order.minutes} min"))
   track = path.line()

@@ -2,21 +2,22 @@
 part of slip
 
 proof fn believed_water_track(real: Conditions, made: Slip, compass: Bearing) {
-  claim as_believed(real, made).water_track(compass) == mistaken_water_track(real, made, compass)
+  spec believed = as_believed_on(compass, real, made)
+  claim believed.water_track(compass) == mistaken_water_track(real, made, compass)
 
-  prove as_believed(real, made).true_heading(compass)
-    == (real.true_heading(compass) - compass_error(real, made)).floor_mod(360)
+  prove believed.true_heading(compass)
+    == (real.true_heading(compass) - compass_error(real, made, compass)).floor_mod(360)
 }
 
 proof fn believed_heading(real: Conditions, made: Slip, water_track: Bearing) {
-  spec error = compass_error(real, made) + leeway_error(real, made, water_track)
-  claim as_believed(real, made).headings_for(water_track).compass
-    == (real.headings_for(water_track).compass + error).floor_mod(360)
+  spec error = variation_error(real, made) + leeway_error(real, made, water_track)
+  claim as_believed(real, made).headings_for(water_track).magnetic
+    == (real.headings_for(water_track).magnetic + error).floor_mod(360)
 }
 
 proof fn reciprocal_heading(real: Conditions, ahead: Bearing) {
   spec astern = (ahead + 180) % 360
   spec error = 180 + real.wind.push(ahead) - real.wind.push(astern)
-  claim real.headings_for(bearing.reciprocal(ahead)).compass
-    == (real.headings_for(ahead).compass + error).floor_mod(360)
+  claim real.headings_for(bearing.reciprocal(ahead)).magnetic
+    == (real.headings_for(ahead).magnetic + error).floor_mod(360)
 }
