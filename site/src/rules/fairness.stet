@@ -50,7 +50,7 @@ fn can_be_plotted(posed: Problem, printed: Chart) -> Bool {
     :steer => {
       course = conditions.course(direct.line().run())
       after_an_hour = direct.line().at(course.made_good_hourly / course.distance)
-      [start + conditions.stream.drift(60), after_an_hour].all(
+      [start + conditions.stream().drift(60), after_an_hour].all(
         it => sheet.holds(it, inset: sea_room)
       )
     }

@@ -105,7 +105,7 @@ test "a pass is cautioned just where it's within tolerance of a slip, and nearer
 test "the gap to a slip goes through north, and each slip that's nearer gets a caution" {
   var posed = passage
   (posed.conditions.variation, posed.conditions.deviation) = (-3, :fixed(3))
-  (posed.conditions.stream.rate, posed.conditions.wind.leeway) = (0, 3)
+  (posed.conditions.tide, posed.conditions.wind.leeway) = (:given(navigation.Stream {}), 3)
   expect worked_answer(posed, [], none) == steer(357, 42)
   expect mark(posed, [], steer(359, 42)).cautions == [:deviation_forgotten, :leeway_forgotten]
   expect mark(posed, [], steer(358, 42)).cautions == []

@@ -2,6 +2,7 @@
 import ./bearing { Bearing }
 import ./deviation { Deviation }
 import ./geometry { Point, Segment }
+import ./tides { TidalHour, Tide }
 import ./vector { Vector, mile, polar }
 
 // Speeds are in tenths of a knot. A boat always outruns the tide, so every track has a heading.
@@ -23,8 +24,24 @@ pub data Conditions {
   speed: BoatSpeed,
   variation: CompassError = 0,
   deviation: Deviation = :fixed(0),
-  stream: Stream = Stream {},
+  tide: Tide = tides.slack,
   wind: Wind = Wind {},
+}
+
+pub fn Conditions.stream(self) -> Stream {
+  claim if @tide is :given(stream) { result == stream }
+  claim if @tide is :by_table(almanac) {
+    every hour: TidalHour {
+      if tides.leaves_in(almanac, hour) {
+        tides.is_read_from(result, almanac.diamond, hour, almanac.range)
+      }
+    }
+  }
+
+  match @tide {
+    :given(stream) => stream
+    :by_table(almanac) => almanac.stream()
+  }
 }
 
 // What the navigator tells the helm: a heading by the boat's compass, and how long to hold it.
@@ -80,7 +97,7 @@ pub fn Conditions.through_water(self, order: Order) -> Vector {
 }
 
 pub fn Conditions.over_ground(self, order: Order) -> Vector {
-  @through_water(order) + @stream.drift(order.minutes)
+  @through_water(order) + @stream().drift(order.minutes)
 }
 
 // The track has no gap in which a hazard could hide.
@@ -104,7 +121,7 @@ pub spec fn obeys(stretch: Stretch, order: Order, given: Conditions) -> Bool {
 
 pub spec fn reckoned(order: Order, given: Conditions) -> Vector {
   laid_off(given.water_track(order.heading), given.speed, order.minutes)
-    + laid_off(given.stream.set, given.stream.rate, order.minutes)
+    + laid_off(given.stream().set, given.stream().rate, order.minutes)
 }
 
 // A tenth of a knot takes 600 minutes to cover a mile.
@@ -134,11 +151,11 @@ fn Conditions.obey(self, from: Point, order: Order) -> Stretch {
 
 pub fn Conditions.course(self, run: Vector) -> Course {
   // The wind and the compass change only the heading, and not the water track or the time.
-  spec solved = tidal_triangle(@speed, @stream, run)
+  spec solved = tidal_triangle(@speed, @stream(), run)
   claim result.headings == @headings_for(solved.water_track)
   claim result.order == Order { heading: result.headings.compass, minutes: solved.minutes }
 
-  Triangle { water_track, made_good_hourly, minutes } = tidal_triangle(@speed, @stream, run)
+  Triangle { water_track, made_good_hourly, minutes } = tidal_triangle(@speed, @stream(), run)
   headings = @headings_for(water_track)
   order = Order { heading: headings.compass, minutes }
   Course { distance: run.length(), made_good_hourly, headings, order }

@@ -4,7 +4,7 @@ const origin = Point { x: 0, y: 0 }
 const north = Vector { y: -4800.0 }
 
 // With a boat speed of 5.2 knots, this makes a triangle of 5, 12 and 13.
-const cross_tide = Conditions { speed: 52, stream: Stream { set: 90, rate: 20 } }
+const cross_tide = Conditions { speed: 52, tide: :given(Stream { set: 90, rate: 20 }) }
 
 test "the boat heads up into a cross tide, and is slowed by it" {
   course = cross_tide.course(north)
@@ -13,7 +13,7 @@ test "the boat heads up into a cross tide, and is slowed by it" {
 
 test "a fair tide shortens the time, and a foul one lengthens it" {
   (set, minutes) = each((0, 40), (180, 90))
-  conditions = Conditions { speed: 52, stream: Stream { set, rate: 20 } }
+  conditions = Conditions { speed: 52, tide: :given(Stream { set, rate: 20 }) }
   expect conditions.course(north).order == Order { heading: 0, minutes }
 }
 
@@ -61,7 +61,7 @@ test "sailing a worked course arrives, to within its rounding" (
   track: Bearing,
 ) {
   wind = Wind { from: bearing.wrap(track + each(-90, 90)), leeway: 8 }
-  conditions = Conditions { speed, variation, deviation: :fixed(east), stream, wind }
+  conditions = Conditions { speed, variation, deviation: :fixed(east), tide: :given(stream), wind }
   run = polar(F64(track), 4.0 * mile)
   expect conditions.over_ground(conditions.course(run).order).distance_to(run) < 0.1 * mile
 }
@@ -89,9 +89,10 @@ test "a stretch ends where a minute-by-minute reckoning does" (
     }
   }
 
-  end = Conditions { speed, variation, deviation: :fixed(east), stream, wind }.sail(origin, [
-    order,
-  ])[0].path.to
+  end = Conditions { speed, variation, deviation: :fixed(east), tide: :given(stream), wind }.sail(
+    origin,
+    [order],
+  )[0].path.to
   expect F64(end.x).is_near(1000.0 * miles_east, 0.501)
   expect F64(end.y).is_near(-1000.0 * miles_north, 0.501)
 }
@@ -116,7 +117,7 @@ test "the tidal triangle agrees with a search for the heading that stays on the 
   }
 
   knots = (polar(port, F64(speed) / 10.0) + tide).length()
-  order = Conditions { speed, stream }.course(along * F64(length)).order
+  order = Conditions { speed, tide: :given(stream) }.course(along * F64(length)).order
   expect F64(track + bearing.turn(track, order.heading)).is_near(port, 0.501)
   expect F64(order.minutes).is_near(60.0 * F64(length) / 1000.0 / knots, 0.501)
 }

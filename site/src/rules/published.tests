@@ -38,7 +38,7 @@ fn deviation_text(given: Deviation) -> Text {
 
 fn problem_lines(posed: Problem) -> List<Text> {
   conditions = posed.conditions
-  (stream, wind) = (conditions.stream, conditions.wind)
+  (stream, wind) = (conditions.stream(), conditions.wind)
   question: Text = match posed.question {
     :fix(sights) => sights.map(it => "{place_text(it.landmark)} {it.magnetic}").join(";")
     :estimate(run) => "{run.heading} for {run.minutes}"

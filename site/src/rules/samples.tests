@@ -29,7 +29,7 @@ pub const crossing = Problem {
     speed: 52,
     variation: -10,
     deviation: :fixed(4),
-    stream: Stream { set: 90, rate: 20 },
+    tide: :given(Stream { set: 90, rate: 20 }),
     wind: Wind { from: 270, leeway: 5 },
   },
   start: Point { x: 5000, y: 6000 },
@@ -78,4 +78,33 @@ pub const almanac = Almanac {
   high_water: 10 * 60 + 15,
   range: 36,
   leaves: Departure { clock: 12 * 60 + 45, is_summer_time: true },
+}
+
+// The buoy is 4 miles due south. The right answer is 161°C for 45 minutes, by 153°T and 165°M.
+pub const tabled_crossing = Problem {
+  question: :steer,
+  conditions: Conditions {
+    speed: 50,
+    variation: -12,
+    deviation: :by_card(card),
+    tide: :by_table(almanac),
+    wind: Wind { from: 90, leeway: 7 },
+  },
+  start: Point { x: 6250, y: 3000 },
+  goal: place("South buoy", 6250, 7000),
+}
+
+// Start is at 51°21.00′N 19°30.00′W.
+pub const tabled_reckoning = Problem {
+  ..tabled_crossing,
+  question: :estimate(Order { heading: 135, minutes: 45 }),
+  conditions: Conditions { ..tabled_crossing.conditions, wind: Wind { from: 45, leeway: 7 } },
+}
+
+// The route is 2 miles due south, and then 2.5 miles due west.
+pub const tabled_passage = Problem {
+  ..tabled_crossing,
+  question: :passage(Point { x: 6250, y: 5000 }),
+  conditions: Conditions { ..tabled_crossing.conditions, wind: Wind {} },
+  goal: place("West buoy", 3750, 5000),
 }

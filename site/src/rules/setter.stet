@@ -110,7 +110,7 @@ fn draw_conditions(
   if level != :crew { conditions.deviation = :fixed(either_way(edit rng, 4, 7)) }
   if exercise is :estimate | :steer | :passage {
     set_toward = bearing.wrap(track + either_way(edit rng, 35, 135))
-    conditions.stream = Stream { set: set_toward, rate: 10 + 3 * Int(level) + rng.below(9) }
+    conditions.tide = :given(Stream { set: set_toward, rate: 10 + 3 * Int(level) + rng.below(9) })
   }
 
   // A passage is made under engine in a calm, since the learner may lay a leg in any direction.

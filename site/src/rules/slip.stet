@@ -5,6 +5,7 @@ import ./deviation { Deviation }
 import ./geometry { Point, Segment }
 import ./navigation { CompassError, Conditions, Course, Order, Stream, Wind, laid_off }
 import ./problem { Answer, Problem, Question, Sight }
+import ./tides
 import ./vector { Vector, mile }
 
 part proofs/beliefs
@@ -39,7 +40,7 @@ pub fn Slip.is_possible(self, posed: Problem) -> Bool {
   claim if arises_in(self, posed.question) { result == has_figure_for(self, posed.conditions) }
 
   has_deviation = posed.conditions.deviation != :fixed(0)
-  has_tide = posed.conditions.stream.rate > 0
+  has_tide = posed.conditions.stream().rate > 0
   match self {
     :variation_backward | :variation_forgotten => posed.conditions.variation != 0
     :deviation_backward | :deviation_forgotten | :both_backward =>
@@ -67,8 +68,8 @@ spec fn has_figure_for(slip: Slip, given: Conditions) -> Bool {
     :variation_backward | :variation_forgotten => given.variation != 0
     :deviation_backward | :deviation_forgotten | :both_backward => given.deviation is not :fixed(0)
     :deviation_on_sights => given.deviation is :fixed(degrees) and degrees != 0
-    :tide_reversed | :tide_forgotten | :whole_hour_of_tide => given.stream.rate != 0
-    :tide_joined_to_goal | :timed_by_boat_speed => given.stream.rate != 0
+    :tide_reversed | :tide_forgotten | :whole_hour_of_tide => given.stream().rate != 0
+    :tide_joined_to_goal | :timed_by_boat_speed => given.stream().rate != 0
     :leeway_backward | :leeway_forgotten => given.wind.leeway > 0
     :reciprocal | :longitude_scale => true
   }
@@ -123,8 +124,9 @@ fn as_believed(real: Conditions, slip: Slip?) -> Conditions {
     :variation_backward | :both_backward => believed.variation = -real.variation
     :variation_forgotten => believed.variation = 0
     :deviation_forgotten => believed.deviation = :fixed(0)
-    :tide_reversed => believed.stream.set = bearing.reciprocal(real.stream.set)
-    :tide_forgotten => believed.stream = Stream {}
+    :tide_reversed =>
+      believed.tide = :given(Stream { ..real.stream(), set: bearing.reciprocal(real.stream().set) })
+    :tide_forgotten => believed.tide = tides.slack
     :leeway_backward => believed.wind.leeway = -real.wind.leeway
     :leeway_forgotten => believed.wind = Wind {}
     else => {}
@@ -157,9 +159,9 @@ fn reckoned_run(real: Conditions, run: Order, slip: Slip?) -> Vector {
 
   believed = as_believed_on(run.heading, real, slip)
   proof if slip is some(made) { believed_water_track(real, made, run.heading) }
-  (through_water, tide) = (believed.through_water(run), believed.stream.drift(run.minutes))
+  (through_water, tide) = (believed.through_water(run), believed.stream().drift(run.minutes))
   match slip {
-    some(:whole_hour_of_tide) => through_water + believed.stream.drift(60)
+    some(:whole_hour_of_tide) => through_water + believed.stream().drift(60)
     some(:reciprocal) => tide - through_water
     some(:longitude_scale) => (through_water + tide) * short_mile
     else => through_water + tide
@@ -170,7 +172,7 @@ fn leg_order(real: Conditions, leg: Segment, slip: Slip?) -> Order {
   claim is_order_for(result, real, leg, slip)
 
   believed = as_believed(real, slip)
-  still_water = Conditions { ..believed, stream: Stream {} }
+  still_water = Conditions { ..believed, tide: tides.slack }
   run = leg.line().run()
   course = believed.course(run)
   proof if slip is some(made) { believed_heading(real, made, course.headings.water_track) }
@@ -183,7 +185,7 @@ fn leg_order(real: Conditions, leg: Segment, slip: Slip?) -> Order {
         heading: bearing.to_compass(magnetic, -real.deviation.on(:magnetic, magnetic)),
       }
     }
-    some(:tide_joined_to_goal) => still_water.course(run - believed.stream.drift(60)).order
+    some(:tide_joined_to_goal) => still_water.course(run - believed.stream().drift(60)).order
     some(:timed_by_boat_speed) => Order {
       ..course.order,
       minutes: still_water.course(run).order.minutes,
@@ -218,7 +220,7 @@ spec fn is_fix(point: Point, real: Conditions, sights: [Sight; 3], slip: Slip?) 
 spec fn estimated_run(real: Conditions, run: Order, slip: Slip?) -> Vector {
   made = slip else return navigation.reckoned(run, real)
   through_water = laid_off(mistaken_water_track(real, made, run.heading), real.speed, run.minutes)
-  (set, rate) = (real.stream.set, real.stream.rate)
+  (set, rate) = (real.stream().set, real.stream().rate)
   tide = laid_off(set, rate, run.minutes)
   match made {
     :tide_reversed => through_water + laid_off((set + 180) % 360, rate, run.minutes)
@@ -239,13 +241,13 @@ spec fn is_order_for(order: Order, real: Conditions, leg: Segment, slip: Slip?) 
   run = leg.from.run_to(leg.to)
   right = real.course(run)
   made = slip else return order == right.order
-  slack = Conditions { ..real, stream: Stream {} }
-  reversed = Stream { ..real.stream, set: (real.stream.set + 180) % 360 }
+  slack = Conditions { ..real, tide: :given(Stream {}) }
+  reversed = Stream { ..real.stream(), set: (real.stream().set + 180) % 360 }
   (ahead, astern) = (right.headings.water_track, (right.headings.water_track + 180) % 360)
   match made {
-    :tide_reversed => order == Conditions { ..real, stream: reversed }.course(run).order
+    :tide_reversed => order == Conditions { ..real, tide: :given(reversed) }.course(run).order
     :tide_forgotten => order == slack.course(run).order
-    :tide_joined_to_goal => order == slack.course(run - real.stream.drift(60)).order
+    :tide_joined_to_goal => order == slack.course(run - real.stream().drift(60)).order
     :timed_by_boat_speed => order
       == Order { ..right.order, minutes: slack.course(run).order.minutes }
     :longitude_scale => order == real.course(run / 0.625).order

@@ -1,5 +1,7 @@
 // Every answer here was worked out by hand, from the figures in samples.tests.
-import ./samples { card, crossing, fixing, reckoning, steer }
+import ./samples {
+  card, crossing, fixing, reckoning, steer, tabled_crossing, tabled_passage, tabled_reckoning,
+}
 
 fn making(slip: Slip, posed: Problem) -> Answer { worked_answer(posed, [], Mistake { slip }) }
 
@@ -11,6 +13,14 @@ test "with no mistake, the answer is right" {
   expect worked_answer(crossing, [], none) == steer(338, 45)
   expect is_near(worked_answer(reckoning, [], none), 6000, 3400)
   expect is_near(worked_answer(fixing, [], none), 5000, 6000)
+}
+
+test "with no mistake, the tables give the right answer" {
+  expect worked_answer(tabled_crossing, [], none) == steer(161, 45)
+  expect worked_answer(tabled_reckoning, [], none) is :position(point)
+    and sheet.position_text(point) == "51°17.84′N 19°27.86′W"
+  expect tabled_passage.orders(worked_answer(tabled_passage, tabled_passage.safe_waypoints(), none))
+    == [Order { heading: 169, minutes: 23 }, Order { heading: 295, minutes: 23 }]
 }
 
 test "each slip in a course to steer" {

@@ -62,6 +62,11 @@ pub fn Almanac.stream(self) -> Stream {
   @diamond.stream(@hour(), @range)
 }
 
+// The stream is either given, or has to be looked up. Both ways, it holds for the whole problem.
+pub type Tide = given(Stream) | by_table(Almanac)
+
+pub const slack = Tide.given(Stream {})
+
 // A tidal hour runs from 30 minutes before its time to 30 after. A boundary is in the later hour.
 pub spec fn leaves_in(almanac: Almanac, hour: TidalHour) -> Bool {
   by_clock = almanac.high_water + 60 * hour + if almanac.leaves.is_summer_time { 60 } else { 0 }

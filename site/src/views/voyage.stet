@@ -11,8 +11,8 @@ pub view Voyage(posed: Problem, debrief: Debrief) {
   live minute = playback.share * debrief.minutes_afloat()
   live scene = replay.scene_at(posed.start, debrief.track, @minute)
 
-  if posed.conditions.stream.rate > 0 {
-    <Tide stream={posed.conditions.stream} minute={@minute}/>
+  if posed.conditions.stream().rate > 0 {
+    <Tide stream={posed.conditions.stream()} minute={@minute}/>
   }
   <g class.passed={debrief.verdict is :passed}>
     <path class="wake-edge" d={svg.through(@scene.wake)}/>

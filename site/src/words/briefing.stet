@@ -42,7 +42,7 @@ pub fn facts(posed: Problem) -> List<Fact> {
 }
 
 fn wind_and_tide(conditions: Conditions) -> List<Fact> {
-  (stream, wind) = (conditions.stream, conditions.wind)
+  (stream, wind) = (conditions.stream(), conditions.wind)
   flow = "sets {bearing.text(stream.set)}T at {knots_text(stream.rate)}"
   tide = fact("Tidal stream", if stream.rate == 0 { "slack" } else { flow })
   if wind.leeway == 0 { return [tide] }
@@ -69,7 +69,7 @@ pub fn method(posed: Problem) -> List<Text> {
       "Rule that water track from Start, and mark the distance by log with the dividers.",
       "From there, lay off the tide for the time that you sailed. Drag the pin to its end.",
     ]
-    :steer if posed.conditions.stream.rate == 0 => [
+    :steer if posed.conditions.stream().rate == 0 => [
       "Slide the ring of the rules onto Start, and drag a brass end onto the buoy. That end shows the true bearing.",
       to_compass,
       "Carry the red needle of the dividers to Start, and open the blue leg to the buoy. The minutes are 60 × distance ÷ speed.",

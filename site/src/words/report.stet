@@ -141,7 +141,7 @@ pub fn lesson(posed: Problem, made: Slip) -> Text {
       "Remember CADET: from Compass, ADd East for True. From true to compass, it's the other way."
     :deviation_on_sights =>
       "Deviation belongs to the steering compass. Correct a hand bearing for variation only."
-    :tide_reversed => "Unlike a wind, a stream is named for where it goes. This one carries you toward {bearing.text(conditions.stream.set)}T."
+    :tide_reversed => "Unlike a wind, a stream is named for where it goes. This one carries you toward {bearing.text(conditions.stream().set)}T."
     :tide_forgotten =>
       "The water itself is moving, and neither the compass nor the log can feel it."
     :whole_hour_of_tide => "The rate is for an hour. Scale it to the time that you sailed."

@@ -59,7 +59,7 @@ fn fix(posed: Problem, sights: [Sight]) -> Part {
 
 fn estimate(posed: Problem, run: Order) -> Part {
   conditions = posed.conditions
-  (start, stream) = (posed.start.vector(), conditions.stream)
+  (start, stream) = (posed.start.vector(), conditions.stream())
   water = Line { from: start, to: start + conditions.through_water(run) }
   tide = Line { from: water.to, to: start + conditions.over_ground(run) }
 
@@ -86,7 +86,7 @@ fn estimate(posed: Problem, run: Order) -> Part {
 
 fn leg(title: Str, conditions: Conditions, path: Segment) -> Part {
   course = conditions.course(path.line().run())
-  (headings, stream) = (course.headings, conditions.stream)
+  (headings, stream) = (course.headings, conditions.stream())
   var sums: List<Fact> = [fact("Ground track", run_text(path.line()))]
   if stream.rate > 0 {
     sums.push(fact("Tide", "{bearing.text(stream.set)}T, {knots_text(stream.rate)}"))

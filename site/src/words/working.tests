@@ -73,7 +73,7 @@ test "any leg's triangle is all on the chart, closes, and is to scale for the ti
 ) {
   path = Segment { from: Point { x: from.0, y: from.1 }, to: Point { x: to.0, y: to.1 } }
   if stream.rate == 0 or path.from.distance_to(path.to) < 0.5 * mile { return }
-  part = leg("Leg 1", Conditions { speed, stream }, path)
+  part = leg("Leg 1", Conditions { speed, tide: :given(stream) }, path)
   [ground, tide, water] = part.strokes.map(it => it.line) else panic("it isn't a triangle")
   expect [ground, tide, water].all(side => sheet.holds(side.from) and sheet.holds(side.to))
   expect ground.from == path.from.vector() and tide.from == ground.from and water.from == tide.to
