@@ -5,7 +5,7 @@ import ./deviation { Deviation }
 import ./geometry { Point, Segment }
 import ./navigation { CompassError, Conditions, Course, Order, Stream, Wind, laid_off }
 import ./problem { Answer, Problem, Question, Sight }
-import ./tides
+import ./tides { Almanac }
 import ./vector { Vector, mile }
 
 part proofs/beliefs
@@ -26,6 +26,11 @@ pub table Slip        | title: Str {
   leeway_forgotten    | "Leeway left out"
   reciprocal          | "Reciprocal bearing used"
   longitude_scale     | "Distance taken from the longitude scale"
+  hour_too_early      | "Tidal hour one too early"
+  hour_too_late       | "Tidal hour one too late"
+  hour_mirrored       | "Before and after high water confused"
+  spring_rate         | "Spring rate used"
+  neap_rate           | "Neap rate used"
 }
 
 // A slip is made throughout, unless it's on just one leg of a passage.
@@ -52,6 +57,8 @@ pub fn Slip.is_possible(self, posed: Problem) -> Bool {
     :tide_joined_to_goal | :timed_by_boat_speed => has_tide and not posed.asks_for_position()
     :leeway_backward | :leeway_forgotten => posed.conditions.wind.leeway > 0
     :reciprocal | :longitude_scale => posed.question is not :fix(_)
+    :hour_too_early | :hour_too_late | :hour_mirrored | :spring_rate | :neap_rate =>
+      posed.conditions.tide is :by_table(almanac) and misread(almanac, self) != almanac.stream()
   }
 }
 
@@ -72,6 +79,8 @@ spec fn has_figure_for(slip: Slip, given: Conditions) -> Bool {
     :tide_joined_to_goal | :timed_by_boat_speed => given.stream().rate != 0
     :leeway_backward | :leeway_forgotten => given.wind.leeway > 0
     :reciprocal | :longitude_scale => true
+    :hour_too_early | :hour_too_late | :hour_mirrored | :spring_rate | :neap_rate =>
+      looked_up(given, slip) != given.stream()
   }
 }
 
@@ -120,7 +129,8 @@ pub fn worked_answer(posed: Problem, waypoints: [Point], mistake: Mistake?) -> A
 // turned backward here, since the card has to be read first.
 fn as_believed(real: Conditions, slip: Slip?) -> Conditions {
   var believed = real
-  match slip else return real {
+  made = slip else return real
+  match made {
     :variation_backward | :both_backward => believed.variation = -real.variation
     :variation_forgotten => believed.variation = 0
     :deviation_forgotten => believed.deviation = :fixed(0)
@@ -129,10 +139,26 @@ fn as_believed(real: Conditions, slip: Slip?) -> Conditions {
     :tide_forgotten => believed.tide = tides.slack
     :leeway_backward => believed.wind.leeway = -real.wind.leeway
     :leeway_forgotten => believed.wind = Wind {}
+    :hour_too_early | :hour_too_late | :hour_mirrored | :spring_rate | :neap_rate => if real.tide
+        is :by_table(almanac) {
+      believed.tide = :given(misread(almanac, made))
+    }
     else => {}
   }
 
   believed
+}
+
+fn misread(almanac: Almanac, made: Slip) -> Stream {
+  (diamond, hour, range) = (almanac.diamond, almanac.hour(), almanac.range)
+  match made {
+    :hour_too_early => diamond.stream(hour - 1, range)
+    :hour_too_late => diamond.stream(hour + 1, range)
+    :hour_mirrored => diamond.stream(-hour, range)
+    :spring_rate => diamond.stream(hour, diamond.spring_range)
+    :neap_rate => diamond.stream(hour, diamond.neap_range)
+    else => almanac.stream()
+  }
 }
 
 fn as_believed_on(compass: Bearing, real: Conditions, slip: Slip?) -> Conditions {
@@ -220,7 +246,7 @@ spec fn is_fix(point: Point, real: Conditions, sights: [Sight; 3], slip: Slip?) 
 spec fn estimated_run(real: Conditions, run: Order, slip: Slip?) -> Vector {
   made = slip else return navigation.reckoned(run, real)
   through_water = laid_off(mistaken_water_track(real, made, run.heading), real.speed, run.minutes)
-  (set, rate) = (real.stream().set, real.stream().rate)
+  Stream { set, rate } = looked_up(real, made)
   tide = laid_off(set, rate, run.minutes)
   match made {
     :tide_reversed => through_water + laid_off((set + 180) % 360, rate, run.minutes)
@@ -229,6 +255,20 @@ spec fn estimated_run(real: Conditions, run: Order, slip: Slip?) -> Vector {
     :reciprocal => tide - through_water
     :longitude_scale => (through_water + tide) * 0.625
     else => through_water + tide
+  }
+}
+
+// The stream that's taken from the table, which only a slip in the lookup changes.
+spec fn looked_up(real: Conditions, made: Slip) -> Stream {
+  :by_table(almanac) = real.tide else return real.stream()
+  (hour, row) = (almanac.hour(), almanac.diamond.rows[6 + almanac.hour()])
+  match made {
+    :hour_too_early => almanac.diamond.stream(hour - 1, almanac.range)
+    :hour_too_late => almanac.diamond.stream(hour + 1, almanac.range)
+    :hour_mirrored => almanac.diamond.stream(-hour, almanac.range)
+    :spring_rate => Stream { set: row.set, rate: row.springs }
+    :neap_rate => Stream { set: row.set, rate: row.neaps }
+    else => real.stream()
   }
 }
 
@@ -247,6 +287,8 @@ spec fn is_order_for(order: Order, real: Conditions, leg: Segment, slip: Slip?) 
   match made {
     :tide_reversed => order == Conditions { ..real, tide: :given(reversed) }.course(run).order
     :tide_forgotten => order == slack.course(run).order
+    :hour_too_early | :hour_too_late | :hour_mirrored | :spring_rate | :neap_rate =>
+      order == Conditions { ..real, tide: :given(looked_up(real, made)) }.course(run).order
     :tide_joined_to_goal => order == slack.course(run - real.stream().drift(60)).order
     :timed_by_boat_speed => order
       == Order { ..right.order, minutes: slack.course(run).order.minutes }

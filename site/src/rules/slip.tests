@@ -1,6 +1,7 @@
 // Every answer here was worked out by hand, from the figures in samples.tests.
 import ./samples {
-  card, crossing, fixing, reckoning, steer, tabled_crossing, tabled_passage, tabled_reckoning,
+  almanac, card, crossing, fixing, reckoning, steer, tabled_crossing, tabled_passage,
+  tabled_reckoning,
 }
 
 fn making(slip: Slip, posed: Problem) -> Answer { worked_answer(posed, [], Mistake { slip }) }
@@ -111,4 +112,34 @@ test "with a card, the three slips in steering deviation apply even on a heading
   expect [Slip.deviation_backward, :deviation_forgotten, :both_backward].all(
     it => it.is_possible(posed)
   )
+}
+
+fn lookup_slips(take day: Almanac) -> List<Slip> {
+  var posed = tabled_crossing
+  posed.conditions.tide = :by_table(day)
+  Slip.all[Int(Slip.hour_too_early)..].filter(it => it.is_possible(posed))
+}
+
+test "a slip in the lookup applies only where it changes the set or the rate" {
+  hours: List<Slip> = [:hour_too_early, :hour_too_late, :hour_mirrored]
+  expect lookup_slips(almanac) == hours + [:spring_rate, :neap_rate]
+
+  // A range of 4.7 m rounds to the spring rate too, and 2.5 m to the neap rate.
+  expect lookup_slips(Almanac { ..almanac, range: each(48, 47) }) == hours + [:neap_rate]
+  expect lookup_slips(Almanac { ..almanac, range: each(24, 25) }) == hours + [:spring_rate]
+
+  // The hour of high water is neither before nor after it.
+  expect lookup_slips(Almanac { ..almanac, high_water: 12 * 60 })
+    == [:hour_too_early, :hour_too_late, :spring_rate, :neap_rate]
+
+  var repeated = almanac
+  repeated.diamond.rows[7] = almanac.diamond.row(2)
+  expect lookup_slips(repeated) == [:hour_too_late, :hour_mirrored, :spring_rate, :neap_rate]
+}
+
+test "forgetting summer time makes the hour one too late" {
+  var forgetful = tabled_crossing
+  forgetful.conditions.tide =
+    :by_table(Almanac { ..almanac, leaves: tides.Departure { clock: almanac.leaves.clock } })
+  expect worked_answer(forgetful, [], none) == making(:hour_too_late, tabled_crossing)
 }

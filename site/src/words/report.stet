@@ -3,9 +3,10 @@ import ../chart/sheet { position_text }
 import ../rules/bearing { Correction }
 import ../rules/hazard { Crossing, Strike }
 import ../rules/marking { Debrief, Verdict }
-import ../rules/navigation { Order }
+import ../rules/navigation { Order, knots_text }
 import ../rules/problem { Answer, Problem }
 import ../rules/slip { Mistake, Slip, worked_answer }
+import ../rules/tides { Tide, hour_text, range_text, time_text }
 import ../rules/vector { miles_text }
 
 // One figure of the answer, ticked or crossed.
@@ -153,7 +154,22 @@ pub fn lesson(posed: Problem, made: Slip) -> Text {
       "The boat slides away from the wind, so her water track is downwind of her heading."
     :reciprocal => "Every line has two bearings. Use the end that points the way you're going."
     :longitude_scale => "A mile is a minute of latitude, so measure at the side of the chart. A minute of longitude is shorter."
+    :hour_too_early => "A tidal hour runs from 30 minutes before its time to 30 after, and a boundary belongs to the later hour.{right_hour(conditions.tide)}"
+    :hour_too_late => "Forgetting summer time does this: take an hour off it to get UT. A tidal hour lasts until 30 minutes after its time.{right_hour(conditions.tide)}"
+    :hour_mirrored => "The hours before high water are minus, and those after it are plus.{right_hour(conditions.tide)}"
+    :spring_rate => "The spring rate is only for a day with the mean spring range. On a smaller range, the stream is weaker.{right_rate(conditions.tide)}"
+    :neap_rate => "The neap rate is only for a day with the mean neap range. On a bigger range, the stream is stronger.{right_rate(conditions.tide)}"
   }
+}
+
+fn right_hour(tide: Tide) -> Text {
+  :by_table(almanac) = tide else return ""
+  " You left at {time_text(almanac.leaves.in_ut())} UT, and {hour_text(almanac.hour())} is from {almanac.period_text()}."
+}
+
+fn right_rate(tide: Tide) -> Text {
+  :by_table(almanac) = tide else return ""
+  " Today's {range_text(almanac.range)} gives {knots_text(almanac.stream().rate)}."
 }
 
 fn correction_lesson(posed: Problem, correction: Correction) -> Text {

@@ -1,5 +1,9 @@
+import ../chart/sheet
 import ../rules/geometry { Point }
-import ../rules/samples { card, crossing, fixing, reckoning, rock, steer }
+import ../rules/samples {
+  card, crossing, fixing, reckoning, rock, steer, place, tabled_crossing, tabled_passage,
+  tabled_reckoning,
+}
 
 test "each figure is compared with the right one" {
   expect checks(marking.mark(crossing, [], steer(24, 46))) == [
@@ -118,4 +122,64 @@ test "a slip on one leg is told that leg's number, counting from 1" {
   ]
   expect titles(crossing, :plan([Point { x: 5000, y: 3600 }], orders))
     == ["Tidal stream reversed on leg {leg}"]
+}
+
+test "with tables, each of these courses fails, and names the one slip that gives just its figures" {
+  (heading, minutes, title) = each(
+    (176, 42, "Tidal hour one too early"),
+    (161, 57, "Tidal hour one too late"),
+    (201, 51, "Before and after high water confused"),
+    (136, 45, "Variation applied backward"),
+    (1, 45, "Reciprocal bearing used"),
+  )
+
+  debrief = marking.mark(tabled_crossing, [], steer(heading, minutes))
+  expect debrief.verdict is :wide and debrief.mistakes.map(mistake_title) == [title]
+  expect worked_answer(tabled_crossing, [], debrief.mistakes[0]) == debrief.answer
+}
+
+test "the boat has the deviation of the wrong heading that she's given" {
+  expect marking.mark(tabled_crossing, [], steer(161, 45)).verdict is :passed
+  expect marking.mark(tabled_crossing, [], steer(1, 45)).track.map(it => it.heading) == [347]
+}
+
+fn pin(latitude: F64, longitude: F64) -> Answer {
+  :position(sheet.point_at(latitude, longitude) else panic("it's off the chart"))
+}
+
+test "a pin names each slip in the lookup that fits it" {
+  expect marking.mark(tabled_reckoning, [], pin(17.84, 27.86)).verdict is :passed
+  expect titles(tabled_reckoning, pin(18.39, 24.16)) == ["Before and after high water confused"]
+  expect titles(tabled_reckoning, pin(17.71, 28.43))
+    == ["Exactly one hour of tide allowed", "Spring rate used"]
+
+  // The neap rate carries her 0.45 miles less far on 250°T.
+  expect titles(tabled_reckoning, pin(17.99, 27.18)) == ["Neap rate used"]
+}
+
+test "a slip in the lookup can be on one leg" {
+  orders: List<Order> = [Order { heading: 169, minutes: 23 }, Order { heading: 296, minutes: 27 }]
+  debrief = marking.mark(tabled_passage, [], :plan(tabled_passage.safe_waypoints(), orders))
+  expect debrief.verdict is :wide
+  expect debrief.mistakes.map(mistake_title) == ["Tidal hour one too early on leg 2"]
+}
+
+// The one leg is 2 miles on 250°T, straight down the stream.
+test "a passage that passes by the spring rate is cautioned" {
+  posed = Problem { ..tabled_passage, goal: place("Far buoy", 4371, 3684) }
+  (minutes, cautions) = each((16, 1), (17, 0), (18, 0))
+  debrief = marking.mark(posed, [], steer(268, minutes))
+  expect debrief.verdict is :passed and debrief.right_answer == steer(268, 18)
+  expect debrief.cautions.map(it => it.title) == List.filled(cautions, "Spring rate used")
+}
+
+test "the lesson on a lookup ends with the right hour or rate" {
+  for made in [Slip.hour_too_early, :hour_too_late, :hour_mirrored] {
+    expect lesson(tabled_crossing, made)
+      .ends_with(". You left at 1145 UT, and HW+2 is from 1145 to 1244 UT.")
+  }
+
+  expect lesson(tabled_crossing, :hour_too_late).starts_with("Forgetting summer time does this")
+  expect lesson(tabled_crossing, each(Slip.spring_rate, Slip.neap_rate))
+    .ends_with(". Today's 3.6 m gives 1.8 kn.")
 }
