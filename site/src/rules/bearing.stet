@@ -68,5 +68,6 @@ pub fn text(bearing: Bearing) -> Text {
 }
 
 pub fn correction_text(correction: Correction) -> Text {
+  if correction == 0 { return "0°" }
   "{correction.abs()}°{if correction < 0 { "W" } else { "E" }}"
 }

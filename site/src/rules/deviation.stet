@@ -26,6 +26,8 @@ pub table Column | letter: Str {
   magnetic       | "M"
 }
 
+pub fn Column.text(self, heading: Bearing) -> Text { "{bearing.text(heading)}{@letter}" }
+
 pub fn Row.heading(self, column: Column) -> Bearing {
   if column == :compass { @compass } else { @magnetic }
 }

@@ -73,6 +73,10 @@ pub fn time_text(time: Int) -> Text {
   "{(minutes / 60).zero_pad(2)}{(minutes % 60).zero_pad(2)}"
 }
 
+pub fn Departure.text(self) -> Text {
+  "{time_text(@clock)} {if @is_summer_time { "summer time" } else { "UT" }}"
+}
+
 pub fn hour_text(hour: TidalHour) -> Text {
   if hour == 0 { "HW" } else { "HW{if hour < 0 { "−" } else { "+" }}{hour.abs()}" }
 }

@@ -3,9 +3,12 @@ import ../rules/geometry { Point, Segment }
 import ../rules/marking
 import ../rules/navigation { Order }
 import ../rules/problem { Answer }
-import ../rules/samples { crossing, fixing, reckoning }
+import ../rules/samples {
+  almanac, crossing, fixing, reckoning, tabled_crossing, tabled_passage, tabled_reckoning,
+}
 import ../rules/setter { Paper }
 import ../rules/syllabus { Exercise, Level }
+import ../rules/tides { Almanac, Departure }
 import ../rules/vector { Vector }
 
 fn lines(posed: Problem) -> List<Text> { facts(posed).map(it => "{it.label}: {it.value}") }
@@ -22,6 +25,40 @@ test "a course to steer comes with every figure that it depends on" {
 
 expect lines(reckoning)[..2] == ["Steered: 001°C for 30 min", "Distance by log: 2.60 M"]
 expect lines(fixing)[..4] == ["A: 010°M", "B: 100°M", "C: 235°M", "Variation: 10°W"]
+
+test "tables take the place of the stream and the deviation" {
+  expect lines(tabled_crossing) == [
+    "Boat speed: 5.0 kn",
+    "Leaving Start: 1245 summer time",
+    "High water: 1015 UT",
+    "Range today: 3.6 m",
+    "Wind: from E, 7° leeway",
+    "Variation: 12°W",
+  ]
+  expect story(tabled_crossing).ends_with(
+    "how long? Your clock is on summer time, an hour ahead of UT. The stream of the hour in which you leave holds for the whole problem."
+  )
+}
+
+test "the briefing says when the clock is on UT" {
+  var posed = tabled_crossing
+  posed.conditions.tide = :by_table(Almanac { ..almanac, leaves: Departure { clock: 9 * 60 + 5 } })
+  expect lines(posed)[1] == "Leaving Start: 0905 UT" and story(posed).contains("clock is on UT.")
+}
+
+test "the method explains each lookup, where there's one to make" {
+  for (posed, column) in [
+    (tabled_crossing, "that magnetic"),
+    (tabled_passage, "that magnetic"),
+    (tabled_reckoning, "the compass"),
+  ] {
+    steps = method(posed)
+    expect steps[0].contains("summer time") and steps[1].contains("neap rate")
+    expect steps.count(it => it.contains("deviation card by {column} heading")) == 1
+  }
+
+  expect not method(each(crossing, reckoning)).any(it => it.contains("card") or it.contains("UT"))
+}
 
 // The rest of this file is a candidate who has only the briefing and the chart, and their own sums.
 // Positions are in miles east and north.
