@@ -1,11 +1,13 @@
 // The model answer: its sums, and the construction that goes with them.
 import ../chart/sheet
-import ../rules/bearing { Correction }
+import ../rules/bearing { Bearing, Correction }
+import ../rules/deviation { Column, Deviation }
 import ../rules/geometry { Point, Segment }
 import ../rules/navigation { Conditions, Order, Stream, knots_text }
 import ../rules/problem { Problem, Sight }
 import ../rules/vector { Line, mile, miles_text }
 import ./briefing { Fact, fact }
+import ./lookups
 
 // By convention, the number of arrowheads says what a line stands for.
 pub table Role  | arrowheads: Int | label: Str {
@@ -16,9 +18,23 @@ pub table Role  | arrowheads: Int | label: Str {
 }
 
 pub data Stroke { role: Role, line: Line }
-pub data Part { key title: Text, sums: List<Fact>, strokes: List<Stroke> }
+
+// `rows_used` has the first cell of each row of a table that the sums read.
+pub data Part {
+  key title: Text,
+  sums: List<Fact>,
+  strokes: List<Stroke> = [],
+  rows_used: List<Text> = [],
+}
 
 pub fn parts(posed: Problem, waypoints: [Point]) -> List<Part> {
+  :by_table(almanac) = posed.conditions.tide else return chartwork(posed, waypoints)
+  found = lookups.in_streams(almanac)
+  [Part { title: "The tidal stream", sums: found.steps, rows_used: found.rows }]
+    + chartwork(posed, waypoints)
+}
+
+fn chartwork(posed: Problem, waypoints: [Point]) -> List<Part> {
   match posed.question {
     :fix(sights) => [fix(posed, sights)]
     :estimate(run) => [estimate(posed, run)]
@@ -64,8 +80,9 @@ fn estimate(posed: Problem, run: Order) -> Part {
   tide = Line { from: water.to, to: start + conditions.over_ground(run) }
 
   var sums: List<Fact> = [fact("Steered", "{bearing.text(run.heading)}C")]
-  east = conditions.deviation.on(:compass, run.heading)
-  correct(edit sums, "Deviation", east, "{bearing.text(bearing.to_true(run.heading, east))}M")
+  magnetic = bearing.to_true(run.heading, conditions.deviation.on(:compass, run.heading))
+  rows_used =
+    allow_for(edit sums, conditions.deviation, :compass, run.heading, "{bearing.text(magnetic)}M")
   correct(
     edit sums,
     "Variation",
@@ -81,7 +98,7 @@ fn estimate(posed: Problem, run: Order) -> Part {
     Stroke { role: :water_track, line: water },
     Stroke { role: :tide, line: tide },
   ]
-  Part { title: "From Start", sums, strokes }
+  Part { title: "From Start", sums, strokes, rows_used }
 }
 
 fn leg(title: Str, conditions: Conditions, path: Segment) -> Part {
@@ -102,13 +119,18 @@ fn leg(title: Str, conditions: Conditions, path: Segment) -> Part {
   }
 
   correct(edit sums, "Variation", conditions.variation, "{bearing.text(headings.magnetic)}M")
-  east = conditions.deviation.on(:magnetic, headings.magnetic)
-  correct(edit sums, "Deviation", east, "{bearing.text(headings.compass)}C")
+  rows_used = allow_for(
+    edit sums,
+    conditions.deviation,
+    :magnetic,
+    headings.magnetic,
+    "{bearing.text(headings.compass)}C",
+  )
   sums.push(fact("Speed over the ground", "{(course.made_good_hourly / mile).to_fixed(2)} kn"))
   sums.push(fact("Steer", "{bearing.text(course.order.heading)}C for {course.order.minutes} min"))
   track = path.line()
   if stream.rate == 0 {
-    return Part { title, sums, strokes: [Stroke { role: :ground_track, line: track }] }
+    return Part { title, sums, strokes: [Stroke { role: :ground_track, line: track }], rows_used }
   }
 
   minutes = triangle_minutes.first_where(it => {
@@ -116,7 +138,12 @@ fn leg(title: Str, conditions: Conditions, path: Segment) -> Part {
   }) else panic("a leg is too near the edge for any triangle")
 
   if minutes != 60 { sums.push(fact("Triangle drawn for", "{minutes} min")) }
-  Part { title, sums, strokes: triangle(stream, track, course.made_good_hourly, minutes) }
+  Part {
+    title,
+    sums,
+    strokes: triangle(stream, track, course.made_good_hourly, minutes),
+    rows_used,
+  }
 }
 
 // A triangle is drawn for the longest of these times that fits on the chart. The last always does,
@@ -137,6 +164,25 @@ fn correct(edit sums: List<Fact>, name: Str, correction: Correction, corrected: 
   if correction != 0 {
     sums.push(fact("{name} {bearing.correction_text(correction)}", corrected))
   }
+}
+
+// A card is shown being read even where it gives no deviation. Returns the rows that were used.
+fn allow_for(
+  edit sums: List<Fact>,
+  given: Deviation,
+  column: Column,
+  heading: Bearing,
+  corrected: Str,
+) -> List<Text> {
+  east = given.on(column, heading)
+  :by_card(card) = given else {
+    correct(edit sums, "Deviation", east, corrected)
+    return []
+  }
+
+  found = lookups.in_card(card, column, heading)
+  sums.append(found.steps + [fact("Deviation {bearing.correction_text(east)}", corrected)])
+  found.rows
 }
 
 fn run_text(line: Line) -> Text {

@@ -1,5 +1,7 @@
 import ../rules/navigation { BoatSpeed, Stream }
-import ../rules/samples { crossing, fixing, reckoning }
+import ../rules/samples {
+  crossing, fixing, reckoning, tabled_crossing, tabled_passage, tabled_reckoning,
+}
 import ../rules/setter { Paper }
 import ../rules/syllabus { Exercise, Level }
 
@@ -45,6 +47,43 @@ test "the working for a fix" {
     == ["A: 010°M → 000°T", "B: 100°M → 090°T", "C: 235°M → 225°T", "Fix: 51°18.00′N 19°32.00′W"]
   expect parts(fixing, [])[0].strokes.count(it => it.line.distance_to(fixing.start.vector()) < 1.0)
     == 3
+}
+
+fn lines(part: Part) -> List<Text> { part.sums.map(it => "{it.label}: {it.value}") }
+
+test "with tables, the stream is looked up first, and the card once variation has been applied" {
+  [stream, course] = parts(tabled_crossing, []) else panic("there aren't two parts")
+  expect lines(stream).last() == "Stream: 250°T, 1.8 kn" and stream.rows_used == ["HW+2"]
+  expect lines(course)[1..9] == [
+    "Tide: 250°T, 1.8 kn",
+    "Water track: 160°T, 5.0 kn",
+    "Leeway, 7° upwind: 153°T",
+    "Variation 12°W: 165°M",
+    "Card at 155°M: 5°E",
+    "Card at 182°M: 2°E",
+    "165°M is 10 ÷ 27 of the way: 3.89°E",
+    "Deviation 4°E: 161°C",
+  ]
+  expect course.rows_used == ["150°C", "180°C"]
+}
+
+test "an estimate reads the card by compass, even where it gives no deviation" {
+  expect lines(parts(tabled_reckoning, [])[1])[1..5] == [
+    "Card at 120°C: 6°E",
+    "Card at 150°C: 5°E",
+    "135°C is 15 ÷ 30 of the way: 5.50°E",
+    "Deviation 6°E: 141°M",
+  ]
+  posed = Problem { ..tabled_reckoning, question: :estimate(Order { heading: 20, minutes: 30 }) }
+  expect lines(parts(posed, [])[1])[3..5]
+    == ["020°C is 20 ÷ 30 of the way: 0°", "Deviation 0°: 020°M"]
+}
+
+test "each leg of a passage reads the card for itself" {
+  worked = parts(tabled_passage, tabled_passage.safe_waypoints())
+  expect worked.flat_map(lines).filter(it => it.starts_with("Deviation"))
+    == ["Deviation 3°E: 169°C", "Deviation 6°W: 295°C"]
+  expect worked.map(it => it.rows_used.join(" ")) == ["HW+2", "150°C 180°C", "270°C 300°C"]
 }
 
 // Start is 0.62 of a mile from the south edge, and the tide sets toward it at 1.6 knots.
