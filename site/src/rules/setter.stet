@@ -4,6 +4,7 @@ import ../chart/chart { Chart, ChartNumber }
 import ../chart/sheet
 import ../chart/survey
 import ./bearing { Bearing }
+import ./chance { either_way, spread }
 import ./fairness
 import ./geometry { Point }
 import ./marking
@@ -132,11 +133,4 @@ fn draw_sights(edit rng: Rng, printed: Chart, boat: Point) -> [Sight; 3]? {
   [a, b, c] = sights else return none
   cuts = [(a, b), (b, c), (c, a)].map(((one, other)) => bearing.gap(one.magnetic, other.magnetic))
   if cuts.all(cut => 30 <= cut <= 150) { [a, b, c] } else { none }
-}
-
-fn spread(edit rng: Rng, low: F64, high: F64) -> F64 { low + rng.float() * (high - low) }
-
-fn either_way(edit rng: Rng, least: Int, most: Int) -> Int {
-  size = least + rng.below(most - least + 1)
-  if rng.chance(0.5) { size } else { -size }
 }
