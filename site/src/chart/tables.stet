@@ -36,11 +36,11 @@ const degrees_an_hour = 29.0
 // swinging round while it's weak.
 pub fn diamond(number: ChartNumber) -> Diamond {
   var rng = random.stream(number, diamond_stream)
-  (ebb, strongest) = (spread(edit rng, 0.0, 360.0), spread(edit rng, 20.0, 25.0))
+  (ebb, strongest) = (spread(edit rng, 0.0, 360.0), spread(edit rng, 22.0, 25.0))
   (turning, weakest) =
-    (ebb + if rng.chance(0.5) { 90.0 } else { -90.0 }, spread(edit rng, 4.0, 9.0))
+    (ebb + if rng.chance(0.5) { 90.0 } else { -90.0 }, spread(edit rng, 6.0, 10.0))
   turns_at = spread(edit rng, -2.0, 2.0)
-  (spring_range, neap_share) = (rng.between(40, 64), spread(edit rng, 0.45, 0.55))
+  (spring_range, neap_share) = (rng.between(40, 64), spread(edit rng, 0.45, 0.52))
   var rows = [Row { set: 0, springs: 0, neaps: 0 }; 13]
   for hour in -6..=6 {
     phase = degrees_an_hour * (F64(hour) - turns_at)

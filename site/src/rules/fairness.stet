@@ -19,6 +19,7 @@ pub fn is_fair(posed: Problem, printed: Chart) -> Bool {
   track = posed.conditions.sail(posed.start, posed.orders(right))
   printed.places().all(place => place.position.distance_to(posed.start) > mile)
     and can_be_sailed(posed, track)
+    and (posed.conditions.deviation is :fixed(_) or arrives(posed, track))
     and every_slip_shows(posed, right)
     and can_be_plotted(posed, printed)
     and track.all(stretch => has_sea_room(stretch.path, printed.hazards, sea_room))
@@ -30,6 +31,11 @@ fn can_be_sailed(posed: Problem, track: [Stretch]) -> Bool {
   track.last() is some(last)
     and 15 <= last.minutes <= longest_leg_minutes
     and (wind.leeway == 0 or track.all(it => 50 <= bearing.gap(it.heading, wind.from) <= 140))
+}
+
+// Rounding on a card can leave the right headings 1° out, which adds up over long legs.
+fn arrives(posed: Problem, track: [Stretch]) -> Bool {
+  track.last() is some(last) and marking.positions_agree(last.path.to, posed.goal.position)
 }
 
 // A learner who makes a classic slip mustn't pass by luck.

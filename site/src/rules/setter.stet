@@ -12,6 +12,7 @@ import ./navigation { Conditions, Order, Stream, Wind }
 import ./problem { Problem, Question, Sight }
 import ./slip { Mistake, Slip }
 import ./syllabus { Exercise, Level }
+import ./tabling { Tabling }
 import ./vector { mile, polar }
 
 const most_draws = 10_000
@@ -19,7 +20,11 @@ const most_draws = 10_000
 // How many fair problems are looked at, in the hope of one where a slip would put the boat aground.
 const shortlist = 6
 
-// A chart, with a problem for every exercise at every level.
+// These levels' problems decide which coast a chart has, so no level can ever be added to them.
+const first_levels = [Level.crew, :mate, :skipper]
+
+// A chart, with a problem for every exercise at every level. Navigator's are set when they're asked
+// for, so that the other levels don't wait for them.
 pub type Paper { pub readonly printed: Chart, problems: List<Problem> }
 
 // A few coasts are too cramped for some exercise, and those are thrown away.
@@ -35,15 +40,21 @@ pub fn Paper.new(number: ChartNumber) -> Paper {
 }
 
 pub fn Paper.problem(self, exercise: Exercise, level: Level) -> Problem {
-  @problems[index_of(exercise, level)]
+  if level == :navigator {
+    set_with_tables(@printed, exercise)
+  } else {
+    @problems[index_of(exercise, level)]
+  }
 }
 
-fn index_of(exercise: Exercise, level: Level) -> Int { Int(exercise) * Level.all.size + Int(level) }
+fn index_of(exercise: Exercise, level: Level) -> Int {
+  Int(exercise) * first_levels.size + Int(level)
+}
 
 fn set_all(printed: Chart) -> List<Problem>? {
   var problems = List<Problem>()
   for exercise in Exercise.all {
-    for level in Level.all { problems.push(try set(printed, exercise, level)) }
+    for level in first_levels { problems.push(try set(printed, exercise, level)) }
   }
 
   problems
@@ -51,9 +62,27 @@ fn set_all(printed: Chart) -> List<Problem>? {
 
 fn set(printed: Chart, exercise: Exercise, level: Level) -> Problem? {
   var rng = random.stream(printed.number, 1 + index_of(exercise, level))
+  best_of(printed, () => draw(edit rng, printed, exercise, level))
+}
+
+// The coast can't be thrown away now, so this keeps on drawing. slow/every_chart.sh checks that it
+// ends on every chart.
+fn set_with_tables(printed: Chart, exercise: Exercise) -> Problem {
+  var rng = random.stream(printed.number, 1 + Exercise.all.size * first_levels.size + Int(exercise))
+  loop {
+    tabled = Tabling(edit rng, printed.number)
+    found = best_of(printed, () => {
+      tabled.apply(edit rng, try draw(edit rng, printed, exercise, :navigator))
+    })
+
+    if found is some(posed) { return posed }
+  }
+}
+
+fn best_of(printed: Chart, next_draw: fn() -> Problem?) -> Problem? {
   var fair = List<Problem>()
   for _ in 0..most_draws {
-    posed = draw(edit rng, printed, exercise, level) else continue
+    posed = next_draw() else continue
     if not fairness.is_fair(posed, printed) { continue }
     if has_teeth(posed, printed) { return posed }
     fair.push(posed)
@@ -77,19 +106,30 @@ fn draw(edit rng: Rng, printed: Chart, exercise: Exercise, level: Level) -> Prob
   miles = match exercise {
     :fix => spread(edit rng, 1.5, 7.5)
     :passage => spread(edit rng, 4.5, 8.0)
+    :steer if level == :navigator => spread(edit rng, 2.2, 5.0)
     else => spread(edit rng, 2.8, 6.5)
   }
 
   var start = goal.position.moved(-polar(F64(track), miles * mile))
   if not sheet.holds(start.vector(), inset: 0.6 * mile) { return none }
 
-  conditions = draw_conditions(edit rng, printed, exercise, level, track)
+  // Navigator's conditions start out as Skipper's, and its runs are short enough for one tidal
+  // hour.
+  conditions = draw_conditions(
+    edit rng,
+    printed,
+    exercise,
+    if level == :navigator { :skipper } else { level },
+    track,
+  )
   question: Question = match exercise {
     :heading | :steer => :steer
     :fix => :fix(try draw_sights(edit rng, printed, start))
     :estimate => :estimate(Order {
       heading: bearing.wrap(track + either_way(edit rng, 10, 50)),
-      minutes: try rng.choice([30, 36, 40, 45, 75, 90]),
+      minutes: try rng.choice(
+        if level == :navigator { [36, 40, 42, 45, 48] } else { [30, 36, 40, 45, 75, 90] }
+      ),
     })
     :passage =>
       :passage(start.moved(polar(F64(track + either_way(edit rng, 15, 50)), 0.6 * miles * mile)))

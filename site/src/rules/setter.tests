@@ -1,6 +1,8 @@
+import ../chart/tables
 import ./problem { Answer }
 import ./replay
 import ./syllabus { Assignment }
+import ./tides
 
 // The answers that are only just within tolerance of the right one.
 fn barely_right(right: Answer) -> List<Answer> {
@@ -14,6 +16,26 @@ fn barely_right(right: Answer) -> List<Answer> {
   }
 }
 
+// Navigator has the chart's own tables wherever it should, and the other levels have none.
+fn has_right_tables(posed: Problem, number: ChartNumber, exercise: Exercise, level: Level) -> Bool {
+  (given, tide) = (posed.conditions.deviation, posed.conditions.tide)
+  if level != :navigator or exercise == :fix { return given is :fixed(_) and tide is :given(_) }
+  if given != :by_card(tables.card(number)) { return false }
+  if exercise == :heading { return posed.conditions.stream().rate == 0 }
+  :by_table(almanac) = tide else return false
+
+  minutes = if exercise == :passage {
+    0
+  } else {
+    posed.orders(slip.worked_answer(posed, [], none))[0].minutes
+  }
+
+  ends_at = almanac.leaves.in_ut() + minutes
+  almanac.diamond == tables.diamond(number)
+    and ends_at < almanac.high_water + 60 * almanac.hour() + 30
+    and almanac.leaves.clock + minutes < 24 * 60
+}
+
 // slow/every_chart.sh asks this of every chart that there is.
 fn is_sound(paper: Paper, exercise: Exercise, level: Level) -> Bool {
   (printed, posed) = (paper.printed, paper.problem(exercise, level))
@@ -24,6 +46,7 @@ fn is_sound(paper: Paper, exercise: Exercise, level: Level) -> Bool {
     return false
   }
 
+  if not has_right_tables(posed, printed.number, exercise, level) { return false }
   if exercise == :passage {
     marking.mark(posed, printed.hazards, slip.worked_answer(posed, [], none)).verdict is :aground(_)
   } else {
@@ -52,9 +75,40 @@ test "charts that once had no room for an exercise, or a hazard that the direct 
 test "each level brings in its own correction" {
   paper = Paper(3)
   set_at = Level.all.map(level => paper.problem(:steer, level).conditions)
-  expect set_at.map(it => it.variation) == [paper.printed.variation; 3]
-  expect set_at.map(it => it.deviation != :fixed(0)) == [false, true, true]
-  expect set_at.map(it => it.wind.leeway != 0) == [false, false, true]
+  expect set_at.map(it => it.variation) == [paper.printed.variation; 4]
+  expect set_at.map(it => it.deviation != :fixed(0)) == [false, true, true, true]
+  expect set_at.map(it => it.wind.leeway != 0) == [false, false, true, true]
+  expect set_at.map(it => it.tide is :by_table(_)) == [false, false, false, true]
+}
+
+// On chart 1370, rounding once left the right passage 0.23 miles from the buoy.
+test "charts on which a Navigator problem takes many draws, or once missed the buoy" {
+  (number, exercise) = each(
+    (1370, Exercise.passage),
+    (9546, Exercise.passage),
+    (6068, Exercise.fix),
+    (649, Exercise.estimate),
+    (8234, Exercise.estimate),
+  )
+
+  expect is_sound(Paper(number), exercise, :navigator)
+}
+
+test "about half of Navigator's days are on summer time, and most are between neaps and springs" {
+  set_time_limit(120s)
+  var days = List<tides.Almanac>()
+  for number in 1..=50 {
+    paper = Paper(number)
+    for exercise in Exercise.all {
+      if paper.problem(exercise, :navigator).conditions.tide is :by_table(day) { days.push(day) }
+    }
+  }
+
+  at_neaps = days.count(it => it.range == it.diamond.neap_range)
+  at_springs = days.count(it => it.range == it.diamond.spring_range)
+  expect days.size == 150 and 60 <= days.count(it => it.leaves.is_summer_time) <= 90
+  expect 8 <= at_neaps <= 30 and 8 <= at_springs <= 30
+  expect Set.of(days.map(it => it.hour())).size == 11
 }
 
 test "the exercises run on from chart to chart, and round from the last chart to the first" {

@@ -10,10 +10,11 @@ pub table Exercise | label: Str | title: Str {
   passage          | "Passage"  | "Passage plan"
 }
 
-pub table Level | label: Str | adds: Str {
-  crew          | "Crew"     | "variation only"
-  mate          | "Mate"     | "adds deviation"
-  skipper       | "Skipper"  | "adds leeway"
+pub table Level | label: Str  | adds: Str {
+  crew          | "Crew"      | "variation only"
+  mate          | "Mate"      | "adds deviation"
+  skipper       | "Skipper"   | "adds leeway"
+  navigator     | "Navigator" | "adds tables"
 }
 
 // These three choices settle every figure in a problem.
