@@ -13,7 +13,7 @@ import ./rules/syllabus { Assignment, Exercise }
 import ./saved
 import ./views/answer_form { AnswerForm }
 import ./views/booklet { Booklet }
-import ./views/briefing_card { Briefing, Method }
+import ./views/briefing_card { Briefing, BriefingAgain, Method }
 import ./views/chart_table { ChartTable }
 import ./views/debrief_card { DebriefCard }
 import ./views/help_page { HelpPage }
@@ -156,6 +156,7 @@ view Notebook() {
             on.retry={return_to_plot()}
             on.next={open(@current.assignment.next())}
           />
+          <BriefingAgain posed={@current.posed}/>
           <label>
             <input type="checkbox" role="switch" checked={edit @current.shows_working}/>
             "Show the working"

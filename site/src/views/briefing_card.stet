@@ -1,9 +1,18 @@
 import ../rules/problem { Problem }
 import ../words/briefing { Fact }
+import ./printed_tables { Tables }
 
 pub view Briefing(posed: Problem) {
   <p>{briefing.story(posed)}</p>
   <Facts facts={briefing.facts(posed)}/>
+  <Tables posed={posed}/>
+}
+
+pub view BriefingAgain(posed: Problem) {
+  <details class="question">
+    <summary>"The question"</summary>
+    <div class="stack"><Briefing posed={posed}/></div>
+  </details>
 }
 
 pub view Facts(facts: List<Fact>) {

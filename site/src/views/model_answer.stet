@@ -2,6 +2,7 @@
 import ../rules/problem { Answer, Problem }
 import ../words/working { Role, Stroke }
 import ./briefing_card { Facts }
+import ./printed_tables { Tables }
 import ./svg
 
 pub view WorkedSums(posed: Problem, right_answer: Answer) {
@@ -18,6 +19,7 @@ pub view WorkedSums(posed: Problem, right_answer: Answer) {
   for part in @parts {
     <section><h3>{part.title}</h3><Facts facts={part.sums}/></section>
   }
+  <Tables posed={posed} rows_used={@parts.flat_map(part => part.rows_used)}/>
 }
 
 pub view Construction(posed: Problem, right_answer: Answer) {
