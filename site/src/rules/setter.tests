@@ -85,13 +85,23 @@ test "each level brings in its own correction" {
 test "charts on which a Navigator problem takes many draws, or once missed the buoy" {
   (number, exercise) = each(
     (1370, Exercise.passage),
-    (9546, Exercise.passage),
+    (3390, Exercise.passage),
     (6068, Exercise.fix),
-    (649, Exercise.estimate),
-    (8234, Exercise.estimate),
+    (9432, Exercise.steer),
+    (9300, Exercise.estimate),
   )
 
   expect is_sound(Paper(number), exercise, :navigator)
+}
+
+// Along the track, the tidal triangle would be too thin to draw.
+test "at every level, the stream sets across the way to the buoy" {
+  paper = Paper(each(1..=10))
+  for level in Level.all {
+    posed = paper.problem(:steer, level)
+    to_buoy = posed.start.run_to(posed.goal.position).bearing()
+    expect 35 <= bearing.gap(posed.conditions.stream().set, to_buoy) <= 135
+  }
 }
 
 test "about half of Navigator's days are on summer time, and most are between neaps and springs" {

@@ -3,6 +3,7 @@
 import random { Rng }
 import ../chart/chart { ChartNumber }
 import ../chart/tables
+import ./bearing
 import ./deviation { Card }
 import ./problem { Problem }
 import ./tides { Almanac, Departure, Diamond, TidalRange }
@@ -28,7 +29,8 @@ pub fn Tabling.new(edit rng: Rng, number: ChartNumber) -> Tabling {
   }
 }
 
-// This is none if the boat would still be sailing when her tidal hour is over.
+// This is none unless the stream sets across the way to the buoy, as it does at the other levels,
+// and the boat is done before her tidal hour is over.
 pub fn Tabling.apply(self, edit rng: Rng, take posed: Problem) -> Problem? {
   if posed.question is :fix(_) { return posed }
   posed.conditions.deviation = :by_card(@card)
@@ -40,6 +42,9 @@ pub fn Tabling.apply(self, edit rng: Rng, take posed: Problem) -> Problem? {
   leaves = Departure { clock: hour_begins, is_summer_time: @is_summer_time }
   var almanac = Almanac { diamond: @diamond, high_water, range: @draw_range(edit rng), leaves }
   posed.conditions.tide = :by_table(almanac)
+
+  to_buoy = posed.start.run_to(posed.goal.position).bearing()
+  if not (35 <= bearing.gap(almanac.stream().set, to_buoy) <= 135) { return none }
 
   spare_minutes = 59 - minutes_to_fit(posed)
   if spare_minutes < 0 { return none }

@@ -23,11 +23,12 @@ test "each exercise has just the tables that it needs, and the other levels have
   }
 }
 
-// 1347 summer time is 3 h 33 min after high water, and 3.0 m is 0.45 of the way to springs.
+// 2050 summer time is 4 h 38 min after high water, 3.1 m is halfway to springs, and the heading
+// is 177°M.
 test "the working marks the rows that it reads, and nothing shows them while plotting" {
   tab = open("steer")
   expect tab.texts(css(".facts dd"))
-    == ["4.5 kn", "1347 summer time", "0914 UT", "3.0 m", "from N, 7° leeway", "12°W"]
+    == ["5.0 kn", "2050 summer time", "1512 UT", "3.1 m", "from NE, 5° leeway", "12°W"]
   expect marked(tab) == [] and tab.count(css("#tide")) == 0
   tab.type("Heading by compass", "300")
   tab.type("Time in minutes", "45")
@@ -35,10 +36,10 @@ test "the working marks the rows that it reads, and nothing shows them while plo
 
   tab.click("Sail it")
   tab.click("Show the working")
-  expect tab.is_visible("1347 summer time, less an hour") and tab.count(css("#tide")) == 1
-  expect tab.texts(css(".facts div")).has("Stream 095°T, 1.7 kn")
+  expect tab.is_visible("2050 summer time, less an hour") and tab.count(css("#tide")) == 1
+  expect tab.texts(css(".facts div")).has("Stream 106°T, 1.6 kn")
   expect marked(tab)
-    == ["HW+4 (used) 095°T 2.3 1.2", "300°C (used) 5°W 295°M", "330°C (used) 7°W 323°M"]
+    == ["HW+5 (used) 106°T 2.1 1.1", "150°C (used) 6°E 156°M", "180°C (used) 6°E 186°M"]
 
   tab.click("Back to my plot")
   expect marked(tab) == [] and tab.count(css("#tide, .construction")) == 0
