@@ -1,5 +1,11 @@
-import test_tabs { BrowserTab, css, open_tab }
-import ../helpers { steer }
+import test_tabs { BrowserTab, css, open_tab, wait }
+import ../chart/sheet
+import ../helpers { at, drag, numbers, position_of, steer, verdict }
+import ../rules/geometry { Point }
+import ../rules/navigation { Order }
+import ../rules/vector { Vector }
+import ../words/briefing { fact }
+import ../words/candidate { Candidate }
 
 with test_tabs
 
@@ -67,4 +73,85 @@ test "the tables are beside the chart, or below it on a phone, and never scroll 
       expect not tab.overflows_horizontally(css("{listing} :has(> table)"))
     }
   }
+}
+
+fn candidate_at(tab: BrowserTab) -> Candidate {
+  (labels, values) = (tab.texts(css(".facts dt")), tab.texts(css(".facts dd")))
+  Candidate {
+    facts: List.filled_by(labels.size, i => fact(labels[i], values[i])),
+    rows: rows(tab),
+    notes: tab.texts(css(".listing small")),
+  }
+}
+
+fn charted(tab: BrowserTab, target: Str) -> Point { Point.nearest(position_of(tab, target)) }
+
+fn write_answer(tab: BrowserTab, exercise: Str, learner: Candidate) {
+  if exercise is "Fix" | "Estimate" {
+    pin = if exercise == "Fix" {
+      learner.fix(
+        learner.facts[..3].map(it => (it.label, charted(tab, css(".place", text: it.label))))
+      )
+    } else {
+      learner.estimate(charted(tab, css(".start")))
+    }
+
+    tab.type("Latitude minutes", sheet.latitude_minutes(pin).to_fixed(2))
+    tab.type("Longitude minutes", sheet.longitude_minutes(pin).to_fixed(2))
+    return
+  }
+
+  start = charted(tab, css(".start"))
+  buoy = Point.nearest(Vector {
+    x: numbers(tab, css(".goal"), "cx")[0],
+    y: numbers(tab, css(".goal"), "cy")[0],
+  })
+
+  if exercise == "Passage" {
+    waypoint = charted(tab, css(".waypoint"))
+    type_order(tab, learner.order(start, waypoint), ", leg 1")
+    type_order(tab, learner.order(waypoint, buoy), ", leg 2")
+  } else {
+    type_order(tab, learner.order(start, buoy), "")
+  }
+}
+
+fn type_order(tab: BrowserTab, order: Order, leg: Str) {
+  tab.type("Heading by compass{leg}", "{order.heading}")
+  tab.type("Time in minutes{leg}", "{order.minutes}")
+}
+
+// Each passage goes by a waypoint that leaves both legs in clear water.
+test "a candidate with only the page passes all five problems, which outlast a reload" {
+  set_time_limit(300s)
+  (chart, x, y) = each((1, 7300, 5050), (102, 7200, 6050), (5755, 2150, 5450), (9999, 8900, 3400))
+  tab = open_tab("/?chart={chart}&level=navigator")
+  tab.set_reduced_motion(true)
+  exercises: List<Text> = ["Heading", "Fix", "Estimate", "Steer", "Passage"]
+  for done, exercise in exercises {
+    tab.click(css("[role=tab]:nth-child({done + 1})"))
+    if exercise == "Passage" { drag(tab, position_of(tab, css(".waypoint")), at(x, y)) }
+    learner = candidate_at(tab)
+    tab.click("Rule a line")
+    write_answer(tab, exercise, learner)
+
+    tab.reload()
+    expect tab.address() == "/?chart={chart}&exercise={exercise.lower_ascii()}&level=navigator"
+    expect candidate_at(tab) == learner and tab.count(css(".mark")) == 1
+
+    // Entries are ordered by their time, and a test's clock stands still.
+    wait(10ms)
+    tab.click("Sail it")
+    expect verdict(tab) == ["Passed"] and tab.count(css(".cautions")) == 0
+    expect tab.texts(css("[role=tab]:has(.tick)")) == exercises[..=done]
+  }
+
+  for level in ["Crew: variation only", "Mate: adds deviation", "Skipper: adds leeway"] {
+    tab.type("Level", level)
+    expect tab.count(css(".tick")) == 0
+  }
+
+  tab.click("Logbook")
+  expect tab.texts(css("dialog tbody tr:has(button)")).reversed()
+    == List.filled_by(5, i => "{i + 1} Chart {chart} {exercises[i]}, navigator Passed")
 }
