@@ -1,5 +1,5 @@
 #!/bin/sh
-# Sets all 15 problems on each of the 9,999 charts, and checks that each is as it was published,
+# Sets all 20 problems on each of the 9,999 charts, and checks that each is as it was published,
 # and can be passed. This takes some minutes. Run it from the project's top after changing anything
 # in chart/ or rules/, or moving to another version of Stet.
 set -e

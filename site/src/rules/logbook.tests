@@ -69,6 +69,17 @@ test "the tally and the ticks agree with a score that's kept try by try" (tries:
   expect tried.all(it => has_passed(entries, it) == passed.has(it))
 }
 
+test "Navigator and its slips keep the names that its entries have for them" {
+  saved = """
+    \{"sailed_at":"1970-01-01T00:00:05Z",
+    "assignment":\{"chart":42,"exercise":"steer","level":"navigator"},
+    "has_passed":false,"headline":"Not close enough",
+    "slips":["hour_too_early","hour_too_late","hour_mirrored","spring_rate","neap_rate"]}
+    """
+  read = json.decode<Entry>(saved)
+  expect read.assignment.level == :navigator and read.slips == Slip.all[15..20]
+}
+
 test "an entry that was saved by an earlier version still reads the same" {
   saved = """
     \{"sailed_at":"1970-01-01T00:00:05Z",

@@ -9,6 +9,7 @@ import ./geometry { Outline, Point }
 import ./problem { Problem }
 import ./setter { Paper }
 import ./syllabus { Exercise, Level }
+import ./tides { Tide }
 
 // Each part is spelled out, so that renaming a field or adding one changes no fingerprint.
 fn point_text(point: Point) -> Text { "{point.x},{point.y}" }
@@ -56,9 +57,8 @@ fn problem_lines(posed: Problem) -> List<Text> {
 
 fn digest(lines: [Text]) -> Text { codec.hex(sha256.sha256(lines.join("\n"))[..6]) }
 
-// This covers all that's printed on the chart, and every figure of its 15 problems.
-fn fingerprint(number: ChartNumber) -> Text {
-  paper = Paper(number)
+// This covers all that's printed on the chart, and every figure of its first 15 problems.
+fn first_fingerprint(paper: Paper) -> Text {
   var lines = chart_lines(paper.printed)
   for exercise in [Exercise.heading, :fix, :estimate, :steer, :passage] {
     for level in [Level.crew, :mate, :skipper] {
@@ -70,21 +70,49 @@ fn fingerprint(number: ChartNumber) -> Text {
   digest(lines)
 }
 
-// Folio 0 is charts 1 to 100, and so on.
-fn folio_fingerprint(folio: Int) -> Text {
-  var fingerprints = List<Text>()
-  for number in 100 * folio + 1..=min(100 * folio + 100, chart_count) {
-    fingerprints.push(fingerprint(number))
-  }
+fn fingerprint(number: ChartNumber) -> Text { first_fingerprint(Paper(number)) }
 
-  digest(fingerprints)
+fn almanac_lines(tide: Tide) -> List<Text> {
+  :by_table(almanac) = tide else return []
+  (diamond, leaves) = (almanac.diamond, almanac.leaves)
+  diamond.rows.map(it => "{it.set} {it.springs} {it.neaps}") + [
+    "{diamond.spring_range} {diamond.neap_range}",
+    "{almanac.high_water} {almanac.range} {leaves.clock} {leaves.is_summer_time}",
+  ]
 }
 
-// This has a line for each folio. slow/every_chart.sh checks them all.
+// Navigator was published later. This covers its five problems, with their tables.
+fn later_fingerprint(paper: Paper) -> Text {
+  var lines = List<Text>()
+  for exercise in [Exercise.heading, :fix, :estimate, :steer, :passage] {
+    posed = paper.problem(exercise, :navigator)
+    lines += problem_lines(posed) + almanac_lines(posed.conditions.tide)
+  }
+
+  digest(lines)
+}
+
+fn navigator_fingerprint(number: ChartNumber) -> Text { later_fingerprint(Paper(number)) }
+
+// Folio 0 is charts 1 to 100, and so on.
+fn folio_fingerprints(folio: Int) -> (Text, Text) {
+  var first = List<Text>(), later = List<Text>()
+  for number in 100 * folio + 1..=min(100 * folio + 100, chart_count) {
+    paper = Paper(number)
+    first.push(first_fingerprint(paper))
+    later.push(later_fingerprint(paper))
+  }
+
+  (digest(first), digest(later))
+}
+
+// These have a line for each folio. slow/every_chart.sh checks them all.
 const published_folios: Str = embed "folios.txt"
+const navigator_folios: Str = embed "navigator_folios.txt"
 
 fn is_as_published(folio: Int) -> Bool {
-  folio_fingerprint(folio) == published_folios.lines()[folio]
+  (first, later) = folio_fingerprints(folio)
+  first == published_folios.lines()[folio] and later == navigator_folios.lines()[folio]
 }
 
 test "the first and the last hundred charts are as they were published" {
@@ -106,10 +134,20 @@ test fingerprint {
   9096 => "1db30ebbb329"
 }
 
+// The last two take more than one round of draws.
+test navigator_fingerprint {
+  1    => "cf32d78155fb"
+  102  => "bc1d0b86e293"
+  5755 => "fb01ee68b59a"
+  9999 => "d37f30a4ead5"
+  6068 => "4220d26709a8"
+  9300 => "21095de370fa"
+}
+
 test "exercises and levels keep the names that old links and entries have for them" {
   expect ["heading", "fix", "estimate", "steer", "passage"].map(
     it => Exercise.from_name(it)?.label else ""
   ) == ["Heading", "Fix", "Estimate", "Steer", "Passage"]
-  expect ["crew", "mate", "skipper"].map(it => Level.from_name(it)?.label else "")
-    == ["Crew", "Mate", "Skipper"]
+  expect ["crew", "mate", "skipper", "navigator"].map(it => Level.from_name(it)?.label else "")
+    == ["Crew", "Mate", "Skipper", "Navigator"]
 }
