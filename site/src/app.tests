@@ -82,6 +82,16 @@ test "the help explains Undo and cautions" {
   expect tab.has_text(role(:dialog), "A pass comes with a caution if")
 }
 
+test "the help explains both lookups" {
+  tab = open_tab("/")
+  tab.click("Help")
+  expect tab.has_text(
+    role(:dialog),
+    "A tidal hour runs from 30 minutes before its time to 30 after",
+  )
+  expect tab.has_text(role(:dialog), "Enter it by the heading that you have")
+}
+
 test "without readouts, the instruments give no figures" {
   (tab, readouts) = (open_tab("/"), css(".bearing-readout, .span-readout"))
   expect tab.texts(readouts) == ["040°", "220°", "1.00 M"]
@@ -101,7 +111,9 @@ test "the page fits a phone, and sailing brings the chart back into view" {
 
 test "nothing that's done at random makes the page panic" {
   set_time_limit(180s)
-  tab = open_tab(each("/?exercise=passage", "/?exercise=estimate"))
+  tab = open_tab(
+    each("/?exercise=passage", "/?exercise=estimate", "/?exercise=steer&level=navigator")
+  )
   tab.set_reduced_motion(true)
   tab.run_random_steps(40)
 }
