@@ -45,25 +45,35 @@ pub fn Card.rows(self) -> List<Row> { List.filled_by(row_count, index => @row(in
 
 // Where a heading falls on the card. It's `past` degrees on from one row, of the `span` to the
 // next.
-pub data Reading { from: Row, to: Row, past: Int, span: Int } where 0 <= past < span
+pub data Reading { from: Row, to: Row, past: Bearing, span: Bearing } where past < span
 
 pub fn Card.read(self, column: Column, heading: Bearing) -> Reading {
+  claim never panics
   claim every row in -1..=12 {
     if lies_after(self, column, row, heading) { result.is_from(self, column, row, heading) }
   }
 
-  for index in 0..row_count {
-    (from, to) = (@row(index), @row((index + 1) % row_count))
-    past = bearing.wrap(heading - from.heading(column))
-    span = bearing.wrap(to.heading(column) - from.heading(column))
-    if past < span { return Reading { from, to, past, span } }
-  }
+  index = @last_reached(column, heading)
+  (from, to) = (@row(index.floor_mod(row_count)), @row((index + 1).floor_mod(row_count)))
+  past = bearing.wrap(heading - from.heading(column))
+  Reading { from, to, past, span: bearing.wrap(to.heading(column) - from.heading(column)) }
+}
 
-  panic("the card doesn't go all the way round")
+// Deviation is under 30°, so a magnetic heading is at most one row from where a compass one would
+// be. The row before the first is -1, and the one after the last is 12.
+fn Card.last_reached(self, column: Column, heading: Bearing) -> Int {
+  claim never panics
+  claim -1 <= result <= 12 and lies_after(self, column, result, heading)
+
+  near = heading / 30
+  if column == :compass { return near }
+  if heading < 30 * near + @deviations[near] { return near - 1 }
+  if heading < 30 * (near + 1) + @deviations[(near + 1) % row_count] { near } else { near + 1 }
 }
 
 // This is in whole degrees, and a half goes away from zero.
 pub fn Reading.deviation(self) -> CompassError {
+  claim never panics
   claim is_interpolated(result, @from.deviation, @to.deviation, @past, @span)
 
   weighted = @from.deviation * (@span - @past) + @to.deviation * @past
@@ -74,6 +84,7 @@ pub fn Reading.deviation(self) -> CompassError {
 pub type Deviation = fixed(CompassError) | by_card(Card)
 
 pub fn Deviation.on(self, column: Column, heading: Bearing) -> CompassError {
+  claim never panics
   claim if self is :fixed(degrees) { result == degrees }
   claim if self is :by_card(card) { is_read_from(result, card, column, heading) }
 

@@ -184,7 +184,12 @@ fn reckoned_run(real: Conditions, run: Order, slip: Slip?) -> Vector {
   claim identical(result, estimated_run(real, run, slip))
 
   believed = as_believed_on(run.heading, real, slip)
-  proof if slip is some(made) { believed_water_track(real, made, run.heading) }
+  proof if slip is some(made) {
+    believed_water_track(real, made, run.heading)
+    believed_stream(real, made)
+  }
+
+  prove believed.speed == real.speed and believed.stream() == as_believed(real, slip).stream()
   (through_water, tide) = (believed.through_water(run), believed.stream().drift(run.minutes))
   match slip {
     some(:whole_hour_of_tide) => through_water + believed.stream().drift(60)
@@ -201,7 +206,11 @@ fn leg_order(real: Conditions, leg: Segment, slip: Slip?) -> Order {
   still_water = Conditions { ..believed, tide: tides.slack }
   run = leg.line().run()
   course = believed.course(run)
-  proof if slip is some(made) { believed_heading(real, made, course.headings.water_track) }
+  proof if slip is some(made) {
+    believed_heading(real, made, course.headings.water_track)
+    believed_stream(real, made)
+  }
+
   proof reciprocal_heading(real, course.headings.water_track)
   match slip {
     some(:deviation_backward | :both_backward) => {
@@ -314,9 +323,14 @@ spec fn is_turned_by(
   degrees: Int,
 ) -> Bool {
   magnetic = (right.headings.magnetic + degrees).floor_mod(360)
+  order.minutes == right.order.minutes and order.heading == compass_for(real, made, magnetic)
+}
+
+spec fn compass_for(real: Conditions, made: Slip, magnetic: Bearing) -> Int {
+  opaque
+
   east = real.deviation.on(:magnetic, magnetic)
-  order.minutes == right.order.minutes
-    and order.heading == (magnetic - east + deviation_error(east, made)).floor_mod(360)
+  (magnetic - east + deviation_error(east, made)).floor_mod(360)
 }
 
 // How much of the compass's easterly error the slip leaves uncorrected.

@@ -24,6 +24,10 @@ pub fn Diamond.stream(self, hour: TidalHour, range: TidalRange) -> Stream {
   require @neap_range <= range <= @spring_range
   claim is_read_from(result, self, hour, range)
 
+  // Rounding never gives a stream that's stronger or weaker than both of the row's.
+  spec listed = @row(hour)
+  claim min(listed.neaps, listed.springs) <= result.rate <= max(listed.neaps, listed.springs)
+
   (row, span) = (@row(hour), @spring_range - @neap_range)
   weighted = row.neaps * (@spring_range - range) + row.springs * (range - @neap_range)
   Stream { set: row.set, rate: (2 * weighted + span) / (2 * span) }

@@ -51,16 +51,26 @@ pub view HelpPage(commands: [shortcuts.Command<Command>]) {
       <h3>"Navigator's tidal streams"</h3>
       <ul>
         <li>"High water is in UT. If your clock is on summer time, take an hour off it first."</li>
-        <li>"A tidal hour runs from 30 minutes before its time to 30 after, and a boundary belongs to the later hour. The stream of the hour in which you leave holds for the whole problem."</li>
-        <li>"The rate is as far from the neap rate to the spring rate as the day's range is from neaps to springs. Round it to the nearest tenth, with halves up."</li>
+        <li>
+          "A tidal hour runs from 30 minutes before its time to 30 after, and a boundary belongs to the later hour. The stream of the hour in which you leave holds for the whole problem."
+        </li>
+        <li>
+          "The rate is as far from the neap rate to the spring rate as the day's range is from neaps to springs. Round it to the nearest tenth, with halves up."
+        </li>
       </ul>
     </section>
     <section>
       <h3>"Navigator's deviation card"</h3>
       <ul>
-        <li>"Enter it by the heading that you have: compass for an estimate, and magnetic for a heading to steer."</li>
-        <li>"Interpolate between the rows on either side, through north too. Round to a whole degree, with halves away from zero."</li>
-        <li>"The boat has the deviation of the heading that she's steering, so rounding may leave a right heading 1° out."</li>
+        <li>
+          "Enter it by the heading that you have: compass for an estimate, and magnetic for a heading to steer."
+        </li>
+        <li>
+          "Interpolate between the rows on either side, through north too. Round to a whole degree, with halves away from zero."
+        </li>
+        <li>
+          "The boat has the deviation of the heading that she's steering, so rounding may leave a right heading 1° out."
+        </li>
       </ul>
     </section>
     <section>

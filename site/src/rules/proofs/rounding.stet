@@ -9,16 +9,7 @@ pub proof fn reads_back(card: Card, magnetic: Bearing, allowed: CompassError, me
 
   claim (met - allowed).abs() <= 1
 
-  near = magnetic / 30
-  row = if magnetic < listed_heading(card, :magnetic, near) {
-    near - 1
-  } else if magnetic < listed_heading(card, :magnetic, near + 1) {
-    near
-  } else {
-    near + 1
-  }
-
-  prove lies_after(card, :magnetic, row, magnetic)
+  row = card.last_reached(:magnetic, magnetic)
   (first, second) = (card.deviations[row.floor_mod(12)], card.deviations[(row + 1).floor_mod(12)])
   past = magnetic - 30 * row - first
   prove (second - first).abs() <= 5 by { cases row }
