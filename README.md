@@ -13,7 +13,7 @@ It's written in Stet, whose pages are experimental. It has only been tried in Ch
 
 - A plot ends with its tab. Closing the tab loses pencil work and answers, with no warning.
 - Two slips together aren't named, except for both compass corrections backward.
-- A few cramped charts, such as 5755, pause the page for some seconds while they're invented.
+- A few cramped charts, such as 5755, pause the page for some seconds while they're invented. A few Navigator problems, such as the passage on 3390, add a second or two.
 - From a wrong pin that's dead downwind of the buoy, or within the leeway of that, no heading makes the skipper's track good. The boat strays from it by twice the leeway.
 - Panning stops at the paper's edge. So a handle that hangs beyond that, such as an end of the rules, stays hidden until its instrument is moved or turned.
 
@@ -54,9 +54,14 @@ Nothing gives away a looked-up figure, or its row, before you sail. The working 
 - Proved (rules/bearing.stet, desk/draft.stet): wrapping, reciprocals, the angle between two bearings and compass corrections are right, including through north. A measured angle, of up to a million degrees, goes to the nearest whole bearing, and that's written in three figures. A heading is only accepted as the whole number that was typed, so 360 and 12.5 are refused.
 - Only tested: measuring the angle of a line, and that a properly typed answer is accepted.
 
+**Reading Navigator's tables gives exactly the stream and the deviation that the boat sails with, and that you're marked by.**
+- Proved (rules/deviation.stet, rules/tides.stet, rules/navigation.stet): the card, the tidal hour and the rate are read by the rules above, for any card, table and time. The boat sails with that stream, and with the deviation of the compass heading that she's given. The right answer is worked from the same stream and card, and its heading leaves her at most 1° out.
+- Only tested (words/briefing.tests, views/printed_tables.tests): that the tables and times on the page are the ones that are read. A candidate with only their words gets the same figures on 30 charts, and passes on the page on four. So is that nothing shows a figure or its row before you sail, and that the working marks the rows used.
+- Only tested (chart/tables.tests, rules/setter.tests): that every chart's card is smooth and its stream floods and ebbs, that a run ends within its tidal hour, and the mix of days.
+
 **A mistake is named only if making it reproduces your answer within tolerance.**
 - Proved (rules/marking.stet): that rule, and its converse. If your answer is wrong, each slip that applies to the problem and fits, throughout or on one leg, is named. No slip is named that doesn't apply, and an answer within tolerance of the right one gets a caution at most.
-- Proved (rules/slip.stet): what each slip does to an answer, such as that variation applied backward turns a heading by twice the variation, and leaves the time alone. The right estimate is where the boat really gets to. The right fix corrects its sights for variation alone. The right heading allows for leeway, variation and deviation, each the right way.
+- Proved (rules/slip.stet): what each slip does to an answer, such as that variation applied backward turns the magnetic heading by twice the variation, and leaves the time alone. Any card is read at the heading that this reaches. A slip in the tidal lookup applies just where it changes the stream, and with a card the three in steering deviation always apply. The right estimate is where the boat really gets to. The right fix corrects its sights for variation alone. The right heading allows for leeway, variation and deviation, each the right way.
 - Only tested: solving the tidal triangle, and laying off three position lines to find their middle. Both are checked against sums done by hand, and on generated input. The proof about a fix leaves out parallel position lines, which no problem has.
 - Only tested (words/report.tests): that each slip is shown under its own title, and with its leg's number.
 
@@ -94,7 +99,7 @@ Nothing gives away a looked-up figure, or its row, before you sail. The working 
 - Only tested (desk/work.tests, views/toolbar.tests): what Undo keeps of later typing and dragging, and the order of several steps, both against a model. So are the buttons, and the double click.
 
 **Every chart and problem stays as it was published,** since old links and logbook entries have only its number.
-- Only tested (rules/published.tests): the gate checks the fingerprints of some 200 charts and their problems, both natively and as the page's JavaScript. If one changes, mend the code, and don't record a new one.
+- Only tested (rules/published.tests): the gate checks the fingerprints of some 200 charts, with their problems and tables, both natively and as the page's JavaScript. If one changes, mend the code, and don't record a new one.
 
 It's also proved that sliding the rules keeps their angle, and that carrying the dividers keeps their span. Both go to the place on the chart that they're moved to.
 
@@ -108,9 +113,11 @@ A proof says nothing of a call that panics, and those about handlers rest on Ste
 - Slips are tried one at a time, either throughout or on one leg. If several fit, all are shown.
 - A problem is only set if each slip that it allows would fail. For a passage, that's checked on one safe route, and you may choose another, which is why there are cautions.
 - The tide is the same everywhere for the whole of a problem, and below Navigator, deviation is one figure rather than a card. A passage is motored in a calm, so it has no leeway, and a fix has neither leeway nor tide.
+- About three in four of Navigator's days are between neaps and springs, and well away from both. Its estimates last 36 to 48 minutes, and its courses to steer are at most 5 miles, to fit in a tidal hour. A passage may run on past the hour, and keeps the same stream.
+- Each chart's tables are drawn at random from its number, so two charts can have the same card by chance.
 
 ## The code
 
-Under site/src, chart/ invents a coast, rules/ sets and marks problems, desk/ has the instruments and the draft answer, and words/ has what the page says. None of those has any vars or views. views/ draws them, and app.stet holds the state. ledger.stet stores the logbook, and saved.stet the rest. The longer lemmas are in rules/proofs/ and desk/proofs/.
+Under site/src, chart/ invents a coast and its tables, rules/ sets and marks problems, desk/ has the instruments and the draft answer, and words/ has what the page says. None of those has any vars or views. views/ draws them, and app.stet holds the state. ledger.stet stores the logbook, and saved.stet the rest. The longer lemmas are in rules/proofs/ and desk/proofs/.
 
 The page uses Stet's look, zoomable, data_table, undo, icons, tabs, dialog, tooltips and shortcuts. It leaves out toasts, since a complaint belongs beside its form until it's mended, and extra/gestures, since zoomable already pans the chart and the instruments need dragging that settles on points.
