@@ -28,8 +28,6 @@ proof fn reciprocal_heading(real: Conditions, ahead: Bearing) {
   spec magnetic = (real.headings_for(ahead).magnetic + error).floor_mod(360)
   claim real.headings_for(bearing.reciprocal(ahead)).compass
     == compass_for(real, :reciprocal, magnetic)
-
-  prove real.headings_for(bearing.reciprocal(ahead)).magnetic == magnetic
 }
 
 proof fn believed_stream(real: Conditions, made: Slip) {

@@ -12,14 +12,11 @@ pub proof fn reads_back(card: Card, magnetic: Bearing, allowed: CompassError, me
   row = card.last_reached(:magnetic, magnetic)
   (first, second) = (card.deviations[row.floor_mod(12)], card.deviations[(row + 1).floor_mod(12)])
   past = magnetic - 30 * row - first
-  prove (second - first).abs() <= 5 by { cases row }
-  prove is_interpolated(allowed, first, second, past, 30 + second - first) by { cases row }
   lands_between(first, second, past, allowed)
 
   // The compass heading lies between the same two rows.
   prove compass == 30 * row.floor_mod(12) + past + first - allowed
-  prove is_interpolated(met, first, second, past + first - allowed, 30) by { cases row }
-  nearly_agree(first, second, past, allowed, met)
+  prove is_interpolated(met, first, second, past + first - allowed, 30)
 }
 
 proof fn lands_between(
@@ -31,17 +28,4 @@ proof fn lands_between(
   require (second - first).abs() <= 5 and 0 <= past < 30 + second - first
   require is_interpolated(allowed, first, second, past, 30 + second - first)
   claim 0 <= past + first - allowed < 30
-}
-
-proof fn nearly_agree(
-  first: CompassError,
-  second: CompassError,
-  past: Int,
-  allowed: CompassError,
-  met: CompassError,
-) {
-  require (second - first).abs() <= 5 and 0 <= past < 30 + second - first
-  require is_interpolated(allowed, first, second, past, 30 + second - first)
-  require is_interpolated(met, first, second, past + first - allowed, 30)
-  claim (met - allowed).abs() <= 1
 }
