@@ -56,7 +56,7 @@ Nothing gives away a looked-up figure, or its row, before you sail. The working 
 
 **Reading Navigator's tables gives exactly the stream and the deviation that the boat sails with, and that you're marked by.**
 - Proved (rules/deviation.stet, rules/tides.stet, rules/navigation.stet): the card, the tidal hour and the rate are read by the rules above, for any card, table and time. The boat sails with that stream, and with the deviation of the compass heading that she's given. The right answer is worked from the same stream and card, and its heading leaves her at most 1° out.
-- Only tested (words/briefing.tests, views/printed_tables.tests): that the tables and times on the page are the ones that are read. A candidate with only their words gets the same figures on 30 charts, and passes on the page on four. So is that nothing shows a figure or its row before you sail, and that the working marks the rows used.
+- Only tested (words/briefing.tests, views/printed_tables.tests): that the tables and times on the page are the ones that are read. A candidate with only their words gets the same figures on 30 charts, and passes on the page on four. Page tests also check that nothing shows a figure or its row before you sail, and that the working marks the rows used.
 - Only tested (chart/tables.tests, rules/setter.tests): that every chart's card is smooth and its stream floods and ebbs, that a run ends within its tidal hour, and the mix of days.
 
 **A mistake is named only if making it reproduces your answer within tolerance.**
