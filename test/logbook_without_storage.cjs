@@ -57,7 +57,9 @@ async function logbook_text(tried) {
   await closed
   server.closeAllConnections()
   server.close()
-  fs.rmSync(profile, { recursive: true, maxRetries: 10 })
+
+  // Chromium's helpers go on writing here for a moment, and rmSync's retries miss any new file.
+  await fs.promises.rm(profile, { recursive: true, maxRetries: 10 })
   return said
 }
 
