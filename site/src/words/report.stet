@@ -155,7 +155,7 @@ pub fn lesson(posed: Problem, made: Slip) -> Text {
     :reciprocal => "Every line has two bearings. Use the end that points the way you're going."
     :longitude_scale => "A mile is a minute of latitude, so measure at the side of the chart. A minute of longitude is shorter."
     :hour_too_early => "A tidal hour runs from 30 minutes before its time to 30 after, and a boundary belongs to the later hour.{right_hour(conditions.tide)}"
-    :hour_too_late => "Forgetting summer time does this: take an hour off it to get UT. A tidal hour lasts until 30 minutes after its time.{right_hour(conditions.tide)}"
+    :hour_too_late => "A tidal hour begins only 30 minutes before its time. Forgetting to take an hour off summer time makes you a row late too.{right_hour(conditions.tide)}"
     :hour_mirrored => "The hours before high water are minus, and those after it are plus.{right_hour(conditions.tide)}"
     :spring_rate => "The spring rate is only for a day with the mean spring range. On a smaller range, the stream is weaker.{right_rate(conditions.tide)}"
     :neap_rate => "The neap rate is only for a day with the mean neap range. On a bigger range, the stream is stronger.{right_rate(conditions.tide)}"

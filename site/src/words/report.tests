@@ -179,7 +179,7 @@ test "the lesson on a lookup ends with the right hour or rate" {
       .ends_with(". You left at 1145 UT, and HW+2 is from 1145 to 1244 UT.")
   }
 
-  expect lesson(tabled_crossing, :hour_too_late).starts_with("Forgetting summer time does this")
+  expect lesson(tabled_crossing, :hour_too_late).contains("take an hour off summer time")
   expect lesson(tabled_crossing, each(Slip.spring_rate, Slip.neap_rate))
     .ends_with(". Today's 3.6 m gives 1.8 kn.")
 }
