@@ -23,7 +23,13 @@ It's written in Stet, whose pages are experimental. It has only been tried in Ch
 2. Drag the rules by their body to slide them, and by a brass end to turn them. Drag or click their pencil to draw. Carry the dividers by the hinge, open them by the blue leg, and swing an arc. Both settle on charted points and on the places where your lines cross. The arrow keys move them too, and a zoomed chart pans to show a handle that you tab to or move out of view. Taking one with a pointer pans nothing.
 3. Type a heading and a time, or drag the pin to your position, and press **Sail it**.
 
-A passage that passes may come with a **caution**, since on some routes a slip stays within tolerance. The gap between two answers is their differences in degrees, the short way round, and in minutes, added up over the legs. Each slip that applies is tried on every leg. You're cautioned for each whose figures reproduce yours within tolerance, and whose gap from yours is smaller than the right answer's, so a tie gives none. A caution gives the slip's title, its lesson and its figures. The logbook records a plain pass.
+When your answer is wrong, the debrief leads with the **most likely slip**. Of the slips that fit, that's the one whose own figures have the smallest gap from yours.
+- For headings and times, the gap is the differences in degrees, the short way round, and in minutes, added up over the legs. In a passage, it's measured to the figures that are printed with the slip, whether that's made throughout or on one leg.
+- For a position, the gap is the distance from your pin to the slip's position, to the nearest hundredth of a mile, with halves up.
+- If several tie for nearest, they all lead, as "Equally likely slips". Any others follow under "Less likely", nearest first, and show only their titles until you open them.
+- Slips that tie keep the fixed order in which they're tried. The logbook records every slip that fits, in that fixed order, however likely it is.
+
+A passage that passes may come with a **caution**, since on some routes a slip stays within tolerance. Each slip that applies is tried on every leg. You're cautioned for each whose figures reproduce yours within tolerance, and whose gap from yours is smaller than the right answer's, so a tie gives none. A caution gives the slip's title, its lesson and its figures. The logbook records a plain pass.
 
 **Undo** and **Redo** go through one list of steps: each pencil mark, rubbing out, and adding or removing a waypoint. Typing and dragging aren't steps, and don't clear Redo. Undo puts back a removed waypoint, or takes away an added one, and restores the figures of the legs that the step changed. Whatever has since been typed on other legs, or dragged elsewhere, stays. Redo brings back exactly what that Undo replaced, and a second Undo what that Redo replaced. A double click on Remove takes one waypoint.
 
@@ -110,7 +116,7 @@ A proof says nothing of a call that panics, and those about handlers rest on Ste
 - The tolerance is 2° for a heading, 0.2 miles for a position, and for a time 2 minutes or 5%, whichever is more. Each leg of a passage is marked against your own waypoints.
 - A position is sailed too. The skipper sets a faultless course to a buoy from where you said the boat was, and she sails it from where she really is.
 - The hazards are land, drying shore, anything inside a dotted danger line, and the chart's edge. Touching one counts. All other water is safe, whatever its depth. A drying patch that's under 0.15 miles across is pointed out by a green ring, which isn't itself a hazard.
-- Slips are tried one at a time, either throughout or on one leg. If several fit, all are shown.
+- Slips are tried one at a time, either throughout or on one leg. If several fit, all are listed, with the likeliest first.
 - A problem is only set if each slip that it allows would fail. For a passage, that's checked on one safe route, and you may choose another, which is why there are cautions.
 - The tide is the same everywhere for the whole of a problem, and below Navigator, deviation is one figure rather than a card. A passage is motored in a calm, so it has no leeway, and a fix has neither leeway nor tide.
 - About three in four of Navigator's days are between neaps and springs, and well away from both. Its estimates last 36 to 48 minutes, and its courses to steer are at most 5 miles, to fit in a tidal hour. A passage may run on past the hour, and keeps the same stream.
