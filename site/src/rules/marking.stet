@@ -140,7 +140,7 @@ spec fn explains_better(posed: Problem, answer: Answer, slip: Slip) -> Bool {
       < degrees_and_minutes_apart(answer, worked_answer(posed, waypoints, none))
 }
 
-spec fn degrees_and_minutes_apart(given: Answer, worked: Answer) -> Int {
+pub spec fn degrees_and_minutes_apart(given: Answer, worked: Answer) -> Int {
   claim result >= 0 and if given == worked { result == 0 }
 
   (:plan(_, a), :plan(_, b)) = (given, worked) else return 0
@@ -262,7 +262,7 @@ fn nearer_slips(posed: Problem, answer: Answer) -> List<Slip> {
 }
 
 // The degrees and minutes between two plans, added up over their legs.
-fn gap(given: Answer, worked: Answer) -> Int {
+pub fn gap(given: Answer, worked: Answer) -> Int {
   claim result == degrees_and_minutes_apart(given, worked)
 
   (:plan(_, a), :plan(_, b)) = (given, worked) else panic("only a plan has legs")
