@@ -1,3 +1,4 @@
+import ../chart/sheet
 import ./navigation { Order }
 import ./samples { crossing, steer, tabled_reckoning }
 import ./setter { Paper }
@@ -36,6 +37,21 @@ test "positions tie if they're as near to the hundredth of a mile" {
     == ([:whole_hour_of_tide, :spring_rate], [])
   expect ranked(tabled_reckoning, :position(Point { x: 7203, y: 6299 }))
     == ([:spring_rate], [:whole_hour_of_tide])
+}
+
+fn listed_gaps(posed: Problem, answer: Answer) -> List<Int> {
+  ranking = rank(posed, marking.mark(posed, [], answer))
+  (ranking.likeliest + ranking.less_likely).map(it => gap_to(posed, answer, it))
+}
+
+test "the gaps from a pin are in hundredths of a mile, and a passage's add up over its legs" {
+  pin = sheet.point_at(18.78, 35.26) else panic("it's off the chart")
+  expect listed_gaps(Paper(2).problem(:estimate, :navigator), :position(pin)) == [3, 9, 13]
+
+  selkie_buoy = Point { x: 7600, y: 3000 }
+  orders: List<Order> = [Order { heading: 49, minutes: 78 }, Order { heading: 275, minutes: 26 }]
+  expect listed_gaps(Paper(1).problem(:passage, :navigator), :plan([selkie_buoy], orders))
+    == [0, 4, 9]
 }
 
 // This is the gap in the words of the rule, with none of the code that measures it.

@@ -22,6 +22,11 @@ small { color: var(--muted-foreground) }
 .checks .right { color: var(--good) }
 .mistake, .caution { gap: 3px; padding: 10px 14px; border-radius: 8px }
 .mistake { background: light-dark(#f8ebc4, #38301b) }
+.mistake + h3 { margin-top: 8px }
+details.mistake { padding-block: 0; border: 1px solid light-dark(#e6d5a0, #50452a); background: none }
+details.mistake[open] { padding-bottom: 10px }
+summary { margin-inline: -14px; padding: 8px 14px; border-radius: 7px; outline-offset: -2px }
+summary h4 { font-weight: normal }
 .caution { background: light-dark(#e3eef5, #1d3240) }
 .onward { display: grid; grid-template-columns: 1fr 1fr; gap: 8px }
 .onward button { width: 100% }

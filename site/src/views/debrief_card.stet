@@ -1,4 +1,5 @@
 import icons { Icon }
+import ../rules/likelihood
 import ../rules/marking { Debrief }
 import ../rules/problem { Answer, Problem }
 import ../rules/slip { Mistake }
@@ -41,16 +42,26 @@ pub view DebriefCard(posed: Problem, debrief: Debrief, on.retry, on.next) {
 }
 
 view Diagnosis(posed: Problem, debrief: Debrief) {
+  live ranking = likelihood.rank(posed, debrief)
+
   <section class="diagnosis">
-    match debrief.mistakes.size {
+    match @ranking.likeliest.size {
       0 => <p>"No single classic slip gives your answer. Compare your plot with the working."</p>
-      1 => <h3>"A slip that fits your answer"</h3>
-      else => <h3>"Any of these slips fits your answer"</h3>
+      1 => <h3>"Most likely slip"</h3>
+      else => <h3>"Equally likely slips"</h3>
     }
-    for mistake in debrief.mistakes key mistake.slip {
+    for mistake in @ranking.likeliest key mistake.slip {
       <article class="mistake">
+        <h4>{report.mistake_title(mistake)}</h4>
         <Explanation posed={posed} answer={debrief.answer} mistake={mistake}/>
       </article>
+    }
+    if not @ranking.less_likely.is_empty() { <h3>"Less likely"</h3> }
+    for mistake in @ranking.less_likely key mistake.slip {
+      <details class="mistake">
+        <summary><h4>{report.mistake_title(mistake)}</h4></summary>
+        <Explanation posed={posed} answer={debrief.answer} mistake={mistake}/>
+      </details>
     }
   </section>
 }
@@ -62,6 +73,7 @@ view Cautions(posed: Problem, debrief: Debrief) {
     <h3>"Your answer passed, but is nearer to {which}"</h3>
     for slip in debrief.cautions {
       <article class="caution">
+        <h4>{report.mistake_title(Mistake { slip })}</h4>
         <Explanation posed={posed} answer={debrief.answer} mistake={Mistake { slip }}/>
       </article>
     }
@@ -69,7 +81,6 @@ view Cautions(posed: Problem, debrief: Debrief) {
 }
 
 view Explanation(posed: Problem, answer: Answer, mistake: Mistake) {
-  <h4>{report.mistake_title(mistake)}</h4>
   <p>{report.lesson(posed, mistake.slip)}</p>
   <small>{report.evidence(posed, answer, mistake)}</small>
 }
