@@ -82,6 +82,14 @@ test "the help explains Undo and cautions" {
   expect tab.has_text(role(:dialog), "A pass comes with a caution if")
 }
 
+test "the help says how the likeliest slip is chosen" {
+  tab = open_tab("/")
+  tab.click("Help")
+  expect tab.has_text(role(:dialog), "the one whose own figures come nearest to yours")
+  expect tab.has_text(role(:dialog), "degrees the short way round, plus minutes")
+  expect tab.has_text(role(:dialog), "to the nearest hundredth of a mile")
+}
+
 test "the help explains both lookups" {
   tab = open_tab("/")
   tab.click("Help")
