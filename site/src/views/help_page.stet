@@ -48,18 +48,6 @@ pub view HelpPage(commands: [shortcuts.Command<Command>]) {
       </ul>
     </section>
     <section>
-      <h3>"The likeliest slip"</h3>
-      <ul>
-        <li>
-          "Of the slips that fit a wrong answer, the one whose own figures come nearest to yours is shown first. If several tie, they all lead."
-        </li>
-        <li>
-          "For headings and times, the gap is degrees the short way round, plus minutes, added up over the legs. For a position, it's the distance from your pin, to the nearest hundredth of a mile."
-        </li>
-        <li>"The rest follow, nearest first. Open one for its lesson and figures."</li>
-      </ul>
-    </section>
-    <section>
       <h3>"Navigator's tidal streams"</h3>
       <ul>
         <li>"High water is in UT. If your clock is on summer time, take an hour off it first."</li>
@@ -83,6 +71,18 @@ pub view HelpPage(commands: [shortcuts.Command<Command>]) {
         <li>
           "The boat has the deviation of the heading that she's steering, so rounding may leave a right heading 1° out."
         </li>
+      </ul>
+    </section>
+    <section>
+      <h3>"The likeliest slip"</h3>
+      <ul>
+        <li>
+          "Of the slips that fit a wrong answer, the one whose own figures come nearest to yours is shown first. If several tie, they all lead."
+        </li>
+        <li>
+          "For headings and times, the gap is degrees the short way round, plus minutes, added up over the legs. For a position, it's the distance from your pin, to the nearest hundredth of a mile."
+        </li>
+        <li>"The rest follow, nearest first. Open one for its lesson and figures."</li>
       </ul>
     </section>
     <section>
