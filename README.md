@@ -1,6 +1,6 @@
 # Coastal Chart Table
 
-Chartwork practice for a sailing exam. The page invents 9,999 numbered coasts, and sets five exercises on each: a heading in slack water, a three-point fix, an estimated position, a course to steer, and a passage round a hazard. You plot with parallel rules and dividers. The debrief then sails your answer, names any of 20 classic slips that would explain it, and shows the working.
+Chartwork practice for a sailing exam. The page invents 9,999 numbered coasts, and sets five exercises on each: a heading in slack water, a three-point fix, an estimated position, a course to steer, and a passage round a hazard. You plot with parallel rules and dividers. The debrief then sails your answer, names any of 20 classic slips that would explain it, with the likeliest first, and shows the working.
 
 It's written in Stet, whose pages are experimental. It has only been tried in Chromium.
 
@@ -24,7 +24,7 @@ It's written in Stet, whose pages are experimental. It has only been tried in Ch
 3. Type a heading and a time, or drag the pin to your position, and press **Sail it**.
 
 When your answer is wrong, the debrief leads with the **most likely slip**. Of the slips that fit, that's the one whose own figures have the smallest gap from yours.
-- For headings and times, the gap is the differences in degrees, the short way round, and in minutes, added up over the legs. In a passage, it's measured to the figures that are printed with the slip, whether that's made throughout or on one leg.
+- For headings and times, the gap is the differences in degrees, the short way round, and in minutes, added up over the legs. In a passage, it's measured to the figures that are printed with the slip, whether that's made throughout or on one leg. A slip that fits throughout is named as that, even if making it on one leg would come nearer.
 - For a position, the gap is the distance from your pin to the slip's position, to the nearest hundredth of a mile, with halves up.
 - If several tie for nearest, they all lead, as "Equally likely slips". Any others follow under "Less likely", nearest first, and show only their titles until you open them.
 - Slips that tie keep the fixed order in which they're tried. The logbook records every slip that fits, in that fixed order, however likely it is.
@@ -70,6 +70,10 @@ Nothing gives away a looked-up figure, or its row, before you sail. The working 
 - Proved (rules/slip.stet): what each slip does to an answer, such as that variation applied backward turns the magnetic heading by twice the variation, and leaves the time alone. Any card is read at the heading that this reaches. A slip in the tidal lookup applies just where it changes the stream, and with a card the three in steering deviation always apply. The right estimate is where the boat really gets to. The right fix corrects its sights for variation alone. The right heading allows for leeway, variation and deviation, each the right way.
 - Only tested: solving the tidal triangle, and laying off three position lines to find their middle. Both are checked against sums done by hand, and on generated input. The proof about a fix leaves out parallel position lines, which no problem has.
 - Only tested (words/report.tests): that each slip is shown under its own title, and with its leg's number.
+
+**Nothing in the debrief's list of slips is further from your answer than one that comes after it.**
+- Proved (rules/likelihood.stet): that rule, by the gap that's described above. Ranking drops no slip and adds none, and slips that tie keep their order. The nearest all lead, and only those do, so a slip whose figures are exactly yours is never less likely.
+- Only tested (views/debrief_card.tests): that the page draws the slips in that order, under the right headings, and with the figures that were measured to. So is opening a less likely one, by pointer or keyboard.
 
 **A caution never changes a verdict, is never given for exactly right figures, and names only a slip that reproduces your answer within tolerance.**
 - Proved (rules/marking.stet): that rule, and that a passed passage is cautioned for just the slips that are described above. Failed answers and the other four exercises get none. The rules for a verdict, below, hold with or without a caution.

@@ -9,14 +9,59 @@ pub data Ranking { likeliest: List<Mistake>, less_likely: List<Mistake> }
 
 // The debrief's own list keeps its order, since that's what the logbook records.
 pub fn rank(posed: Problem, debrief: Debrief) -> Ranking {
+  // Every slip that fits is listed, once, and no other is.
+  spec shown = result.likeliest + result.less_likely
+  claim is_permutation(shown, debrief.mistakes)
+
+  // Nothing in the list is further from the answer than one that comes after it.
+  claim every later in 0..shown.size {
+    every earlier in 0..later {
+      gap_to(posed, debrief.answer, shown[earlier]) <= gap_to(posed, debrief.answer, shown[later])
+    }
+  }
+
+  // Slips that tie keep their order.
+  claim keeps_ties(
+    shown,
+    debrief.mistakes,
+    (a, b) => gap_to(posed, debrief.answer, a) < gap_to(posed, debrief.answer, b),
+  )
+
+  // The nearest slips all lead, and only those do.
+  claim result.likeliest.is_empty() == debrief.mistakes.is_empty()
+  claim every leader in result.likeliest {
+    every other in debrief.mistakes {
+      gap_to(posed, debrief.answer, leader) <= gap_to(posed, debrief.answer, other)
+    }
+  }
+
+  claim every leader in result.likeliest {
+    every other in result.less_likely {
+      gap_to(posed, debrief.answer, leader) < gap_to(posed, debrief.answer, other)
+    }
+  }
+
+  // A learner is never steered away from a slip that gives their very figures.
+  claim every other in result.less_likely {
+    worked_answer(posed, debrief.answer.waypoints(), other) != debrief.answer
+  }
+
   answer = debrief.answer
   listed = debrief.mistakes.sorted_by(it => gap_to(posed, answer, it))
-  leading = listed.count(it => gap_to(posed, answer, it) == gap_to(posed, answer, listed[0]))
+  leading = listed.find_where(it => gap_to(posed, answer, it) > gap_to(posed, answer, listed[0]))
+    else listed.size
   Ranking { likeliest: listed[..leading], less_likely: listed[leading..] }
 }
 
 // How far an answer is from the figures that are printed with a slip.
 fn gap_to(posed: Problem, answer: Answer, mistake: Mistake) -> Int {
+  spec figures = worked_answer(posed, answer.waypoints(), mistake)
+  claim if (answer, figures) is (:position(a), :position(b)) {
+    is_rounded_distance(result, a, b)
+  } else {
+    result == marking.degrees_and_minutes_apart(answer, figures)
+  }
+
   match (answer, worked_answer(posed, answer.waypoints(), mistake)) {
     (:position(pin), :position(slipped)) => hundredths_apart(pin, slipped)
     (_, slipped) => marking.gap(answer, slipped)
@@ -25,6 +70,16 @@ fn gap_to(posed: Problem, answer: Answer, mistake: Mistake) -> Int {
 
 // The distance to the nearest hundredth of a mile, with halves up.
 fn hundredths_apart(a: Point, b: Point) -> Int {
+  claim is_rounded_distance(result, a, b)
+
   thousandths = ((a.x - b.x) * (a.x - b.x) + (a.y - b.y) * (a.y - b.y)).isqrt()
   (thousandths + 5) / 10
+}
+
+// The distance, in thousandths of a mile, is from 5 below this many hundredths to just under 5
+// above.
+spec fn is_rounded_distance(hundredths: Int, a: Point, b: Point) -> Bool {
+  square = (a.x - b.x) * (a.x - b.x) + (a.y - b.y) * (a.y - b.y)
+  (least, limit) = (max(0, 10 * hundredths - 5), 10 * hundredths + 5)
+  hundredths >= 0 and least * least <= square < limit * limit
 }
