@@ -56,52 +56,55 @@ Nothing gives away a looked-up figure, or its row, before you sail. The working 
 
 ## Its rules
 
+Each rule says which part of it is proved, and which is only tested. They all share these gaps:
+- **The trigonometry is only tested,** against sums done by hand and on generated input. That's measuring a line's angle, laying off a bearing, solving the tidal triangle, and finding the middle of three position lines. So the proofs don't show that the right answer, or a slip's, is right in those steps.
+- **What the page draws and says is only tested,** unless a rule says otherwise. So are every gesture, the working, and that a plot outlasts a reload. Page tests work each exercise from start to debrief.
+- **A proof doesn't rule out a crash.** The proofs about what a click or a key does also rest on Stet's experimental model of a page.
+
 **Bearings wrap through north, and are whole degrees from 0 to 359.**
-- Proved (rules/bearing.stet, desk/draft.stet): wrapping, reciprocals, the angle between two bearings and compass corrections are right, including through north. A measured angle, of up to a million degrees, goes to the nearest whole bearing, and that's written in three figures. A heading is only accepted as the whole number that was typed, so 360 and 12.5 are refused.
-- Only tested: measuring the angle of a line, and that a properly typed answer is accepted.
+- Proved (rules/bearing.stet, desk/draft.stet): wrapping, reciprocals, the angle between two bearings and compass corrections are right, including through north. A measured angle goes to the nearest whole bearing, and that's written in three figures. A heading is only accepted as the whole number that was typed, so 360 and 12.5 are refused.
+- Only tested: that a properly typed answer is accepted.
 
 **Reading Navigator's tables gives exactly the stream and the deviation that the boat sails with, and that you're marked by.**
-- Proved (rules/deviation.stet, rules/tides.stet, rules/navigation.stet): the card, the tidal hour and the rate are read by the rules above, for any card, table and time. The boat sails with that stream, and with the deviation of the compass heading that she's given. The right answer is worked from the same stream and card, and its heading leaves her at most 1° out.
-- Only tested (words/briefing.tests, views/printed_tables.tests): that the tables and times on the page are the ones that are read. A candidate with only their words gets the same figures on 30 charts, and passes on the page on four. Page tests also check that nothing shows a figure or its row before you sail, and that the working marks the rows used.
+- Proved (rules/deviation.stet, rules/tides.stet, rules/navigation.stet): the card, the tidal hour and the rate are read by the rules above, for any card, table and time. The boat sails with that stream, and with the deviation of the compass heading that she's given. The right answer is worked from the same stream and card, and rounding on the card leaves her heading at most 1° out.
+- Only tested (words/briefing.tests, views/printed_tables.tests): that the tables and times on the page are the ones that are read. A test that works from just the printed words gets the same figures on 30 charts, and passes on the page on four. Page tests also check that nothing shows a figure or its row before you sail, and that the working marks the rows used.
 - Only tested (chart/tables.tests, rules/setter.tests): that every chart's card is smooth and its stream floods and ebbs, that a run ends within its tidal hour, and the mix of days.
 
 **A mistake is named only if making it reproduces your answer within tolerance.**
-- Proved (rules/marking.stet): that rule, and its converse. If your answer is wrong, each slip that applies to the problem and fits, throughout or on one leg, is named. No slip is named that doesn't apply, and an answer within tolerance of the right one gets a caution at most.
+- Proved (rules/marking.stet): that rule. Also, if your answer is wrong, each slip that applies to the problem and fits, throughout or on one leg, is named. No other slip is. An answer within tolerance of the right one has no slip named, except in a caution.
 - Proved (rules/slip.stet): what each slip does to an answer, such as that variation applied backward turns the magnetic heading by twice the variation, and leaves the time alone. Any card is read at the heading that this reaches. A slip in the tidal lookup applies just where it changes the stream, and with a card the three in steering deviation always apply. The right estimate is where the boat really gets to. The right fix corrects its sights for variation alone. The right heading allows for leeway, variation and deviation, each the right way.
-- Only tested: solving the tidal triangle, and laying off three position lines to find their middle. Both are checked against sums done by hand, and on generated input. The proof about a fix leaves out parallel position lines, which no problem has.
 - Only tested (words/report.tests): that each slip is shown under its own title, and with its leg's number.
 
 **Nothing in the debrief's list of slips is further from your answer than one that comes after it.**
-- Proved (rules/likelihood.stet): that rule, by the gap that's described above. Ranking drops no slip and adds none, and slips that tie keep their order. The nearest all lead, and only those do, so a slip whose figures are exactly yours is never less likely.
+- Proved (rules/likelihood.stet): that rule, by the gap that's described above. Ranking drops no slip and adds none, and slips that tie keep their order. The nearest all lead, and only those do.
+- The proof goes by the figures that are printed with each slip, and a slip that fits throughout is printed that way. So one that you made on just one leg can be "Less likely", even though making it there gives exactly your figures.
 - Only tested (views/debrief_card.tests): that the page draws the slips in that order, under the right headings, and with the figures that were measured to. So is opening a less likely one, by pointer or keyboard.
 
 **A caution never changes a verdict, is never given for exactly right figures, and names only a slip that reproduces your answer within tolerance.**
-- Proved (rules/marking.stet): that rule, and that a passed passage is cautioned for just the slips that are described above. Failed answers and the other four exercises get none. The rules for a verdict, below, hold with or without a caution.
-- Only tested (views/debrief_card.tests): how a caution is worded and shown.
+- Proved (rules/marking.stet): that rule, and that a passed passage is cautioned for just the slips that are described above. Failed answers and the other four exercises get none.
 
 **A track that crosses a charted hazard never passes.**
 - Proved (rules/marking.stet, rules/navigation.stet): the track runs unbroken from the start. Each stretch has the heading and time that were ordered, and ends where the run through the water and the tide's drift take the boat. No point of a passing track is on a hazard's outline, and no position on it, in whole thousandths of a mile, is inside one.
 - Proved (rules/geometry.stet): "inside" means what it should. Water beyond an outline's furthest corner is outside, a path that misses the outline stays on its side, and one that goes through a single edge changes side.
-- Only tested: the sine and cosine that lay off a bearing, that the hazards cover the land and the chart's edges, and that the outlines drawn are the ones checked. The drawing is read back on 24 charts, and the rings round the smallest hazards on nine.
+- Only tested: that the hazards cover the land and the chart's edges, and that the outlines drawn are the ones checked. The drawing is read back on 24 charts, and the rings round the smallest hazards on nine.
 
 **A passage never passes if its plotted route touches a hazard,** however good its figures, and even if the boat misses it. Such a route can still be handed in. If the boat strikes or leaves the chart, the debrief reports that. Otherwise it names the first hazard along the route, as in "Route crosses Tinker Rocks", says which leg, and marks the place with a yellow diamond, where a strike has a red ring.
-- Proved (rules/marking.stet, rules/hazard.stet): that rule, for every leg from Start through each waypoint to the buoy. A strike or a crossing has a hazard that's really touched, with none touched sooner. It has the place of that touch, to a thousandth of a mile, and its minute or its leg.
-- Only tested: how that place, minute and leg are worded and drawn.
+- Proved (rules/marking.stet, rules/hazard.stet): that rule, for every leg from Start through each waypoint to the buoy. A strike or a crossing names the first hazard that's really touched. It has the place of that touch, to a thousandth of a mile, and its minute or its leg.
 
 **An answer within tolerance passes if its track is clear, and in a passage its route too.**
-- Proved (rules/marking.stet): that rule, and that an answer outside tolerance never passes. A clear track is never called aground, and a clear route is never said to cross a hazard. These rest on the same tested parts as the rules above.
-- Only tested (words/briefing.tests): that the briefing gives the figures that an answer is marked by. A candidate with only its words, the chart and sums of their own passes every problem on 30 charts.
+- Proved (rules/marking.stet): that rule, and that an answer outside tolerance never passes. A clear track is never called aground, and a clear route is never said to cross a hazard.
+- Only tested (words/briefing.tests): that the briefing gives the figures that an answer is marked by. A test that does its own sums, from just the briefing and the chart, passes every problem on 30 charts.
 
 **The page shows, logs and ticks a pass only for an answer that passed.**
-- Proved (desk/work.stet): whatever a handler does, a debrief is the marking of its answer on the open problem and the open chart's hazards. Sailing marks the pin, or the waypoints and figures, that you gave. The route that's handed to the chart beside a pass is clear of that chart's hazards.
-- Proved (words/report.stet, saved.stet, rules/logbook.stet): the headline is "Passed" just for a pass. Noting a debrief writes one entry, with its problem, its slips and whether it passed. A problem earns its tick just if it has an entry that passed.
+- Proved (desk/work.stet): the answer that's marked is the pin, or the waypoints and figures, that you gave. It's always marked on the problem and the chart that are open. The route that's kept for drawing beside a pass is clear of that chart's hazards.
+- Proved (words/report.stet, saved.stet, rules/logbook.stet): the headline is "Passed" just for a pass. A logbook entry has its debrief's problem and slips, and whether it passed. A problem's tab earns its tick just when there's an entry that passed.
 - Checked by the compiler (app.stet): no code outside rules/logbook.stet can make an entry, except from a debrief or by reading JSON.
-- Only tested: that the views draw those values. So are placing the pin by its latitude and longitude, the logbook's totals, what it says of entries that it can't read, and setting each leg's ticks and crosses beside the right figures.
+- Only tested: turning a latitude and longitude into the pin's position, the logbook's totals, what it says of entries that it can't read, and setting each leg's ticks and crosses beside the right figures.
 
-**No logbook entry is ever dropped or repeated.**
+**No logbook entry is dropped or repeated, so long as the browser will save it.** If it won't, a notice says so, and the entry shows only on the page that's open.
 - Proved (app.stet, saved.stet): each answer that's sailed is handed to the logbook once, and one that's refused isn't.
 - Checked by the compiler (app.stet, package.stet): nothing else sails an answer or hands the logbook an entry, and no module but ledger.stet can change or remove a stored one.
-- Only tested (ledger.tests, views/logbook_page.tests): that ledger.stet's one-line `write` stores each entry under a new key and leaves the others, and that the browser keeps them. That's tried with 60 sailings, and with two tabs and 260 earlier entries. No claim can name the storage library's `remove`, so an edit to ledger.stet that only dropped entries from a longer logbook wouldn't be caught.
+- Only tested (ledger.tests, views/logbook_page.tests): that ledger.stet's one-line `write` stores each entry under a new key and leaves the others, and that the browser keeps them. That's tried with 60 sailings, and with two tabs and 260 earlier entries. No proof covers ledger.stet, so a mistake there that only dropped entries from a longer logbook wouldn't be caught.
 
 **Undo straight after Add or Remove gives back your route and every figure, and Redo straight after Undo loses nothing.**
 - Proved (desk/proofs/undo.stet): that rule, for the waypoints, the figures and the pencil marks.
@@ -113,7 +116,7 @@ Nothing gives away a looked-up figure, or its row, before you sail. The working 
 
 It's also proved that sliding the rules keeps their angle, and that carrying the dividers keeps their span. Both go to the place on the chart that they're moved to.
 
-A proof says nothing of a call that panics, and those about handlers rest on Stet's experimental model of a page. All else is only tested, including every gesture, panning to a handle, the model working, and that a plot outlasts a reload. Page tests work each exercise from start to debrief. `slow/every_chart.sh` checks the fingerprints of all 9,999 charts, and that every problem on them can be passed. It takes some minutes, so the gate tries passing only some 50 charts.
+All else is only tested. `slow/every_chart.sh` checks the fingerprints of all 9,999 charts, and that every problem on them can be passed. It takes some minutes, so the gate tries passing only some 50 charts.
 
 ## Where the brief was silent
 
