@@ -47,12 +47,72 @@ async function another_exercise_has_later_work_after_back(tab) {
   assert.deepEqual(await plot_on(tab), [2, "20.5", ""])
 }
 
-const tests = [back_shows_later_work, another_exercise_has_later_work_after_back]
+const exercises = ["Heading", "Fix", "Passage"]
+const open_exercise = tab => tab.run(() => document.querySelector("[aria-selected=true]")?.textContent)
+
+// Works and wanders at random. However a problem is reached, it has to be as it was last left.
+async function wander(tab, seed) {
+  const any_of = choices => choices[(seed = seed * 48271 % 2147483647) % choices.length]
+  const latest = new Map(), taken = []
+  const edits = {
+    async draw() {
+      await tab.press_in("[aria-label='Turn the rules']", "ArrowRight")
+      await tab.click("button", "Rule a line")
+    },
+    type: () => tab.type(`.answer .figures > :nth-child(${any_of([1, 2])}) input`, `${taken.length}`),
+    async add_waypoint() {
+      if (await open_exercise(tab) === "Passage") await tab.click("button", "Add a waypoint")
+    },
+
+    // A reload may have left nothing to undo. Otherwise Undo takes one mark or one waypoint.
+    async undo() {
+      const steps_in = ([marks, ...fields]) => marks + fields.length / 2
+      const before = steps_in(await plot_on(tab))
+      await tab.click("[aria-label=Undo]")
+      assert([before, before - 1].includes(steps_in(await plot_on(tab))), `after ${taken}`)
+    },
+  }
+
+  const moves = {
+    link: () => tab.visit(address(any_of(exercises).toLowerCase())),
+    exercise: () => tab.click("[role=tab]", any_of(exercises)),
+    reload: () => tab.reload(),
+    async link_from_another_site() {
+      await tab.visit_another_site()
+      await moves.link()
+    },
+    async history() {
+      do await tab.go(any_of((await tab.moves_in_history()).filter(it => Math.abs(it) <= 3)))
+      while (!await open_exercise(tab))
+    },
+  }
+
+  await tab.visit(address("fix"))
+  await tab.visit(address("passage"))
+  for (let turn = 0; turn < 40; turn++) {
+    taken.push(any_of(Object.keys(edits)))
+    await edits[taken.at(-1)]()
+    latest.set(await open_exercise(tab), await plot_on(tab))
+
+    taken.push(any_of([...Object.keys(moves), "exercise", "history", "history"]))
+    await moves[taken.at(-1)]()
+    const [shown, left] = [await plot_on(tab), latest.get(await open_exercise(tab))]
+    if (left) assert.deepEqual(shown, left, `[${shown}] should be [${left}], after ${taken}`)
+  }
+}
+
+const tests = {
+  back_shows_later_work,
+  another_exercise_has_later_work_after_back,
+  first_wander: tab => wander(tab, 1),
+  second_wander: tab => wander(tab, 2),
+  third_wander: tab => wander(tab, 3),
+}
 
 with_chromium([], async open_tab => {
-  for (const test of tests) {
+  for (const [name, test] of Object.entries(tests)) {
     await test(await open_tab()).catch(error => {
-      console.error(`${test.name}: ${error.message}`)
+      console.error(`${name}: ${error.message}`)
       process.exitCode = 1
     })
   }

@@ -67,7 +67,7 @@ class Tab {
     await this.send(method, params)
     for (;;) {
       // There's a moment when neither page can answer.
-      const shown = await this.run(() => document.querySelector(".app") && window.showing)
+      const shown = await this.run(() => document.querySelector("main") && window.showing)
         .catch(() => null)
       if (shown && shown.id !== left) return this.drawn().then(() => shown.was_cached)
       await sleep(20)
@@ -75,9 +75,15 @@ class Tab {
   }
 
   visit(query) { return this.navigate("Page.navigate", { url: `${this.origin}/${query}` }) }
+  visit_another_site() { return this.navigate("Page.navigate", { url: "data:text/html,<main>" }) }
   reload() { return this.navigate("Page.reload") }
 
-  // Back is -1, and Forward is 1.
+  // Back is -1, and Forward is 1. The blank page that a tab starts with is left out.
+  async moves_in_history() {
+    const { currentIndex, entries } = await this.send("Page.getNavigationHistory")
+    return entries.map((_, index) => index - currentIndex).slice(1).filter(steps => steps !== 0)
+  }
+
   async go(steps) {
     const { currentIndex, entries } = await this.send("Page.getNavigationHistory")
     return this.navigate("Page.navigateToHistoryEntry", { entryId: entries[currentIndex + steps].id })
@@ -88,6 +94,12 @@ class Tab {
     await this.run((target, text) => {
       [...document.querySelectorAll(target)].find(it => it.textContent.startsWith(text)).click()
     }, target, text)
+    await this.drawn()
+  }
+
+  async press_in(target, key) {
+    await this.run(target => document.querySelector(target).focus(), target)
+    await this.send("Input.dispatchKeyEvent", { type: "keyDown", key })
     await this.drawn()
   }
 
