@@ -33,7 +33,7 @@ A passage that passes may come with a **caution**, since on some routes a slip s
 
 **Undo** and **Redo** go through one list of steps: each pencil mark, rubbing out, and adding or removing a waypoint. Typing and dragging aren't steps, and don't clear Redo. Undo puts back a removed waypoint, or takes away an added one, and restores the figures of the legs that the step changed. Whatever has since been typed on other legs, or dragged elsewhere, stays. Redo brings back exactly what that Undo replaced, and a second Undo what that Redo replaced. A double click on Remove takes one waypoint.
 
-Turn **Readouts** off to take bearings from the rose and distances from the latitude scale, as on paper. The address names the problem, so it can be shared. Your pencil work and your answer to each problem outlast a reload, and last until the tab is closed, if the browser has room for them. A reload puts the instruments back, closes a debrief, and forgets what Undo could take back.
+Turn **Readouts** off to take bearings from the rose and distances from the latitude scale, as on paper. The address names the problem, so it can be shared. Your pencil work and your answer to each problem outlast a reload, and last until the tab is closed, if the browser has room for them. A reload puts the instruments back, closes a debrief, and forgets what Undo could take back. After the browser's Back or Forward, every problem has your latest pencil work and answer in that tab, however you reach it. Whatever a reload forgets may go then too.
 
 The **logbook** is kept in your browser. If some entries can't be read, it says how many, shows and totals the rest, and leaves the damaged ones stored. It also says if the browser refuses to read it, or is still reading. "Nothing is logged yet" is only for a logbook that's known to be empty.
 
@@ -111,6 +111,9 @@ Each rule says which part of it is proved, and which is only tested. They all sh
 - Checked by the compiler (app.stet): the page only calls the functions that add or remove a waypoint as a step, for Undo or Redo, or to start a blank passage.
 - Only tested (desk/work.tests, views/toolbar.tests): what Undo keeps of later typing and dragging, and the order of several steps, both against a model. So are the buttons, and the double click.
 
+**No move through the browser's history loses your latest work in that tab, or writes older work over it,** so long as the browser has room to store it.
+- Only tested (test/back_and_forward.cjs): the built site is worked in Chromium, between links, reloads, other sites, Back and Forward, by set steps and at random. That's done both as Chromium drops the pages that it had kept for Back, and with it keeping them all.
+
 **Every chart and problem stays as it was published,** since old links and logbook entries have only its number.
 - Only tested (rules/published.tests): the gate checks the fingerprints of some 200 charts, with their problems and tables, both natively and as the page's JavaScript. If one changes, mend the code, and don't record a new one.
 
@@ -131,6 +134,6 @@ All else is only tested. `slow/every_chart.sh` checks the fingerprints of all 9,
 
 ## The code
 
-Under site/src, chart/ invents a coast and its tables, rules/ sets and marks problems, desk/ has the instruments and the draft answer, and words/ has what the page says. None of those has any vars or views. views/ draws them, and app.stet holds the state. ledger.stet stores the logbook, and saved.stet the rest. The longer lemmas are in rules/proofs/ and desk/proofs/.
+Under site/src, chart/ invents a coast and its tables, rules/ sets and marks problems, desk/ has the instruments and the draft answer, and words/ has what the page says. None of those has any vars or views. views/ draws them, and app.stet holds the state. ledger.stet stores the logbook, and saved.stet the rest. kept_pages.stet has the browser drop any outdated page that it's keeping for Back. The longer lemmas are in rules/proofs/ and desk/proofs/.
 
 The page uses Stet's look, zoomable, data_table, undo, icons, tabs, dialog, tooltips and shortcuts. It leaves out toasts, since a complaint belongs beside its form until it's mended, and extra/gestures, since zoomable already pans the chart and the instruments need dragging that settles on points.

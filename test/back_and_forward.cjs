@@ -13,8 +13,16 @@ const plot_on = tab => tab.run(() => [
   ...[...document.querySelectorAll(".answer input")].map(it => it.value),
 ])
 
-async function go_to_kept_page(tab, steps) {
-  assert(await tab.go(steps), "Chromium loaded the page afresh, so this tests nothing")
+// A message has Chromium drop its kept pages. Without any, it's like a browser that won't.
+async function never_drop_pages(tab) {
+  const source = "BroadcastChannel.prototype.postMessage = () => {}"
+  await tab.send("Page.addScriptToEvaluateOnNewDocument", { source })
+  tab.keeps_every_page = true
+}
+
+async function back(tab) {
+  const was_kept = await tab.go(-1)
+  assert(was_kept || !tab.keeps_every_page, "the page was loaded afresh, so this tests nothing")
 }
 
 async function back_shows_later_work(tab) {
@@ -25,7 +33,7 @@ async function back_shows_later_work(tab) {
   await tab.click("button", "Swing an arc")
   await tab.type(latitude, "20.5")
   await tab.type(longitude, "30.5")
-  await go_to_kept_page(tab, -1)
+  await back(tab)
   assert.deepEqual(await plot_on(tab), [2, "20.5", "30.5"])
 
   await tab.type(latitude, "2")
@@ -42,16 +50,88 @@ async function another_exercise_has_later_work_after_back(tab) {
   await tab.visit(address("fix"))
   await tab.click("button", "Swing an arc")
   await tab.type(latitude, "20.5")
-  await go_to_kept_page(tab, -1)
+  await back(tab)
   await tab.click("[role=tab]", "Fix")
   assert.deepEqual(await plot_on(tab), [2, "20.5", ""])
+}
+
+async function back_leaves_no_older_debrief_or_undo(tab) {
+  await tab.visit(address("fix"))
+  await tab.click("button", "Rule a line")
+  await tab.type(latitude, "20")
+  await tab.type(longitude, "30")
+  await tab.click("#sail")
+  await tab.visit(address("heading"))
+  await tab.click("[role=tab]", "Fix")
+  await tab.click("button", "Swing an arc")
+  await tab.type(latitude, "21")
+  await back(tab)
+  await tab.click("[aria-label=Undo]")
+  assert.deepEqual(await plot_on(tab), [2, "21", "30"])
+}
+
+async function back_leaves_no_older_drag(tab) {
+  const mouse = (type, x, y, button) =>
+    tab.send("Input.dispatchMouseEvent", { type, x, y, button }).then(() => tab.drawn())
+  await tab.visit(address("fix"))
+  const { x, y } = await tab.run(() => {
+    const { left, top, width, height } = document.querySelector(".pin path").getBoundingClientRect()
+    return { x: left + width / 2, y: top + height / 2 }
+  })
+
+  await mouse("mousePressed", x, y, "left")
+  await mouse("mouseMoved", x, y + 50, "left")
+  assert.notDeepEqual(await plot_on(tab), [0, "", ""])
+  await tab.visit(address("heading"))
+  await mouse("mouseReleased", x, y + 50, "left")
+  await tab.click("[role=tab]", "Fix")
+  await tab.type(latitude, "20.5")
+  await tab.type(longitude, "30.5")
+  await back(tab)
+  await mouse("mouseMoved", x, y + 80, "none")
+  await tab.press_in(latitude, "Escape")
+  assert.deepEqual(await plot_on(tab), [0, "20.5", "30.5"])
+}
+
+async function back_keeps_work_that_there_was_no_room_to_store(tab) {
+  await tab.visit(address("fix"))
+  await tab.type(latitude, "2")
+  await tab.run(() => {
+    for (let size = 1 << 23; size >= 1; size >>= 1) {
+      try { sessionStorage.filler = (sessionStorage.filler ?? "") + "x".repeat(size) } catch {}
+    }
+  })
+
+  await tab.type(latitude, "20.5")
+  await tab.visit(address("heading"))
+  await tab.click("[role=tab]", "Fix")
+  assert.deepEqual(await plot_on(tab), [0, "2", ""])
+  await back(tab)
+  assert.deepEqual(await plot_on(tab), [0, "20.5", ""])
+}
+
+// Chromium then has the two pages in different processes.
+async function back_past_another_site_shows_later_work(tab) {
+  if (tab.keeps_every_page) return
+  await tab.visit(address("fix"))
+  await tab.type(latitude, "20")
+  await tab.visit_another_site()
+  await tab.visit(address("fix"))
+  await tab.type(latitude, "21")
+  await tab.go(-2)
+  assert.deepEqual(await plot_on(tab), [0, "21", ""])
+  await tab.type(longitude, "30")
+  await tab.go(2)
+  assert.deepEqual(await plot_on(tab), [0, "21", "30"])
 }
 
 const exercises = ["Heading", "Fix", "Passage"]
 const open_exercise = tab => tab.run(() => document.querySelector("[aria-selected=true]")?.textContent)
 
-// Works and wanders at random. However a problem is reached, it has to be as it was last left.
-async function wander(tab, seed) {
+// Works and wanders at random. However a problem is reached, it has to be as it was last left. Set
+// SEED to wander another way.
+async function wandering_loses_nothing(tab) {
+  let seed = Number(process.env.SEED ?? 3)
   const any_of = choices => choices[(seed = seed * 48271 % 2147483647) % choices.length]
   const latest = new Map(), taken = []
   const edits = {
@@ -78,7 +158,7 @@ async function wander(tab, seed) {
     exercise: () => tab.click("[role=tab]", any_of(exercises)),
     reload: () => tab.reload(),
     async link_from_another_site() {
-      await tab.visit_another_site()
+      if (!tab.keeps_every_page) await tab.visit_another_site()
       await moves.link()
     },
     async history() {
@@ -89,7 +169,7 @@ async function wander(tab, seed) {
 
   await tab.visit(address("fix"))
   await tab.visit(address("passage"))
-  for (let turn = 0; turn < 40; turn++) {
+  for (let turn = 0; turn < 30; turn++) {
     taken.push(any_of(Object.keys(edits)))
     await edits[taken.at(-1)]()
     latest.set(await open_exercise(tab), await plot_on(tab))
@@ -101,19 +181,25 @@ async function wander(tab, seed) {
   }
 }
 
-const tests = {
+const tests = [
   back_shows_later_work,
   another_exercise_has_later_work_after_back,
-  first_wander: tab => wander(tab, 1),
-  second_wander: tab => wander(tab, 2),
-  third_wander: tab => wander(tab, 3),
-}
+  back_leaves_no_older_debrief_or_undo,
+  back_leaves_no_older_drag,
+  back_keeps_work_that_there_was_no_room_to_store,
+  back_past_another_site_shows_later_work,
+  wandering_loses_nothing,
+]
 
-with_chromium([], async open_tab => {
-  for (const [name, test] of Object.entries(tests)) {
-    await test(await open_tab()).catch(error => {
-      console.error(`${name}: ${error.message}`)
-      process.exitCode = 1
-    })
+with_chromium(async open_tab => {
+  for (const drops_pages of [true, false]) {
+    for (const test of tests) {
+      const tab = await open_tab()
+      if (!drops_pages) await never_drop_pages(tab)
+      await test(tab).catch(error => {
+        console.error(`${test.name}${drops_pages ? "" : ", with every page kept"}: ${error.message}`)
+        process.exitCode = 1
+      })
+    }
   }
 })

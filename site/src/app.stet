@@ -73,9 +73,21 @@ task keep_place {
 }
 
 task keep_plot {
-  restart on @current.plot()
+  restart on @current.assignment, @current.plot()
 
   saved.note_plotted(@current)
+}
+
+// The browser may keep this page while its tab is on another, and show it again at Back or Forward.
+// Work that's been overtaken is replaced whole, since its Undo would bring back an older plot.
+task catch_up {
+  loop {
+    await Window.wait_for(["pageshow"])
+    @shelved.retain((assignment, _) => not saved.has_later_plot(assignment))
+    if saved.has_later_plot(@current.assignment) {
+      @current = saved.resumed(@current.another(@current.assignment))
+    }
+  }
 }
 
 fn sail_and_log() {

@@ -32,9 +32,9 @@ function connect(browser) {
     }
   })
 
-  browser.on("close", () => waiting.forEach(it => it.reject(new Error("Chromium ended"))))
   return (method, params, sessionId) => new Promise((resolve, reject) => {
     waiting.set(++last_id, { resolve, reject })
+    setTimeout(() => reject(new Error(`Chromium didn't answer ${method}`)), 60_000).unref()
     browser.stdio[3].write(JSON.stringify({ id: last_id, method, params, sessionId }) + "\0")
   })
 }
@@ -63,15 +63,22 @@ class Tab {
 
   // Waits for the page that a command leads to. Returns whether the browser had kept it running.
   async navigate(method, params) {
+    // While a logbook entry is being stored, the browser would ask whether to leave.
+    while (!await this.run(() => dispatchEvent(new Event("beforeunload", { cancelable: true })))) {
+      await sleep(20)
+    }
+
     const left = await this.run(() => window.showing?.id)
     await this.send(method, params)
-    for (;;) {
+    for (let tries = 0; tries < 1000; tries++) {
       // There's a moment when neither page can answer.
       const shown = await this.run(() => document.querySelector("main") && window.showing)
         .catch(() => null)
       if (shown && shown.id !== left) return this.drawn().then(() => shown.was_cached)
       await sleep(20)
     }
+
+    throw new Error(`${method} led to no page`)
   }
 
   visit(query) { return this.navigate("Page.navigate", { url: `${this.origin}/${query}` }) }
@@ -114,14 +121,14 @@ class Tab {
 }
 
 // `use` is given a function that opens a new tab.
-async function with_chromium(flags, use) {
+async function with_chromium(use) {
   const server = serve_site()
   await once(server, "listening")
   const profile = fs.mkdtempSync(path.join(tmpdir(), "chart-table-"))
   const browser = spawn(process.env.CHROME_PATH ?? "chromium", [
     "--headless", "--disable-background-networking", "--remote-debugging-pipe",
-    `--user-data-dir=${profile}`, ...(process.getuid() === 0 ? ["--no-sandbox"] : []), ...flags,
-  ], { stdio: ["ignore", "ignore", "ignore", "pipe", "pipe"], timeout: 300_000 })
+    `--user-data-dir=${profile}`, ...(process.getuid() === 0 ? ["--no-sandbox"] : []),
+  ], { stdio: ["ignore", "ignore", "ignore", "pipe", "pipe"], timeout: 500_000 })
   const closed = once(browser, "close")
   const send = connect(browser)
   try {

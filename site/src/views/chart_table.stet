@@ -91,6 +91,14 @@ pub view ChartTable(edit current: Work, shows_readouts: Bool) {
     cancel()
   }
 
+  // Back may show this page again, after the same thing has been moved on another.
+  task let_go_on_leaving {
+    run while @drag is not none
+
+    await Window.wait_for(["pagehide"])
+    @drag = none
+  }
+
   // A waypoint is held by its number, which may go to another when one is added or removed.
   task let_go_of_waypoint {
     restart on @current.written.legs.size
