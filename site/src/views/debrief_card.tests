@@ -1,5 +1,5 @@
 // A passage is judged on the route that was plotted, as well as on the track that was sailed. Then
-// come its cautions, and the order of the slips that fit a wrong answer.
+// come cautions, and the order of the slips that fit a wrong answer.
 import test_tabs { BrowserTab, css, open_tab, role, wait }
 import ../helpers {
   at, drag, numbers, open_passage_by, position_of, sail_passage, steer, turn_to_chart, verdict,
@@ -166,6 +166,57 @@ test "a tide that's joined to the destination passes with a caution" {
   tab = open_passage_by(9, :mate, 16.30, 30.64)
   sail_passage(tab, [("192", "64"), ("272", "68")])
   expect verdict(tab) == ["Passed"] and cautions(tab) == ["Tide vector joined to the destination"]
+}
+
+fn sail_estimate(chart: Int, latitude: Str, longitude: Str) -> BrowserTab {
+  tab = open_tab("/?chart={chart}&exercise=estimate&level=navigator")
+  tab.set_frame_rate(1)
+  tab.type("Latitude minutes", latitude)
+  tab.type("Longitude minutes", longitude)
+  tab.click("Sail it")
+  tab
+}
+
+test "an estimate by the spring rate passes with a caution, and is logged as a plain pass" {
+  tab = sail_estimate(8864, "18.82", "30.88")
+  expect verdict(tab) == ["Passed"] and cautions(tab) == ["Spring rate used"]
+  expect tab.has_text(css(".caution p"), "The spring rate is only for a day with the mean spring")
+  expect tab.texts(css(".caution small")) == [gives("51°18.82′N 19°30.88′W")]
+  tab.click("Logbook")
+  expect tab.texts(css("dialog tbody tr:has(button)"))
+    == ["1 Chart 8864 Estimate, navigator Passed"]
+}
+
+// It's 0.07 miles from the right position, and 0.13 from the spring rate's.
+test "a pin that's nearer to the right position than to a slip's gets no caution" {
+  tab = sail_estimate(8864, "18.88", "30.70")
+  expect verdict(tab) == ["Passed"] and tab.count(css(".cautions")) == 0
+}
+
+test "a pin that's out of tolerance has its slip named, and gets no caution" {
+  tab = sail_estimate(8864, "18.80", "30.94")
+  expect verdict(tab) == ["Not close enough"] and tab.count(css(".cautions")) == 0
+  expect diagnosis(tab)[..2] == ["Most likely slip", "Spring rate used"]
+}
+
+// The last two are each 0.16 miles away.
+test "cautions are listed nearest first, and those that tie keep their order" {
+  tab = sail_estimate(7805, "19.10", "35.71")
+  expect verdict(tab) == ["Passed"] and tab.has_text(css(".checks"), "0.20 M from")
+  expect cautions(tab) == ["Spring rate used", "Deviation left out", "Leeway left out"]
+}
+
+// The right figures are 171 for 48.
+test "a course to steer that's nearer to the neap rate's passes with a caution" {
+  tab = sail_course(1, "navigator", "169", "50")
+  expect verdict(tab) == ["Passed"] and cautions(tab) == ["Neap rate used"]
+  expect tab.texts(css(".caution small")) == [gives("167°C for 50 min")]
+}
+
+test "a course that's right, or as near to right as to a slip, gets no caution" {
+  (heading, minutes) = each(("169", "49"), ("171", "48"))
+  tab = sail_course(1, "navigator", heading, minutes)
+  expect verdict(tab) == ["Passed"] and tab.count(css(".cautions")) == 0
 }
 
 // The diagnosis from top to bottom, without its lessons. A slip that's closed has only its title.
