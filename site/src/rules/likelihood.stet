@@ -1,7 +1,6 @@
 // Which of the slips that fit a wrong answer is the likeliest.
-import ./geometry { Point }
-import ./marking { Debrief }
-import ./problem { Answer, Problem }
+import ./marking { Debrief, gap_to }
+import ./problem { Problem }
 import ./slip { Mistake, worked_answer }
 
 // There's more than one likeliest slip only if they tie.
@@ -51,35 +50,4 @@ pub fn rank(posed: Problem, debrief: Debrief) -> Ranking {
   leading = listed.find_where(it => gap_to(posed, answer, it) > gap_to(posed, answer, listed[0]))
     else listed.size
   Ranking { likeliest: listed[..leading], less_likely: listed[leading..] }
-}
-
-// How far an answer is from the figures that are printed with a slip.
-fn gap_to(posed: Problem, answer: Answer, mistake: Mistake) -> Int {
-  spec figures = worked_answer(posed, answer.waypoints(), mistake)
-  claim if (answer, figures) is (:position(a), :position(b)) {
-    is_rounded_distance(result, a, b)
-  } else {
-    result == marking.degrees_and_minutes_apart(answer, figures)
-  }
-
-  match (answer, worked_answer(posed, answer.waypoints(), mistake)) {
-    (:position(pin), :position(slipped)) => hundredths_apart(pin, slipped)
-    (_, slipped) => marking.gap(answer, slipped)
-  }
-}
-
-// The distance to the nearest hundredth of a mile, with halves up.
-fn hundredths_apart(a: Point, b: Point) -> Int {
-  claim is_rounded_distance(result, a, b)
-
-  thousandths = ((a.x - b.x) * (a.x - b.x) + (a.y - b.y) * (a.y - b.y)).isqrt()
-  (thousandths + 5) / 10
-}
-
-// The distance, in thousandths of a mile, is from 5 below this many hundredths to just under 5
-// above.
-spec fn is_rounded_distance(hundredths: Int, a: Point, b: Point) -> Bool {
-  square = (a.x - b.x) * (a.x - b.x) + (a.y - b.y) * (a.y - b.y)
-  (least, limit) = (max(0, 10 * hundredths - 5), 10 * hundredths + 5)
-  hundredths >= 0 and least * least <= square < limit * limit
 }

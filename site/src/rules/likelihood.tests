@@ -1,5 +1,7 @@
 import ../chart/sheet
+import ./geometry { Point }
 import ./navigation { Order }
+import ./problem { Answer }
 import ./samples { crossing, steer, tabled_reckoning }
 import ./setter { Paper }
 import ./slip { Slip }
@@ -20,14 +22,6 @@ test "the nearest slip leads, and slips that tie all lead, in the order that the
 test "a right answer, or one that no slip fits, has nothing to rank" {
   expect ranked(crossing, each(steer(338, 45), steer(90, 45), :position(crossing.start)))
     == ([], [])
-}
-
-test "a distance goes to the nearest hundredth of a mile, with halves up" {
-  (east, south, hundredths) =
-    each((0, 0, 0), (4, 2, 0), (3, 4, 1), (24, 6, 2), (-24, 7, 3), (0, -34, 3), (120, 160, 20))
-
-  expect hundredths_apart(Point { x: 500, y: 700 }, Point { x: 500 + east, y: 700 + south })
-    == hundredths
 }
 
 // An hour of tide gives (7164, 6313), and the spring rate (7234, 6288). So the first pin is 0.038

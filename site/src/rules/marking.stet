@@ -69,13 +69,23 @@ pub fn mark(posed: Problem, hazards: [Hazard], answer: Answer) -> Debrief {
   // Every slip that would explain a wrong answer is named.
   claim is_right or names_all_that_fit(posed, answer, result.mistakes)
 
-  // A passage that passes is cautioned for just the slips that would explain it better than
-  // faultless working does. No other answer is cautioned.
+  // An answer that passes is cautioned for just the slips that would explain it better than
+  // faultless working does, nearest first. No other answer is cautioned.
   claim every slip: Slip {
     result.cautions.has(slip)
-      == (result.verdict is :passed
-        and posed.question is :passage(_)
-        and explains_better(posed, answer, slip))
+      == (result.verdict is :passed and explains_better(posed, answer, slip))
+  }
+
+  claim is_nearest_first(posed, answer, result.cautions)
+
+  // Nobody passes without a word on a slip's very figures, unless those are as good as right.
+  claim every slip: Slip {
+    if slip.is_possible(posed)
+        and answer == worked_answer(posed, answer.waypoints(), Mistake { slip }) {
+      result.verdict is not :passed
+        or result.cautions.has(slip)
+        or gap(answer, result.right_answer) == 0
+    }
   }
 
   // Nobody is cautioned for exactly right figures, or for a slip that doesn't give their own.
@@ -133,14 +143,23 @@ spec fn is_named_if_it_fits(posed: Problem, answer: Answer, named: [Mistake], sl
 }
 
 spec fn explains_better(posed: Problem, answer: Answer, slip: Slip) -> Bool {
-  waypoints = answer.waypoints()
   slip.is_possible(posed)
     and fits(posed, answer, Mistake { slip })
-    and degrees_and_minutes_apart(answer, worked_answer(posed, waypoints, Mistake { slip }))
-      < degrees_and_minutes_apart(answer, worked_answer(posed, waypoints, none))
+    and gap_to(posed, answer, Mistake { slip })
+      < gap(answer, worked_answer(posed, answer.waypoints(), none))
 }
 
-pub spec fn degrees_and_minutes_apart(given: Answer, worked: Answer) -> Int {
+// Slips that tie are in the order that they're tried, and none is listed twice.
+spec fn is_nearest_first(posed: Problem, answer: Answer, listed: [Slip]) -> Bool {
+  every later in 0..listed.size {
+    every earlier in 0..later {
+      (gap_to(posed, answer, Mistake { slip: listed[earlier] }), Int(listed[earlier]))
+        < (gap_to(posed, answer, Mistake { slip: listed[later] }), Int(listed[later]))
+    }
+  }
+}
+
+spec fn degrees_and_minutes_apart(given: Answer, worked: Answer) -> Int {
   claim result >= 0 and if given == worked { result == 0 }
 
   (:plan(_, a), :plan(_, b)) = (given, worked) else return 0
@@ -261,17 +280,46 @@ fn nearer_slips(posed: Problem, answer: Answer) -> List<Slip> {
   })
 }
 
-// The degrees and minutes between two plans, added up over their legs.
-pub fn gap(given: Answer, worked: Answer) -> Int {
-  claim result == degrees_and_minutes_apart(given, worked)
+// How far an answer is from the figures that are printed with a slip.
+pub fn gap_to(posed: Problem, answer: Answer, mistake: Mistake) -> Int {
+  claim result == gap(answer, worked_answer(posed, answer.waypoints(), mistake))
 
-  (:plan(_, a), :plan(_, b)) = (given, worked) else panic("only a plan has legs")
+  gap(answer, worked_answer(posed, answer.waypoints(), mistake))
+}
+
+// The hundredths of a mile between two positions, or the degrees and minutes between two plans,
+// added up over their legs.
+pub fn gap(given: Answer, worked: Answer) -> Int {
+  claim if (given, worked) is (:position(a), :position(b)) {
+    is_rounded_distance(result, a, b)
+  } else {
+    result == degrees_and_minutes_apart(given, worked)
+  }
+
+  if (given, worked) is (:position(pin), :position(other)) { return hundredths_apart(pin, other) }
+  (:plan(_, a), :plan(_, b)) = (given, worked) else panic("the answers are of different forms")
   var total = 0
   for i in 0..a.size {
     total += bearing.gap(a[i].heading, b[i].heading) + (a[i].minutes - b[i].minutes).abs()
   }
 
   total
+}
+
+// The distance to the nearest hundredth of a mile, with halves up.
+fn hundredths_apart(a: Point, b: Point) -> Int {
+  claim is_rounded_distance(result, a, b)
+
+  thousandths = ((a.x - b.x) * (a.x - b.x) + (a.y - b.y) * (a.y - b.y)).isqrt()
+  (thousandths + 5) / 10
+}
+
+// The distance, in thousandths of a mile, is from 5 below this many hundredths to just under 5
+// above.
+spec fn is_rounded_distance(hundredths: Int, a: Point, b: Point) -> Bool {
+  square = (a.x - b.x) * (a.x - b.x) + (a.y - b.y) * (a.y - b.y)
+  (least, limit) = (max(0, 10 * hundredths - 5), 10 * hundredths + 5)
+  hundredths >= 0 and least * least <= square < limit * limit
 }
 
 // How long the boat sails before her orders run out, or she strikes.

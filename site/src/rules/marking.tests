@@ -116,3 +116,11 @@ test "there's no caution in another exercise, or for good figures that fail by a
   failed = mark(passage, [rock("Otter", each(5000, 5100), 3000)], steer(336, 43))
   expect failed.verdict is :aground(_) | :unsafe_route(_) and failed.cautions == []
 }
+
+test "a distance goes to the nearest hundredth of a mile, with halves up" {
+  (east, south, hundredths) =
+    each((0, 0, 0), (4, 2, 0), (3, 4, 1), (24, 6, 2), (-24, 7, 3), (0, -34, 3), (120, 160, 20))
+
+  expect hundredths_apart(Point { x: 500, y: 700 }, Point { x: 500 + east, y: 700 + south })
+    == hundredths
+}
