@@ -29,7 +29,7 @@ When your answer is wrong, the debrief leads with the **most likely slip**. Of t
 - If several tie for nearest, they all lead, as "Equally likely slips". Any others follow under "Less likely", nearest first, and show only their titles until you open them.
 - Slips that tie keep the fixed order in which they're tried. The logbook records every slip that fits, in that fixed order, however likely it is.
 
-A passage that passes may come with a **caution**, since on some routes a slip stays within tolerance. Each slip that applies is tried on every leg. You're cautioned for each whose figures reproduce yours within tolerance, and whose gap from yours is smaller than the right answer's, so a tie gives none. A caution gives the slip's title, its lesson and its figures. The logbook records a plain pass.
+In any exercise, a pass may come with a **caution**, since an answer that comes of a slip can still be within tolerance. Each slip that applies is tried, and in a passage it's made on every leg. You're cautioned for each whose figures reproduce yours within tolerance, and whose gap from yours is smaller than the right answer's, so a tie gives none. The gap is the one above. Cautions are listed nearest first, and those that tie keep the fixed order. A caution gives the slip's title, its lesson and its figures. The logbook records a plain pass.
 
 **Undo** and **Redo** go through one list of steps: each pencil mark, rubbing out, and adding or removing a waypoint. Typing and dragging aren't steps, and don't clear Redo. Undo puts back a removed waypoint, or takes away an added one, and restores the figures of the legs that the step changed. Whatever has since been typed on other legs, or dragged elsewhere, stays. Redo brings back exactly what that Undo replaced, and a second Undo what that Redo replaced. A double click on Remove takes one waypoint.
 
@@ -76,12 +76,13 @@ Each rule says which part of it is proved, and which is only tested. They all sh
 - Only tested (words/report.tests): that each slip is shown under its own title, and with its leg's number.
 
 **Nothing in the debrief's list of slips is further from your answer than one that comes after it.**
-- Proved (rules/likelihood.stet): that rule, by the gap that's described above. Ranking drops no slip and adds none, and slips that tie keep their order. The nearest all lead, and only those do.
+- Proved (rules/likelihood.stet, rules/marking.stet): that rule, by the gap that's described above. Ranking drops no slip and adds none, and slips that tie keep their order. The nearest all lead, and only those do.
 - The proof goes by the figures that are printed with each slip, and a slip that fits throughout is printed that way. So one that you made on just one leg can be "Less likely", even though making it there gives exactly your figures.
 - Only tested (views/debrief_card.tests): that the page draws the slips in that order, under the right headings, and with the figures that were measured to. So is opening a less likely one, by pointer or keyboard.
 
 **A caution never changes a verdict, is never given for exactly right figures, and names only a slip that reproduces your answer within tolerance.**
-- Proved (rules/marking.stet): that rule, and that a passed passage is cautioned for just the slips that are described above. Failed answers and the other four exercises get none.
+- Proved (rules/marking.stet): that rule, and that a pass in any exercise is cautioned for just the slips that are described above, in that order. A failed answer gets none.
+- Only tested (views/debrief_card.tests): that the page draws the cautions in that order, with their lessons and figures.
 
 **A track that crosses a charted hazard never passes.**
 - Proved (rules/marking.stet, rules/navigation.stet): the track runs unbroken from the start. Each stretch has the heading and time that were ordered, and ends where the run through the water and the tide's drift take the boat. No point of a passing track is on a hazard's outline, and no position on it, in whole thousandths of a mile, is inside one.
@@ -127,7 +128,7 @@ All else is only tested. `slow/every_chart.sh` checks the fingerprints of all 9,
 - A position is sailed too. The skipper sets a faultless course to a buoy from where you said the boat was, and she sails it from where she really is.
 - The hazards are land, drying shore, anything inside a dotted danger line, and the chart's edge. Touching one counts. All other water is safe, whatever its depth. A drying patch that's under 0.15 miles across is pointed out by a green ring, which isn't itself a hazard.
 - Slips are tried one at a time, either throughout or on one leg. If several fit, all are listed, with the likeliest first.
-- A problem is only set if each slip that it allows would fail. For a passage, that's checked on one safe route, and you may choose another, which is why there are cautions.
+- A problem is only set if the exact figures of each slip that it allows are out of tolerance. A slip can still pass, if your figures are rounded or a little out, or if you take a passage by another route than the one that was checked. That's why there are cautions.
 - The tide is the same everywhere for the whole of a problem, and below Navigator, deviation is one figure rather than a card. A passage is motored in a calm, so it has no leeway, and a fix has neither leeway nor tide.
 - About three in four of Navigator's days are between neaps and springs, and well away from both. Its estimates last 36 to 48 minutes, and its courses to steer are at most 5 miles, to fit in a tidal hour. A passage may run on past the hour, and keeps the same stream.
 - Each chart's tables are drawn at random from its number, so two charts can have the same card by chance.

@@ -80,6 +80,7 @@ test "the help explains Undo and cautions" {
   tab.click("Help")
   expect tab.has_text(role(:dialog), "rubbing out, or adding or removing a waypoint")
   expect tab.has_text(role(:dialog), "A pass comes with a caution if")
+  expect tab.has_text(role(:dialog), "In any exercise, an answer that comes of a slip can still")
 }
 
 test "the help says how the likeliest slip is chosen" {

@@ -38,7 +38,7 @@ fn arrives(posed: Problem, track: [Stretch]) -> Bool {
   track.last() is some(last) and marking.positions_agree(last.path.to, posed.goal.position)
 }
 
-// A learner who makes a classic slip mustn't pass by luck.
+// A classic slip's exact figures fail. Ones that are near those may still pass, with a caution.
 fn every_slip_shows(posed: Problem, right: Answer) -> Bool {
   Slip.all.filter(it => it.is_possible(posed)).all(made => {
     not marking.agrees(worked_answer(posed, right.waypoints(), Mistake { slip: made }), right)

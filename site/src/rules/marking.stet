@@ -21,7 +21,7 @@ pub type Debrief {
   pub readonly verdict: Verdict,
   pub readonly mistakes: List<Mistake>,
 
-  // The slips that a passage is nearer to than to the right answer, although it passed.
+  // The slips that the answer is nearer to than to the right one, although it passed.
   pub readonly cautions: List<Slip>,
 }
 
@@ -119,8 +119,13 @@ pub fn mark(posed: Problem, hazards: [Hazard], answer: Answer) -> Debrief {
   }
 
   mistakes: List<Mistake> = if is_accurate { [] } else { diagnose(posed, answer) }
-  is_passed_passage = verdict is :passed and posed.question is :passage(_)
-  cautions: List<Slip> = if is_passed_passage { nearer_slips(posed, answer) } else { [] }
+  cautions: List<Slip> = if verdict is :passed {
+    nearest_first(posed, answer, nearer_slips(posed, answer))
+  } else {
+    []
+  }
+
+  prove cautions.is_empty() or explains_better(posed, answer, cautions[0])
   Debrief { answer, right_answer, track, verdict, mistakes, cautions }
 }
 
@@ -149,12 +154,12 @@ spec fn explains_better(posed: Problem, answer: Answer, slip: Slip) -> Bool {
       < gap(answer, worked_answer(posed, answer.waypoints(), none))
 }
 
-// Slips that tie are in the order that they're tried, and none is listed twice.
+// Slips that tie are in the order that they're tried.
 spec fn is_nearest_first(posed: Problem, answer: Answer, listed: [Slip]) -> Bool {
   every later in 0..listed.size {
     every earlier in 0..later {
       (gap_to(posed, answer, Mistake { slip: listed[earlier] }), Int(listed[earlier]))
-        < (gap_to(posed, answer, Mistake { slip: listed[later] }), Int(listed[later]))
+        <= (gap_to(posed, answer, Mistake { slip: listed[later] }), Int(listed[later]))
     }
   }
 }
@@ -280,10 +285,15 @@ fn nearer_slips(posed: Problem, answer: Answer) -> List<Slip> {
   })
 }
 
+fn nearest_first(posed: Problem, answer: Answer, slips: [Slip]) -> List<Slip> {
+  claim every slip: Slip { result.has(slip) == slips.has(slip) }
+  claim is_nearest_first(posed, answer, result)
+
+  slips.sorted_by(slip => (gap_to(posed, answer, Mistake { slip }), Int(slip)))
+}
+
 // How far an answer is from the figures that are printed with a slip.
 pub fn gap_to(posed: Problem, answer: Answer, mistake: Mistake) -> Int {
-  claim result == gap(answer, worked_answer(posed, answer.waypoints(), mistake))
-
   gap(answer, worked_answer(posed, answer.waypoints(), mistake))
 }
 
@@ -295,6 +305,8 @@ pub fn gap(given: Answer, worked: Answer) -> Int {
   } else {
     result == degrees_and_minutes_apart(given, worked)
   }
+
+  claim result >= 0 and if given == worked { result == 0 }
 
   if (given, worked) is (:position(pin), :position(other)) { return hundredths_apart(pin, other) }
   (:plan(_, a), :plan(_, b)) = (given, worked) else panic("the answers are of different forms")

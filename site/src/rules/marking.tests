@@ -98,7 +98,7 @@ test "a strike comes before an unsafe route, even on another hazard" {
 test "a pass is cautioned just where it's within tolerance of a slip, and nearer to that" {
   (heading, minutes) = (each(335..=341), each(42..=48))
   is_cautioned = 336 <= heading <= 340 and minutes == 43
-  expect mark(passage, [], steer(heading, minutes)).cautions
+  expect mark(each(passage, crossing), [], steer(heading, minutes)).cautions
     == if is_cautioned { [:timed_by_boat_speed] } else { [] }
 }
 
@@ -111,8 +111,7 @@ test "the gap to a slip goes through north, and each slip that's nearer gets a c
   expect mark(posed, [], steer(358, 42)).cautions == []
 }
 
-test "there's no caution in another exercise, or for good figures that fail by a hazard" {
-  expect mark(crossing, [], steer(338, 43)).cautions == []
+test "there's no caution for good figures that fail by a hazard" {
   failed = mark(passage, [rock("Otter", each(5000, 5100), 3000)], steer(336, 43))
   expect failed.verdict is :aground(_) | :unsafe_route(_) and failed.cautions == []
 }

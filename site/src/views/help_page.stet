@@ -42,9 +42,6 @@ pub view HelpPage(commands: [shortcuts.Command<Command>]) {
         <li>
           "A passage fails if that route or the boat's track touches a hazard, however good your figures are."
         </li>
-        <li>
-          "A pass comes with a caution if your figures are within tolerance of a classic slip's, and nearer to those than to the right ones. It's still logged as a plain pass."
-        </li>
       </ul>
     </section>
     <section>
@@ -83,6 +80,18 @@ pub view HelpPage(commands: [shortcuts.Command<Command>]) {
           "For headings and times, the gap is degrees the short way round, plus minutes, added up over the legs. For a position, it's the distance from your pin, to the nearest hundredth of a mile."
         </li>
         <li>"The rest follow, nearest first. Open one for its lesson and figures."</li>
+      </ul>
+    </section>
+    <section>
+      <h3>"Cautions"</h3>
+      <ul>
+        <li>
+          "In any exercise, an answer that comes of a slip can still be close enough to pass."
+        </li>
+        <li>
+          "A pass comes with a caution if your figures are within tolerance of a classic slip's, and nearer to those than to the right ones. The gap is the one that chooses the likeliest slip, and a tie gives none."
+        </li>
+        <li>"Cautions are listed nearest first. Your answer is still logged as a plain pass."</li>
       </ul>
     </section>
     <section>
