@@ -82,6 +82,26 @@ fn rings_on(tab: BrowserTab) -> List<(Point, F64)> {
   })
 }
 
+// Whether one ring goes round all of the patch that's nearest to this position.
+fn is_ringed(tab: BrowserTab, latitude: F64, longitude: F64) -> Bool {
+  place = sheet.point_at(latitude, longitude) else panic("it's off the chart")
+  patch = drawn(tab, ".foreshore")
+      .min_by(it => it.corners.map(corner => corner.distance_to(place)).min() else 0.0)
+    else panic("the chart has no shore")
+  rings_on(tab).any(((center, radius)) => patch.corners.all(it => it.distance_to(center) < radius))
+}
+
+test "a sliver under the rose is ringed" with test_tabs {
+  tab = open_tab("/?chart=88&exercise=passage&level=mate")
+  expect is_ringed(tab, 21.5, 35.3) and tab.count(css(".rose ~ .speck")) == tab.count(css(".speck"))
+}
+
+test "a patch is ringed by its width, however long it is" with test_tabs {
+  tab = open_tab("/?chart=381")
+  expect is_ringed(tab, 22.0, 26.0) and not is_ringed(tab, 20.1, 30.9)
+  expect is_ringed(tab, 23.1, 31.2) and is_ringed(tab, 22.7, 26.5)
+}
+
 test "every hazard that a boat could reach can be seen, and nothing else is ringed" with test_tabs {
   set_time_limit(120s)
   tab = open_tab("/")
