@@ -69,9 +69,19 @@ test "a drying patch that's too small to see is ringed" with test_tabs {
   expect tab.count(css(".speck[cx='5897'][cy='7198']")) == 1
 }
 
-// This is ten pixels on a laptop, and the height of the smallest name.
-fn is_big_enough_to_see(outline: Outline) -> Bool {
-  outline.corners.any(a => outline.corners.any(b => a.distance_to(b) >= 150.0))
+// The nearest parallel lines that a shape fits between have two of its corners on one of them. 150
+// is ten pixels on a laptop, and the height of the smallest name.
+fn is_too_thin_to_see(outline: Outline) -> Bool {
+  corners = outline.corners
+  corners.all(it => it == corners[0]) or corners.any(a => corners.any(b => {
+    a != b and corners.all(it => 0.0 <= a.run_to(b).cross(a.run_to(it)) / a.distance_to(b) < 150.0)
+  }))
+}
+
+// A contour has the higher ground on its left, so one round a pond runs clockwise.
+fn is_pond(outline: Outline) -> Bool {
+  edges = List.filled_by(outline.corners.size, i => outline.edge(i))
+  edges.sum(it => it.from.x * it.to.y - it.from.y * it.to.x) > 0
 }
 
 fn rings_on(tab: BrowserTab) -> List<(Point, F64)> {
@@ -102,25 +112,25 @@ test "a patch is ringed by its width, however long it is" with test_tabs {
   expect is_ringed(tab, 23.1, 31.2) and is_ringed(tab, 22.7, 26.5)
 }
 
-test "every hazard that a boat could reach can be seen, and nothing else is ringed" with test_tabs {
+// Chart 13 has a patch across its edge, 80 has one in a pond, and 438 one across a danger line. 126
+// has one that's only just wide enough to see, and 5881 has the longest sliver on any chart.
+test "every drying patch that's too thin to see is ringed, and nothing else is" with test_tabs {
   set_time_limit(120s)
   tab = open_tab("/")
-  for number in [3, 7, 12, 102, 203, 906, 1011, 2885, 3807] {
+  for number in [3, 7, 12, 13, 80, 88, 102, 126, 203, 381, 438, 906, 1011, 2885, 3807, 5881] {
     turn_to_chart(tab, number)
-    outlines = Paper(number).printed.hazards.map(it => it.outline)
-
-    // A pond has an outline too, but it's inside another.
-    unseen = outlines.filter(outline => {
-      not is_big_enough_to_see(outline)
+    unseen = Paper(number).printed.hazards.map(it => it.outline).filter(outline => {
+      is_too_thin_to_see(outline)
         and outline.corners.any(it => sheet.holds(it.vector()))
-        and not outlines.any(other => other != outline and other.encloses(outline.corners[0]))
+        and not is_pond(outline)
     })
 
     rings = rings_on(tab)
-    expect rings.size == unseen.size and rings.all(((_, radius)) => radius >= 75.0)
+    expect rings.size == unseen.size and rings.all(((_, radius)) => radius >= 130.0)
     for outline in unseen {
+      // The ring's line is 26 wide, and mustn't cover any of the patch.
       expect rings.any(
-        ((center, radius)) => outline.corners.all(it => it.distance_to(center) < radius)
+        ((center, radius)) => outline.corners.all(it => it.distance_to(center) < radius - 13.0)
       )
     }
 
