@@ -87,7 +87,7 @@ Each rule says which part of it is proved, and which is only tested. They all sh
 **A track that crosses a charted hazard never passes.**
 - Proved (rules/marking.stet, rules/navigation.stet): the track runs unbroken from the start. Each stretch has the heading and time that were ordered, and ends where the run through the water and the tide's drift take the boat. No point of a passing track is on a hazard's outline, and no position on it, in whole thousandths of a mile, is inside one.
 - Proved (rules/geometry.stet): "inside" means what it should. Water beyond an outline's furthest corner is outside, a path that misses the outline stays on its side, and one that goes through a single edge changes side.
-- Only tested: that the hazards cover the land and the chart's edges, and that the outlines drawn are the ones checked. The drawing is read back on 24 charts, and the rings round the smallest hazards on nine.
+- Only tested: that the hazards cover the land and the chart's edges, and that the outlines drawn are the ones checked. The drawing is read back on 24 charts, and the rings round thin patches on 17.
 
 **A passage never passes if its plotted route touches a hazard,** however good its figures, and even if the boat misses it. Such a route can still be handed in. If the boat strikes or leaves the chart, the debrief reports that. Otherwise it names the first hazard along the route, as in "Route crosses Tinker Rocks", says which leg, and marks the place with a yellow diamond, where a strike has a red ring.
 - Proved (rules/marking.stet, rules/hazard.stet): that rule, for every leg from Start through each waypoint to the buoy. A strike or a crossing names the first hazard that's really touched. It has the place of that touch, to a thousandth of a mile, and its minute or its leg.
@@ -126,7 +126,7 @@ All else is only tested. `slow/every_chart.sh` checks the fingerprints of all 9,
 
 - The tolerance is 2° for a heading, 0.2 miles for a position, and for a time 2 minutes or 5%, whichever is more. Each leg of a passage is marked against your own waypoints.
 - A position is sailed too. The skipper sets a faultless course to a buoy from where you said the boat was, and she sails it from where she really is.
-- The hazards are land, drying shore, anything inside a dotted danger line, and the chart's edge. Touching one counts. All other water is safe, whatever its depth. A drying patch that's under 0.15 miles across is pointed out by a green ring, which isn't itself a hazard.
+- The hazards are land, drying shore, anything inside a dotted danger line, and the chart's edge. Touching one counts. All other water is safe, whatever its depth. A green ring goes round the whole of each drying patch that's under 0.15 miles wide, however long it is. That's one which fits between two parallel lines less than 0.15 miles apart, counting any part of it that's off the chart's edge. The ring isn't itself a hazard, and a pond gets none.
 - Slips are tried one at a time, either throughout or on one leg. If several fit, all are listed, with the likeliest first.
 - A problem is only set if the exact figures of each slip that it allows are out of tolerance. A slip can still pass, if your figures are rounded or a little out, or if you take a passage by another route than the one that was checked. That's why there are cautions.
 - The tide is the same everywhere for the whole of a problem, and below Navigator, deviation is one figure rather than a card. A passage is motored in a calm, so it has no leeway, and a fix has neither leeway nor tide.

@@ -89,7 +89,7 @@ fn is_to_one_side(line: Segment, segment: Segment) -> Bool {
 }
 
 // This is positive to starboard of the line, negative to port, and zero on it.
-fn side(line: Segment, point: Point) -> Int {
+pub fn side(line: Segment, point: Point) -> Int {
   (line.to.x - line.from.x) * (point.y - line.from.y)
     - (line.to.y - line.from.y) * (point.x - line.from.x)
 }

@@ -8,7 +8,7 @@ import ./symbols { OffshoreHazard, PlaceMark }
 
 pub view PrintedChart(printed: Chart) {
   live shores = printed.hazards.filter(it => it.danger == :shore).map(it => it.outline)
-  live specks = printed.specks()
+  live rings = printed.rings()
 
   <g class="printed">
     <clipPath id="sea">
@@ -34,8 +34,8 @@ pub view PrintedChart(printed: Chart) {
       if hazard.danger is :rocks | :wreck { <OffshoreHazard charted={hazard}/> }
     }
     for place in printed.places() { <PlaceMark place={place}/> }
-    for i, speck in @specks key i {
-      <circle class="speck" cx={speck.x} cy={speck.y} r="130"/>
+    for i, ring in @rings key i {
+      <circle class="speck" cx={ring.center.x} cy={ring.center.y} r={ring.radius}/>
     }
     <Border/>
   </g>

@@ -113,11 +113,12 @@ test "a patch is ringed by its width, however long it is" with test_tabs {
 }
 
 // Chart 13 has a patch across its edge, 80 has one in a pond, and 438 one across a danger line. 126
-// has one that's only just wide enough to see, and 5881 has the longest sliver on any chart.
+// has one that's only just wide enough to see, 5881 has the longest sliver on any chart, and a
+// patch on 9231 touches the coast.
 test "every drying patch that's too thin to see is ringed, and nothing else is" with test_tabs {
   set_time_limit(120s)
   tab = open_tab("/")
-  for number in [3, 7, 12, 13, 80, 88, 102, 126, 203, 381, 438, 906, 1011, 2885, 3807, 5881] {
+  for number in [3, 7, 12, 13, 80, 88, 102, 126, 203, 381, 438, 906, 1011, 2885, 3807, 5881, 9231] {
     turn_to_chart(tab, number)
     unseen = Paper(number).printed.hazards.map(it => it.outline).filter(outline => {
       is_too_thin_to_see(outline)
