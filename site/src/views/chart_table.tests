@@ -1,4 +1,4 @@
-import test_tabs { BoundingBox, BrowserTab, css, open_tab }
+import test_tabs { BoundingBox, BrowserTab, css, open_blank_tab, open_tab }
 import ../helpers {
   aim_rules, at, carry_dividers, drag, numbers, open_dividers, part_of, point_at, position_of,
   slide_rules, steer,
@@ -291,4 +291,51 @@ test "a mouse or a finger pans nothing by taking a handle that's partly out of v
 
   expect tab.is_focused(dividers) and not is_in_view(tab, dividers)
   expect tab.bounding_box(paper) == zoomed
+}
+
+fn open_by_touch(address: Str, across: Int = 390, down: Int = 800) -> BrowserTab {
+  tab = open_blank_tab()
+  tab.add_touch_screen()
+  tab.resize(across, down)
+  tab.visit(address)
+  tab
+}
+
+// A finger is placed in the frame's pixels, since the chart moves under it as it zooms.
+const chart_frame = ".zoomable-frame"
+
+fn pixel_at(tab: BrowserTab, position: Vector) -> Vector {
+  (paper, window) = (tab.bounding_box(css("svg.chart")), tab.bounding_box(css(chart_frame)))
+  Vector { x: paper.x - window.x, y: paper.y - window.y }
+    + (position + margin) * (paper.width / paper_width)
+}
+
+fn land(tab: BrowserTab, finger: Int, pixel: Vector) {
+  tab.finger_down(css(chart_frame), pixel.x, pixel.y, finger: finger)
+}
+
+fn slide(tab: BrowserTab, finger: Int, pixel: Vector) {
+  tab.finger_move(css(chart_frame), pixel.x, pixel.y, finger: finger)
+}
+
+test "a pinch that starts on a waypoint or the pencil zooms, and changes nothing" {
+  set_time_limit(120s)
+  tab = open_by_touch("/?chart=1&exercise=passage&level=crew")
+  (plotted, whole) = (position_of(tab, css(".waypoint")), paper_size(tab))
+  first = pixel_at(tab, each(plotted, part_of(tab, ".pencil", 500.0)))
+  land(tab, 1, first)
+  slide(tab, 1, first + at(-10, 0))
+  land(tab, 2, first + at(0, 60))
+  slide(tab, 1, first + at(-10, -30))
+  slide(tab, 2, first + at(0, 90))
+  for finger in [1, 2] { tab.finger_up(finger: finger) }
+  expect paper_size(tab) > 1.8 * whole
+  expect position_of(tab, css(".waypoint")) == plotted and tab.count(css(".mark")) == 0
+
+  zoomed = tab.bounding_box(css("svg.chart"))
+  land(tab, 1, pixel_at(tab, plotted))
+  slide(tab, 1, pixel_at(tab, plotted + at(-600, 0)))
+  tab.finger_up()
+  expect position_of(tab, css(".waypoint")).distance_to(plotted + at(-600, 0)) < 30.0
+  expect tab.bounding_box(css("svg.chart")) == zoomed
 }
