@@ -339,3 +339,59 @@ test "a pinch that starts on a waypoint or the pencil zooms, and changes nothing
   expect position_of(tab, css(".waypoint")).distance_to(plotted + at(-600, 0)) < 30.0
   expect tab.bounding_box(css("svg.chart")) == zoomed
 }
+
+// Where everything is that a drag could move or draw.
+fn things_on(tab: BrowserTab) -> (List<Text?>, Int) {
+  placed = [".rules", ".dividers", ".lead", ".pin, .waypoint"]
+  (placed.map(it => tab.attribute(css(it), "transform")), tab.count(css(".mark")))
+}
+
+// Spreads two fingers that are down, and then pans with each that's left as they lift. Returns
+// where that leaves the paper in its frame, and then shows the whole chart again.
+fn spread(tab: BrowserTab, first: Vector, second: Vector, lifted_first: Int) -> List<Vector> {
+  ends = [first.toward(second, -0.3), first.toward(second, 1.7)]
+  for index, end in ends { slide(tab, index + 1, end) }
+  tab.finger_up(finger: lifted_first)
+  slide(tab, 3 - lifted_first, ends[2 - lifted_first] + at(12, 9))
+  tab.finger_up(finger: 3 - lifted_first)
+  corners = [pixel_at(tab, at(0, 0)), pixel_at(tab, at(12_000, 9000))]
+  tab.click("Show all")
+  corners
+}
+
+// A debrief has no handles, so it shows what the same fingers do on bare paper.
+test "whichever finger is on whichever handle, a pinch does just what it would on bare paper" {
+  set_time_limit(300s)
+  (tab, bare) = (open_by_touch("/?exercise=passage"), open_by_touch("/?exercise=heading"))
+  bare.set_reduced_motion(true)
+  steer(bare, "124", "76")
+  carry_dividers(tab, at(3000, 5000))
+  (ring, waypoint) = (position_of(tab, css(".rules")), position_of(tab, css(".waypoint")))
+  (end, other_end) = (part_of(tab, ".rules", 1750.0), part_of(tab, ".rules", -1750.0))
+  (pencil, pin) = (part_of(tab, ".pencil", 500.0), at(6000, 300))
+  (needle, lead) = (at(3000, 5000), at(3000, 6000))
+
+  // The frame is taller than the paper.
+  (paper, above_paper) = (at(7500, 8000), at(6000, -1200))
+  for turn, places in [
+    (ring, paper), (end, waypoint), (other_end, above_paper), (pencil, paper), (needle, ring),
+    (lead, paper), (waypoint, needle), (paper, waypoint), (paper, pencil), (above_paper, ring),
+    (pin, paper), (paper, pin),
+  ] {
+    if places.0 == pin { tab.click("Fix") }
+    (first, second) = (pixel_at(tab, places.0), pixel_at(tab, places.1))
+    (before, slid) = (things_on(tab), first + at(-15, 0))
+    land(tab, 1, first)
+    slide(tab, 1, slid)
+    land(tab, 2, second)
+    expect things_on(tab) == before
+    pinched = spread(tab, slid, second, 1 + turn % 2)
+    expect things_on(tab) == before
+
+    land(bare, 1, slid)
+    land(bare, 2, second)
+    for index, corner in spread(bare, slid, second, 1 + turn % 2) {
+      expect corner.distance_to(pinched[index]) < 1.0
+    }
+  }
+}
