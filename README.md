@@ -20,7 +20,7 @@ It's written in Stet, whose pages are experimental. It has only been tried in Ch
 ## Using it
 
 1. Choose an exercise and a level. Crew has variation, Mate adds deviation, Skipper adds leeway, and Navigator adds tables.
-2. Drag the rules by their body to slide them, and by a brass end to turn them. Drag or click their pencil to draw. Carry the dividers by the hinge, open them by the blue leg, and swing an arc. Both settle on charted points and on the places where your lines cross. The arrow keys move them too, and a zoomed chart pans to show a handle that you tab to or move out of view. Taking one with a pointer pans nothing.
+2. Drag the rules by their body to slide them, and by a brass end to turn them. Drag or click their pencil to draw. Carry the dividers by the hinge, open them by the blue leg, and swing an arc. Both settle on charted points and on the places where your lines cross. The arrow keys move them too, and a zoomed chart pans to show a handle that you tab to or move out of view. Taking one with a pointer pans nothing. When a second finger lands on the chart, whatever the first was dragging is put back, nothing is drawn, and the two zoom as on bare paper.
 3. Type a heading and a time, or drag the pin to your position, and press **Sail it**.
 
 When your answer is wrong, the debrief leads with the **most likely slip**. Of the slips that fit, that's the one whose own figures have the smallest gap from yours.
@@ -137,4 +137,4 @@ All else is only tested. `slow/every_chart.sh` checks the fingerprints of all 9,
 
 Under site/src, chart/ invents a coast and its tables, rules/ sets and marks problems, desk/ has the instruments and the draft answer, and words/ has what the page says. None of those has any vars or views. views/ draws them, and app.stet holds the state. ledger.stet stores the logbook, and saved.stet the rest. kept_pages.stet has the browser drop any outdated page that it's keeping for Back. The longer lemmas are in rules/proofs/ and desk/proofs/.
 
-The page uses Stet's look, zoomable, data_table, undo, icons, tabs, dialog, tooltips and shortcuts. It leaves out toasts, since a complaint belongs beside its form until it's mended, and extra/gestures, since zoomable already pans the chart and the instruments need dragging that settles on points.
+The page uses Stet's look, zoomable, data_table, undo, icons, tabs, dialog, tooltips and shortcuts. It uses extra/gestures only for a pinch that starts on a handle, since zoomable pans the chart and the instruments need dragging that settles on points. It leaves out toasts, since a complaint belongs beside its form until it's mended.

@@ -80,7 +80,10 @@ fn is_inside(inner: Outline, outer: Outline) -> Bool {
 fn ring_round(corners: [Point]) -> Ring {
   center = middle_of(corners)
   var radius = smallest_ring
-  for corner in corners { radius = max(radius, center.distance_to(corner).ceil() + ring_clearance) }
+  for corner in corners {
+    radius = max(radius, center.distance_to(corner).ceil() + ring_clearance)
+  }
+
   Ring { center, radius }
 }
 

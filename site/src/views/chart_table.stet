@@ -7,6 +7,7 @@ import ../desk/work { Work }
 import ../rules/problem { Problem }
 import ../rules/vector { Vector }
 import ./drawn_instruments { DividersOnChart, RulesOnChart }
+import ./fingers { Fingers, most_zoom }
 import ./framing
 import ./handle { Touch }
 import ./model_answer { Construction }
@@ -35,6 +36,7 @@ pub view ChartTable(edit current: Work, shows_readouts: Bool) {
   var pressed: Grip? = none
   var drag: Drag? = none
   var zoom = Zoom()
+  var touching = Fingers()
 
   action pan_to_focus() {
     restart if running
@@ -58,15 +60,22 @@ pub view ChartTable(edit current: Work, shows_readouts: Bool) {
     }
   }
 
-  // A press on bare paper goes on to the frame, which pans and zooms.
+  // A press on bare paper goes on to the frame, which pans and zooms. So does any second finger.
   fn press(event: PointerEvent) {
     grip = @pressed.take()
+    if event.touch and @touching.count() > 0 { return }
     if @drag is some(held) and held.pointer != event.id {
       event.stop_propagation()
     } else if grip is some(taken) and event.button == 0 {
       event.stop_propagation()
       @drag = Drag(@current, taken, event.id, hand_of(event).position)
+      if event.touch { @touching.take_handle(event) }
     }
+  }
+
+  fn land_finger(event: PointerEvent) {
+    @touching.land(event, @zoom)
+    if @touching.count() > 1 { cancel() }
   }
 
   fn move(event: PointerEvent) {
@@ -93,10 +102,10 @@ pub view ChartTable(edit current: Work, shows_readouts: Bool) {
 
   // Back may show this page again, after the same thing has been moved on another.
   task let_go_on_leaving {
-    run while @drag is not none
+    run while @drag is not none or @touching.count() > 0
 
     await Window.wait_for(["pagehide"])
-    @drag = none
+    (@drag, @touching) = (none, Fingers())
   }
 
   // A waypoint is held by its number, which may go to another when one is added or removed.
@@ -106,13 +115,21 @@ pub view ChartTable(edit current: Work, shows_readouts: Bool) {
     if @drag?.grip is some(:waypoint(_)) { @drag = none }
   }
 
-  <div class="chart-frame" id="chart-frame">
+  // An element that heard both a press and its moves would take the pointer from those inside it.
+  <div
+    class="chart-frame"
+    id="chart-frame"
+    on.pointermove={if event.touch and @touching.move(event) is some(pinched) { @zoom = pinched }}
+    on.pointerup={@touching.lift(event)}
+    on.pointercancel={@touching.lift(event)}
+  >
     <Zoomable
       label="Chart of {@current.paper.printed.title}"
       zoom={edit @zoom}
       fills={true}
       wheel_zooms={true}
-      most={6.0}
+      most={most_zoom}
+      on.pointerdown={if event.touch { land_finger(event) }}
     >
       <svg
         class="chart"

@@ -84,17 +84,29 @@ test "Escape puts back what's being dragged, and drops a half-drawn line" {
   expect position_of(tab, css(".rules")) == ring and tab.count(css(".mark")) == 0
 }
 
-test "a second finger doesn't take over a drag, and an interrupted touch is put back" {
+test "an interrupted touch is put back, and the next finger is a first one" {
   (tab, paper) = (open_tab("/"), css("svg.chart"))
   ring = position_of(tab, css(".rules"))
-  tab.finger_down(paper, ring.x, ring.y)
-  tab.finger_move(paper, 9000.0, 5000.0)
-  tab.finger_down(paper, 0.0, 4000.0, finger: 2)
-  tab.finger_move(paper, 2000.0, 2000.0, finger: 2)
+  for _ in 0..2 {
+    tab.finger_down(paper, ring.x, ring.y)
+    tab.finger_move(paper, 9000.0, 5000.0)
+    expect position_of(tab, css(".rules")).distance_to(at(9000, 5000)) < 30.0
+    tab.cancel_touch()
+    expect position_of(tab, css(".rules")) == ring
+  }
+}
+
+test "a finger doesn't take over a mouse's drag, or end it" {
+  tab = open_tab("/")
+  point_at(tab, position_of(tab, css(".rules")))
+  tab.pointer_down()
+  tab.finger_down(css("svg.chart"), 0.0, 4000.0)
+  tab.finger_move(css("svg.chart"), 2000.0, 2000.0)
+  tab.finger_up()
+  point_at(tab, at(9000, 5000))
+  tab.pointer_up()
   expect position_of(tab, css(".rules")).distance_to(at(9000, 5000)) < 30.0
   expect position_of(tab, css(".dividers")) == at(0, 4000)
-  tab.cancel_touch()
-  expect position_of(tab, css(".rules")) == ring
 }
 
 test "the instruments follow the pointer when the chart is zoomed, and don't pan it" {
@@ -332,12 +344,12 @@ test "a pinch that starts on a waypoint or the pencil zooms, and changes nothing
   expect paper_size(tab) > 1.8 * whole
   expect position_of(tab, css(".waypoint")) == plotted and tab.count(css(".mark")) == 0
 
-  zoomed = tab.bounding_box(css("svg.chart"))
+  tab.click("Show all")
   land(tab, 1, pixel_at(tab, plotted))
   slide(tab, 1, pixel_at(tab, plotted + at(-600, 0)))
   tab.finger_up()
   expect position_of(tab, css(".waypoint")).distance_to(plotted + at(-600, 0)) < 30.0
-  expect tab.bounding_box(css("svg.chart")) == zoomed
+  expect paper_size(tab) == whole
 }
 
 // Where everything is that a drag could move or draw.
@@ -346,10 +358,14 @@ fn things_on(tab: BrowserTab) -> (List<Text?>, Int) {
   (placed.map(it => tab.attribute(css(it), "transform")), tab.count(css(".mark")))
 }
 
+fn within_frame(pixel: Vector) -> Vector {
+  Vector { x: pixel.x.clamp(0.0, 360.0), y: pixel.y.clamp(0.0, 340.0) }
+}
+
 // Spreads two fingers that are down, and then pans with each that's left as they lift. Returns
 // where that leaves the paper in its frame, and then shows the whole chart again.
 fn spread(tab: BrowserTab, first: Vector, second: Vector, lifted_first: Int) -> List<Vector> {
-  ends = [first.toward(second, -0.3), first.toward(second, 1.7)]
+  ends = [-0.08, 1.3].map(it => within_frame(first.toward(second, it)))
   for index, end in ends { slide(tab, index + 1, end) }
   tab.finger_up(finger: lifted_first)
   slide(tab, 3 - lifted_first, ends[2 - lifted_first] + at(12, 9))
@@ -387,6 +403,8 @@ test "whichever finger is on whichever handle, a pinch does just what it would o
     expect things_on(tab) == before
     pinched = spread(tab, slid, second, 1 + turn % 2)
     expect things_on(tab) == before
+    expect pinched[1].x - pinched[0].x
+      > 1.1 * (pixel_at(tab, at(12_000, 0)) - pixel_at(tab, at(0, 0))).x
 
     land(bare, 1, slid)
     land(bare, 2, second)
@@ -394,4 +412,9 @@ test "whichever finger is on whichever handle, a pinch does just what it would o
       expect corner.distance_to(pinched[index]) < 1.0
     }
   }
+
+  // No finger is still taken to be down.
+  land(tab, 1, pixel_at(tab, pin))
+  slide(tab, 1, pixel_at(tab, paper))
+  expect tab.value("Latitude minutes") != ""
 }

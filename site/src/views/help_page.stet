@@ -28,8 +28,13 @@ pub view HelpPage(commands: [shortcuts.Command<Command>]) {
         <li>
           "Land, green drying shore and anything in a dotted line are hazards. Other water is safe."
         </li>
-        <li>"A green ring goes round each drying patch that's under 0.15 miles wide, however long it is. Only the patch is a hazard."</li>
+        <li>
+          "A green ring goes round each drying patch that's under 0.15 miles wide, however long it is. Only the patch is a hazard."
+        </li>
         <li>"Scroll or pinch to zoom, and drag the paper to pan."</li>
+        <li>
+          "A pinch can start anywhere. The second finger puts back whatever the first was dragging."
+        </li>
         <li>
           "After a bearing, T is true, M is magnetic and C is by the steering compass. After a distance, M is nautical miles."
         </li>
