@@ -3,6 +3,7 @@ import ../helpers {
   aim_rules, at, carry_dividers, drag, numbers, open_dividers, part_of, point_at, position_of,
   slide_rules, steer,
 }
+import ../rules/geometry { Point }
 
 with test_tabs
 
@@ -417,4 +418,61 @@ test "whichever finger is on whichever handle, a pinch does just what it would o
   land(tab, 1, pixel_at(tab, pin))
   slide(tab, 1, pixel_at(tab, paper))
   expect tab.value("Latitude minutes") != ""
+}
+
+fn middle_of(tab: BrowserTab, selector: Str) -> Vector {
+  (box, window) = (tab.bounding_box(css(selector)), tab.bounding_box(css(chart_frame)))
+  Vector { x: box.x + box.width / 2.0 - window.x, y: box.y + box.height / 2.0 - window.y }
+}
+
+// Drags from a pixel, by a run on the chart.
+fn pull(tab: BrowserTab, from: Vector, run: Vector, by_finger: Bool) {
+  to = from + run * (paper_size(tab) / paper_width)
+  if by_finger {
+    land(tab, 1, from)
+    slide(tab, 1, to)
+    tab.finger_up()
+  } else {
+    tab.point_at(css(chart_frame), from.x, from.y)
+    tab.pointer_down()
+    tab.point_at(css(chart_frame), to.x, to.y)
+    tab.pointer_up()
+  }
+}
+
+fn needle_on(tab: BrowserTab) -> Vector { position_of(tab, css(".dividers")) }
+fn span_on(tab: BrowserTab) -> Int { Point.nearest(position_of(tab, css(".lead"))).y.abs() }
+fn opening(tab: BrowserTab, by: F64) -> Vector { part_of(tab, ".dividers", by) - needle_on(tab) }
+
+fn set_span(tab: BrowserTab, span: Int) {
+  while span_on(tab) != span {
+    fast = if (span_on(tab) - span).abs() >= 500 { "shift+" } else { "" }
+    tab.press_in("Open the dividers", fast + if span_on(tab) < span { "up" } else { "down" })
+  }
+}
+
+const hinge = ".dividers circle.steel"
+
+test "nearly closed dividers are opened by their collar, and carried by their hinge" {
+  set_time_limit(180s)
+  (across, down, by_finger) = each((390, 800, true), (1180, 820, true), (1180, 820, false))
+  address = "/?chart=72&exercise=estimate&level=navigator"
+  tab = if by_finger {
+    open_by_touch(address, across: across, down: down)
+  } else {
+    open_tab(address)
+  }
+
+  tab.resize(across, down)
+  for (span, opened) in [(300, "1.30 M"), (100, "1.10 M")] {
+    carry_dividers(tab, at(6000, 4500))
+    set_span(tab, span)
+    needle = needle_on(tab)
+    pull(tab, middle_of(tab, hinge), at(-500, 0), by_finger)
+    expect needle_on(tab).distance_to(needle + at(-500, 0)) < 30.0 and span_on(tab) == span
+
+    carried = needle_on(tab)
+    pull(tab, middle_of(tab, ".collar"), opening(tab, 1000.0), by_finger)
+    expect tab.texts(css(".span-readout")) == [opened] and needle_on(tab) == carried
+  }
 }
