@@ -4,6 +4,7 @@ import ../helpers {
   slide_rules, steer,
 }
 import ../rules/geometry { Point }
+import ../rules/vector { polar }
 
 with test_tabs
 
@@ -475,4 +476,34 @@ test "nearly closed dividers are opened by their collar, and carried by their hi
     pull(tab, middle_of(tab, ".collar"), opening(tab, 1000.0), by_finger)
     expect tab.texts(css(".span-readout")) == [opened] and needle_on(tab) == carried
   }
+}
+
+// The dividers lie on one side in the middle of this chart, and on the other near its edge.
+test "at any span, all of the collar opens and closes the dividers, and the hinge and needle carry them" {
+  set_time_limit(300s)
+  (by_finger, east) = each((true, 6000), (true, 11_500), (false, 6000))
+  tab = if by_finger { open_by_touch("/", across: 1180, down: 820) } else { open_tab("/") }
+  carry_dividers(tab, at(east, 500))
+  needle = needle_on(tab)
+  for span in [50, 100, 150, 200, 300, 450, 600, 1000, 3500, 7000] {
+    set_span(tab, span)
+    for (along, aside) in [(0.0, 0.0), (-100.0, 55.0), (100.0, -55.0)] {
+      pull(tab, on_collar(tab, along, aside), opening(tab, 100.0), by_finger)
+      expect span_on(tab) == span + 100 and needle_on(tab) == needle
+      pull(tab, on_collar(tab, along, aside), opening(tab, -100.0), by_finger)
+      expect span_on(tab) == span and needle_on(tab) == needle
+    }
+
+    pull(tab, middle_of(tab, hinge), at(0, 300), by_finger)
+    expect needle_on(tab).distance_to(needle + at(0, 300)) < 2.0 and span_on(tab) == span
+    pull(tab, pixel_at(tab, needle_on(tab)), needle - needle_on(tab), by_finger)
+    expect needle_on(tab) == needle and span_on(tab) == span
+  }
+}
+
+// The pixel that's this far up the leg from the collar's middle, and this far to one side.
+fn on_collar(tab: BrowserTab, along: F64, aside: F64) -> Vector {
+  up = (middle_of(tab, hinge) - middle_of(tab, ".collar")).degrees()
+  middle_of(tab, ".collar")
+    + (polar(up, along) + polar(up + 90.0, aside)) * (paper_size(tab) / paper_width)
 }
