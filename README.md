@@ -20,7 +20,7 @@ It's written in Stet, whose pages are experimental. It has only been tried in Ch
 ## Using it
 
 1. Choose an exercise and a level. Crew has variation, Mate adds deviation, Skipper adds leeway, and Navigator adds tables.
-2. Drag the rules by their body to slide them, and by a brass end to turn them. Drag or click their pencil to draw. Carry the dividers by the hinge, open them by the blue leg, and swing an arc. Both settle on charted points and on the places where your lines cross. The arrow keys move them too, and a zoomed chart pans to show a handle that you tab to or move out of view. Taking one with a pointer pans nothing. When a second finger lands on the chart, whatever the first was dragging is put back, nothing is drawn, and the two zoom as on bare paper.
+2. Drag the rules by their body to slide them, and by a brass end to turn them. Drag or click their pencil to draw. At any span, carry the dividers by the hinge, and open or close them by the blue leg's collar, which leaves the needle where it is. Then swing an arc. Both settle on charted points and on the places where your lines cross. The arrow keys move them too, and a zoomed chart pans to show a handle that you tab to or move out of view. Taking one with a pointer pans nothing. When a second finger lands on the chart, whatever the first was dragging is put back, nothing is drawn, and the two zoom as on bare paper.
 3. Type a heading and a time, or drag the pin to your position, and press **Sail it**.
 
 When your answer is wrong, the debrief leads with the **most likely slip**. Of the slips that fit, that's the one whose own figures have the smallest gap from yours.

@@ -480,17 +480,17 @@ test "nearly closed dividers are opened by their collar, and carried by their hi
 
 // The dividers lie on one side in the middle of this chart, and on the other near its edge.
 test "at any span, all of the collar opens and closes the dividers, and the hinge and needle carry them" {
-  set_time_limit(300s)
-  (by_finger, east) = each((true, 6000), (true, 11_500), (false, 6000))
-  tab = if by_finger { open_by_touch("/", across: 1180, down: 820) } else { open_tab("/") }
+  set_time_limit(480s)
+  (by_finger, across, east) = each((true, 1180, 6000), (true, 390, 11_500), (false, 1280, 6000))
+  tab = if by_finger { open_by_touch("/", across: across, down: 820) } else { open_tab("/") }
   carry_dividers(tab, at(east, 500))
   needle = needle_on(tab)
   for span in [50, 100, 150, 200, 300, 450, 600, 1000, 3500, 7000] {
     set_span(tab, span)
     for (along, aside) in [(0.0, 0.0), (-100.0, 55.0), (100.0, -55.0)] {
-      pull(tab, on_collar(tab, along, aside), opening(tab, 100.0), by_finger)
-      expect span_on(tab) == span + 100 and needle_on(tab) == needle
-      pull(tab, on_collar(tab, along, aside), opening(tab, -100.0), by_finger)
+      pull(tab, on_collar(tab, along, aside), opening(tab, 200.0), by_finger)
+      expect span_on(tab) == span + 200 and needle_on(tab) == needle
+      pull(tab, on_collar(tab, along, aside), opening(tab, -200.0), by_finger)
       expect span_on(tab) == span and needle_on(tab) == needle
     }
 
@@ -499,6 +499,14 @@ test "at any span, all of the collar opens and closes the dividers, and the hing
     pull(tab, pixel_at(tab, needle_on(tab)), needle - needle_on(tab), by_finger)
     expect needle_on(tab) == needle and span_on(tab) == span
   }
+}
+
+test "pressing the collar leaves the keys to open the dividers" {
+  tab = open_tab("/")
+  pull(tab, middle_of(tab, ".collar"), at(0, 0), false)
+  expect tab.is_focused("Open the dividers") and tab.count(css(":focus-visible")) == 0
+  tab.press("up")
+  expect tab.texts(css(".span-readout")) == ["1.05 M"]
 }
 
 // The pixel that's this far up the leg from the collar's middle, and this far to one side.

@@ -95,12 +95,13 @@ pub view DividersOnChart(dividers: Dividers, shows_readout: Bool, on.touch: Touc
   // The dividers lie over on their other side rather than hang off the chart.
   live side = if sheet.holds(@midpoint + polar(@degrees - 90.0, @rise)) { -1.0 } else { 1.0 }
   live hinge = Vector { x: @side * @rise, y: -@span / 2.0 }
+  live lead = Vector { y: -@span }
   live readout_at = @midpoint + polar(@degrees + 90.0, @side * 420.0)
 
   <g class="dividers" transform={svg.placed(dividers.needle, degrees: @degrees)}>
     <path class="edge-line" d="M0 0 V{-@span}"/>
-    <Handle grip={:lead} label="Open the dividers" on.touch={on.touch(value)}>
-      <Leg point={Vector { y: -@span }} hinge={@hinge} is_lead={true}/>
+    <Handle id="blue-leg" grip={:lead} label="Open the dividers" on.touch={on.touch(value)}>
+      <Leg point={@lead} hinge={@hinge} is_lead={true}/>
     </Handle>
     <Handle grip={:dividers} label="Carry the dividers" on.touch={on.touch(value)}>
       <Leg point={Vector {}} hinge={@hinge} is_lead={false}/>
@@ -108,6 +109,19 @@ pub view DividersOnChart(dividers: Dividers, shows_readout: Bool, on.touch: Touc
       <circle class="brass" cx={@hinge.x} cy={@hinge.y} r="170"/>
       <circle class="steel" cx={@hinge.x} cy={@hinge.y} r="70"/>
     </Handle>
+
+    // The needle's leg comes over the collar as they close, so the collar's reach lies above both.
+    <rect
+      class="collar-reach"
+      transform={leg_placed(@lead, @hinge)}
+      x="-85"
+      y="-630"
+      width="170"
+      height="290"
+      tabindex="-1"
+      on.pointerdown={on.touch(:pressed(:lead))}
+      on.focus={Window.focus("blue-leg")}
+    />
   </g>
   if shows_readout {
     <g class="span-readout" transform={svg.placed(@readout_at)}>
@@ -117,10 +131,14 @@ pub view DividersOnChart(dividers: Dividers, shows_readout: Bool, on.touch: Touc
   }
 }
 
+fn leg_placed(point: Vector, hinge: Vector) -> Text {
+  svg.placed(point, degrees: (hinge - point).degrees())
+}
+
 view Leg(point: Vector, hinge: Vector, is_lead: Bool) {
   live length = point.distance_to(hinge)
 
-  <g transform={svg.placed(point, degrees: (hinge - point).degrees())} class.lead={is_lead}>
+  <g transform={leg_placed(point, hinge)} class.lead={is_lead}>
     <rect class="reach" x="-130" y={-@length} width="260" height={@length}/>
     <circle class="ring spot" r="105"/>
     <path class="steel" d="M0 0 L-36 -480 H36 Z"/>

@@ -5,7 +5,7 @@ import ../desk/handling { Grip }
 pub type Touch = pressed(Grip) | tabbed_to | nudged(grip: Grip, right: Int, up: Int) | entered(Grip)
 
 // A part of the drawing that can be dragged, or given the focus and moved by the arrow keys.
-pub view Handle(grip: Grip, label: Str, on.touch: Touch, children: view()) {
+pub view Handle(grip: Grip, label: Str, on.touch: Touch, children: view(), ...g) {
   fn press_key(event: KeyEvent) {
     if event.alt or event.ctrl or event.meta { return }
     steps = if event.shift { 10 } else { 1 }
@@ -30,6 +30,7 @@ pub view Handle(grip: Grip, label: Str, on.touch: Touch, children: view()) {
     on.pointerdown={on.touch(:pressed(grip))}
     on.focus={if page.exists(".handle:focus-visible") { on.touch(:tabbed_to) }}
     on.keydown={press_key(event)}
+    ...
   >
     <title>{label}</title>
     children()

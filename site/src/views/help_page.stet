@@ -17,7 +17,7 @@ pub view HelpPage(commands: [shortcuts.Command<Command>]) {
       <h3>"Dividers"</h3>
       <ul>
         <li>"Drag the hinge or the red needle to carry them. They keep their span."</li>
-        <li>"Drag the blue leg to open them."</li>
+        <li>"Drag the blue leg's collar to open or close them. The needle stays put."</li>
         <li>"Swing an arc to mark that distance all round the needle."</li>
       </ul>
     </section>
