@@ -9,6 +9,8 @@ It's written in Stet, whose pages are experimental. It has only been tried in Ch
     stet prove          # proves the claims
     stet release        # writes the site to site/dist
 
+The site needs plain hosting, which is any web server that hands out the files in site/dist. It won't open from a file.
+
 ## Limits
 
 - A plot ends with its tab. Closing the tab loses pencil work and answers, with no warning.

@@ -1,5 +1,7 @@
 # Reviews
 
+The bugs in both reviews below have been mended, and the owner has settled their questions. README.md gives today's rules.
+
 ## 2027-01-08, at a677fa2
 
 One bug was found. No answer was marked wrongly.

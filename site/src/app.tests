@@ -91,6 +91,19 @@ test "the help says how the likeliest slip is chosen" {
   expect tab.has_text(role(:dialog), "to the nearest hundredth of a mile")
 }
 
+test "the help gives the rules for rings, pinches, the collar and Back" {
+  tab = open_tab("/")
+  tab.click("Help")
+  for rule in [
+    "under 0.15 miles wide, however long it is",
+    "The second finger puts back whatever the first was dragging",
+    "collar to open or close them",
+    "through a reload, Back or Forward",
+  ] {
+    expect tab.has_text(role(:dialog), rule)
+  }
+}
+
 test "the help explains both lookups" {
   tab = open_tab("/")
   tab.click("Help")

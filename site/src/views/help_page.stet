@@ -111,6 +111,15 @@ pub view HelpPage(commands: [shortcuts.Command<Command>]) {
       </ul>
     </section>
     <section>
+      <h3>"Your work"</h3>
+      <ul>
+        <li>
+          "Each problem keeps your latest pencil work and answer through a reload, Back or Forward, until the tab is closed."
+        </li>
+        <li>"Any of those may put the instruments back, close a debrief and forget what Undo could take back."</li>
+      </ul>
+    </section>
+    <section>
       <h3>"Keys"</h3>
       <p>
         "Tab to any handle, and move it with the arrows. A zoomed chart pans to show it. Shift takes ten steps. Escape drops a drag."
