@@ -501,6 +501,14 @@ test "at any span, all of the collar opens and closes the dividers, and the hing
   }
 }
 
+test "the readout doesn't hide the collar of nearly closed dividers" {
+  tab = open_tab("/")
+  for span in [500, 300, 50] {
+    set_span(tab, span)
+    expect not tab.bounding_box(css(".collar")).overlaps(tab.bounding_box(css(".span-readout")))
+  }
+}
+
 test "pressing the collar leaves the keys to open the dividers" {
   tab = open_tab("/")
   pull(tab, middle_of(tab, ".collar"), at(0, 0), false)

@@ -2,7 +2,7 @@
 import ../chart/sheet
 import ../desk/instruments { Dividers, ParallelRules }
 import ../rules/bearing
-import ../rules/vector { Line, Vector, miles_text, polar }
+import ../rules/vector { Line, Vector, mile, miles_text, polar }
 import ./handle { Handle, Touch }
 import ./svg
 
@@ -96,7 +96,10 @@ pub view DividersOnChart(dividers: Dividers, shows_readout: Bool, on.touch: Touc
   live side = if sheet.holds(@midpoint + polar(@degrees - 90.0, @rise)) { -1.0 } else { 1.0 }
   live hinge = Vector { x: @side * @rise, y: -@span / 2.0 }
   live lead = Vector { y: -@span }
-  live readout_at = @midpoint + polar(@degrees + 90.0, @side * 420.0)
+
+  // Between legs that are close, the readout goes further up, or it would hide the collar.
+  live readout_rise = if @span.round() < mile { 970.0 } else { 420.0 }
+  live readout_at = @midpoint + polar(@degrees + 90.0, @side * @readout_rise)
 
   <g class="dividers" transform={svg.placed(dividers.needle, degrees: @degrees)}>
     <path class="edge-line" d="M0 0 V{-@span}"/>
