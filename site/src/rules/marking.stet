@@ -294,18 +294,15 @@ fn nearest_first(posed: Problem, answer: Answer, slips: [Slip]) -> List<Slip> {
 
 // How far an answer is from the figures that are printed with a slip.
 pub fn gap_to(posed: Problem, answer: Answer, mistake: Mistake) -> Int {
+  claim is_gap(result, answer, worked_answer(posed, answer.waypoints(), mistake))
+
   gap(answer, worked_answer(posed, answer.waypoints(), mistake))
 }
 
 // The hundredths of a mile between two positions, or the degrees and minutes between two plans,
 // added up over their legs.
 pub fn gap(given: Answer, worked: Answer) -> Int {
-  claim if (given, worked) is (:position(a), :position(b)) {
-    is_rounded_distance(result, a, b)
-  } else {
-    result == degrees_and_minutes_apart(given, worked)
-  }
-
+  claim is_gap(result, given, worked)
   claim result >= 0 and if given == worked { result == 0 }
 
   if (given, worked) is (:position(pin), :position(other)) { return hundredths_apart(pin, other) }
@@ -316,6 +313,14 @@ pub fn gap(given: Answer, worked: Answer) -> Int {
   }
 
   total
+}
+
+spec fn is_gap(measured: Int, given: Answer, worked: Answer) -> Bool {
+  if (given, worked) is (:position(a), :position(b)) {
+    is_rounded_distance(measured, a, b)
+  } else {
+    measured == degrees_and_minutes_apart(given, worked)
+  }
 }
 
 // The distance to the nearest hundredth of a mile, with halves up.

@@ -116,7 +116,9 @@ pub view HelpPage(commands: [shortcuts.Command<Command>]) {
         <li>
           "Each problem keeps your latest pencil work and answer through a reload, Back or Forward, until the tab is closed."
         </li>
-        <li>"Any of those may put the instruments back, close a debrief and forget what Undo could take back."</li>
+        <li>
+          "Any of those may put the instruments back, close a debrief and forget what Undo could take back."
+        </li>
       </ul>
     </section>
     <section>
