@@ -1,11 +1,22 @@
 // Steps that the page tests share.
 import json
-import test_tabs { BrowserTab, css, open_blank_tab }
+import test_tabs { BrowserTab, css, open_blank_tab, open_tab }
 import ./chart/chart { ChartNumber }
 import ./chart/sheet
 import ./desk/work { Work }
-import ./rules/syllabus { Assignment, Level }
+import ./rules/syllabus { Assignment, Exercise, Level }
 import ./rules/vector { Vector, polar }
+
+pub fn address_of(chart: ChartNumber, exercise: Exercise, level: Level) -> Text {
+  "/?chart={chart}&exercise={exercise.name}&level={level.name}"
+}
+
+// The frame rate is low so that waiting for the end of a replay is quick.
+pub fn open_problem(chart: ChartNumber, exercise: Exercise, level: Level) -> BrowserTab {
+  tab = open_tab(address_of(chart, exercise, level))
+  tab.set_frame_rate(1)
+  tab
+}
 
 pub fn at(x: Int, y: Int) -> Vector { Vector { x: F64(x), y: F64(y) } }
 
@@ -23,6 +34,11 @@ pub fn numbers(tab: BrowserTab, target: Str, name: Str) -> List<F64> {
 pub fn position_of(tab: BrowserTab, target: Str) -> Vector {
   found = numbers(tab, target, "transform")
   Vector { x: found[0], y: found[1] }
+}
+
+// The buoy that's ringed as the one to reach.
+pub fn goal_on(tab: BrowserTab) -> Vector {
+  Vector { x: numbers(tab, css(".goal"), "cx")[0], y: numbers(tab, css(".goal"), "cy")[0] }
 }
 
 pub fn point_at(tab: BrowserTab, position: Vector) {
@@ -73,6 +89,17 @@ pub fn steer(tab: BrowserTab, heading: Str, minutes: Str) {
   tab.click("Sail it")
 }
 
+// These are the minutes, since every chart has the same degrees.
+pub fn type_pin(tab: BrowserTab, latitude: Str, longitude: Str) {
+  tab.type("Latitude minutes", latitude)
+  tab.type("Longitude minutes", longitude)
+}
+
+pub fn sail_pin(tab: BrowserTab, latitude: Str, longitude: Str) {
+  type_pin(tab, latitude, longitude)
+  tab.click("Sail it")
+}
+
 // Each leg has a heading and a time.
 pub fn type_legs(tab: BrowserTab, legs: [(Str, Str)]) {
   for index, (heading, minutes) in legs {
@@ -97,11 +124,14 @@ pub fn open_passage_by(
   plotted.written.legs[0].to = sheet.point_at(latitude, longitude) else panic("it's off the chart")
   tab = open_blank_tab()
   tab.store(:session, "plot/{chart}/passage/{level.name}", json.encode(plotted.plot()))
-  tab.visit("/?chart={chart}&exercise=passage&level={level.name}")
+  tab.visit(address_of(chart, :passage, level))
   tab
 }
 
 pub fn verdict(tab: BrowserTab) -> List<Text> { tab.texts(css(".verdict h3")) }
+
+// The logbook has to be open.
+pub fn logbook_rows(tab: BrowserTab) -> List<Text> { tab.texts(css("dialog tbody tr:has(button)")) }
 
 // A logbook entry for a passed fix, as the browser keeps it.
 pub fn stored_entry(chart: Int) -> Text {

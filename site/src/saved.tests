@@ -1,5 +1,5 @@
 import test_tabs { BrowserTab, css, open_tab }
-import ./helpers { steer, turn_to_chart, verdict }
+import ./helpers { logbook_rows, steer, turn_to_chart, verdict }
 
 with test_tabs
 
@@ -94,7 +94,7 @@ test "an answer that was sailed is still there after a reload, and isn't logged 
   tab.reload()
   expect verdict(tab) == [] and tab.value("Heading by compass") == "124"
   tab.click("Logbook")
-  expect tab.texts(css("tbody tr:has(button)")) == ["1 Chart 1 Heading, crew Passed"]
+  expect logbook_rows(tab) == ["1 Chart 1 Heading, crew Passed"]
 }
 
 test "a plot that can't be read is left out, and one that can't be kept is still on the page" {

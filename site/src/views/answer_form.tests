@@ -1,8 +1,8 @@
 // Each exercise on chart 1 is worked here as a learner would, with the sums done by hand.
 import test_tabs { BrowserTab, css, open_tab, role }
 import ../helpers {
-  aim_rules, at, carry_dividers, drag, open_dividers, position_of, sail_passage, slide_rules, steer,
-  verdict,
+  aim_rules, at, carry_dividers, drag, open_dividers, position_of, sail_passage, sail_pin,
+  slide_rules, steer, type_pin, verdict,
 }
 import ../rules/vector { Vector, polar }
 
@@ -80,8 +80,7 @@ test "an answer that no slip explains isn't given a name" {
 test "a typed estimate moves the pin, and a reversed tide is named" {
   tab = open_tab("/?exercise=estimate")
   expect facts(tab) == ["047°C for 30 min", "2.50 M", "sets 324°T at 1.6 kn", "12°W"]
-  tab.type("Latitude minutes", "20.6")
-  tab.type("Longitude minutes", "30.72")
+  type_pin(tab, "20.6", "30.72")
   expect position_of(tab, css(".pin")) == at(5800, 3400)
   tab.press("enter")
   expect mistakes(tab) == ["Tidal stream reversed"]
@@ -141,9 +140,7 @@ test "Next exercise leads through a whole chart, whose five ticks fit a phone" {
   steer(tab, "124", "76")
   for (latitude, longitude) in [("22.5", "32.2"), ("21.9", "32.2")] {
     tab.click("Next exercise")
-    tab.type("Latitude minutes", latitude)
-    tab.type("Longitude minutes", longitude)
-    tab.click("Sail it")
+    sail_pin(tab, latitude, longitude)
   }
 
   tab.click("Next exercise")

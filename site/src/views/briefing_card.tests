@@ -1,5 +1,5 @@
 import test_tabs { css, open_tab }
-import ../helpers { steer, verdict }
+import ../helpers { sail_pin, steer, verdict }
 
 with test_tabs
 
@@ -24,9 +24,7 @@ test "at every level, the debrief has the whole question, with any tables" {
   given = tab.texts(question)
   expect tab.count(css(".listing")) == if level == "navigator" { 2 } else { 0 }
 
-  tab.type("Latitude minutes", "20")
-  tab.type("Longitude minutes", "30")
-  tab.click("Sail it")
+  sail_pin(tab, "20", "30")
   tab.click("The question")
   expect tab.texts(question) == given and verdict(tab).size == 1
 }

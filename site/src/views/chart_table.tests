@@ -1,7 +1,7 @@
 import test_tabs { BoundingBox, BrowserTab, css, open_blank_tab, open_tab }
 import ../helpers {
-  aim_rules, at, carry_dividers, drag, numbers, open_dividers, part_of, point_at, position_of,
-  slide_rules, steer,
+  aim_rules, at, carry_dividers, drag, goal_on, numbers, open_dividers, part_of, point_at,
+  position_of, slide_rules, steer,
 }
 import ../rules/geometry { Point }
 import ../rules/vector { polar }
@@ -142,8 +142,7 @@ test "the dividers lie on the chart, whichever latitude scale they stand on" {
 test "the buoy that's ringed is the one that the problem names" {
   tab = open_tab("/")
   expect tab.has_text(css(".notebook"), "bound for Bosun buoy")
-  buoy = position_of(tab, css(".place", text: "Bosun buoy"))
-  expect numbers(tab, css(".goal"), "cx") + numbers(tab, css(".goal"), "cy") == [buoy.x, buoy.y]
+  expect goal_on(tab) == position_of(tab, css(".place", text: "Bosun buoy"))
 }
 
 test "nothing settles on the position that a fix has to find" {

@@ -1,17 +1,12 @@
 // A passage is judged on the route that was plotted, as well as on the track that was sailed. Then
 // come cautions, and the order of the slips that fit a wrong answer.
-import test_tabs { BrowserTab, css, open_tab, role, wait }
+import test_tabs { BrowserTab, css, role, wait }
 import ../helpers {
-  at, drag, numbers, open_passage_by, position_of, sail_passage, steer, turn_to_chart, verdict,
+  at, drag, goal_on, logbook_rows, numbers, open_passage_by, open_problem, position_of,
+  sail_passage, sail_pin, steer, turn_to_chart, verdict,
 }
 
 with test_tabs
-
-fn open_passage(chart: Int, level: Str) -> BrowserTab {
-  tab = open_tab("/?chart={chart}&exercise=passage&level={level}")
-  tab.set_frame_rate(1)
-  tab
-}
 
 fn sail_to_end(tab: BrowserTab, legs: [(Str, Str)]) {
   sail_passage(tab, legs)
@@ -21,7 +16,7 @@ fn sail_to_end(tab: BrowserTab, legs: [(Str, Str)]) {
 fn ticked(tab: BrowserTab) -> List<Text> { tab.texts(css(".checks li:has(.right) strong")) }
 
 test "a route through rocks fails, though its figures are good and the boat just misses them" {
-  tab = open_passage(1, "mate")
+  tab = open_problem(1, :passage, :mate)
   tab.click("Remove waypoint 1")
   sail_to_end(tab, [("341", "68")])
   expect verdict(tab) == ["Route crosses Tinker Rocks"] and tab.has_text(css(".verdict p"), "Leg 1")
@@ -33,14 +28,13 @@ test "a route through rocks fails, though its figures are good and the boat just
   expect tab.count(css(".tick")) == 0
   tab.click("Logbook")
   expect tab.texts(css(".stats dd")) == ["1", "0", "0"]
-  expect tab.texts(css("tbody tr:has(button)"))
-    == ["1 Chart 1 Passage, mate Route crosses Tinker Rocks"]
+  expect logbook_rows(tab) == ["1 Chart 1 Passage, mate Route crosses Tinker Rocks"]
 }
 
 // The route runs from (6303, 8319) to (5400, 3200), and meets the danger line on its way from
 // (5687, 4696) to (5630, 4670).
 test "the chart marks where the route first touches the hazard, and the boat sails past it" {
-  tab = open_passage(1, "mate")
+  tab = open_problem(1, :passage, :mate)
   tab.click("Remove waypoint 1")
   sail_passage(tab, [("341", "68")])
   expect position_of(tab, css(".crossing")) == at(5662, 4685)
@@ -52,7 +46,7 @@ test "the chart marks where the route first touches the hazard, and the boat sai
 }
 
 test "a boat that strikes on an unsafe route is aground" {
-  tab = open_passage(1, "mate")
+  tab = open_problem(1, :passage, :mate)
   tab.click("Remove waypoint 1")
   sail_to_end(tab, [("343", "68")])
   expect verdict(tab) == ["Aground on Tinker Rocks"] and tab.count(css(".strike")) == 1
@@ -61,7 +55,7 @@ test "a boat that strikes on an unsafe route is aground" {
 }
 
 test "an unsafe route still has its figures checked, and its slip named" {
-  tab = open_passage(1, "mate")
+  tab = open_problem(1, :passage, :mate)
   tab.click("Remove waypoint 1")
   sail_to_end(tab, [("331", "68")])
   expect verdict(tab) == ["Route crosses Tinker Rocks"]
@@ -70,27 +64,27 @@ test "an unsafe route still has its figures checked, and its slip named" {
 }
 
 test "the debrief says which leg is unsafe" {
-  tab = open_passage(3, "crew")
+  tab = open_problem(3, :passage, :crew)
   sail_to_end(tab, [("358", "38"), ("356", "38")])
   expect verdict(tab) == ["Route crosses Tinker Rocks"] and tab.has_text(css(".verdict p"), "Leg 2")
   expect ticked(tab).size == 4
 }
 
 test "the first hazard along the route is named, though the boat stops short of it" {
-  tab = open_passage(5, "skipper")
+  tab = open_problem(5, :passage, :skipper)
   sail_to_end(tab, [("116", "1"), ("116", "1")])
   expect verdict(tab) == ["Route crosses Selkie Wreck"] and tab.has_text(css(".verdict p"), "Leg 1")
 }
 
 test "a route over land crosses the shore" {
-  tab = open_passage(9, "crew")
+  tab = open_problem(9, :passage, :crew)
   tab.click("Remove waypoint 1")
   sail_to_end(tab, [("128", "1")])
   expect verdict(tab) == ["Route crosses the shore"]
 }
 
 test "a clear route doesn't save a boat that's steered onto rocks" {
-  tab = open_passage(1, "crew")
+  tab = open_problem(1, :passage, :crew)
   drag(tab, position_of(tab, css(".waypoint")), at(4400, 3130))
   sail_passage(tab, [("080", "29"), ("080", "41")])
   expect verdict(tab) == ["Aground on Tinker Rocks"]
@@ -98,12 +92,10 @@ test "a clear route doesn't save a boat that's steered onto rocks" {
 }
 
 test "work that's left for another chart is judged on its own chart, by the route that's drawn" {
-  tab = open_passage(1, "crew")
+  tab = open_problem(1, :passage, :crew)
   drag(tab, position_of(tab, css(".waypoint")), at(4400, 3130))
   (start, waypoint) = (position_of(tab, css(".start")), position_of(tab, css(".waypoint")))
-  plotted = [start.x, start.y, waypoint.x, waypoint.y]
-    + numbers(tab, css(".goal"), "cx")
-    + numbers(tab, css(".goal"), "cy")
+  plotted = [start, waypoint, goal_on(tab)].flat_map(it => [it.x, it.y])
   expect numbers(tab, css(".route"), "d") == plotted
 
   turn_to_chart(tab, 3)
@@ -143,7 +135,7 @@ test "legs that are timed by boat speed pass with a caution, and are logged as a
   expect tab.count(css(".diagnosis, .mistake")) == 0 and tab.count(role(:img, "Wrong")) == 0
   expect tab.texts(css("[role=tab]:has(.tick)")) == ["Passage"]
   tab.click("Logbook")
-  expect tab.texts(css("tbody tr:has(button)")) == ["1 Chart 102 Passage, mate Passed"]
+  expect logbook_rows(tab) == ["1 Chart 102 Passage, mate Passed"]
 }
 
 test "figures that are right, or as near to right as to a slip, get no caution" {
@@ -157,7 +149,7 @@ test "a slip that's out of tolerance is named and logged, and isn't a caution" {
   expect verdict(tab) == ["Not close enough"] and tab.count(css(".cautions")) == 0
   expect tab.texts(css(".mistake h4")) == ["Time taken from speed through the water"]
   tab.click("Logbook")
-  expect tab.texts(css("tbody tr:has(button)"))
+  expect logbook_rows(tab)
     == ["1 Chart 102 Passage, mate Not close enough Time taken from speed through the water"]
 }
 
@@ -168,54 +160,50 @@ test "a tide that's joined to the destination passes with a caution" {
   expect verdict(tab) == ["Passed"] and cautions(tab) == ["Tide vector joined to the destination"]
 }
 
-fn sail_estimate(chart: Int, latitude: Str, longitude: Str) -> BrowserTab {
-  tab = open_tab("/?chart={chart}&exercise=estimate&level=navigator")
-  tab.set_frame_rate(1)
-  tab.type("Latitude minutes", latitude)
-  tab.type("Longitude minutes", longitude)
-  tab.click("Sail it")
-  tab
-}
-
 test "an estimate by the spring rate passes with a caution, and is logged as a plain pass" {
-  tab = sail_estimate(8864, "18.82", "30.88")
+  tab = open_problem(8864, :estimate, :navigator)
+  sail_pin(tab, "18.82", "30.88")
   expect verdict(tab) == ["Passed"] and cautions(tab) == ["Spring rate used"]
   expect tab.has_text(css(".caution p"), "The spring rate is only for a day with the mean spring")
   expect tab.texts(css(".caution small")) == [gives("51°18.82′N 19°30.88′W")]
   tab.click("Logbook")
-  expect tab.texts(css("dialog tbody tr:has(button)"))
-    == ["1 Chart 8864 Estimate, navigator Passed"]
+  expect logbook_rows(tab) == ["1 Chart 8864 Estimate, navigator Passed"]
 }
 
 // It's 0.07 miles from the right position, and 0.13 from the spring rate's.
 test "a pin that's nearer to the right position than to a slip's gets no caution" {
-  tab = sail_estimate(8864, "18.88", "30.70")
+  tab = open_problem(8864, :estimate, :navigator)
+  sail_pin(tab, "18.88", "30.70")
   expect verdict(tab) == ["Passed"] and tab.count(css(".cautions")) == 0
 }
 
 test "a pin that's out of tolerance has its slip named, and gets no caution" {
-  tab = sail_estimate(8864, "18.80", "30.94")
+  tab = open_problem(8864, :estimate, :navigator)
+  sail_pin(tab, "18.80", "30.94")
   expect verdict(tab) == ["Not close enough"] and tab.count(css(".cautions")) == 0
   expect diagnosis(tab)[..2] == ["Most likely slip", "Spring rate used"]
 }
 
 // The last two are each 0.16 miles away.
 test "cautions are listed nearest first, and those that tie keep their order" {
-  tab = sail_estimate(7805, "19.10", "35.71")
+  tab = open_problem(7805, :estimate, :navigator)
+  sail_pin(tab, "19.10", "35.71")
   expect verdict(tab) == ["Passed"] and tab.has_text(css(".checks"), "0.20 M from")
   expect cautions(tab) == ["Spring rate used", "Deviation left out", "Leeway left out"]
 }
 
 // The right figures are 171 for 48.
 test "a course to steer that's nearer to the neap rate's passes with a caution" {
-  tab = sail_course(1, "navigator", "169", "50")
+  tab = open_problem(1, :steer, :navigator)
+  steer(tab, "169", "50")
   expect verdict(tab) == ["Passed"] and cautions(tab) == ["Neap rate used"]
   expect tab.texts(css(".caution small")) == [gives("167°C for 50 min")]
 }
 
 test "a course that's right, or as near to right as to a slip, gets no caution" {
   (heading, minutes) = each(("169", "49"), ("171", "48"))
-  tab = sail_course(1, "navigator", heading, minutes)
+  tab = open_problem(1, :steer, :navigator)
+  steer(tab, heading, minutes)
   expect verdict(tab) == ["Passed"] and tab.count(css(".cautions")) == 0
 }
 
@@ -225,20 +213,14 @@ fn lessons(tab: BrowserTab) -> List<Text> { tab.texts(css(".mistake p")) }
 fn gives(figures: Str) -> Text { "This slip alone gives {figures}." }
 fn closed_slip(title: Str) -> Text { css(".mistake summary", text: title) }
 
-fn sail_course(chart: Int, level: Str, heading: Str, minutes: Str) -> BrowserTab {
-  tab = open_tab("/?chart={chart}&exercise=steer&level={level}")
-  tab.set_frame_rate(1)
-  steer(tab, heading, minutes)
-  tab
-}
-
 const leeway_lesson =
   "The boat slides away from the wind, so her water track is downwind of her heading."
 
 const spring_lesson = "The spring rate is only for a day with the mean spring range. On a smaller range, the stream is weaker. Today's 3.1 m gives 1.6 kn."
 
 test "the slip that gives my very figures leads, and the rest are closed until they're opened" {
-  tab = sail_course(1, "navigator", "176", "48")
+  tab = open_problem(1, :steer, :navigator)
+  steer(tab, "176", "48")
   expect diagnosis(tab) == [
     "Most likely slip",
     "Leeway left out",
@@ -273,7 +255,8 @@ test "the slip that gives my very figures leads, and the rest are closed until t
 }
 
 test "a less likely slip opens and closes by keyboard, and is closed again in the next debrief" {
-  tab = sail_course(1, "navigator", "176", "48")
+  tab = open_problem(1, :steer, :navigator)
+  steer(tab, "176", "48")
   key = each("enter", "space")
   for _ in 0..3 { tab.press("tab") }
   expect tab.is_focused(closed_slip("Spring rate used"))
@@ -288,7 +271,8 @@ test "a less likely slip opens and closes by keyboard, and is closed again in th
 }
 
 test "the logbook has every slip that fits, in the order that they're tried" {
-  tab = sail_course(1, "navigator", "175", "50")
+  tab = open_problem(1, :steer, :navigator)
+  steer(tab, "175", "50")
   expect diagnosis(tab) == [
     "Most likely slip",
     "Tidal hour one too early",
@@ -298,13 +282,14 @@ test "the logbook has every slip that fits, in the order that they're tried" {
     "Deviation left out",
   ]
   tab.click("Logbook")
-  expect tab.texts(css("dialog tbody tr:has(button)")) == [
+  expect logbook_rows(tab) == [
     "1 Chart 1 Steer, navigator Not close enough Deviation left out, or Leeway left out, or Tidal hour one too early",
   ]
 }
 
 test "slips that tie for nearest all lead, with their lessons" {
-  tab = sail_course(1, "navigator", "176", "45")
+  tab = open_problem(1, :steer, :navigator)
+  steer(tab, "176", "45")
   expect diagnosis(tab) == [
     "Equally likely slips",
     "Tide vector joined to the destination",
@@ -319,7 +304,8 @@ test "slips that tie for nearest all lead, with their lessons" {
 }
 
 test "the likeliest slip is measured the short way round, through north" {
-  tab = sail_course(6, "mate", "359", "74")
+  tab = open_problem(6, :steer, :mate)
+  steer(tab, "359", "74")
   expect diagnosis(tab) == [
     "Equally likely slips",
     "Variation left out",
@@ -340,10 +326,8 @@ test "the likeliest slip is measured the short way round, through north" {
 }
 
 test "the slips that fit a position are in order of their distance from the pin" {
-  tab = open_tab("/?chart=2&exercise=estimate&level=navigator")
-  tab.type("Latitude minutes", "18.78")
-  tab.type("Longitude minutes", "35.26")
-  tab.click("Sail it")
+  tab = open_problem(2, :estimate, :navigator)
+  sail_pin(tab, "18.78", "35.26")
   expect diagnosis(tab) == [
     "Most likely slip",
     "Both compass corrections applied backward",
@@ -355,13 +339,12 @@ test "the slips that fit a position are in order of their distance from the pin"
 }
 
 test "each problem's debrief keeps its own order when another is opened" {
-  tab = sail_course(1, "navigator", "176", "48")
+  tab = open_problem(1, :steer, :navigator)
+  steer(tab, "176", "48")
   steering = diagnosis(tab)
   tab.click("Estimate")
   tab.type("Level", "Crew: variation only")
-  tab.type("Latitude minutes", "20.6")
-  tab.type("Longitude minutes", "30.72")
-  tab.click("Sail it")
+  sail_pin(tab, "20.6", "30.72")
   estimating = diagnosis(tab)
   expect estimating[..2] == ["Most likely slip", "Tidal stream reversed"]
 
@@ -399,14 +382,16 @@ test "in a passage, a slip is measured by its own figures, whether it's througho
 }
 
 test "a lone slip is the most likely, and a boat that strikes is still aground" {
-  tab = sail_course(1, "skipper", "100", "38")
+  tab = open_problem(1, :steer, :skipper)
+  steer(tab, "100", "38")
   expect verdict(tab) == ["Aground on the shore"]
   expect diagnosis(tab)
     == ["Most likely slip", "Variation applied backward", gives("100°C for 38 min")]
 }
 
 test "a pass has no likely slips" {
-  tab = sail_course(1, "navigator", "171", "48")
+  tab = open_problem(1, :steer, :navigator)
+  steer(tab, "171", "48")
   expect verdict(tab) == ["Passed"] and diagnosis(tab) == []
   expect not tab.screen().contains("likely")
 }

@@ -1,5 +1,5 @@
 import test_tabs { BrowserTab, css, open_tab, role, wait }
-import ../helpers { steer, stored_entry, verdict }
+import ../helpers { logbook_rows, steer, stored_entry, verdict }
 
 with test_tabs
 
@@ -31,7 +31,7 @@ test "every try is logged, newest first, and outlasts a reload" {
   expect tab.texts(css(".stats dd")) == ["2", "1", "0"]
   expect tab.texts(css(".habits li"))
     == ["Variation applied backward fitted your answers to 2 problems."]
-  expect tab.texts(css("tbody tr:has(button)")) == [
+  expect logbook_rows(tab) == [
     "3 Chart 1 Steer, crew Not close enough Variation applied backward",
     "2 Chart 1 Heading, crew Passed",
     "1 Chart 1 Heading, crew Aground on Kettle Rocks Variation applied backward",
@@ -109,7 +109,7 @@ test "each entry is either shown and totalled, or counted as unreadable and left
 
   expect tab.texts(css("dialog .alert")) == unread
   expect tab.has_text(role(:dialog), "Nothing is logged yet") == (sound + damaged.size == 0)
-  expect tab.count(css("tbody tr:has(button)")) == sound
+  expect logbook_rows(tab).size == sound
 
   tab.click("Close")
   steer(tab, "100", "76")
@@ -142,9 +142,9 @@ test "sixty sailings are each logged once, beside an entry that's damaged" {
   tab.click("Logbook")
   expect tab.texts(css(".stats dd")) == ["1", "1", "0"]
   expect tab.has_text(css("dialog .alert"), "1 entry couldn't be read.")
-  expect tab.texts(css("tbody tr:has(button)"))[0] == "60 Chart 1 Heading, crew Passed"
+  expect logbook_rows(tab)[0] == "60 Chart 1 Heading, crew Passed"
   tab.click("Entry")
-  expect tab.texts(css("tbody tr:has(button)"))[..2] == [
+  expect logbook_rows(tab)[..2] == [
     "1 Chart 1 Heading, crew Aground on Kettle Rocks Variation applied backward",
     "2 Chart 1 Heading, crew Passed",
   ]

@@ -1,15 +1,15 @@
 import test_tabs { BrowserTab, css, open_tab, wait }
 import ../chart/sheet
-import ../helpers { at, drag, numbers, position_of, steer, verdict }
+import ../helpers {
+  at, drag, goal_on, logbook_rows, numbers, open_problem, position_of, steer, type_pin, verdict,
+}
 import ../rules/geometry { Point }
 import ../rules/navigation { Order }
-import ../rules/vector { Vector }
 import ../words/briefing { fact }
 import ../words/candidate { Candidate }
 
 with test_tabs
 
-fn open(exercise: Str) -> BrowserTab { open_tab("/?exercise={exercise}&level=navigator") }
 fn titles(tab: BrowserTab) -> List<Text> { tab.texts(css(".listing h3")) }
 fn rows(tab: BrowserTab) -> List<Text> { tab.texts(css(".listing tbody tr:has(td:nth-child(3))")) }
 fn marked(tab: BrowserTab) -> List<Text> { tab.texts(css(".listing tr:has(mark)")) }
@@ -32,7 +32,7 @@ test "each exercise has just the tables that it needs, and the other levels have
 // 2050 summer time is 4 h 38 min after high water, 3.1 m is halfway to springs, and the heading
 // is 177°M.
 test "the working marks the rows that it reads, and nothing shows them while plotting" {
-  tab = open("steer")
+  tab = open_problem(1, :steer, :navigator)
   expect tab.texts(css(".facts dd"))
     == ["5.0 kn", "2050 summer time", "1512 UT", "3.1 m", "from NE, 5° leeway", "12°W"]
   expect marked(tab) == [] and tab.count(css("#tide")) == 0
@@ -53,7 +53,7 @@ test "the working marks the rows that it reads, and nothing shows them while plo
 }
 
 test "the tables are beside the chart, or below it on a phone, and never scroll sideways" {
-  tab = open("steer")
+  tab = open_problem(1, :steer, :navigator)
   (width, height) = each((1280, 720), (320, 640))
   tab.resize(width, height)
   for is_sailed in [false, true] {
@@ -96,17 +96,12 @@ fn write_answer(tab: BrowserTab, exercise: Str, learner: Candidate) {
       learner.estimate(charted(tab, css(".start")))
     }
 
-    tab.type("Latitude minutes", sheet.latitude_minutes(pin).to_fixed(2))
-    tab.type("Longitude minutes", sheet.longitude_minutes(pin).to_fixed(2))
+    type_pin(tab, sheet.latitude_minutes(pin).to_fixed(2), sheet.longitude_minutes(pin).to_fixed(2))
     return
   }
 
   start = charted(tab, css(".start"))
-  buoy = Point.nearest(Vector {
-    x: numbers(tab, css(".goal"), "cx")[0],
-    y: numbers(tab, css(".goal"), "cy")[0],
-  })
-
+  buoy = Point.nearest(goal_on(tab))
   if exercise == "Passage" {
     waypoint = charted(tab, css(".waypoint"))
     type_order(tab, learner.order(start, waypoint), ", leg 1")
@@ -152,6 +147,6 @@ test "a candidate with only the page passes all five problems, which outlast a r
   }
 
   tab.click("Logbook")
-  expect tab.texts(css("dialog tbody tr:has(button)")).reversed()
+  expect logbook_rows(tab).reversed()
     == List.filled_by(5, i => "{i + 1} Chart {chart} {exercises[i]}, navigator Passed")
 }

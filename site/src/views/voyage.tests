@@ -1,5 +1,5 @@
 import test_tabs { css, open_tab, role, wait }
-import ../helpers { at, drag, numbers, position_of, sail_passage, steer, verdict }
+import ../helpers { at, drag, numbers, position_of, sail_passage, sail_pin, steer, verdict }
 
 with test_tabs
 
@@ -67,9 +67,7 @@ test "the working is shown on request, in figures and as a triangle on the chart
 
 test "a wrong fix is sailed from where the boat really is, alongside the track that was meant" {
   tab = open_tab("/?exercise=fix")
-  tab.type("Latitude minutes", "22.46")
-  tab.type("Longitude minutes", "31.2")
-  tab.click("Sail it")
+  sail_pin(tab, "22.46", "31.2")
   tab.type("Time under way", "1000")
   expect numbers(tab, css(".route"), "d") == [5500.0, 1540.0, 5400.0, 3200.0]
   expect numbers(tab, css(".wake"), "d")[..2] == [4894.0, 1539.0]
