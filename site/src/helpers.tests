@@ -129,6 +129,12 @@ pub fn open_passage_by(
 }
 
 pub fn verdict(tab: BrowserTab) -> List<Text> { tab.texts(css(".verdict h3")) }
+pub fn ticked(tab: BrowserTab) -> List<Text> { tab.texts(css(".checks li:has(.right) strong")) }
+
+// The diagnosis from top to bottom, without its lessons. A slip that's closed has only its title.
+pub fn diagnosis(tab: BrowserTab) -> List<Text> { tab.texts(css(".diagnosis :is(h3, h4, small)")) }
+
+pub fn gives(figures: Str) -> Text { "This slip alone gives {figures}." }
 
 // The logbook has to be open.
 pub fn logbook_rows(tab: BrowserTab) -> List<Text> { tab.texts(css("dialog tbody tr:has(button)")) }
