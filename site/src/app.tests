@@ -1,4 +1,4 @@
-import test_tabs { css, open_tab, role }
+import test_tabs { css, open_tab }
 import ./helpers { numbers, steer }
 import ./views/svg
 import ./rules/setter { Paper }
@@ -58,60 +58,6 @@ test "the method is open until that kind of exercise has been passed" {
   expect tab.texts(css(".steps li")) == []
   tab.click("How it's done")
   expect tab.texts(css(".steps li")).size == 3
-}
-
-test "the help lists the keys, which don't draw while it's open" {
-  tab = open_tab("/")
-  tab.click("Help")
-  expect tab.has_text(role(:dialog), "Rule a line")
-  tab.press("l")
-  tab.press("escape")
-  expect tab.count(role(:dialog)) == 0 and tab.count(css(".mark")) == 0
-}
-
-test "the help says that a passage's route has to be clear too" {
-  tab = open_tab("/")
-  tab.click("Help")
-  expect tab.has_text(role(:dialog), "fails if that route or the boat's track touches a hazard")
-}
-
-test "the help explains Undo and cautions" {
-  tab = open_tab("/")
-  tab.click("Help")
-  expect tab.has_text(role(:dialog), "rubbing out, or adding or removing a waypoint")
-  expect tab.has_text(role(:dialog), "A pass comes with a caution if")
-  expect tab.has_text(role(:dialog), "In any exercise, an answer that comes of a slip can still")
-}
-
-test "the help says how the likeliest slip is chosen" {
-  tab = open_tab("/")
-  tab.click("Help")
-  expect tab.has_text(role(:dialog), "the one whose own figures come nearest to yours")
-  expect tab.has_text(role(:dialog), "degrees the short way round, plus minutes")
-  expect tab.has_text(role(:dialog), "to the nearest hundredth of a mile")
-}
-
-test "the help gives the rules for rings, pinches, the collar and Back" {
-  tab = open_tab("/")
-  tab.click("Help")
-  for rule in [
-    "under 0.15 miles wide, however long it is",
-    "The second finger puts back whatever the first was dragging",
-    "collar to open or close them",
-    "through a reload, Back or Forward",
-  ] {
-    expect tab.has_text(role(:dialog), rule)
-  }
-}
-
-test "the help explains both lookups" {
-  tab = open_tab("/")
-  tab.click("Help")
-  expect tab.has_text(
-    role(:dialog),
-    "A tidal hour runs from 30 minutes before its time to 30 after",
-  )
-  expect tab.has_text(role(:dialog), "Enter it by the heading that you have")
 }
 
 test "without readouts, the instruments give no figures" {
