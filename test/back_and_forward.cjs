@@ -15,8 +15,7 @@ const plot_on = tab => tab.run(() => [
 
 // A message has Chromium drop its kept pages. Without any, it's like a browser that won't.
 async function never_drop_pages(tab) {
-  const source = "BroadcastChannel.prototype.postMessage = () => {}"
-  await tab.send("Page.addScriptToEvaluateOnNewDocument", { source })
+  await tab.run_before_each_page(() => { BroadcastChannel.prototype.postMessage = () => {} })
   tab.keeps_every_page = true
 }
 
@@ -71,24 +70,18 @@ async function back_leaves_no_older_debrief_or_undo(tab) {
 }
 
 async function back_leaves_no_older_drag(tab) {
-  const mouse = (type, x, y, button) =>
-    tab.send("Input.dispatchMouseEvent", { type, x, y, button }).then(() => tab.drawn())
   await tab.visit(address("fix"))
-  const { x, y } = await tab.run(() => {
-    const { left, top, width, height } = document.querySelector(".pin path").getBoundingClientRect()
-    return { x: left + width / 2, y: top + height / 2 }
-  })
-
-  await mouse("mousePressed", x, y, "left")
-  await mouse("mouseMoved", x, y + 50, "left")
+  const { x, y } = await tab.middle_of(".pin path")
+  await tab.mouse("mousePressed", x, y, "left")
+  await tab.mouse("mouseMoved", x, y + 50, "left")
   assert.notDeepEqual(await plot_on(tab), [0, "", ""])
   await tab.visit(address("heading"))
-  await mouse("mouseReleased", x, y + 50, "left")
+  await tab.mouse("mouseReleased", x, y + 50, "left")
   await tab.click("[role=tab]", "Fix")
   await tab.type(latitude, "20.5")
   await tab.type(longitude, "30.5")
   await back(tab)
-  await mouse("mouseMoved", x, y + 80, "none")
+  await tab.mouse("mouseMoved", x, y + 80, "none")
   await tab.press_in(latitude, "Escape")
   assert.deepEqual(await plot_on(tab), [0, "20.5", "30.5"])
 }

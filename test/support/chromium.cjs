@@ -39,7 +39,7 @@ function connect(browser) {
   })
 }
 
-// This runs in each page, before the page's own script.
+// This lets `navigate` tell one showing of a page from the next.
 function watch_showings() {
   addEventListener("pageshow", event => {
     window.showing = { id: Math.random(), was_cached: event.persisted }
@@ -57,6 +57,11 @@ class Tab {
       await this.send("Runtime.evaluate", { expression, returnByValue: true, awaitPromise: true })
     if (exceptionDetails) throw new Error(result.description)
     return result.value
+  }
+
+  // Has every later page call a function before its own script.
+  run_before_each_page(code) {
+    return this.send("Page.addScriptToEvaluateOnNewDocument", { source: `(${code})()` })
   }
 
   drawn() { return this.run(() => new Promise(done => requestAnimationFrame(() => setTimeout(done)))) }
@@ -104,6 +109,20 @@ class Tab {
     await this.drawn()
   }
 
+  // In the window's pixels.
+  middle_of(target) {
+    return this.run(target => {
+      const { left, top, width, height } = document.querySelector(target).getBoundingClientRect()
+      return { x: left + width / 2, y: top + height / 2 }
+    }, target)
+  }
+
+  // `type` is "mousePressed", "mouseMoved" or "mouseReleased".
+  async mouse(type, x, y, button) {
+    await this.send("Input.dispatchMouseEvent", { type, x, y, button })
+    await this.drawn()
+  }
+
   async press_in(target, key) {
     await this.run(target => document.querySelector(target).focus(), target)
     await this.send("Input.dispatchKeyEvent", { type: "keyDown", key })
@@ -138,7 +157,7 @@ async function with_chromium(use) {
       const origin = `http://127.0.0.1:${server.address().port}`
       const tab = new Tab((method, params) => send(method, params, sessionId), origin)
       await tab.send("Page.enable")
-      await tab.send("Page.addScriptToEvaluateOnNewDocument", { source: `(${watch_showings})()` })
+      await tab.run_before_each_page(watch_showings)
       return tab
     })
   } finally {
