@@ -1,5 +1,5 @@
 import test_tabs { css, open_tab }
-import ./helpers { numbers, steer }
+import ./helpers { numbers, open_problem, steer }
 import ./views/svg
 import ./rules/setter { Paper }
 
@@ -34,6 +34,19 @@ test "a chart that doesn't exist isn't opened, from the address or from the fiel
   tab.type("Chart", "0")
   tab.press("enter")
   expect tab.is_visible("PRACTICE CHART 1")
+}
+
+test "what an address leaves out or gets wrong is as it last was, and the address then names it" {
+  tab = open_problem(5, :steer, :mate)
+  tab.visit("/?chart=7")
+  expect tab.address() == "/?chart=7&exercise=steer&level=mate"
+  expect tab.is_visible("PRACTICE CHART 7") and tab.is_visible("Course to steer")
+  expect tab.value("Level") == "mate"
+
+  tab.visit("/?chart=0&exercise=fix&level=admiral")
+  expect tab.address() == "/?chart=7&exercise=fix&level=mate"
+  expect tab.is_visible("PRACTICE CHART 7") and tab.is_visible("Three-point fix")
+  expect tab.value("Level") == "mate"
 }
 
 test "New coast brings another chart, for the same exercise" {

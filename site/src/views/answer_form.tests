@@ -1,8 +1,8 @@
 // Each exercise on chart 1 is worked here as a learner would, with the sums done by hand.
 import test_tabs { BrowserTab, css, open_tab, role }
 import ../helpers {
-  aim_rules, at, carry_dividers, drag, open_dividers, position_of, sail_passage, sail_pin,
-  slide_rules, steer, type_pin, verdict,
+  aim_rules, at, carry_dividers, drag, open_dividers, open_problem, position_of, sail_passage,
+  sail_pin, slide_rules, steer, type_pin, verdict,
 }
 import ../rules/vector { Vector, polar }
 
@@ -123,6 +123,15 @@ test "360 isn't a heading, and the complaint goes once it's mended" {
   expect tab.has_text(css(".answer .alert"), "North is 000.") and verdict(tab) == []
   tab.type("Heading by compass", "000")
   expect tab.count(css(".answer .alert")) == 0
+}
+
+test "a position that's off the chart is refused, and isn't logged" {
+  tab = open_problem(1, :fix, :mate)
+  sail_pin(tab, "25", "30")
+  expect tab.texts(css(".answer .alert")) == ["That position is off the chart."]
+  expect verdict(tab) == []
+  tab.click("Logbook")
+  expect tab.has_text(role(:dialog), "Nothing is logged yet.")
 }
 
 test "a half-written answer outlasts a look at another exercise, and its letters draw nothing" {

@@ -85,6 +85,19 @@ test "cautions are listed nearest first, and those that tie keep their order" {
   expect cautions(tab) == ["Spring rate used", "Deviation left out", "Leeway left out"]
 }
 
+// The right position is 51°18.64′N 19°30.28′W.
+test "a fix passes with a caution just where it's nearer to a slip's position" {
+  tab = open_problem(7, :fix, :skipper)
+  sail_pin(tab, "18.50", "30.40")
+  expect verdict(tab) == ["Passed"]
+  expect tab.texts(css(".checks small")) == ["0.16 M from 51°18.64′N 19°30.28′W"]
+  expect cautions(tab) == ["Deviation applied to a hand compass"]
+
+  tab.click("Back to my plot")
+  sail_pin(tab, "18.59", "30.32")
+  expect verdict(tab) == ["Passed"] and tab.count(css(".cautions")) == 0
+}
+
 // The right figures are 171 for 48.
 test "a course to steer that's nearer to the neap rate's passes with a caution" {
   tab = open_problem(1, :steer, :navigator)

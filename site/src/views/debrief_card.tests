@@ -1,7 +1,7 @@
 // A passage is judged on the route that was plotted, as well as on the track that was sailed.
 import test_tabs { BrowserTab, css, role, wait }
 import ../helpers {
-  at, drag, goal_on, logbook_rows, numbers, open_problem, position_of, sail_passage, ticked,
+  at, drag, goal_on, logbook_rows, numbers, open_problem, position_of, sail_passage, steer, ticked,
   turn_to_chart, verdict,
 }
 
@@ -49,6 +49,17 @@ test "a boat that strikes on an unsafe route is aground" {
   expect verdict(tab) == ["Aground on Tinker Rocks"] and tab.count(css(".strike")) == 1
   expect tab.has_text(css(".verdict"), "The boat strikes after 49 minutes.")
   expect tab.count(css(".crossing")) == 0
+}
+
+test "a boat that reaches the chart's edge is off the chart" {
+  tab = open_problem(1, :heading, :crew)
+  steer(tab, "020", "999")
+  wait(7s)
+  expect verdict(tab) == ["Off the chart"]
+  expect tab.texts(css(".verdict p")) == ["The boat reaches uncharted water after 68 minutes."]
+  expect position_of(tab, css(".strike")).y == 0.0 and tab.count(css(".mistake")) == 0
+  tab.click("Logbook")
+  expect logbook_rows(tab) == ["1 Chart 1 Heading, crew Off the chart"]
 }
 
 test "an unsafe route still has its figures checked, and its slip named" {

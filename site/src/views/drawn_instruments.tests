@@ -1,7 +1,8 @@
 // Working the rules, the pencil and the dividers, by mouse and by keyboard.
 import test_tabs { BrowserTab, css, open_tab }
 import ../helpers {
-  aim_rules, at, carry_dividers, drag, numbers, open_dividers, part_of, position_of, slide_rules,
+  aim_rules, at, carry_dividers, drag, numbers, open_dividers, part_of, point_at, position_of,
+  slide_rules,
 }
 
 with test_tabs
@@ -74,4 +75,30 @@ test "a line that's ruled twice is one mark, and rubbing out can be undone" {
   expect tab.count(css(".mark")) == 1
   tab.click("Redo")
   expect tab.count(css(".mark")) == 2
+}
+
+test "a stroke of the pencil that's taken back to the ring draws nothing" {
+  tab = open_tab("/")
+  point_at(tab, part_of(tab, ".pencil", 500.0))
+  tab.pointer_down()
+  point_at(tab, part_of(tab, ".rules", 1500.0))
+  expect tab.count(css(".mark")) == 1
+  point_at(tab, position_of(tab, css(".rules")))
+  tab.pointer_up()
+  expect tab.count(css(".mark")) == 0 and tab.is_disabled("Undo")
+}
+
+test "the keys draw, rub out, undo, and swing the blue leg about the needle" {
+  tab = open_tab("/")
+  tab.press_in("Draw along the rules", "enter")
+  expect tab.count(css(".mark")) == 1
+  for (key, marks) in [("a", 2), ("shift+x", 0), ("ctrl+z", 2)] {
+    tab.press(key)
+    expect tab.count(css(".mark")) == marks
+  }
+
+  expect numbers(tab, css(".dividers"), "transform") == [0.0, 4000.0, 180.0]
+  tab.press_in("Open the dividers", "shift+left")
+  expect numbers(tab, css(".dividers"), "transform") == [0.0, 4000.0, 170.0]
+  expect tab.texts(css(".span-readout")) == ["1.00 M"]
 }

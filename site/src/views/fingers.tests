@@ -2,7 +2,7 @@
 import test_tabs { BrowserTab, css }
 import ../helpers { at, carry_dividers, part_of, position_of, steer }
 import ../rules/vector { Vector }
-import ./pixels { land, open_by_touch, paper_size, pixel_at, slide }
+import ./pixels { land, middle_of, open_by_touch, paper_size, pixel_at, slide }
 
 with test_tabs
 
@@ -93,4 +93,15 @@ test "whichever finger is on whichever handle, a pinch does just what it would o
   land(tab, 1, pixel_at(tab, pin))
   slide(tab, 1, pixel_at(tab, paper))
   expect tab.value("Latitude minutes") != ""
+}
+
+test "a second finger on a zoom button is outside the frame, and leaves a drag going" {
+  tab = open_by_touch("/?chart=1&exercise=passage&level=crew")
+  first = middle_of(tab, ".waypoint")
+  land(tab, 1, first)
+  slide(tab, 1, first + at(-30, 0))
+  tab.finger_down("Zoom in", 10.0, 10.0, finger: 2)
+  slide(tab, 1, first + at(-50, 0))
+  for finger in [1, 2] { tab.finger_up(finger: finger) }
+  expect middle_of(tab, ".waypoint").distance_to(first + at(-50, 0)) < 0.5
 }
