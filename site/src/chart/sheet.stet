@@ -27,11 +27,6 @@ pub fn point_at(latitude: F64, longitude: F64) -> Point? {
   if holds(Vector { x, y }) { Point.nearest(Vector { x, y }) } else { none }
 }
 
-pub fn position_text(point: Point) -> Text {
-  north = "{degrees_north}°{latitude_minutes(point).to_fixed(2)}′N"
-  "{north} {degrees_west}°{longitude_minutes(point).to_fixed(2)}′W"
-}
-
 // Whether a position is on the chart, and at least `inset` from its edges.
 pub fn holds(position: Vector, inset: F64 = 0.0) -> Bool {
   inset <= position.x <= width - inset and inset <= position.y <= height - inset

@@ -1,8 +1,3 @@
-test "latitude grows to the north, and longitude to the west" {
-  expect position_text(Point { x: 0, y: 0 }) == "51°24.00′N 19°40.00′W"
-  expect position_text(Point { x: 2500, y: 1500 }) == "51°22.50′N 19°36.00′W"
-}
-
 test "a position is read up to the chart's corners, and no further" {
   expect point_at(15.0, 20.8) == Point { x: 12_000, y: 9_000 }
   expect point_at(14.99, 30.0) is none and point_at(20.0, 40.01) is none

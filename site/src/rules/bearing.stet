@@ -59,15 +59,3 @@ pub fn to_compass(true_bearing: Bearing, correction: Correction) -> Bearing {
 
   wrap(true_bearing - correction)
 }
-
-// Navigators always write three figures, as in "007°".
-pub fn text(bearing: Bearing) -> Text {
-  claim result == "{bearing / 100}{bearing / 10 % 10}{bearing % 10}°"
-
-  "{bearing.zero_pad(3)}°"
-}
-
-pub fn correction_text(correction: Correction) -> Text {
-  if correction == 0 { return "0°" }
-  "{correction.abs()}°{if correction < 0 { "W" } else { "E" }}"
-}

@@ -16,11 +16,3 @@ test "a westerly correction makes the compass read more" {
   expect to_compass(357, -7) == 4 and to_true(4, -7) == 357
   expect to_compass(2, 5) == 357
 }
-
-test "every bearing is written in three figures" {
-  bearing: Bearing = each(0..360)
-  figures = text(bearing).strip_suffix("°") else ""
-  expect figures.size == 3 and figures.to_int() == bearing
-}
-
-expect correction_text(-7) == "7°W" and correction_text(4) == "4°E"

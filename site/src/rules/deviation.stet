@@ -21,12 +21,7 @@ fn is_smooth(deviations: [CompassError; 12]) -> Bool {
 pub data Row { compass: Bearing, deviation: CompassError, magnetic: Bearing }
 
 // The card is entered by whichever heading the navigator has.
-pub table Column | letter: Str {
-  compass        | "C"
-  magnetic       | "M"
-}
-
-pub fn Column.text(self, heading: Bearing) -> Text { "{bearing.text(heading)}{@letter}" }
+pub type Column = compass | magnetic
 
 pub fn Row.heading(self, column: Column) -> Bearing {
   if column == :compass { @compass } else { @magnetic }

@@ -64,9 +64,6 @@ pub data Course { distance: F64, made_good_hourly: F64, headings: Headings, orde
 // The distance that's covered at a speed in tenths of a knot.
 pub fn distance_run(speed: Int, minutes: Int) -> F64 { F64(speed * minutes) * mile / 600.0 }
 
-pub fn tenths_text(tenths: Int) -> Text { "{tenths / 10}.{tenths % 10}" }
-pub fn knots_text(speed: Int) -> Text { "{tenths_text(speed)} kn" }
-
 pub fn whole_minutes(minutes: F64) -> Minutes { minutes.round().to_int_clamped(1, 999) }
 
 pub fn Stream.drift(self, minutes: Int) -> Vector { polar(F64(@set), distance_run(@rate, minutes)) }

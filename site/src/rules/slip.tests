@@ -1,4 +1,5 @@
 // Every answer here was worked out by hand, from the figures in samples.tests.
+import ../words/notation { position_text }
 import ./samples {
   almanac, card, crossing, fixing, reckoning, steer, tabled_crossing, tabled_passage,
   tabled_reckoning,
@@ -19,7 +20,7 @@ test "with no mistake, the answer is right" {
 test "with no mistake, the tables give the right answer" {
   expect worked_answer(tabled_crossing, [], none) == steer(161, 45)
   expect worked_answer(tabled_reckoning, [], none) is :position(point)
-    and sheet.position_text(point) == "51°17.84′N 19°27.86′W"
+    and position_text(point) == "51°17.84′N 19°27.86′W"
   expect tabled_passage.orders(worked_answer(tabled_passage, tabled_passage.safe_waypoints(), none))
     == [Order { heading: 169, minutes: 23 }, Order { heading: 295, minutes: 23 }]
 }

@@ -1,6 +1,6 @@
 // How the tidal stream is looked up in a chart's table.
 import ./bearing { Bearing }
-import ./navigation { Stream, StreamRate, tenths_text }
+import ./navigation { Stream, StreamRate }
 
 // This counts from high water, so HW−2 is -2.
 pub type TidalHour = Int where -6 <= it <= 6
@@ -70,28 +70,6 @@ pub fn Almanac.stream(self) -> Stream {
 pub type Tide = given(Stream) | by_table(Almanac)
 
 pub const slack = Tide.given(Stream {})
-
-// Navigators write four figures, as in "0945".
-pub fn time_text(time: Int) -> Text {
-  minutes = time.floor_mod(24 * 60)
-  "{(minutes / 60).zero_pad(2)}{(minutes % 60).zero_pad(2)}"
-}
-
-pub fn Departure.text(self) -> Text {
-  "{time_text(@clock)} {if @is_summer_time { "summer time" } else { "UT" }}"
-}
-
-pub fn hour_text(hour: TidalHour) -> Text {
-  if hour == 0 { "HW" } else { "HW{if hour < 0 { "−" } else { "+" }}{hour.abs()}" }
-}
-
-// The first and last minutes of the tidal hour in which the boat leaves.
-pub fn Almanac.period_text(self) -> Text {
-  middle = @high_water + 60 * @hour()
-  "{time_text(middle - 30)} to {time_text(middle + 29)} UT"
-}
-
-pub fn range_text(range: TidalRange) -> Text { "{tenths_text(range)} m" }
 
 // A tidal hour runs from 30 minutes before its time to 30 after. A boundary is in the later hour.
 pub spec fn leaves_in(almanac: Almanac, hour: TidalHour) -> Bool {

@@ -47,5 +47,3 @@ pub fn Line.distance_to(self, point: Vector) -> F64 {
   share = if run.dot(run) == 0.0 { 0.0 } else { (point - @from).dot(run) / run.dot(run) }
   @at(share.clamp(0.0, 1.0)).distance_to(point)
 }
-
-pub fn miles_text(length: F64) -> Text { "{(length / mile).to_fixed(2)} M" }

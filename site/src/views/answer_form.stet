@@ -3,7 +3,7 @@ import ../chart/sheet
 import ../desk/draft { Draft }
 import ../desk/work { Work }
 import ../rules/marking
-import ../rules/vector { miles_text }
+import ../words/notation { miles_text }
 
 pub view AnswerForm(edit current: Work, on.sail) {
   // Once there's been a try, the complaint follows the draft until it's mended.

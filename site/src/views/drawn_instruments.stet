@@ -2,7 +2,8 @@
 import ../chart/sheet
 import ../desk/instruments { Dividers, ParallelRules }
 import ../rules/bearing
-import ../rules/vector { Line, Vector, mile, miles_text, polar }
+import ../rules/vector { Line, Vector, mile, polar }
+import ../words/notation { bearing_text, miles_text }
 import ./handle { Handle, Touch }
 import ./svg
 
@@ -65,7 +66,7 @@ view Knob(position: Vector, degrees: F64, shows_readout: Bool) {
       d="M0 -370 L160 -180 A240 240 0 1 1 -160 -180 Z"
     />
     if shows_readout {
-      <text class="bearing-readout">{bearing.text(bearing.nearest(degrees))}</text>
+      <text class="bearing-readout">{bearing_text(bearing.nearest(degrees))}</text>
     } else {
       <circle class="rivet" r="45"/>
     }

@@ -1,7 +1,7 @@
 import test_tabs { BrowserTab, css, open_tab, wait }
 import ../chart/sheet
 import ../helpers {
-  at, drag, goal_on, logbook_rows, numbers, open_problem, position_of, steer, type_pin, verdict,
+  at, drag, goal_on, logbook_rows, open_problem, position_of, steer, type_pin, verdict,
 }
 import ../rules/geometry { Point }
 import ../rules/navigation { Order }

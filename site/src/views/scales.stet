@@ -1,10 +1,10 @@
 // The parts of the chart that things are measured against.
 import ../chart/chart { rose_radius }
 import ../chart/sheet { height, longitude_minute, margin, width }
-import ../rules/bearing
 import ../rules/geometry { Point }
 import ../rules/navigation { CompassError }
 import ../rules/vector { Line, mile, polar }
+import ../words/notation { correction_text }
 import ./svg
 
 // The lines of the graticule, in minutes from the top left corner.
@@ -82,6 +82,6 @@ pub view Rose(center: Point, variation: CompassError) {
       <path d="M0 -90 V-1030"/>
       <path class="barb" d="M0 -1030 l{if variation < 0 { -70 } else { 70 }} 260 L0 -820 Z"/>
     </g>
-    <text class="variation" y="360">"Var {bearing.correction_text(variation)}"</text>
+    <text class="variation" y="360">"Var {correction_text(variation)}"</text>
   </g>
 }

@@ -1,9 +1,10 @@
 // How a problem is put to the learner.
-import ../rules/bearing
-import ../rules/navigation { Conditions, distance_run, knots_text }
+import ../rules/navigation { Conditions, distance_run }
 import ../rules/problem { Problem }
-import ../rules/tides { Tide, range_text, time_text }
-import ../rules/vector { miles_text }
+import ../rules/tides { Tide }
+import ./notation {
+  bearing_text, correction_text, departure_text, knots_text, miles_text, range_text, time_text,
+}
 
 pub data Fact { key label: Text, value: Text }
 
@@ -30,19 +31,19 @@ pub fn facts(posed: Problem) -> List<Fact> {
   var listed = List<Fact>()
   match posed.question {
     :fix(sights) => for sight in sights {
-      listed.push(fact(sight.landmark.name, "{bearing.text(sight.magnetic)}M"))
+      listed.push(fact(sight.landmark.name, "{bearing_text(sight.magnetic)}M"))
     }
     :estimate(run) => {
-      listed.push(fact("Steered", "{bearing.text(run.heading)}C for {run.minutes} min"))
+      listed.push(fact("Steered", "{bearing_text(run.heading)}C for {run.minutes} min"))
       listed.push(fact("Distance by log", miles_text(distance_run(conditions.speed, run.minutes))))
     }
     :steer | :passage(_) => listed.push(fact("Boat speed", knots_text(conditions.speed)))
   }
 
   if posed.question is not :fix(_) { listed.append(wind_and_tide(conditions)) }
-  listed.push(fact("Variation", bearing.correction_text(conditions.variation)))
+  listed.push(fact("Variation", correction_text(conditions.variation)))
   if conditions.deviation is :fixed(degrees) and degrees != 0 {
-    listed.push(fact("Steering compass deviation", bearing.correction_text(degrees)))
+    listed.push(fact("Steering compass deviation", correction_text(degrees)))
   }
 
   listed
@@ -57,11 +58,11 @@ fn wind_and_tide(conditions: Conditions) -> List<Fact> {
 fn tide_facts(tide: Tide) -> List<Fact> {
   match tide {
     :given(stream) => {
-      flow = "sets {bearing.text(stream.set)}T at {knots_text(stream.rate)}"
+      flow = "sets {bearing_text(stream.set)}T at {knots_text(stream.rate)}"
       [fact("Tidal stream", if stream.rate == 0 { "slack" } else { flow })]
     }
     :by_table(almanac) => [
-      fact("Leaving Start", almanac.leaves.text()),
+      fact("Leaving Start", departure_text(almanac.leaves)),
       fact("High water", "{time_text(almanac.high_water)} UT"),
       fact("Range today", range_text(almanac.range)),
     ]

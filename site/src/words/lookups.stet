@@ -1,9 +1,12 @@
 // The steps by which a figure is read from a table.
 import ../rules/bearing { Bearing }
 import ../rules/deviation { Card, Column, Reading }
-import ../rules/navigation { knots_text, tenths_text }
-import ../rules/tides { Almanac, hour_text, range_text, time_text }
+import ../rules/tides { Almanac }
 import ./briefing { Fact, fact }
+import ./notation {
+  bearing_text, correction_text, departure_text, heading_text, hour_text, knots_text, period_text,
+  range_text, tenths_text, time_text,
+}
 
 // Each row that was used is given by its first cell.
 pub data Lookup { steps: List<Fact>, rows: List<Text> }
@@ -12,7 +15,10 @@ pub fn in_streams(almanac: Almanac) -> Lookup {
   (leaves, hour, stream) = (almanac.leaves, hour_text(almanac.hour()), almanac.stream())
   in_ut = "{time_text(leaves.in_ut())} UT"
   var steps = List<Fact>()
-  if leaves.is_summer_time { steps.push(fact("{leaves.text()}, less an hour", in_ut)) }
+  if leaves.is_summer_time {
+    steps.push(fact("{departure_text(leaves)}, less an hour", in_ut))
+  }
+
   steps.push(
     fact(
       "{in_ut}, from HW at {time_text(almanac.high_water)}",
@@ -20,9 +26,9 @@ pub fn in_streams(almanac: Almanac) -> Lookup {
     )
   )
 
-  steps.push(fact("Tidal hour, {almanac.period_text()}", hour))
+  steps.push(fact("Tidal hour, {period_text(almanac)}", hour))
   steps.append(rate_steps(almanac))
-  steps.push(fact("Stream", "{bearing.text(stream.set)}T, {knots_text(stream.rate)}"))
+  steps.push(fact("Stream", "{bearing_text(stream.set)}T, {knots_text(stream.rate)}"))
   Lookup { steps, rows: [hour] }
 }
 
@@ -61,15 +67,15 @@ pub fn in_card(card: Card, column: Column, heading: Bearing) -> Lookup {
   }
 
   var steps = used.map(row => {
-    fact("Card at {column.text(row.heading(column))}", bearing.correction_text(row.deviation))
+    fact("Card at {heading_text(column, row.heading(column))}", correction_text(row.deviation))
   })
 
   if reading.past > 0 {
     share = "{reading.past} ÷ {reading.span} of the way"
-    steps.push(fact("{column.text(heading)} is {share}", unrounded_text(reading)))
+    steps.push(fact("{heading_text(column, heading)} is {share}", unrounded_text(reading)))
   }
 
-  Lookup { steps, rows: used.map(row => Column.compass.text(row.compass)) }
+  Lookup { steps, rows: used.map(row => heading_text(:compass, row.compass)) }
 }
 
 // With one decimal, 5.48° would look like a half that had been rounded the wrong way.

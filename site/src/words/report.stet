@@ -1,13 +1,15 @@
 // What the debrief says.
-import ../chart/sheet { position_text }
 import ../rules/bearing { Correction }
 import ../rules/hazard { Crossing, Strike }
 import ../rules/marking { Debrief, Verdict }
-import ../rules/navigation { Order, knots_text }
+import ../rules/navigation { Order }
 import ../rules/problem { Answer, Problem }
 import ../rules/slip { Mistake, Slip, worked_answer }
-import ../rules/tides { Tide, hour_text, range_text, time_text }
-import ../rules/vector { miles_text }
+import ../rules/tides { Tide }
+import ./notation {
+  bearing_text, correction_text, hour_text, knots_text, miles_text, period_text, position_text,
+  range_text, time_text,
+}
 
 // One figure of the answer, ticked or crossed.
 pub data Check { key given: Text, remark: Text, is_right: Bool }
@@ -91,11 +93,11 @@ fn order_checks(leg: Str, given: Order, right: Order) -> List<Check> {
 
   [
     Check {
-      given: "{leg}{bearing.text(given.heading)}C",
+      given: "{leg}{bearing_text(given.heading)}C",
       remark: difference(
         bearing.gap(given.heading, right.heading),
         "°",
-        "{bearing.text(right.heading)}C",
+        "{bearing_text(right.heading)}C",
       ),
       is_right: marking.headings_agree(given, right),
     },
@@ -124,7 +126,7 @@ pub fn evidence(posed: Problem, answer: Answer, mistake: Mistake) -> Text {
   figures = match worked_answer(posed, answer.waypoints(), mistake) {
     :position(point) => position_text(point)
     :plan(_, orders) =>
-      orders.map(it => "{bearing.text(it.heading)}C for {it.minutes} min").join(", then ")
+      orders.map(it => "{bearing_text(it.heading)}C for {it.minutes} min").join(", then ")
   }
 
   "This slip alone gives {figures}."
@@ -142,7 +144,7 @@ pub fn lesson(posed: Problem, made: Slip) -> Text {
       "Remember CADET: from Compass, ADd East for True. From true to compass, it's the other way."
     :deviation_on_sights =>
       "Deviation belongs to the steering compass. Correct a hand bearing for variation only."
-    :tide_reversed => "Unlike a wind, a stream is named for where it goes. This one carries you toward {bearing.text(conditions.stream().set)}T."
+    :tide_reversed => "Unlike a wind, a stream is named for where it goes. This one carries you toward {bearing_text(conditions.stream().set)}T."
     :tide_forgotten =>
       "The water itself is moving, and neither the compass nor the log can feel it."
     :whole_hour_of_tide => "The rate is for an hour. Scale it to the time that you sailed."
@@ -164,7 +166,7 @@ pub fn lesson(posed: Problem, made: Slip) -> Text {
 
 fn right_hour(tide: Tide) -> Text {
   :by_table(almanac) = tide else return ""
-  " You left at {time_text(almanac.leaves.in_ut())} UT, and {hour_text(almanac.hour())} is from {almanac.period_text()}."
+  " You left at {time_text(almanac.leaves.in_ut())} UT, and {hour_text(almanac.hour())} is from {period_text(almanac)}."
 }
 
 fn right_rate(tide: Tide) -> Text {
@@ -176,7 +178,7 @@ fn correction_lesson(posed: Problem, correction: Correction) -> Text {
   is_toward_true = posed.asks_for_position()
   way = if is_toward_true { "From compass to chart" } else { "From chart to compass" }
   verb = if (correction > 0) == is_toward_true { "added" } else { "subtracted" }
-  "{way}, {bearing.correction_text(correction)} is {verb}. {compass_rhyme}"
+  "{way}, {correction_text(correction)} is {verb}. {compass_rhyme}"
 }
 
 // A card has another figure for each leg, so this gives the rule for both names.

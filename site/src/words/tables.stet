@@ -1,9 +1,10 @@
 // The tide table and the deviation card, as they're printed.
-import ../rules/bearing
 import ../rules/deviation { Card }
-import ../rules/navigation { tenths_text }
 import ../rules/problem { Problem }
-import ../rules/tides { Diamond, hour_text, range_text }
+import ../rules/tides { Diamond }
+import ./notation {
+  bearing_text, correction_text, heading_text, hour_text, range_text, tenths_text,
+}
 
 // A row goes by its first cell, such as "HW+2" or "030°C".
 pub data Listing { key title: Text, note: Text, columns: List<Text>, rows: List<List<Text>> }
@@ -26,7 +27,7 @@ fn streams(diamond: Diamond) -> Listing {
 
 fn stream_cells(diamond: Diamond, hour: tides.TidalHour) -> List<Text> {
   row = diamond.row(hour)
-  [hour_text(hour), "{bearing.text(row.set)}T", tenths_text(row.springs), tenths_text(row.neaps)]
+  [hour_text(hour), "{bearing_text(row.set)}T", tenths_text(row.springs), tenths_text(row.neaps)]
 }
 
 fn deviations(card: Card) -> Listing {
@@ -40,8 +41,8 @@ fn deviations(card: Card) -> Listing {
 
 fn deviation_cells(row: deviation.Row) -> List<Text> {
   [
-    deviation.Column.compass.text(row.compass),
-    bearing.correction_text(row.deviation),
-    deviation.Column.magnetic.text(row.magnetic),
+    heading_text(:compass, row.compass),
+    correction_text(row.deviation),
+    heading_text(:magnetic, row.magnetic),
   ]
 }

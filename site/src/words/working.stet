@@ -3,11 +3,12 @@ import ../chart/sheet
 import ../rules/bearing { Bearing, Correction }
 import ../rules/deviation { Column, Deviation }
 import ../rules/geometry { Point, Segment }
-import ../rules/navigation { Conditions, Order, Stream, knots_text }
+import ../rules/navigation { Conditions, Order, Stream }
 import ../rules/problem { Problem, Sight }
-import ../rules/vector { Line, mile, miles_text }
+import ../rules/vector { Line, mile }
 import ./briefing { Fact, fact }
 import ./lookups
+import ./notation { bearing_text, correction_text, knots_text, miles_text, position_text }
 
 // By convention, the number of arrowheads says what a line stands for.
 pub table Role  | arrowheads: Int | label: Str {
@@ -53,15 +54,11 @@ fn chartwork(posed: Problem, waypoints: [Point]) -> List<Part> {
 
 fn fix(posed: Problem, sights: [Sight]) -> Part {
   variation = posed.conditions.variation
-  var part = Part {
-    title: "With variation of {bearing.correction_text(variation)}",
-    sums: [],
-    strokes: [],
-  }
+  var part = Part { title: "With variation of {correction_text(variation)}", sums: [], strokes: [] }
 
   for sight in sights {
-    corrected = bearing.text(bearing.to_true(sight.magnetic, variation))
-    part.sums.push(fact(sight.landmark.name, "{bearing.text(sight.magnetic)}M → {corrected}T"))
+    corrected = bearing_text(bearing.to_true(sight.magnetic, variation))
+    part.sums.push(fact(sight.landmark.name, "{bearing_text(sight.magnetic)}M → {corrected}T"))
     length = sight.landmark.position.distance_to(posed.start) + 0.6 * mile
     part.strokes.push(Stroke {
       role: :position_line,
@@ -69,7 +66,7 @@ fn fix(posed: Problem, sights: [Sight]) -> Part {
     })
   }
 
-  part.sums.push(fact("Fix", sheet.position_text(posed.start)))
+  part.sums.push(fact("Fix", position_text(posed.start)))
   part
 }
 
@@ -79,20 +76,20 @@ fn estimate(posed: Problem, run: Order) -> Part {
   water = Line { from: start, to: start + conditions.through_water(run) }
   tide = Line { from: water.to, to: start + conditions.over_ground(run) }
 
-  var sums: List<Fact> = [fact("Steered", "{bearing.text(run.heading)}C")]
+  var sums: List<Fact> = [fact("Steered", "{bearing_text(run.heading)}C")]
   magnetic = bearing.to_true(run.heading, conditions.deviation.on(:compass, run.heading))
   rows_used =
-    allow_for(edit sums, conditions.deviation, :compass, run.heading, "{bearing.text(magnetic)}M")
+    allow_for(edit sums, conditions.deviation, :compass, run.heading, "{bearing_text(magnetic)}M")
   correct(
     edit sums,
     "Variation",
     conditions.variation,
-    "{bearing.text(conditions.true_heading(run.heading))}T",
+    "{bearing_text(conditions.true_heading(run.heading))}T",
   )
   leeway = if conditions.wind.leeway == 0 { "" } else { ", {conditions.wind.leeway}° downwind" }
   sums.push(fact("Water track{leeway}", run_text(water)))
   sums.push(fact("Tide, {run.minutes} min at {knots_text(stream.rate)}", run_text(tide)))
-  sums.push(fact("Estimate", sheet.position_text(Point.nearest(tide.to))))
+  sums.push(fact("Estimate", position_text(Point.nearest(tide.to))))
 
   strokes: List<Stroke> = [
     Stroke { role: :water_track, line: water },
@@ -106,28 +103,28 @@ fn leg(title: Str, conditions: Conditions, path: Segment) -> Part {
   (headings, stream) = (course.headings, conditions.stream())
   var sums: List<Fact> = [fact("Ground track", run_text(path.line()))]
   if stream.rate > 0 {
-    sums.push(fact("Tide", "{bearing.text(stream.set)}T, {knots_text(stream.rate)}"))
+    sums.push(fact("Tide", "{bearing_text(stream.set)}T, {knots_text(stream.rate)}"))
     sums.push(
-      fact("Water track", "{bearing.text(headings.water_track)}T, {knots_text(conditions.speed)}")
+      fact("Water track", "{bearing_text(headings.water_track)}T, {knots_text(conditions.speed)}")
     )
   }
 
   if conditions.wind.leeway > 0 {
     sums.push(
-      fact("Leeway, {conditions.wind.leeway}° upwind", "{bearing.text(headings.true_heading)}T")
+      fact("Leeway, {conditions.wind.leeway}° upwind", "{bearing_text(headings.true_heading)}T")
     )
   }
 
-  correct(edit sums, "Variation", conditions.variation, "{bearing.text(headings.magnetic)}M")
+  correct(edit sums, "Variation", conditions.variation, "{bearing_text(headings.magnetic)}M")
   rows_used = allow_for(
     edit sums,
     conditions.deviation,
     :magnetic,
     headings.magnetic,
-    "{bearing.text(headings.compass)}C",
+    "{bearing_text(headings.compass)}C",
   )
   sums.push(fact("Speed over the ground", "{(course.made_good_hourly / mile).to_fixed(2)} kn"))
-  sums.push(fact("Steer", "{bearing.text(course.order.heading)}C for {course.order.minutes} min"))
+  sums.push(fact("Steer", "{bearing_text(course.order.heading)}C for {course.order.minutes} min"))
   track = path.line()
   if stream.rate == 0 {
     return Part { title, sums, strokes: [Stroke { role: :ground_track, line: track }], rows_used }
@@ -162,7 +159,7 @@ fn triangle(stream: Stream, track: Line, made_good_hourly: F64, minutes: Int) ->
 
 fn correct(edit sums: List<Fact>, name: Str, correction: Correction, corrected: Str) {
   if correction != 0 {
-    sums.push(fact("{name} {bearing.correction_text(correction)}", corrected))
+    sums.push(fact("{name} {correction_text(correction)}", corrected))
   }
 }
 
@@ -181,10 +178,10 @@ fn allow_for(
   }
 
   found = lookups.in_card(card, column, heading)
-  sums.append(found.steps + [fact("Deviation {bearing.correction_text(east)}", corrected)])
+  sums.append(found.steps + [fact("Deviation {correction_text(east)}", corrected)])
   found.rows
 }
 
 fn run_text(line: Line) -> Text {
-  "{bearing.text(line.run().bearing())}T, {miles_text(line.run().length())}"
+  "{bearing_text(line.run().bearing())}T, {miles_text(line.run().length())}"
 }
