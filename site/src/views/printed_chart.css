@@ -5,7 +5,7 @@
 .shallows-1 { fill: #d6eaef }
 .shallows-2 { fill: #b6dcea }
 .foreshore { fill: #b3c994; stroke: #5b7450; stroke-width: 9 }
-.speck { fill: none; stroke: #3f7a2a; stroke-width: 26 }
+.patch-ring { fill: none; stroke: #3f7a2a; stroke-width: 26 }
 .coast { fill: #f3e0a4; stroke: var(--ink); stroke-width: 15 }
 .hill { fill: #b8863b1c; stroke: #a47f3d80; stroke-width: 7 }
 .soundings { font-size: 135px; font-style: italic; fill: #647b88 }

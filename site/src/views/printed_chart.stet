@@ -1,5 +1,6 @@
 // The chart as it comes from the printer, before anyone has drawn on it.
 import ../chart/chart { Chart }
+import ../chart/patch_rings
 import ../chart/sheet
 import ../rules/geometry { Point }
 import ./scales { Border, Graticule, Rose }
@@ -7,8 +8,8 @@ import ./svg
 import ./symbols { OffshoreHazard, PlaceMark }
 
 pub view PrintedChart(printed: Chart) {
-  live shores = printed.hazards.filter(it => it.danger == :shore).map(it => it.outline)
-  live rings = printed.rings()
+  live shores = printed.shores()
+  live rings = patch_rings.among(@shores)
 
   <g class="printed">
     <clipPath id="sea">
@@ -35,7 +36,7 @@ pub view PrintedChart(printed: Chart) {
     }
     for place in printed.places() { <PlaceMark place={place}/> }
     for i, ring in @rings key i {
-      <circle class="speck" cx={ring.center.x} cy={ring.center.y} r={ring.radius}/>
+      <circle class="patch-ring" cx={ring.center.x} cy={ring.center.y} r={ring.radius}/>
     }
     <Border/>
   </g>

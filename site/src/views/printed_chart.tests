@@ -66,7 +66,7 @@ test "any outlines read back from their path" (outlines: List<Outline>) {
 // The patch is 0.03 of a mile across, which is two pixels, and it's all that makes this passage.
 test "a drying patch that's too small to see is ringed" with test_tabs {
   tab = open_tab("/?chart=906&exercise=passage&level=mate")
-  expect tab.count(css(".speck[cx='5897'][cy='7198']")) == 1
+  expect tab.count(css(".patch-ring[cx='5897'][cy='7198']")) == 1
 }
 
 // The nearest parallel lines that a shape fits between have two of its corners on one of them. 150
@@ -85,8 +85,8 @@ fn is_pond(outline: Outline) -> Bool {
 }
 
 fn rings_on(tab: BrowserTab) -> List<(Point, F64)> {
-  List.filled_by(tab.count(css(".speck")), i => {
-    ring = css(":nth-child({i + 1} of .speck)")
+  List.filled_by(tab.count(css(".patch-ring")), i => {
+    ring = css(":nth-child({i + 1} of .patch-ring)")
     figures = ["cx", "cy", "r"].map(name => numbers(tab, ring, name)[0])
     (Point.nearest(Vector { x: figures[0], y: figures[1] }), figures[2])
   })
@@ -103,7 +103,8 @@ fn is_ringed(tab: BrowserTab, latitude: F64, longitude: F64) -> Bool {
 
 test "a sliver under the rose is ringed" with test_tabs {
   tab = open_tab("/?chart=88&exercise=passage&level=mate")
-  expect is_ringed(tab, 21.5, 35.3) and tab.count(css(".rose ~ .speck")) == tab.count(css(".speck"))
+  expect is_ringed(tab, 21.5, 35.3)
+    and tab.count(css(".rose ~ .patch-ring")) == tab.count(css(".patch-ring"))
 }
 
 test "a patch is ringed by its width, however long it is" with test_tabs {
@@ -136,6 +137,6 @@ test "every drying patch that's too thin to see is ringed, and nothing else is" 
     }
 
     // In SVG, whatever comes later is drawn on top.
-    expect tab.count(css(".speck ~ :not(.speck, .border)")) == 0
+    expect tab.count(css(".patch-ring ~ :not(.patch-ring, .border)")) == 0
   }
 }
