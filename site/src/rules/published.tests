@@ -58,7 +58,7 @@ fn problem_lines(posed: Problem) -> List<Text> {
 fn digest(lines: [Text]) -> Text { codec.hex(sha256.sha256(lines.join("\n"))[..6]) }
 
 // This covers all that's printed on the chart, and every figure of its first 15 problems.
-fn first_fingerprint(paper: Paper) -> Text {
+fn first_levels_fingerprint(paper: Paper) -> Text {
   var lines = chart_lines(paper.printed)
   for exercise in [Exercise.heading, :fix, :estimate, :steer, :passage] {
     for level in [Level.crew, :mate, :skipper] {
@@ -70,8 +70,6 @@ fn first_fingerprint(paper: Paper) -> Text {
   digest(lines)
 }
 
-fn fingerprint(number: ChartNumber) -> Text { first_fingerprint(Paper(number)) }
-
 fn almanac_lines(tide: Tide) -> List<Text> {
   :by_table(almanac) = tide else return []
   (diamond, leaves) = (almanac.diamond, almanac.leaves)
@@ -82,7 +80,7 @@ fn almanac_lines(tide: Tide) -> List<Text> {
 }
 
 // Navigator was published later. This covers its five problems, with their tables.
-fn later_fingerprint(paper: Paper) -> Text {
+fn navigator_fingerprint(paper: Paper) -> Text {
   var lines = List<Text>()
   for exercise in [Exercise.heading, :fix, :estimate, :steer, :passage] {
     posed = paper.problem(exercise, :navigator)
@@ -92,27 +90,24 @@ fn later_fingerprint(paper: Paper) -> Text {
   digest(lines)
 }
 
-fn navigator_fingerprint(number: ChartNumber) -> Text { later_fingerprint(Paper(number)) }
-
 // Folio 0 is charts 1 to 100, and so on.
 fn folio_fingerprints(folio: Int) -> (Text, Text) {
-  var first = List<Text>(), later = List<Text>()
+  var first_levels = List<Text>(), navigator = List<Text>()
   for number in 100 * folio + 1..=min(100 * folio + 100, chart_count) {
     paper = Paper(number)
-    first.push(first_fingerprint(paper))
-    later.push(later_fingerprint(paper))
+    first_levels.push(first_levels_fingerprint(paper))
+    navigator.push(navigator_fingerprint(paper))
   }
 
-  (digest(first), digest(later))
+  (digest(first_levels), digest(navigator))
 }
 
 // These have a line for each folio. slow/every_chart.sh checks them all.
-const published_folios: Str = embed "folios.txt"
+const first_levels_folios: Str = embed "folios.txt"
 const navigator_folios: Str = embed "navigator_folios.txt"
 
 fn is_as_published(folio: Int) -> Bool {
-  (first, later) = folio_fingerprints(folio)
-  first == published_folios.lines()[folio] and later == navigator_folios.lines()[folio]
+  folio_fingerprints(folio) == (first_levels_folios.lines()[folio], navigator_folios.lines()[folio])
 }
 
 test "the first and the last hundred charts are as they were published" {
@@ -121,27 +116,27 @@ test "the first and the last hundred charts are as they were published" {
 }
 
 // The last three are charts whose first coast was too cramped, and was thrown away.
-test fingerprint {
-  1    => "96d069a9df57"
-  2    => "f19694c79f89"
-  199  => "5e157e081a5f"
-  3570 => "a24b2ea1a716"
-  5017 => "ee40f148625c"
-  6152 => "8282a762a692"
-  9999 => "755e2267801b"
-  94   => "cf9d99442b81"
-  2401 => "72d382471ed6"
-  9096 => "1db30ebbb329"
+test first_levels_fingerprint {
+  Paper(1)    => "96d069a9df57"
+  Paper(2)    => "f19694c79f89"
+  Paper(199)  => "5e157e081a5f"
+  Paper(3570) => "a24b2ea1a716"
+  Paper(5017) => "ee40f148625c"
+  Paper(6152) => "8282a762a692"
+  Paper(9999) => "755e2267801b"
+  Paper(94)   => "cf9d99442b81"
+  Paper(2401) => "72d382471ed6"
+  Paper(9096) => "1db30ebbb329"
 }
 
 // The last two take more than one round of draws.
 test navigator_fingerprint {
-  1    => "cf32d78155fb"
-  102  => "bc1d0b86e293"
-  5755 => "fb01ee68b59a"
-  9999 => "d37f30a4ead5"
-  6068 => "4220d26709a8"
-  9300 => "21095de370fa"
+  Paper(1)    => "cf32d78155fb"
+  Paper(102)  => "bc1d0b86e293"
+  Paper(5755) => "fb01ee68b59a"
+  Paper(9999) => "d37f30a4ead5"
+  Paper(6068) => "4220d26709a8"
+  Paper(9300) => "21095de370fa"
 }
 
 test "exercises and levels keep the names that old links and entries have for them" {
