@@ -1,5 +1,6 @@
 // Invents the chart that has a given number. The same number always gives the same chart.
 import random { Rng }
+import ../rules/chance
 import ../rules/geometry { Outline, Point, Segment }
 import ../rules/hazard { Danger, Hazard }
 import ../rules/vector { Vector, mile, polar }
@@ -56,7 +57,7 @@ pub fn invent(number: ChartNumber, edition: Int = 0) -> Chart {
 }
 
 fn Survey.new(seed: Int) -> Survey {
-  var rng = random.new(seed)
+  var rng = chance.generator(seed, :coast)
   land = Terrain(edit rng)
   supply = Names(edit rng)
   var spots = List.filled_by(land.heights.size, terrain.position_of)

@@ -1,5 +1,4 @@
 // Invents a chart's deviation card and its table of tidal streams. They depend only on its number.
-import random
 import ../rules/chance { spread }
 import ../rules/deviation { Card }
 import ../rules/navigation { CompassError }
@@ -7,14 +6,10 @@ import ../rules/tides { Diamond, Row }
 import ../rules/vector { polar }
 import ./chart { ChartNumber }
 
-// The coast and the problems draw from a chart's lower streams of random numbers.
-const card_stream = 101
-const diamond_stream = 102
-
 // As on a real boat, most of the deviation goes east and west once round the compass, a little goes
 // twice, and a little is constant.
 pub fn card(number: ChartNumber) -> Card {
-  var rng = random.stream(number, card_stream)
+  var rng = chance.generator(number, :deviation_card)
   (once, once_from) = (spread(edit rng, 5.0, 7.5), spread(edit rng, 0.0, 360.0))
   (twice, twice_from) = (spread(edit rng, 0.0, 1.0), spread(edit rng, 0.0, 180.0))
   constant = spread(edit rng, -1.0, 1.0)
@@ -35,7 +30,7 @@ const degrees_an_hour = 29.0
 // The stream floods one way and ebbs the other. It turns within two hours of high water, by
 // swinging round while it's weak.
 pub fn diamond(number: ChartNumber) -> Diamond {
-  var rng = random.stream(number, diamond_stream)
+  var rng = chance.generator(number, :tide_table)
   (ebb, strongest) = (spread(edit rng, 0.0, 360.0), spread(edit rng, 22.0, 25.0))
   (turning, weakest) =
     (ebb + if rng.chance(0.5) { 90.0 } else { -90.0 }, spread(edit rng, 6.0, 10.0))

@@ -61,14 +61,14 @@ fn set_all(printed: Chart) -> List<Problem>? {
 }
 
 fn set(printed: Chart, exercise: Exercise, level: Level) -> Problem? {
-  var rng = random.stream(printed.number, 1 + index_of(exercise, level))
+  var rng = chance.generator(printed.number, :problem(exercise, level))
   best_of(printed, () => draw(edit rng, printed, exercise, level))
 }
 
 // The coast can't be thrown away now, so this keeps on drawing. slow/every_chart.sh checks that it
 // ends on every chart.
 fn set_with_tables(printed: Chart, exercise: Exercise) -> Problem {
-  var rng = random.stream(printed.number, 1 + Exercise.all.size * first_levels.size + Int(exercise))
+  var rng = chance.generator(printed.number, :problem(exercise, :navigator))
   loop {
     tabled = Tabling(edit rng, printed.number)
     found = best_of(printed, () => {
