@@ -10,6 +10,7 @@ import ./geometry { Point }
 import ./marking
 import ./navigation { Conditions, Order, Stream, Wind }
 import ./problem { Problem, Question, Sight }
+import ./recipe { Recipe }
 import ./slip { Mistake, Slip }
 import ./syllabus { Exercise, Level }
 import ./tabling { Tabling }
@@ -62,17 +63,19 @@ fn set_all(printed: Chart) -> List<Problem>? {
 
 fn set(printed: Chart, exercise: Exercise, level: Level) -> Problem? {
   var rng = chance.generator(printed.number, :problem(exercise, level))
-  best_of(printed, () => draw(edit rng, printed, exercise, level))
+  recipe = Recipe(level)
+  best_of(printed, () => draw(edit rng, printed, exercise, recipe))
 }
 
 // The coast can't be thrown away now, so this keeps on drawing. slow/every_chart.sh checks that it
 // ends on every chart.
 fn set_with_tables(printed: Chart, exercise: Exercise) -> Problem {
   var rng = chance.generator(printed.number, :problem(exercise, :navigator))
+  recipe = Recipe(:navigator)
   loop {
     tabled = Tabling(edit rng, printed.number)
     found = best_of(printed, () => {
-      tabled.apply(edit rng, try draw(edit rng, printed, exercise, :navigator))
+      tabled.apply(edit rng, try draw(edit rng, printed, exercise, recipe))
     })
 
     if found is some(posed) { return posed }
@@ -100,36 +103,27 @@ fn has_teeth(posed: Problem, printed: Chart) -> Bool {
   })
 }
 
-fn draw(edit rng: Rng, printed: Chart, exercise: Exercise, level: Level) -> Problem? {
+fn draw(edit rng: Rng, printed: Chart, exercise: Exercise, recipe: Recipe) -> Problem? {
   goal = try rng.choice(printed.buoys)
   track = bearing.wrap(rng.below(360))
-  miles = match exercise {
-    :fix => spread(edit rng, 1.5, 7.5)
-    :passage => spread(edit rng, 4.5, 8.0)
-    :steer if level == :navigator => spread(edit rng, 2.2, 5.0)
-    else => spread(edit rng, 2.8, 6.5)
+  (shortest, longest) = match exercise {
+    :heading | :estimate => (2.8, 6.5)
+    :fix => (1.5, 7.5)
+    :steer => recipe.steer_miles
+    :passage => (4.5, 8.0)
   }
 
+  miles = spread(edit rng, shortest, longest)
   var start = goal.position.moved(-polar(F64(track), miles * mile))
   if not sheet.holds(start.vector(), inset: 0.6 * mile) { return none }
 
-  // Navigator's conditions start out as Skipper's, and its runs are short enough for one tidal
-  // hour.
-  conditions = draw_conditions(
-    edit rng,
-    printed,
-    exercise,
-    if level == :navigator { :skipper } else { level },
-    track,
-  )
+  conditions = draw_conditions(edit rng, printed, exercise, recipe, track)
   question: Question = match exercise {
     :heading | :steer => :steer
     :fix => :fix(try draw_sights(edit rng, printed, start))
     :estimate => :estimate(Order {
       heading: bearing.wrap(track + either_way(edit rng, 10, 50)),
-      minutes: try rng.choice(
-        if level == :navigator { [36, 40, 42, 45, 48] } else { [30, 36, 40, 45, 75, 90] }
-      ),
+      minutes: try rng.choice(recipe.estimate_minutes),
     })
     :passage =>
       :passage(start.moved(polar(F64(track + either_way(edit rng, 15, 50)), 0.6 * miles * mile)))
@@ -144,18 +138,18 @@ fn draw_conditions(
   edit rng: Rng,
   printed: Chart,
   exercise: Exercise,
-  level: Level,
+  recipe: Recipe,
   track: Bearing,
 ) -> Conditions {
   var conditions = Conditions { speed: 40 + 5 * rng.below(5), variation: printed.variation }
-  if level != :crew { conditions.deviation = :fixed(either_way(edit rng, 4, 7)) }
+  if recipe.has_deviation { conditions.deviation = :fixed(either_way(edit rng, 4, 7)) }
   if exercise is :estimate | :steer | :passage {
     set_toward = bearing.wrap(track + either_way(edit rng, 35, 135))
-    conditions.tide = :given(Stream { set: set_toward, rate: 10 + 3 * Int(level) + rng.below(9) })
+    conditions.tide = :given(Stream { set: set_toward, rate: recipe.weakest_stream + rng.below(9) })
   }
 
   // A passage is made under engine in a calm, since the learner may lay a leg in any direction.
-  if level == :skipper and exercise is :heading | :estimate | :steer {
+  if recipe.has_leeway and exercise is :heading | :estimate | :steer {
     compass_point = (track + 360 + either_way(edit rng, 70, 110)) / 45
     conditions.wind = Wind { from: bearing.wrap(45 * compass_point), leeway: 5 + rng.below(6) }
   }

@@ -1,5 +1,4 @@
-// Turns one of Skipper's problems into one of Navigator's, by putting tables in place of its
-// figures.
+// Finishes one of Navigator's problems, by putting tables in place of the figures that were drawn.
 import random { Rng }
 import ../chart/chart { ChartNumber }
 import ../chart/tables
