@@ -8,6 +8,7 @@ import ./marking
 import ./navigation { Stretch }
 import ./problem { Answer, Problem }
 import ./slip { Mistake, Slip, worked_answer }
+import ./tolerance
 import ./vector { mile }
 
 // This is more than any answer that's within tolerance can stray from a single leg.
@@ -35,13 +36,13 @@ fn can_be_sailed(posed: Problem, track: [Stretch]) -> Bool {
 
 // Rounding on a card can leave the right headings 1° out, which adds up over long legs.
 fn arrives(posed: Problem, track: [Stretch]) -> Bool {
-  track.last() is some(last) and marking.positions_agree(last.path.to, posed.goal.position)
+  track.last() is some(last) and tolerance.positions_agree(last.path.to, posed.goal.position)
 }
 
 // A classic slip's exact figures fail. Ones that are near those may still pass, with a caution.
 fn every_slip_shows(posed: Problem, right: Answer) -> Bool {
   Slip.all.filter(it => it.is_possible(posed)).all(made => {
-    not marking.agrees(worked_answer(posed, right.waypoints(), Mistake { slip: made }), right)
+    not tolerance.agrees(worked_answer(posed, right.waypoints(), Mistake { slip: made }), right)
   })
 }
 

@@ -1,5 +1,6 @@
 // Which of the slips that fit a wrong answer is the likeliest.
-import ./marking { Debrief, gap_to }
+import ./gaps { gap_to }
+import ./marking { Debrief }
 import ./problem { Problem }
 import ./slip { Mistake, worked_answer }
 

@@ -1,4 +1,5 @@
 import ../chart/sheet
+import ./gaps { model_gap }
 import ./geometry { Point }
 import ./navigation { Order }
 import ./problem { Answer }
@@ -46,23 +47,6 @@ test "the gaps from a pin are in hundredths of a mile, and a passage's add up ov
   orders: List<Order> = [Order { heading: 49, minutes: 78 }, Order { heading: 275, minutes: 26 }]
   expect listed_gaps(Paper(1).problem(:passage, :navigator), :plan([selkie_buoy], orders))
     == [0, 4, 9]
-}
-
-// This is the gap in the words of the rule, with none of the code that measures it.
-fn model_gap(given: Answer, slipped: Answer) -> Int {
-  match (given, slipped) {
-    (:position(a), :position(b)) => (a.distance_to(b) / 10.0).round().to_int() else panic("too far")
-    (:plan(_, a), :plan(_, b)) => {
-      var total = 0
-      for leg, order in a {
-        clockwise = (order.heading - b[leg].heading + 360) % 360
-        total += min(clockwise, 360 - clockwise) + (order.minutes - b[leg].minutes).abs()
-      }
-
-      total
-    }
-    else => panic("the answers are of different forms")
-  }
 }
 
 // Takes each gap in turn, from the smallest, and the slips that have it as they come.
@@ -116,55 +100,4 @@ test "in every exercise and at every level, answers near each slip are ranked as
   }
 
   expect ties > 0 and reorderings > 0
-}
-
-fn model_cautions(posed: Problem, debrief: Debrief) -> List<Slip> {
-  answer = debrief.answer
-  var found = List<Slip>()
-  if debrief.verdict is not :passed { return found }
-  for gap in 0..model_gap(answer, debrief.right_answer) {
-    for slip in Slip.all.filter(it => it.is_possible(posed)) {
-      slipped = worked_answer(posed, answer.waypoints(), Mistake { slip })
-      if marking.agrees(answer, slipped) and model_gap(answer, slipped) == gap { found.push(slip) }
-    }
-  }
-
-  found
-}
-
-fn answers_round(right: Answer) -> List<Answer> {
-  var found = List<Answer>()
-  for a in -4..=4 {
-    for b in -4..=4 {
-      found.push(match right {
-        :position(point) => :position(Point { x: point.x + 47 * a, y: point.y + 47 * b })
-        :plan(waypoints, orders) => :plan(waypoints, orders.map(it => Order {
-          heading: (it.heading + a + 360) % 360,
-          minutes: it.minutes + b,
-        }))
-      })
-    }
-  }
-
-  found
-}
-
-test "in every exercise and at every level, answers near the right one are cautioned as by a model" {
-  var cautioned = Set<Exercise>(), reorderings = 0
-  for number in [1, 2, 9, 102, 7805] {
-    paper = Paper(number)
-    for exercise in Exercise.all {
-      for level in Level.all {
-        posed = paper.problem(exercise, level)
-        for answer in answers_round(worked_answer(posed, posed.safe_waypoints(), none)) {
-          debrief = marking.mark(posed, [], answer)
-          expect debrief.cautions == model_cautions(posed, debrief)
-          if not debrief.cautions.is_empty() { cautioned.add(exercise) }
-          if debrief.cautions != debrief.cautions.sorted_by(it => Int(it)) { reorderings += 1 }
-        }
-      }
-    }
-  }
-
-  expect cautioned.size == Exercise.all.size and reorderings > 0
 }

@@ -3,7 +3,7 @@
 // them to their fingerprints. If one fails, mend the code, and don't record a new fingerprint.
 import codec
 import sha256
-import ../chart/chart { Chart, ChartNumber, Place, chart_count }
+import ../chart/chart { Chart, Place, chart_count }
 import ./deviation { Deviation }
 import ./geometry { Outline, Point }
 import ./problem { Problem }

@@ -36,6 +36,8 @@ pub const crossing = Problem {
   goal: place("North buoy", 5000, 2400),
 }
 
+pub const passage = Problem { ..crossing, question: :passage(Point { x: 4000, y: 4000 }) }
+
 // 001°C is 355°T, which leeway brings to north. Half an hour is 2.6 miles, and 1 mile of tide.
 pub const reckoning = Problem { ..crossing, question: :estimate(Order { heading: 1, minutes: 30 }) }
 

@@ -3,6 +3,7 @@ import ./problem { Answer }
 import ./replay
 import ./syllabus { Assignment }
 import ./tides
+import ./tolerance
 
 // The answers that are only just within tolerance of the right one.
 fn barely_right(right: Answer) -> List<Answer> {
@@ -10,7 +11,7 @@ fn barely_right(right: Answer) -> List<Answer> {
     :position(point) =>
       List.filled_by(8, i => Answer.position(point.moved(polar(45.0 * F64(i), 199.0))))
     :plan(_, orders) => [-2, 2].map(degrees => {
-      minutes = orders[0].minutes + marking.time_tolerance(orders[0].minutes)
+      minutes = orders[0].minutes + tolerance.time_tolerance(orders[0].minutes)
       Answer.plan([], [Order { heading: bearing.wrap(orders[0].heading + degrees), minutes }])
     })
   }

@@ -2,7 +2,7 @@ import icons { Icon }
 import ../chart/sheet
 import ../desk/draft { Draft }
 import ../desk/work { Work }
-import ../rules/marking
+import ../rules/tolerance
 import ../words/notation { miles_text }
 
 pub view AnswerForm(edit current: Work, on.sail) {
@@ -47,7 +47,7 @@ view PositionFields(edit written: Draft) {
     </label>
   </div>
   <small>
-    "Drag the pin, or type the minutes. Be within {miles_text(F64(marking.position_tolerance))}."
+    "Drag the pin, or type the minutes. Be within {miles_text(F64(tolerance.position_tolerance))}."
   </small>
 }
 
@@ -108,5 +108,5 @@ view PlanFields(edit current: Work) {
       <Icon name={icons.plus}/>"Add a waypoint"
     </button>
   }
-  <small>"Be within {marking.heading_tolerance}°, and 2 minutes or 5%. Touch no hazard."</small>
+  <small>"Be within {tolerance.heading_tolerance}°, and 2 minutes or 5%. Touch no hazard."</small>
 }

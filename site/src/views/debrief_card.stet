@@ -3,6 +3,7 @@ import ../rules/likelihood
 import ../rules/marking { Debrief }
 import ../rules/problem { Answer, Problem }
 import ../rules/slip { Mistake }
+import ../rules/tolerance
 import ../words/report
 
 pub view DebriefCard(posed: Problem, debrief: Debrief, on.retry, on.next) {
@@ -29,7 +30,7 @@ pub view DebriefCard(posed: Problem, debrief: Debrief, on.retry, on.next) {
       }
     </ul>
   </section>
-  if not marking.agrees(debrief.answer, debrief.right_answer) {
+  if not tolerance.agrees(debrief.answer, debrief.right_answer) {
     <Diagnosis posed={posed} debrief={debrief}/>
   }
   if not debrief.cautions.is_empty() { <Cautions posed={posed} debrief={debrief}/> }

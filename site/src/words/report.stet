@@ -6,6 +6,7 @@ import ../rules/navigation { Order }
 import ../rules/problem { Answer, Problem }
 import ../rules/slip { Mistake, Slip, worked_answer }
 import ../rules/tides { Tide }
+import ../rules/tolerance
 import ./notation {
   bearing_text, correction_text, hour_text, knots_text, miles_text, period_text, position_text,
   range_text, time_text,
@@ -59,13 +60,14 @@ fn accident(strike: Strike) -> Text {
 }
 
 fn advice(debrief: Debrief) -> Text {
-  if not marking.agrees(debrief.answer, debrief.right_answer) { return "" }
+  if not tolerance.agrees(debrief.answer, debrief.right_answer) { return "" }
   " Your figures are good, but a track that touches a hazard never passes. Give it more room."
 }
 
 pub fn checks(debrief: Debrief) -> List<Check> {
   claim if (debrief.answer, debrief.right_answer) is (:position(_), :position(_)) {
-    result.size == 1 and result[0].is_right == marking.agrees(debrief.answer, debrief.right_answer)
+    result.size == 1
+      and result[0].is_right == tolerance.agrees(debrief.answer, debrief.right_answer)
   }
 
   match (debrief.answer, debrief.right_answer) {
@@ -73,7 +75,7 @@ pub fn checks(debrief: Debrief) -> List<Check> {
       Check {
         given: position_text(given),
         remark: "{error_text(given.distance_to(right))} from {position_text(right)}",
-        is_right: marking.positions_agree(given, right),
+        is_right: tolerance.positions_agree(given, right),
       },
     ]
     (:plan(_, given), :plan(_, right)) => List.filled_by(right.size, i => i).flat_map(i => {
@@ -88,8 +90,8 @@ fn error_text(distance: F64) -> Text { miles_text((distance / 10.0).ceil() * 10.
 
 fn order_checks(leg: Str, given: Order, right: Order) -> List<Check> {
   claim result.size == 2
-  claim result[0].is_right == marking.is_heading_close(given, right)
-  claim result[1].is_right == marking.is_time_close(given, right)
+  claim result[0].is_right == tolerance.is_heading_close(given, right)
+  claim result[1].is_right == tolerance.is_time_close(given, right)
 
   [
     Check {
@@ -99,12 +101,12 @@ fn order_checks(leg: Str, given: Order, right: Order) -> List<Check> {
         "°",
         "{bearing_text(right.heading)}C",
       ),
-      is_right: marking.headings_agree(given, right),
+      is_right: tolerance.headings_agree(given, right),
     },
     Check {
       given: "{leg}{given.minutes} min",
       remark: difference((given.minutes - right.minutes).abs(), " min", "{right.minutes} min"),
-      is_right: marking.times_agree(given, right),
+      is_right: tolerance.times_agree(given, right),
     },
   ]
 }
