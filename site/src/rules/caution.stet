@@ -1,43 +1,46 @@
 // Finds the slips that would explain a passing answer better than faultless working does.
 import ./diagnosis { fits }
-import ./gaps { gap, gap_to }
+import ./gaps { gap, gap_to, is_nearest_first, nearest_first }
 import ./problem { Answer, Problem }
 import ./slip { Mistake, Slip, worked_answer }
 import ./tolerance { agrees }
 
-// The slips that, made on every leg, reproduce the answer more nearly than faultless working does.
-pub fn nearer_slips(posed: Problem, answer: Answer) -> List<Slip> {
-  claim every slip: Slip { result.has(slip) == explains_better(posed, answer, slip) }
+pub fn cautions_for(posed: Problem, answer: Answer) -> List<Mistake> {
+  claim every mistake: Mistake {
+    result.has(mistake) == explains_better(posed, answer, mistake)
+  }
+
+  claim is_nearest_first(posed, answer, result)
+
+  nearest_first(posed, answer, nearer_slips(posed, answer))
+}
+
+fn nearer_slips(posed: Problem, answer: Answer) -> List<Mistake> {
+  claim every mistake: Mistake {
+    result.has(mistake) == explains_better(posed, answer, mistake)
+  }
 
   waypoints = answer.waypoints()
   gap_from_right = gap(answer, worked_answer(posed, waypoints, none))
-  Slip.all.filter(slip => {
-    if not slip.is_possible(posed) { return false }
-    slipped = worked_answer(posed, waypoints, Mistake { slip })
-    agrees(answer, slipped) and gap(answer, slipped) < gap_from_right
-  })
-}
-
-pub fn nearest_first(posed: Problem, answer: Answer, slips: [Slip]) -> List<Slip> {
-  claim every slip: Slip { result.has(slip) == slips.has(slip) }
-  claim is_nearest_first(posed, answer, result)
-
-  slips.sorted_by(slip => (gap_to(posed, answer, Mistake { slip }), Int(slip)))
-}
-
-pub spec fn explains_better(posed: Problem, answer: Answer, slip: Slip) -> Bool {
-  slip.is_possible(posed)
-    and fits(posed, answer, Mistake { slip })
-    and gap_to(posed, answer, Mistake { slip })
-      < gap(answer, worked_answer(posed, answer.waypoints(), none))
-}
-
-// Slips that tie are in the order that they're tried.
-pub spec fn is_nearest_first(posed: Problem, answer: Answer, listed: [Slip]) -> Bool {
-  every later in 0..listed.size {
-    every earlier in 0..later {
-      (gap_to(posed, answer, Mistake { slip: listed[earlier] }), Int(listed[earlier]))
-        <= (gap_to(posed, answer, Mistake { slip: listed[later] }), Int(listed[later]))
+  var found = List<Mistake>()
+  for tried, slip in Slip.all {
+    invariant every other: Mistake {
+      found.has(other) == (Int(other.slip) < tried and explains_better(posed, answer, other))
     }
+
+    if not slip.is_possible(posed) { continue }
+    mistake = Mistake { slip }
+    slipped = worked_answer(posed, waypoints, mistake)
+    if agrees(answer, slipped) and gap(answer, slipped) < gap_from_right { found.push(mistake) }
   }
+
+  found
+}
+
+// The slip is made on every leg, and reproduces the answer more nearly than faultless working does.
+pub spec fn explains_better(posed: Problem, answer: Answer, mistake: Mistake) -> Bool {
+  mistake.only_leg is none
+    and mistake.slip.is_possible(posed)
+    and fits(posed, answer, mistake)
+    and gap_to(posed, answer, mistake) < gap(answer, worked_answer(posed, answer.waypoints(), none))
 }

@@ -11,7 +11,7 @@ test "a pass is cautioned just where it's within tolerance of a slip, and nearer
   (heading, minutes) = (each(335..=341), each(42..=48))
   is_cautioned = 336 <= heading <= 340 and minutes == 43
   expect mark(each(passage, crossing), [], steer(heading, minutes)).cautions
-    == if is_cautioned { [:timed_by_boat_speed] } else { [] }
+    == if is_cautioned { [Mistake { slip: :timed_by_boat_speed }] } else { [] }
 }
 
 test "the gap to a slip goes through north, and each slip that's nearer gets a caution" {
@@ -19,7 +19,8 @@ test "the gap to a slip goes through north, and each slip that's nearer gets a c
   (posed.conditions.variation, posed.conditions.deviation) = (-3, :fixed(3))
   (posed.conditions.tide, posed.conditions.wind.leeway) = (:given(navigation.Stream {}), 3)
   expect worked_answer(posed, [], none) == steer(357, 42)
-  expect mark(posed, [], steer(359, 42)).cautions == [:deviation_forgotten, :leeway_forgotten]
+  expect mark(posed, [], steer(359, 42)).cautions
+    == [Mistake { slip: :deviation_forgotten }, Mistake { slip: :leeway_forgotten }]
   expect mark(posed, [], steer(358, 42)).cautions == []
 }
 
@@ -28,14 +29,16 @@ test "there's no caution for good figures that fail by a hazard" {
   expect failed.verdict is :aground(_) | :unsafe_route(_) and failed.cautions == []
 }
 
-fn model_cautions(posed: Problem, debrief: Debrief) -> List<Slip> {
+fn model_cautions(posed: Problem, debrief: Debrief) -> List<Mistake> {
   answer = debrief.answer
-  var found = List<Slip>()
+  var found = List<Mistake>()
   if debrief.verdict is not :passed { return found }
   for gap in 0..model_gap(answer, debrief.right_answer) {
     for slip in Slip.all.filter(it => it.is_possible(posed)) {
       slipped = worked_answer(posed, answer.waypoints(), Mistake { slip })
-      if agrees(answer, slipped) and model_gap(answer, slipped) == gap { found.push(slip) }
+      if agrees(answer, slipped) and model_gap(answer, slipped) == gap {
+        found.push(Mistake { slip })
+      }
     }
   }
 
@@ -70,7 +73,7 @@ test "in every exercise and at every level, answers near the right one are cauti
           debrief = mark(posed, [], answer)
           expect debrief.cautions == model_cautions(posed, debrief)
           if not debrief.cautions.is_empty() { cautioned.add(exercise) }
-          if debrief.cautions != debrief.cautions.sorted_by(it => Int(it)) { reorderings += 1 }
+          if debrief.cautions != debrief.cautions.sorted_by(it => Int(it.slip)) { reorderings += 1 }
         }
       }
     }

@@ -10,6 +10,7 @@ pub fn diagnose(posed: Problem, answer: Answer) -> List<Mistake> {
   }
 
   claim names_all_that_fit(posed, answer, result)
+  claim is_in_order_tried(result)
 
   var found = List<Mistake>()
   for tried, suspect in Slip.all {
@@ -18,6 +19,8 @@ pub fn diagnose(posed: Problem, answer: Answer) -> List<Mistake> {
         is_named_if_it_fits(posed, answer, found, slip)
       }
     }
+
+    invariant is_in_order_tried(found) and every mistake in found { Int(mistake.slip) < tried }
 
     if suspect.is_possible(posed) and way_that_fits(posed, answer, suspect) is some(way) {
       found.push(way)
@@ -59,5 +62,12 @@ spec fn is_named_if_it_fits(posed: Problem, answer: Answer, named: [Mistake], sl
   if fits(posed, answer, Mistake { slip }) { return named.has(Mistake { slip }) }
   every leg in 0..=answer.waypoints().size {
     if fits(posed, answer, Mistake { slip, only_leg: leg }) { named.any(it => it.slip == slip) }
+  }
+}
+
+// The slips are in the order of their table, and none is there twice.
+pub spec fn is_in_order_tried(named: [Mistake]) -> Bool {
+  every later in 0..named.size {
+    every earlier in 0..later { Int(named[earlier].slip) < Int(named[later].slip) }
   }
 }

@@ -4,6 +4,24 @@ import ./geometry { Point }
 import ./problem { Answer, Problem }
 import ./slip { Mistake, worked_answer }
 
+pub fn nearest_first(posed: Problem, answer: Answer, mistakes: [Mistake]) -> List<Mistake> {
+  claim is_permutation(result, mistakes)
+  claim is_nearest_first(posed, answer, result)
+
+  mistakes.sorted_by(it => (gap_to(posed, answer, it), Int(it.slip)))
+}
+
+// Nothing is further from the answer than one that comes after it. Slips that tie are in the order
+// that they're tried.
+pub spec fn is_nearest_first(posed: Problem, answer: Answer, listed: [Mistake]) -> Bool {
+  every later in 0..listed.size {
+    every earlier in 0..later {
+      (gap_to(posed, answer, listed[earlier]), Int(listed[earlier].slip))
+        <= (gap_to(posed, answer, listed[later]), Int(listed[later].slip))
+    }
+  }
+}
+
 // How far an answer is from the figures that are printed with a slip.
 pub fn gap_to(posed: Problem, answer: Answer, mistake: Mistake) -> Int {
   claim is_gap(result, answer, worked_answer(posed, answer.waypoints(), mistake))

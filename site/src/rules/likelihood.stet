@@ -1,5 +1,5 @@
 // Which of the slips that fit a wrong answer is the likeliest.
-import ./gaps { gap_to }
+import ./gaps { gap_to, is_nearest_first, nearest_first }
 import ./marking { Debrief }
 import ./problem { Problem }
 import ./slip { Mistake, worked_answer }
@@ -9,23 +9,10 @@ pub data Ranking { likeliest: List<Mistake>, less_likely: List<Mistake> }
 
 // The debrief's own list keeps its order, since that's what the logbook records.
 pub fn rank(posed: Problem, debrief: Debrief) -> Ranking {
-  // Every slip that fits is listed, once, and no other is.
+  // Every slip that fits is listed, once, and no other is. The nearest come first.
   spec shown = result.likeliest + result.less_likely
   claim is_permutation(shown, debrief.mistakes)
-
-  // Nothing in the list is further from the answer than one that comes after it.
-  claim every later in 0..shown.size {
-    every earlier in 0..later {
-      gap_to(posed, debrief.answer, shown[earlier]) <= gap_to(posed, debrief.answer, shown[later])
-    }
-  }
-
-  // Slips that tie keep their order.
-  claim keeps_ties(
-    shown,
-    debrief.mistakes,
-    (a, b) => gap_to(posed, debrief.answer, a) < gap_to(posed, debrief.answer, b),
-  )
+  claim is_nearest_first(posed, debrief.answer, shown)
 
   // The nearest slips all lead, and only those do.
   claim result.likeliest.is_empty() == debrief.mistakes.is_empty()
@@ -47,7 +34,7 @@ pub fn rank(posed: Problem, debrief: Debrief) -> Ranking {
   }
 
   answer = debrief.answer
-  listed = debrief.mistakes.sorted_by(it => gap_to(posed, answer, it))
+  listed = nearest_first(posed, answer, debrief.mistakes)
   leading = listed.find_where(it => gap_to(posed, answer, it) > gap_to(posed, answer, listed[0]))
     else listed.size
   Ranking { likeliest: listed[..leading], less_likely: listed[leading..] }

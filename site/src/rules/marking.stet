@@ -1,7 +1,7 @@
 // Sails an answer, passes or fails it, and gathers its debrief.
-import ./caution { explains_better, is_nearest_first, nearer_slips, nearest_first }
-import ./diagnosis { diagnose, fits, names_all_that_fit }
-import ./gaps { gap }
+import ./caution { cautions_for, explains_better }
+import ./diagnosis { diagnose, fits, is_in_order_tried, names_all_that_fit }
+import ./gaps { gap, is_nearest_first }
 import ./hazard { Crossing, Hazard, Strike }
 import ./navigation { Stretch }
 import ./problem { Answer, Problem }
@@ -19,7 +19,7 @@ pub type Debrief {
   pub readonly mistakes: List<Mistake>,
 
   // The slips that the answer is nearer to than to the right one, although it passed.
-  pub readonly cautions: List<Slip>,
+  pub readonly cautions: List<Mistake>,
 }
 
 pub fn mark(posed: Problem, hazards: [Hazard], answer: Answer) -> Debrief {
@@ -65,12 +65,13 @@ pub fn mark(posed: Problem, hazards: [Hazard], answer: Answer) -> Debrief {
 
   // Every slip that would explain a wrong answer is named.
   claim is_right or names_all_that_fit(posed, answer, result.mistakes)
+  claim is_in_order_tried(result.mistakes)
 
   // An answer that passes is cautioned for just the slips that would explain it better than
   // faultless working does, nearest first. No other answer is cautioned.
-  claim every slip: Slip {
-    result.cautions.has(slip)
-      == (result.verdict is :passed and explains_better(posed, answer, slip))
+  claim every mistake: Mistake {
+    result.cautions.has(mistake)
+      == (result.verdict is :passed and explains_better(posed, answer, mistake))
   }
 
   claim is_nearest_first(posed, answer, result.cautions)
@@ -80,14 +81,14 @@ pub fn mark(posed: Problem, hazards: [Hazard], answer: Answer) -> Debrief {
     if slip.is_possible(posed)
         and answer == worked_answer(posed, answer.waypoints(), Mistake { slip }) {
       result.verdict is not :passed
-        or result.cautions.has(slip)
+        or result.cautions.has(Mistake { slip })
         or gap(answer, result.right_answer) == 0
     }
   }
 
   // Nobody is cautioned for exactly right figures, or for a slip that doesn't give their own.
   claim if answer == result.right_answer { result.cautions.is_empty() }
-  claim every slip in result.cautions { fits(posed, answer, Mistake { slip }) }
+  claim every mistake in result.cautions { fits(posed, answer, mistake) }
 
   // Whatever the figures, a strike is reported first, and then an unsafe route.
   claim (result.verdict is :aground(_)) == not has_clear_track
@@ -116,11 +117,7 @@ pub fn mark(posed: Problem, hazards: [Hazard], answer: Answer) -> Debrief {
   }
 
   mistakes: List<Mistake> = if is_accurate { [] } else { diagnose(posed, answer) }
-  cautions: List<Slip> = if verdict is :passed {
-    nearest_first(posed, answer, nearer_slips(posed, answer))
-  } else {
-    []
-  }
+  cautions: List<Mistake> = if verdict is :passed { cautions_for(posed, answer) } else { [] }
 
   prove cautions.is_empty() or explains_better(posed, answer, cautions[0])
   Debrief { answer, right_answer, track, verdict, mistakes, cautions }

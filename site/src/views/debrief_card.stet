@@ -72,10 +72,10 @@ view Cautions(posed: Problem, debrief: Debrief) {
 
   <section class="cautions">
     <h3>"Your answer passed, but is nearer to {which}"</h3>
-    for slip in debrief.cautions {
+    for mistake in debrief.cautions key mistake.slip {
       <article class="caution">
-        <h4>{report.mistake_title(Mistake { slip })}</h4>
-        <Explanation posed={posed} answer={debrief.answer} mistake={Mistake { slip }}/>
+        <h4>{report.mistake_title(mistake)}</h4>
+        <Explanation posed={posed} answer={debrief.answer} mistake={mistake}/>
       </article>
     }
   </section>

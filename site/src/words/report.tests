@@ -170,7 +170,7 @@ test "a passage that passes by the spring rate is cautioned" {
   (minutes, cautions) = each((16, 1), (17, 0), (18, 0))
   debrief = marking.mark(posed, [], steer(268, minutes))
   expect debrief.verdict is :passed and debrief.right_answer == steer(268, 18)
-  expect debrief.cautions.map(it => it.title) == List.filled(cautions, "Spring rate used")
+  expect debrief.cautions.map(it => it.slip.title) == List.filled(cautions, "Spring rate used")
 }
 
 test "the lesson on a lookup ends with the right hour or rate" {
