@@ -5,12 +5,13 @@ import widgets/shortcuts
 import widgets/tabs
 import widgets/tooltips
 import ./address
+import ./bookmark
 import ./desk/draft { Draft }
 import ./desk/work { Command, Work }
 import ./ledger
+import ./plots
 import ./rules/logbook { Entry }
 import ./rules/syllabus { Assignment, Exercise }
-import ./saved
 import ./views/answer_form { AnswerForm }
 import ./views/booklet { Booklet }
 import ./views/briefing_card { Briefing, BriefingAgain, Method }
@@ -26,8 +27,8 @@ import ./views/toolbar { Toolbar }
 const config = site.Config { base: "./" }
 
 // Every entry that's added to the logbook is the record of a debrief, and only sailing adds one.
-claim never uses ledger.write except [saved.note_sailed]
-claim never uses saved.note_sailed except [sail_and_log]
+claim never uses ledger.write except [note_sailed]
+claim never uses note_sailed except [sail_and_log]
 
 // Nor is any answer sailed without being logged.
 claim never uses Work.sail except [sail_and_log]
@@ -42,10 +43,7 @@ claim never uses Draft.restore_waypoint except [Work.run]
 
 type Reading = logbook | help
 
-var current = saved.resumed(Work(address.assignment(saved.last_opened)))
-
-// Work on other problems is kept, so that looking at another tab loses nothing.
-var shelved = Map<Assignment, Work>()
+var current = plots.resumed(Work(address.assignment(bookmark.last_opened)))
 
 var shows_readouts = true
 var reading: Reading? = none
@@ -60,8 +58,7 @@ fn press_key(event: KeyEvent) {
 }
 
 fn open(assignment: Assignment) {
-  @shelved[@current.assignment] = @current
-  @current = @shelved.swap_remove(assignment) else saved.resumed(@current.another(assignment))
+  @current = plots.turn_to(assignment, @current)
   playback.skip_to_end()
 }
 
@@ -69,32 +66,35 @@ task keep_place {
   restart on @current.assignment
 
   address.show(@current.assignment)
-  saved.note_opened(@current.assignment)
+  bookmark.note_opened(@current.assignment)
 }
 
-task keep_plot {
+// plots.stet says how these two tasks keep work through a reload, Back and Forward.
+task store_plot {
   restart on @current.assignment, @current.plot()
 
-  saved.note_plotted(@current)
+  plots.store(@current)
 }
 
-// The browser may keep this page while its tab is on another, and show it again at Back or Forward.
-// Work that's been overtaken is replaced whole, since its Undo would bring back an older plot.
 task catch_up {
   loop {
     await Window.wait_for(["pageshow"])
-    @shelved.retain((assignment, _) => not saved.has_later_plot(assignment))
-    if saved.has_later_plot(@current.assignment) {
-      @current = saved.resumed(@current.another(@current.assignment))
-    }
+    if plots.catch_up(@current) is some(later) { @current = later }
   }
 }
 
 fn sail_and_log() {
-  claim saved.note_sailed.calls.size == if succeeds { 1 } else { 0 }
+  claim note_sailed.calls.size == if succeeds { 1 } else { 0 }
 
   @current.sail()
-  saved.note_sailed(@current)
+  note_sailed(@current)
+}
+
+fn note_sailed(sailed: Work) {
+  claim before ledger.write(entry) { sailed.is_recorded_by(entry) }
+  claim ledger.write.calls.size == if sailed.debrief is none { 0 } else { 1 }
+
+  if sailed.log_entry(Clock.now()) is some(entry) { ledger.write(entry) }
 }
 
 fn sail() {
@@ -151,7 +151,7 @@ view Notebook() {
     >
       view label(exercise) {
         {exercise.label}
-        if saved.has_passed(Assignment { ..@current.assignment, exercise }) {
+        if logbook.has_passed(ledger.entries, Assignment { ..@current.assignment, exercise }) {
           <span class="tick success" role="img" aria-label="passed">
             <Icon name={icons.check}/>
           </span>
@@ -179,7 +179,10 @@ view Notebook() {
         } else {
           <Briefing posed={@current.posed}/>
           <AnswerForm current={edit @current} on.sail={sail()}/>
-          <Method posed={@current.posed} is_new={saved.is_new_to(@current.assignment.exercise)}/>
+          <Method
+            posed={@current.posed}
+            is_new={logbook.is_new_to(ledger.entries, @current.assignment.exercise)}
+          />
         }
       </div>
     </tabs.Panel>

@@ -1,7 +1,7 @@
 // The record of every answer that's been sailed, and what it adds up to.
 import json { Json }
 import ./slip { Slip }
-import ./syllabus { Assignment }
+import ./syllabus { Assignment, Exercise }
 
 pub type Entry {
   pub readonly sailed_at: Moment,
@@ -41,6 +41,11 @@ pub fn has_passed(entries: [Entry], assignment: Assignment) -> Bool {
   }
 
   entries.any(it => it.assignment == assignment and it.has_passed)
+}
+
+// Whether this kind of exercise has yet to be passed, on any chart and at any level.
+pub fn is_new_to(entries: [Entry], exercise: Exercise) -> Bool {
+  not entries.any(it => it.assignment.exercise == exercise and it.has_passed)
 }
 
 pub fn tally(entries: [Entry]) -> Tally {
