@@ -7,7 +7,8 @@ import ../desk/work { Work }
 import ../rules/problem { Problem }
 import ../rules/vector { Vector }
 import ./drawn_instruments { DividersOnChart, RulesOnChart }
-import ./fingers { Fingers, most_zoom }
+import ./fingers { Fingers }
+import ./frame
 import ./framing
 import ./handle { Touch }
 import ./model_answer { Construction }
@@ -128,7 +129,7 @@ pub view ChartTable(edit current: Work, shows_readouts: Bool) {
       zoom={edit @zoom}
       fills={true}
       wheel_zooms={true}
-      most={most_zoom}
+      most={frame.most_zoom}
       on.pointerdown={if event.touch { land_finger(event) }}
     >
       <svg

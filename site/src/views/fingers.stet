@@ -1,12 +1,10 @@
 // The fingers that are on the chart. Its frame pans and zooms by those that it hears land, but a
 // finger that takes a handle is kept from it. So a pinch that such a finger is part of is followed
 // here, by the frame's own rules.
-import page
 import extra/gestures { Pointers }
 import extra/zoomable { Zoom }
 import extra/zoomable/zoom { Extent }
-
-pub const most_zoom = 6.0
+import ./frame
 
 pub type Fingers {
   down: Pointers = Pointers(),
@@ -38,12 +36,12 @@ pub fn Fingers.move(edit self, event: PointerEvent) -> Zoom? {
   moved = in_frame(event)
   motion = @down.move(moved)
   if edit @pinched is some(pinched) and motion is some(step) {
-    paper = try page.rect(".zoomable-fit")
+    paper = try frame.fitted_paper()
     pinched.follow(
       step,
       Extent(moved.width, paper.width),
       Extent(moved.height, paper.height),
-      most_zoom,
+      frame.most_zoom,
     )
   }
 
@@ -57,7 +55,7 @@ pub fn Fingers.lift(edit self, event: PointerEvent) {
 
 // The event as the frame would hear it.
 fn in_frame(event: PointerEvent) -> PointerEvent {
-  frame = page.rect(".zoomable-frame") else panic("the chart has no frame")
-  (x, y) = (event.client_x - frame.x, event.client_y - frame.y)
-  PointerEvent { ..event, x, y, width: frame.width, height: frame.height }
+  box = frame.box() else panic("the chart has no frame")
+  (x, y) = (event.client_x - box.x, event.client_y - box.y)
+  PointerEvent { ..event, x, y, width: box.width, height: box.height }
 }
