@@ -8,6 +8,8 @@ pub const middle = Vector { x: width / 2.0, y: height / 2.0 }
 
 // The paper goes on beyond the charted area by this much, to carry the scales.
 pub const margin = 520.0
+pub const paper_width = width + 2.0 * margin
+pub const paper_height = height + 2.0 * margin
 
 // Every chart covers the same patch of ocean, from 51°15′N to 24′N and from 19°40′W to 20.8′W.
 // There, a minute of longitude is five eighths of a mile.

@@ -1,43 +1,23 @@
-// The chart, with everything that lies on it.
-import extra/zoomable { Zoom, Zoomable }
-import ../chart/sheet { height, margin, width }
-import ../desk/handling { Drag, Grip, Hand }
+// The chart, with everything that lies on it. surface.stet says what the pointers do to it.
+import extra/zoomable { Zoom }
+import ../chart/sheet { height, width }
+import ../desk/handling { Drag, Grip }
 import ../desk/pencil { Mark }
 import ../desk/work { Work }
 import ../rules/problem { Problem }
-import ../rules/vector { Vector }
 import ./drawn_instruments { DividersOnChart, RulesOnChart }
-import ./fingers { Fingers }
-import ./frame
 import ./framing
 import ./handle { Touch }
 import ./model_answer { Construction }
 import ./plotted_answer { PlottedAnswer, Waypoints }
 import ./printed_chart { PrintedChart }
+import ./surface { Surface }
 import ./svg
 import ./voyage { Voyage }
 
-const paper_width = width + 2.0 * margin
-const paper_height = height + 2.0 * margin
-
-const reach_in_pixels = 11.0
-
-// An event is in pixels, and the paper may be drawn at any size.
-fn hand_of(event: PointerEvent) -> Hand {
-  scale = paper_width / event.width
-  Hand {
-    position: Vector { x: event.x, y: event.y } * scale - margin,
-    reach: reach_in_pixels * scale,
-  }
-}
-
 pub view ChartTable(edit current: Work, shows_readouts: Bool) {
-  // A handle says that it's been pressed, and then the event bubbles to the chart, which knows
-  // where.
-  var pressed: Grip? = none
-  var drag: Drag? = none
   var zoom = Zoom()
-  var touching = Fingers()
+  var aimed_at: Grip? = none
 
   action pan_to_focus() {
     restart if running
@@ -51,7 +31,7 @@ pub view ChartTable(edit current: Work, shows_readouts: Bool) {
 
   fn touch(what: Touch) {
     match what {
-      :pressed(grip) => @pressed = grip
+      :pressed(grip) => @aimed_at = grip
       :tabbed_to => pan_to_focus()
       :nudged(grip, right, up) => {
         handling.nudge(edit @current, grip, right, up)
@@ -61,125 +41,56 @@ pub view ChartTable(edit current: Work, shows_readouts: Bool) {
     }
   }
 
-  // A press on bare paper goes on to the frame, which pans and zooms. So does any second finger.
-  fn press(event: PointerEvent) {
-    grip = @pressed.take()
-    if event.touch and @touching.count() > 0 { return }
-    if @drag is some(held) and held.pointer != event.id {
-      event.stop_propagation()
-    } else if grip is some(taken) and event.button == 0 {
-      event.stop_propagation()
-      @drag = Drag(@current, taken, event.id, hand_of(event).position)
-      if event.touch { @touching.take_handle(event) }
+  <Surface current={edit @current} zoom={edit @zoom} aimed_at={edit @aimed_at}>
+    view drawing(drag) {
+      <PrintedChart printed={@current.paper.printed}/>
+      <Overlay
+        current={@current}
+        drag={drag}
+        shows_readouts={shows_readouts}
+        on.touch={touch(value)}
+      />
     }
-  }
+  </Surface>
+}
 
-  fn land_finger(event: PointerEvent) {
-    @touching.land(event, @zoom)
-    if @touching.count() > 1 { cancel() }
-  }
-
-  fn move(event: PointerEvent) {
-    var held = @drag else return
-    if held.pointer != event.id { return }
-    held.follow(edit @current, hand_of(event))
-    @drag = held
-  }
-
-  fn release(event: PointerEvent) {
-    if @drag?.pointer == event.id and @drag.take() is some(held) { held.finish(edit @current) }
-  }
-
-  fn cancel() {
-    if @drag.take() is some(held) { held.cancel(edit @current) }
-  }
-
-  task cancel_on_escape {
-    run while @drag is not none
-
-    await Window.wait_for_key("Escape")
-    cancel()
-  }
-
-  // Back may show this page again, after the same thing has been moved on another.
-  task let_go_on_leaving {
-    run while @drag is not none or @touching.count() > 0
-
-    await Window.wait_for(["pagehide"])
-    (@drag, @touching) = (none, Fingers())
-  }
-
-  // A waypoint is held by its number, which may go to another when one is added or removed.
-  task let_go_of_waypoint {
-    restart on @current.written.legs.size
-
-    if @drag?.grip is some(:waypoint(_)) { @drag = none }
-  }
-
-  // An element that heard both a press and its moves would take the pointer from those inside it.
-  <div
-    class="chart-frame"
-    id="chart-frame"
-    on.pointermove={if event.touch and @touching.move(event) is some(pinched) { @zoom = pinched }}
-    on.pointerup={@touching.lift(event)}
-    on.pointercancel={@touching.lift(event)}
-  >
-    <Zoomable
-      label="Chart of {@current.paper.printed.title}"
-      zoom={edit @zoom}
-      fills={true}
-      wheel_zooms={true}
-      most={frame.most_zoom}
-      on.pointerdown={if event.touch { land_finger(event) }}
-    >
-      <svg
-        class="chart"
-        class.dragging={@drag is not none}
-        viewBox="{-margin} {-margin} {paper_width} {paper_height}"
-        on.pointerdown={press(event)}
-        on.pointermove={move(event)}
-        on.pointerup={release(event)}
-        on.pointercancel={if @drag?.pointer == event.id { cancel() }}
-      >
-        <PrintedChart printed={@current.paper.printed}/>
-        <g class="overlay">
-          <Givens posed={@current.posed}/>
-          <svg width={width} height={height}>
-            for i, mark in @current.marks key i { <PencilMark mark={mark}/> }
-            if @drag?.stroke() is some(line) { <PencilMark mark={:line(line)}/> }
-          </svg>
-          if @current.debrief is none {
-            <RulesOnChart
-              rules={@current.rules}
-              stroke={@drag?.stroke()}
-              shows_readout={shows_readouts}
-              on.touch={touch(value)}
-            />
-            <DividersOnChart
-              dividers={@current.dividers}
-              shows_readout={shows_readouts}
-              on.touch={touch(value)}
-            />
-          }
-          <PlottedAnswer current={@current} on.touch={touch(value)}/>
-          if @current.debrief is some(debrief) {
-            if @current.shows_working {
-              <Construction posed={@current.posed} right_answer={debrief.right_answer}/>
-            }
-            <Voyage posed={@current.posed} debrief={debrief}/>
-          }
-          <Waypoints
-            waypoints={@current.waypoints()}
-            is_fixed={@current.debrief is not none}
-            on.touch={touch(value)}
-          />
-          if @drag?.target is some(target) and target.is_settled {
-            <circle class="settled" cx={target.position.x} cy={target.position.y} r="170"/>
-          }
-        </g>
-      </svg>
-    </Zoomable>
-  </div>
+// All that lies on the printed chart, from the bottom up.
+view Overlay(current: Work, drag: Drag?, shows_readouts: Bool, on.touch: Touch) {
+  <g class="overlay">
+    <Givens posed={current.posed}/>
+    <svg width={width} height={height}>
+      for i, mark in current.marks key i { <PencilMark mark={mark}/> }
+      if drag?.stroke() is some(line) { <PencilMark mark={:line(line)}/> }
+    </svg>
+    if current.debrief is none {
+      <RulesOnChart
+        rules={current.rules}
+        stroke={drag?.stroke()}
+        shows_readout={shows_readouts}
+        on.touch={on.touch(value)}
+      />
+      <DividersOnChart
+        dividers={current.dividers}
+        shows_readout={shows_readouts}
+        on.touch={on.touch(value)}
+      />
+    }
+    <PlottedAnswer current={current} on.touch={on.touch(value)}/>
+    if current.debrief is some(debrief) {
+      if current.shows_working {
+        <Construction posed={current.posed} right_answer={debrief.right_answer}/>
+      }
+      <Voyage posed={current.posed} debrief={debrief}/>
+    }
+    <Waypoints
+      waypoints={current.waypoints()}
+      is_fixed={current.debrief is not none}
+      on.touch={on.touch(value)}
+    />
+    if drag?.target is some(target) and target.is_settled {
+      <circle class="settled" cx={target.position.x} cy={target.position.y} r="170"/>
+    }
+  </g>
 }
 
 view PencilMark(mark: Mark) {

@@ -18,17 +18,17 @@ pub fn Fingers.new() -> Fingers { Fingers {} }
 
 pub fn Fingers.count(self) -> Int { @down.count() }
 
-pub fn Fingers.take_handle(edit self, event: PointerEvent) {
-  @down.press(in_frame(event))
-  @began_on_handle = true
-}
-
 // A finger on a zoom button is outside the frame, and doesn't count.
-pub fn Fingers.land(edit self, event: PointerEvent, shown: Zoom) {
+pub fn Fingers.land(edit self, event: PointerEvent, shown: Zoom, is_on_handle: Bool) {
   landed = in_frame(event)
-  if not (0.0 <= landed.x <= landed.width and 0.0 <= landed.y <= landed.height) { return }
+  is_in_frame = 0.0 <= landed.x <= landed.width and 0.0 <= landed.y <= landed.height
+  if not (is_in_frame or is_on_handle) { return }
   @down.press(landed)
-  if @began_on_handle and @pinched is none { @pinched = shown }
+  if is_on_handle {
+    @began_on_handle = true
+  } else if @began_on_handle and @pinched is none {
+    @pinched = shown
+  }
 }
 
 // Returns the zoom to show, unless that's left to the frame.

@@ -1,10 +1,9 @@
 // Steps that place a pointer in the pixels of the chart's frame, since the chart moves under it as
 // it zooms. The steps in helpers.tests go by the chart's own units.
 import test_tabs { BrowserTab, css, open_blank_tab }
-import ../chart/sheet { margin }
+import ../chart/sheet { margin, paper_width }
 import ../rules/vector { Vector }
 
-const paper_width = sheet.width + 2.0 * margin
 const chart_frame = ".zoomable-frame"
 
 pub fn open_by_touch(address: Str, across: Int = 390, down: Int = 800) -> BrowserTab {
