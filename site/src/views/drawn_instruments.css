@@ -8,7 +8,6 @@
 .ring { fill: transparent; stroke: #b3362a; stroke-width: 24 }
 .lead .ring { stroke: #1f63a8 }
 .collar { fill: #2f7ac6; stroke: #143c66; stroke-width: 12 }
-.collar-reach { fill: transparent; pointer-events: visiblePainted; cursor: grab; outline: none }
 .pencil path { stroke: #4a2118; stroke-width: 8; stroke-linejoin: round }
 text { font: bold 170px var(--font-sans); text-anchor: middle; dominant-baseline: central; fill: #2a1d07 }
 .span-readout rect { fill: #12303fe6 }

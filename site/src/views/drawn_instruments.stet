@@ -1,15 +1,22 @@
 // The parallel rules and the dividers, as they lie on the chart.
+import page { Rect }
 import ../chart/sheet
 import ../desk/instruments { Dividers, ParallelRules }
 import ../rules/bearing
 import ../rules/vector { Line, Vector, mile, polar }
 import ../words/notation { bearing_text, miles_text }
-import ./handle { Handle, Touch }
+import ./handle { Handle, RaisedReach, Touch }
 import ./svg
 
 const half_length = 1750.0
 const link_length = 480.0
 const pencil_rest = 750.0
+
+const blue_leg_id = "blue-leg"
+
+// Where the collar is on its leg, whose point is the origin.
+const collar = Rect { x: -75.0, y: -620.0, width: 150.0, height: 270.0 }
+const collar_margin = 10.0
 
 // The rules are drawn with their edge running north through the origin, and then turned.
 pub view RulesOnChart(rules: ParallelRules, stroke: Line?, shows_readout: Bool, on.touch: Touch) {
@@ -104,7 +111,7 @@ pub view DividersOnChart(dividers: Dividers, shows_readout: Bool, on.touch: Touc
 
   <g class="dividers" transform={svg.placed(dividers.needle, degrees: @degrees)}>
     <path class="edge-line" d="M0 0 V{-@span}"/>
-    <Handle id="blue-leg" grip={:lead} label="Open the dividers" on.touch={on.touch(value)}>
+    <Handle id={blue_leg_id} grip={:lead} label="Open the dividers" on.touch={on.touch(value)}>
       <Leg point={@lead} hinge={@hinge} is_lead={true}/>
     </Handle>
     <Handle grip={:dividers} label="Carry the dividers" on.touch={on.touch(value)}>
@@ -115,16 +122,16 @@ pub view DividersOnChart(dividers: Dividers, shows_readout: Bool, on.touch: Touc
     </Handle>
 
     // The needle's leg comes over the collar as they close, so the collar's reach lies above both.
-    <rect
+    <RaisedReach
       class="collar-reach"
+      grip={:lead}
+      handle_id={blue_leg_id}
       transform={leg_placed(@lead, @hinge)}
-      x="-85"
-      y="-630"
-      width="170"
-      height="290"
-      tabindex="-1"
-      on.pointerdown={on.touch(:pressed(:lead))}
-      on.focus={Window.focus("blue-leg")}
+      x={collar.x - collar_margin}
+      y={collar.y - collar_margin}
+      width={collar.width + 2.0 * collar_margin}
+      height={collar.height + 2.0 * collar_margin}
+      on.touch={on.touch(value)}
     />
   </g>
   if shows_readout {
@@ -148,7 +155,14 @@ view Leg(point: Vector, hinge: Vector, is_lead: Bool) {
     <path class="steel" d="M0 0 L-36 -480 H36 Z"/>
     <path class="brass" d="M-45 -460 L-72 {-@length} H72 L45 -460 Z"/>
     if is_lead {
-      <rect class="collar" x="-75" y="-620" width="150" height="270" rx="40"/>
+      <rect
+        class="collar"
+        x={collar.x}
+        y={collar.y}
+        width={collar.width}
+        height={collar.height}
+        rx="40"
+      />
     }
   </g>
 }

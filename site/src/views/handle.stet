@@ -36,3 +36,17 @@ pub view Handle(grip: Grip, label: Str, on.touch: Touch, children: view(), ...g)
     children()
   </g>
 }
+
+// More of a handle to press, for a part of it that another handle may cover. In SVG only what's
+// drawn later can lie on top, so this goes after both, and names its own by `handle_id`.
+pub view RaisedReach(grip: Grip, handle_id: Str, on.touch: Touch, ...rect) {
+  // A press has to focus the handle, so that the arrow keys can carry on. The tabindex lets a press
+  // focus this without making it a stop for Tab, and it then passes the focus on.
+  <rect
+    class="raised-reach"
+    tabindex="-1"
+    on.pointerdown={on.touch(:pressed(grip))}
+    on.focus={Window.focus(handle_id)}
+    ...
+  />
+}
