@@ -12,6 +12,34 @@ fn place(tab: BrowserTab, name: Str) -> Vector { position_of(tab, css(".place", 
 fn facts(tab: BrowserTab) -> List<Text> { tab.texts(css(".facts dd")) }
 fn mistakes(tab: BrowserTab) -> List<Text> { tab.texts(css(".mistake h4")) }
 
+test "the problem that README.md works through goes just as it says" {
+  tab = open_problem(1, :heading, :crew)
+  expect facts(tab) == ["5.0 kn", "slack", "12°W"]
+  (start, buoy) = (position_of(tab, css(".start")), place(tab, "Bosun buoy"))
+  slide_rules(tab, start)
+  aim_rules(tab, buoy)
+  expect tab.texts(css(".bearing-readout")) == ["112°", "292°"]
+  carry_dividers(tab, start)
+  open_dividers(tab, buoy)
+  expect tab.texts(css(".span-readout")) == ["6.36 M"]
+
+  debrief = css(".verdict :is(h3, p), .diagnosis :is(h3, h4, p, small)")
+  steer(tab, "100", "76")
+  expect tab.texts(debrief) == [
+    "Aground on Kettle Rocks",
+    "The boat strikes after 68 minutes.",
+    "Most likely slip",
+    "Variation applied backward",
+    "From chart to compass, 12°W is added. Error west, compass best; error east, compass least.",
+    "This slip alone gives 100°C for 76 min.",
+  ]
+
+  tab.click("Back to my plot")
+  steer(tab, "124", "76")
+  expect tab.texts(debrief) == ["Passed", "After 76 minutes, the boat is 0.03 M from Bosun buoy."]
+  expect tab.texts(css("[role=tab]:has(.tick)")) == ["Heading"]
+}
+
 test "three position lines, and a pin where they cross, pass a fix" {
   tab = open_tab("/?exercise=fix")
   expect facts(tab) == ["192°M", "243°M", "319°M", "12°W"]
