@@ -62,7 +62,7 @@ A rule that's proved holds for every input. One that's only tested has held for 
 | [Undo and Redo](#undo-and-redo) | Undo straight after Add or Remove loses nothing, and nor does Redo after Undo. | Undo keeps later typing and dragging. |
 | [The instruments](#the-instruments) | The rules keep their angle as they slide, and the dividers their span. | Every gesture and key does as it should. |
 | [Keeping your plot](#keeping-your-plot) | Nothing is proved. | It outlasts a reload, Back and Forward. |
-| [Charts and problems](#charts-and-problems) | Nothing that a learner sees is proved. | They stay as published, and each can be passed. |
+| [Charts and problems](#charts-and-problems) | Each part of a chart has its own stream of random numbers. | They stay as published, and each can be passed. |
 
 Whatever isn't called proved below is only tested, and the proofs all share these gaps:
 - **The trigonometry is only tested,** against sums done by hand and on generated input. That's measuring a line's angle, laying off a bearing, solving the tidal triangle, and finding the middle of three position lines. So the proofs don't show that the right answer, or a slip's, is right in those steps.
